@@ -1,0 +1,37 @@
+// A wall of bricks that wraps round both ways. It's the coarse pattern that all others grow from.
+import ./network { Network, Trio }
+
+// A junction is `x` along the line that runs above the row of the same number.
+pub data Joint { x: Int, line: Int }
+pub data Wall { network: Network, joints: List<Joint> }
+
+// Each row lists where its upright cracks are. Upright k runs from junction 2k down to 2k + 1, so
+// a junction and its upright arm have the same number.
+pub fn wall(rows: [List<Int>]) -> Wall? {
+  var joints = List<Joint>()
+  for line, row in rows {
+    for x in row {
+      joints.push(Joint { x, line })
+      joints.push(Joint { x, line: (line + 1) % rows.size })
+    }
+  }
+
+  var met: List<Trio> = List.filled(joints.size, (0, 0, 0))
+  for line in 0..rows.size {
+    along = List
+      .filled_by(joints.size, k => k)
+      .filter(k => joints[k].line == line)
+      .sorted_by(k => joints[k].x)
+    for k, junction in along {
+      east = joints.size + 2 * junction
+      west = joints.size + 2 * along[(k + along.size - 1) % along.size] + 1
+      met[junction] = if junction % 2 == 0 {
+        (west, junction, east)
+      } else {
+        (west, east, junction)
+      }
+    }
+  }
+
+  Wall { network: try Network.of(met), joints }
+}
