@@ -1,0 +1,49 @@
+// Splitting a cell and merging two. Both are made of the network's three moves, so they can't break
+// its rules.
+import ./network { Network, twin }
+
+// Adds a crack from the middle of one side of a cell to the middle of another, and returns its arm
+// that runs that way. The old cell is on that arm's right, and the new one on its left.
+pub fn split(edit network: Network, from: Int, to: Int) -> Int? {
+  require from != to and network.cell(from) == network.cell(to)
+
+  // Halving the last octagon could leave a perfect honeycomb partway through.
+  if network.sides(network.cell(from)) == 8 and misfits(network) <= 3 { return none }
+
+  // Cut off one corner, and then slide the far end of the cut past each of the others.
+  var passed = network.next(from)
+  network.open_triangle(network.turn(passed))
+  while passed != to {
+    ahead = network.next(passed)
+    if not network.swap(passed) { panic("a new crack couldn't slide") }
+    passed = ahead
+  }
+
+  network.next(from)
+}
+
+// Whether the crack can go, and leave a proper cell with proper neighbors.
+pub fn can_merge(network: Network, arm: Int) -> Bool {
+  (behind, ahead) = (network.cell_behind(arm), network.cell_behind(twin(arm)))
+  keeper = network.cell_across(arm)
+  behind != ahead
+    and network.sides(behind) > 3
+    and network.sides(ahead) > 3
+    and network.sides(network.cell(arm)) + network.sides(keeper) > 6
+    and network.ring_from(arm).count(side => network.cell_across(side) == keeper) == 1
+    and misfits(network) > 4
+}
+
+// Removes a crack and the junctions at its ends. The cell on the arm's left takes in the other.
+pub fn merge(edit network: Network, arm: Int) {
+  require can_merge(network, arm)
+
+  // Slide the far end of the crack round until it only cuts off one corner.
+  while network.sides(network.cell(arm)) > 3 {
+    if not network.swap(network.next(arm)) { panic("a healing crack couldn't slide") }
+  }
+
+  if not network.close_triangle(network.previous(arm)) { panic("a healed crack couldn't close") }
+}
+
+fn misfits(network: Network) -> Int { network.census.gold() + network.census.crimson() }
