@@ -1,10 +1,15 @@
+import vectors { vec2 }
 import ./bricks
+import ./floor { Floor, Mark }
+import ./lake { Place }
 import ./network { Network }
 
-pub fn small_network() -> Network {
-  wall = bricks.wall([[0, 30, 60, 90], [5, 29, 53, 77, 101], [11, 31, 51, 71, 91, 111]])
-  (wall else panic("not a network")).network
+fn small_wall() -> bricks.Wall {
+  bricks.wall([[0, 30, 60, 90], [5, 29, 53, 77, 101], [11, 31, 51, 71, 91, 111]])
+    else panic("not a wall")
 }
+
+pub fn small_network() -> Network { small_wall().network }
 
 // The claims don't say that a cell's sides form one ring, so this walks round each.
 pub fn has_whole_rings(network: Network) -> Bool {
@@ -20,4 +25,24 @@ pub fn has_whole_rings(network: Network) -> Bool {
 
   List.filled_by(network.junction_limit(), k => k).count(k => network.has_junction(k))
     == 2 * network.census.cells()
+}
+
+// The small network, laid out as bricks, with every crack open from the start.
+pub fn brick_floor() -> Floor {
+  wall = small_wall()
+  places = wall.joints.map(joint => Place.at(vec2(F64(joint.x) * 0.36, F64(joint.line) * 8.0)))
+  marks = List.filled(wall.network.arm_limit(), Mark { opened_at: 0.0 })
+  Floor.of(wall.network, places, marks) else panic("not a floor")
+}
+
+pub fn area(floor: Floor, cell: Int) -> F64 {
+  if not floor.network.has_cell(cell) { return 0.0 }
+  origin = floor.hearts[cell]
+  floor.network.ring(cell).sum(side => origin.to(floor.start(side)).cross(floor.span(side))) / 2.0
+}
+
+// No cell is folded, and together they cover the lake exactly once. Grains make the sum exact.
+pub fn tiles_the_lake(floor: Floor) -> Bool {
+  total = List.filled_by(floor.network.cell_limit(), cell => area(floor, cell)).sum()
+  has_whole_rings(floor.network) and floor.is_flat() and total == F64(lake.width * lake.height)
 }

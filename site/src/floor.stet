@@ -1,0 +1,151 @@
+// The floor: a network of cracks that's laid out on the lake.
+//
+// Each cell has a heart, from which every one of its sides can be seen from the inside. While that
+// holds, no cracks cross and no cells overlap, so any change that would spoil it is refused.
+import vectors { vec2 }
+import ./lake { Place, Span }
+import ./network { Network, twin }
+
+// How far a junction can drift in a tick, and how far it can shift in a swap, in grains.
+pub const drift_stride = 16
+pub const swap_stride = 48
+
+// Only a crack that's shorter than this can be swapped.
+pub const swap_length = 0.06
+
+// The times at which a crack reached the start of an arm, and was last swapped, in seconds.
+pub data Mark { opened_at: F64, swapped_at: F64 = -1000.0 }
+
+// `places` is by junction, `hearts` is by cell, and `marks` is by arm.
+pub type Floor {
+  pub readonly network: Network,
+  pub readonly places: List<Place>,
+  pub readonly hearts: List<Place>,
+  pub readonly marks: List<Mark>,
+}
+
+// It's none if the places would fold a cell over.
+pub fn Floor.of(take network: Network, take places: List<Place>, take marks: List<Mark>) -> Floor? {
+  hearts = List.filled_by(network.cell_limit(), cell => {
+    corners = network.ring(cell).map(side => places[network.start(side)])
+    corners[0].plus(balance_point(corners.map(corner => corners[0].to(corner))))
+  })
+
+  floor = Floor { network, places, hearts, marks }
+  if not floor.is_flat() { return none }
+  floor
+}
+
+// ## Looking
+
+pub fn Floor.start(self, arm: Int) -> Place { @places[@network.start(arm)] }
+pub fn Floor.end(self, arm: Int) -> Place { @places[@network.end(arm)] }
+pub fn Floor.span(self, arm: Int) -> Span { @start(arm).to(@end(arm)) }
+
+// How long the whole of a crack has been open. It's negative while the crack is still on its way.
+pub fn Floor.age(self, arm: Int, now: F64) -> F64 {
+  now - max(@marks[arm].opened_at, @marks[twin(arm)].opened_at)
+}
+
+// Whether every cell's heart can see all of its sides.
+pub fn Floor.is_flat(self) -> Bool {
+  for arm in 0..@network.arm_limit() {
+    if @network.has_arm(arm) and not @fits(arm, @start(arm), @end(arm)) { return false }
+  }
+
+  true
+}
+
+// Whether the cells on both sides of an arm could see it, if it ran between these places.
+fn Floor.fits(self, arm: Int, start: Place, end: Place) -> Bool {
+  sees(@hearts[@network.cell(arm)], start, end)
+    and sees(@hearts[@network.cell_across(arm)], end, start)
+}
+
+// A side that reached halfway round the lake would be taken to run the other way, so none may.
+fn sees(heart: Place, start: Place, end: Place) -> Bool {
+  (from, to) = (heart.to(start), heart.to(end))
+  from.cross(to) > 0.0
+    and 2.0 * (to.x - from.x).abs() < F64(lake.width)
+    and 2.0 * (to.y - from.y).abs() < F64(lake.height)
+}
+
+// The point on which a tile with these corners would balance.
+fn balance_point(corners: [Span]) -> Span {
+  var weight = 0.0, moment = vec2(0.0, 0.0)
+  for k, corner in corners {
+    next = corners[(k + 1) % corners.size]
+    weight += corner.cross(next)
+    moment += (corner + next) * corner.cross(next)
+  }
+
+  if weight > 0.0 { moment / (3.0 * weight) } else { corners[0] }
+}
+
+// ## Moving
+
+// Moves each junction a little way by its push, unless that would fold a cell over.
+pub fn Floor.drift(edit self, pushes: [Span]) {
+  claim identical(@network, old @network) and @places.size == old @places.size
+  claim every junction, place in old @places { place.is_within(16, @places[junction]) }
+
+  for junction, push in pushes {
+    if not @network.has_junction(junction) { continue }
+    place = @places[junction].step(push, drift_stride)
+    if place != @places[junction] and @has_room(junction, place) { @places[junction] = place }
+  }
+}
+
+fn Floor.has_room(self, junction: Int, place: Place) -> Bool {
+  first = @network.first_arm(junction)
+  second = @network.turn(first)
+  third = @network.turn(second)
+  @fits(first, place, @end(first))
+    and @fits(second, place, @end(second))
+    and @fits(third, place, @end(third))
+}
+
+// Moves a cell's heart, unless it would lose sight of a side.
+pub fn Floor.move_heart(edit self, cell: Int, by: Span) {
+  claim identical(self, Floor { ..old self, hearts: @hearts })
+
+  heart = @hearts[cell].plus(by)
+  if heart == @hearts[cell] { return }
+  var side = @network.first_side(cell)
+  for _ in 0..@network.sides(cell) {
+    if not sees(heart, @start(side), @end(side)) { return }
+    side = @network.next(side)
+  }
+
+  @hearts[cell] = heart
+}
+
+// Lets a crack that has shrunk to almost nothing open again the other way.
+pub fn Floor.swap(edit self, arm: Int, now: F64) -> Bool {
+  claim if not result { identical(self, old self) }
+  claim @places.size == old @places.size
+  claim every junction, place in old @places { place.is_within(48, @places[junction]) }
+
+  (back, span) = (twin(arm), @span(arm))
+  if span.length() >= swap_length { return false }
+  sideways = span.perpendicular().normalize_or_zero() * (swap_length / 2.0)
+  (near, far) = (@network.start(arm), @network.end(arm))
+  near_place = @places[near].step(span / 2.0 + sideways, swap_stride)
+  far_place = @places[far].step(span / -2.0 - sideways, swap_stride)
+  if not @fits_swapped(arm, near_place, far_place) { return false }
+  if not @fits_swapped(back, far_place, near_place) or not @network.swap(arm) { return false }
+
+  @places[near] = near_place
+  @places[far] = far_place
+  @marks[arm].swapped_at = now
+  @marks[back].swapped_at = now
+  true
+}
+
+// After a swap, an arm starts between the sides that came before and after it.
+fn Floor.fits_swapped(self, arm: Int, start: Place, end: Place) -> Bool {
+  (before, after) = (@network.previous(arm), @network.next(arm))
+  @fits(before, @start(before), start)
+    and @fits(after, start, @end(after))
+    and sees(@hearts[@network.cell_across(after)], start, end)
+}

@@ -1,0 +1,41 @@
+import random
+import ./helpers { brick_floor, tiles_the_lake }
+
+test "a floor whose cracks cross is refused" {
+  floor = brick_floor()
+  var places = floor.places
+  places.swap(0, 1)
+  expect tiles_the_lake(floor)
+  expect Floor.of(floor.network, places, floor.marks) is none
+}
+
+test "a junction follows a small push, and takes one stride for a large one" {
+  var floor = brick_floor()
+  floor.drift([vec2(3.0 / 1024.0, 5.0)])
+  expect floor.places[0] == Place { x: 3, y: 16 }
+}
+
+test "no pushing can fold a cell over" (seed: u8) {
+  var floor = brick_floor(), rng = random.new(seed)
+  pushes = floor.places.map(_ => vec2(rng.normal(), rng.normal()))
+  for _ in 0..400 { floor.drift(pushes) }
+  expect tiles_the_lake(floor)
+}
+
+test "a crack can be swapped only once it's very short" {
+  var floor = brick_floor()
+  arm = floor.network.previous(2)
+  var pushes = floor.places.map(_ => vec2(0.0, 0.0))
+  pushes[floor.network.start(arm)] = floor.span(arm)
+  while floor.span(arm).length() >= 0.06 {
+    expect not floor.swap(arm, 1.0)
+    before = floor.start(arm)
+    floor.drift(pushes)
+    expect floor.start(arm) != before
+  }
+
+  behind = floor.network.cell_behind(arm)
+  expect floor.swap(arm, 1.0)
+  expect floor.network.cell_across(arm) == behind
+  expect tiles_the_lake(floor)
+}
