@@ -5,6 +5,7 @@
 import vectors { vec2 }
 import ./lake { Place, Span }
 import ./network { Network, twin }
+import ./surgery
 
 // How far a junction can drift in a tick, and how far it can shift in a swap, in grains.
 pub const drift_stride = 16
@@ -12,6 +13,9 @@ pub const swap_stride = 48
 
 // Only a crack that's shorter than this can be swapped.
 pub const swap_length = 0.06
+
+// A crack can only heal if the cracks at its ends are this close to running straight past them.
+const healing_slack = 0.06
 
 // The times at which a crack reached the start of an arm, and was last swapped, in seconds.
 pub data Mark { opened_at: F64, swapped_at: F64 = -1000.0 }
@@ -27,8 +31,7 @@ pub type Floor {
 // It's none if the places would fold a cell over.
 pub fn Floor.of(take network: Network, take places: List<Place>, take marks: List<Mark>) -> Floor? {
   hearts = List.filled_by(network.cell_limit(), cell => {
-    corners = network.ring(cell).map(side => places[network.start(side)])
-    corners[0].plus(balance_point(corners.map(corner => corners[0].to(corner))))
+    balance_point(network.ring(cell).map(side => places[network.start(side)]))
   })
 
   floor = Floor { network, places, hearts, marks }
@@ -45,6 +48,10 @@ pub fn Floor.span(self, arm: Int) -> Span { @start(arm).to(@end(arm)) }
 // How long the whole of a crack has been open. It's negative while the crack is still on its way.
 pub fn Floor.age(self, arm: Int, now: F64) -> F64 {
   now - max(@marks[arm].opened_at, @marks[twin(arm)].opened_at)
+}
+
+pub fn Floor.area(self, cell: Int) -> F64 {
+  @network.ring(cell).sum(side => @hearts[cell].to(@start(side)).cross(@span(side))) / 2.0
 }
 
 // Whether every cell's heart can see all of its sides.
@@ -71,15 +78,15 @@ fn sees(heart: Place, start: Place, end: Place) -> Bool {
 }
 
 // The point on which a tile with these corners would balance.
-fn balance_point(corners: [Span]) -> Span {
+fn balance_point(corners: [Place]) -> Place {
   var weight = 0.0, moment = vec2(0.0, 0.0)
-  for k, corner in corners {
-    next = corners[(k + 1) % corners.size]
-    weight += corner.cross(next)
-    moment += (corner + next) * corner.cross(next)
+  for k in 2..corners.size {
+    (from, to) = (corners[0].to(corners[k - 1]), corners[0].to(corners[k]))
+    weight += from.cross(to)
+    moment += (from + to) * from.cross(to)
   }
 
-  if weight > 0.0 { moment / (3.0 * weight) } else { corners[0] }
+  if weight > 0.0 { corners[0].plus(moment / (3.0 * weight)) } else { corners[0] }
 }
 
 // ## Moving
@@ -148,4 +155,100 @@ fn Floor.fits_swapped(self, arm: Int, start: Place, end: Place) -> Bool {
   @fits(before, @start(before), start)
     and @fits(after, start, @end(after))
     and sees(@hearts[@network.cell_across(after)], start, end)
+}
+
+// ## Splitting and healing
+
+// Where a new crack meets a side, as a share of the way along it, and when it gets there.
+pub data Landing { side: Int, share: F64, time: F64 }
+
+// One corner of a cell, with the marks of the sides that arrive at it and leave it.
+type Corner { place: Place, arriving: Mark, leaving: Mark }
+
+// When the crack reached a point that's this share of the way along it.
+pub fn Floor.opened_at(self, arm: Int, share: F64) -> F64 {
+  @marks[arm].opened_at * (1.0 - share) + @marks[twin(arm)].opened_at * share
+}
+
+// Runs a crack across a cell, from one of its sides to another. It returns the crack's arm, which
+// has the old cell on its right.
+pub fn Floor.split(edit self, from: Landing, to: Landing) -> Int? {
+  old_corners = @corners_from(@network.next(from.side))
+  cut_off = try @network.ring_from(from.side).find(to.side)
+  if cut_off == 0 { return none }
+  (start, end) = (@corner_at(from), @corner_at(to))
+  kept = [start, end.reversed()] + old_corners[cut_off..]
+  added = [end, start.reversed()] + old_corners[..cut_off]
+  (kept_heart, added_heart) = (try heart_of(kept), try heart_of(added))
+
+  arm = try surgery.split(edit @network, from.side, to.side)
+  @places.grow_by(@network.junction_limit() - @places.size, start.place)
+  @hearts.grow_by(@network.cell_limit() - @hearts.size, added_heart)
+  @marks.grow_by(@network.arm_limit() - @marks.size, start.leaving)
+  @lay_out(arm, kept, kept_heart)
+  @lay_out(twin(arm), added, added_heart)
+  arm
+}
+
+// The way from an arm's start to where the other two cracks there would run straight.
+pub fn Floor.way_to_straight(self, arm: Int) -> Span {
+  left = @span(@network.turn(arm))
+  chord = @span(@network.turn(@network.turn(arm))) - left
+  left + chord * (-left.dot(chord) / max(chord.length_squared(), 1e-9)).clamp(0.1, 0.9)
+}
+
+// Closes a crack, if its ends can go without a jump. The cell on the arm's left takes in the other.
+pub fn Floor.heal(edit self, arm: Int) -> Bool {
+  claim identical(@places, old @places)
+
+  bend = max(@way_to_straight(arm).length(), @way_to_straight(twin(arm)).length())
+  if bend > healing_slack or not surgery.can_merge(@network, arm) { return false }
+  corners = @corners_from(arm)[2..] + @corners_from(twin(arm))[2..]
+  heart = heart_of(corners) else return false
+
+  (keeper, first_junction) = (@network.cell_across(arm), @network.end(@network.next(arm)))
+  surgery.merge(edit @network, arm)
+  first = @network.ring(keeper).first_where(side => @network.start(side) == first_junction)
+  @lay_out(first else panic("a merge lost a corner"), corners, heart)
+  true
+}
+
+fn Floor.corners_from(self, first: Int) -> List<Corner> {
+  @network.ring_from(first).map(side => Corner {
+    place: @start(side),
+    arriving: @marks[twin(@network.previous(side))],
+    leaving: @marks[side],
+  })
+}
+
+// The corner at which an old side arrives and the new crack leaves.
+fn Floor.corner_at(self, landing: Landing) -> Corner {
+  Corner {
+    place: @start(landing.side).plus(@span(landing.side) * landing.share),
+    arriving: Mark { opened_at: @opened_at(landing.side, landing.share) },
+    leaving: Mark { opened_at: landing.time },
+  }
+}
+
+fn Corner.reversed(self) -> Corner {
+  Corner { place: @place, arriving: @leaving, leaving: @arriving }
+}
+
+fn heart_of(corners: [Corner]) -> Place? {
+  heart = balance_point(corners.map(corner => corner.place))
+  for k, corner in corners {
+    if not sees(heart, corner.place, corners[(k + 1) % corners.size].place) { return none }
+  }
+
+  heart
+}
+
+// Surgery renumbers the arms round a cell, so this puts their marks back.
+fn Floor.lay_out(edit self, first: Int, corners: [Corner], heart: Place) {
+  @hearts[@network.cell(first)] = heart
+  for k, side in @network.ring_from(first) {
+    @places[@network.start(side)] = corners[k].place
+    @marks[side] = corners[k].leaving
+    @marks[twin(@network.previous(side))] = corners[k].arriving
+  }
 }

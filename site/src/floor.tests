@@ -39,3 +39,28 @@ test "a crack can be swapped only once it's very short" {
   expect floor.network.cell_across(arm) == behind
   expect tiles_the_lake(floor)
 }
+
+test "a split starts and ends on old cracks, moves no junction, and is undone by healing" {
+  var floor = brick_floor()
+  ring = floor.network.ring_from(2)
+  far_side = ring.first_where(side => floor.span(side).y < 0.0) else panic("no far side")
+  from = Landing { side: 2, share: 0.25, time: 3.0 }
+  arm = floor.split(from, Landing { side: far_side, share: 0.5, time: 4.0 }) else panic("refused")
+
+  expect floor.start(arm) == Place { x: floor.places[2].x, y: 2048 }
+  expect floor.end(arm) == Place { x: 0, y: 4096 }
+  expect floor.places[..30] == brick_floor().places
+  expect floor.opened_at(arm, 0.25) == 3.25
+  expect floor.network.cracks().count(crack => floor.age(crack, 10.0) < 10.0) == 1
+  expect tiles_the_lake(floor)
+
+  expect floor.heal(each(arm, twin(arm)))
+  expect floor.network.cracks().all(crack => floor.age(crack, 10.0) == 10.0)
+  expect floor.network.census.cells() == 15
+  expect tiles_the_lake(floor)
+}
+
+test "a crack won't heal while that would make others jump" {
+  var floor = brick_floor()
+  expect not floor.heal(floor.network.previous(2))
+}

@@ -35,14 +35,8 @@ pub fn brick_floor() -> Floor {
   Floor.of(wall.network, places, marks) else panic("not a floor")
 }
 
-pub fn area(floor: Floor, cell: Int) -> F64 {
-  if not floor.network.has_cell(cell) { return 0.0 }
-  origin = floor.hearts[cell]
-  floor.network.ring(cell).sum(side => origin.to(floor.start(side)).cross(floor.span(side))) / 2.0
-}
-
 // No cell is folded, and together they cover the lake exactly once. Grains make the sum exact.
 pub fn tiles_the_lake(floor: Floor) -> Bool {
-  total = List.filled_by(floor.network.cell_limit(), cell => area(floor, cell)).sum()
+  total = floor.network.cells().sum(cell => floor.area(cell))
   has_whole_rings(floor.network) and floor.is_flat() and total == F64(lake.width * lake.height)
 }

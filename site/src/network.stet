@@ -160,6 +160,15 @@ pub fn Network.ring_from(self, first: Int) -> List<Int> {
 
 pub fn Network.ring(self, cell: Int) -> List<Int> { @ring_from(@side_of[cell]) }
 
+pub fn Network.cells(self) -> List<Int> {
+  List.filled_by(@cell_limit(), cell => cell).filter(cell => @has_cell(cell))
+}
+
+// One arm of each crack.
+pub fn Network.cracks(self) -> List<Int> {
+  List.filled_by(@arms.size / 2, crack => 2 * crack).filter(arm => @has_arm(arm))
+}
+
 // ## The three moves
 
 // Turns a crack a quarter turn, so that it parts the two cells that were at its ends.
