@@ -40,3 +40,15 @@ pub fn tiles_the_lake(floor: Floor) -> Bool {
   total = floor.network.cells().sum(cell => floor.area(cell))
   has_whole_rings(floor.network) and floor.is_flat() and total == F64(lake.width * lake.height)
 }
+
+// The share of junctions that are like a T, where two of the cracks run nearly straight through.
+pub fn square_share(floor: Floor) -> F64 {
+  var straight = 0
+  for arm in 0..floor.network.arm_limit() {
+    if not floor.network.has_arm(arm) { continue }
+    (one, other) = (floor.span(arm), floor.span(floor.network.turn(arm)))
+    if one.normalize_or_zero().dot(other.normalize_or_zero()) < -0.93 { straight += 1 }
+  }
+
+  F64(straight) / F64(2 * floor.network.census.cells())
+}

@@ -1,0 +1,91 @@
+// The first cracks. They're all planned from the seed at once, and each is given its time to open.
+import math { tau }
+import random { Rng }
+import vectors { vec2 }
+import ./bricks
+import ./cracking { Manner }
+import ./floor { Floor, Mark }
+import ./lake { Place, Span }
+
+// Rows of different lengths can't make a perfect honeycomb, which the network would refuse.
+const bricks_in_rows = [4, 5, 6]
+
+const largest_plate = 1.55
+const paces_a_second = 9.0
+
+// The longest cracks are already on their way when the world begins.
+const head_start = 1.2
+
+pub fn first_cracks(edit rng: Rng) -> Floor {
+  var floor = great_plates(edit rng)
+  for _ in 0..16 {
+    for cell in floor.network.cells() {
+      area = floor.area(cell)
+      if area <= largest_plate { continue }
+      manner = Manner { wander: 0.7, tries: 3, speed: 1.0 + area.sqrt() * 1.6, pause: 0.7 }
+      _ = cracking.crack(edit floor, cell, manner, -head_start, edit rng)
+    }
+  }
+
+  bent(floor, edit rng)
+}
+
+// A few huge plates, whose cracks spread out from somewhere near the middle.
+fn great_plates(edit rng: Rng) -> Floor {
+  rows = bricks_in_rows.map(count => uprights(count, edit rng))
+  wall = bricks.wall(rows) else panic("the rows don't make a wall")
+  row_height = F64(lake.height) / F64(rows.size)
+  places = wall.joints.map(
+    joint => Place.at(vec2(lake.to_paces(joint.x), (F64(joint.line) + 0.3) * row_height))
+  )
+
+  middle = Place.at(vec2(F64(lake.width), F64(lake.height)) / 2.0)
+  var times = places.map(_ => 1000.0)
+  first = places.min_by(place => middle.to(place).length()) else panic("no junctions")
+  times[places.find(first) else panic("no junctions")] = -head_start
+  for _ in places {
+    for arm in 0..wall.network.arm_limit() {
+      (start, end) = (wall.network.start(arm), wall.network.end(arm))
+      times[end] =
+        min(times[end], times[start] + places[start].to(places[end]).length() / paces_a_second)
+    }
+  }
+
+  marks = List.filled_by(wall.network.arm_limit(), arm => Mark {
+    opened_at: times[wall.network.start(arm)],
+  })
+
+  Floor.of(wall.network, places, marks) else panic("the plates overlap")
+}
+
+// Where a row's upright cracks are, in grains. Each row has a remainder of its own, so that two
+// rows never put one in the same place.
+fn uprights(count: Int, edit rng: Rng) -> List<Int> {
+  slots = lake.width / count
+  List.filled_by(
+    count,
+    k => (k * slots + rng.below(slots / 2) + count - 4) * lake.grains_per_pace + count * 150,
+  )
+}
+
+// Bends the whole pattern, so that the long cracks meander. A bend that would fold a cell is eased.
+fn bent(take floor: Floor, edit rng: Rng) -> Floor {
+  phases = List.filled_by(4, _ => rng.float() * tau)
+  for strength in [1.0, 0.8, 0.6, 0.4, 0.2] {
+    places = floor.places.map(place => Place.at(meander(place.in_paces(), phases, strength)))
+    if Floor.of(copy floor.network, places, copy floor.marks) is some(curved) { return curved }
+  }
+
+  floor
+}
+
+// Each line slides the lake along one axis, which changes no cell's area.
+fn meander(at: Span, phases: [F64], strength: F64) -> Span {
+  (across, down) = (tau / F64(lake.width), tau / F64(lake.height))
+  var x = at.x, y = at.y
+  y += (x * across * 2.0 + phases[0]).sin() * 1.7 * strength
+  x += (y * down + phases[1]).sin() * 1.7 * strength
+  y += (x * across * 7.0 + phases[2]).sin() * 0.22 * strength
+  x += (y * down * 4.0 + phases[3]).sin() * 0.22 * strength
+  vec2(x, y)
+}

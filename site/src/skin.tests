@@ -1,0 +1,22 @@
+import ./helpers { square_share, tiles_the_lake }
+
+fn skin_of(seed: Int) -> Floor {
+  var rng = random.new(seed)
+  first_cracks(edit rng)
+}
+
+test "the first cracks depend on the seed, and on nothing else" {
+  expect skin_of(7) == skin_of(7)
+  expect skin_of(7).places != skin_of(8).places
+}
+
+test "any seed gives a whole, untidy floor with square junctions" (seed: u32) {
+  set_time_limit(2m)
+  floor = skin_of(seed)
+  census = floor.network.census
+  expect tiles_the_lake(floor)
+  expect 950 < census.cells() < 1250
+  expect census.hexagons() * 100 < census.cells() * 40
+  expect square_share(floor) > 0.9
+  expect floor.marks.all(mark => mark.opened_at < 15.0)
+}
