@@ -1,0 +1,106 @@
+// How each layer makes the cracks above it a little fairer.
+//
+// Every crack pulls on its two junctions, which eases a T into a Y. Every cell pushes on its sides
+// until it has a fair share of the floor, except for slivers, which give way.
+import vectors { vec2 }
+import ./floor { Floor, swap_length }
+import ./lake { Span }
+import ./network { twin }
+import ./wandering
+
+// How far a junction goes in a tick, in paces, under the full pull of one crack.
+const mobility = 0.04
+
+// A new crack is slack, and takes this long to pull its weight.
+const seconds_to_grip = 22.0
+const seconds_before_swapping = 6.0
+
+const stiffness = 2.0
+const sliver_area = 0.55
+
+// The ends of the `healing` cracks ignore all that, and make straight for where they can go unseen.
+pub fn ease(edit floor: Floor, areas: [F64], healing: [Int], now: F64) {
+  var pushes = pushes_on(floor, areas.map(pressure), now)
+  for crack in healing {
+    for arm in [crack, twin(crack)] {
+      pushes[floor.network.start(arm)] = floor.way_to_straight(arm)
+    }
+  }
+
+  short = floor.network.cracks().filter(arm => floor.span(arm).length() < swap_length)
+  lengths = short.map(arm => floor.span(arm).length())
+  floor.drift(pushes)
+  for k, arm in short {
+    if not floor.network.has_arm(arm) or floor.age(arm, now) < seconds_before_swapping { continue }
+    if floor.span(arm).length() <= lengths[k] { give_way(edit floor, arm, now) }
+  }
+}
+
+fn pushes_on(floor: Floor, pressures: [F64], now: F64) -> List<Span> {
+  var pushes = List.filled(floor.places.size, vec2(0.0, 0.0))
+  for crack, urge in wandering.urges(floor, now) {
+    arm = 2 * crack
+    if not floor.network.has_arm(arm) { continue }
+    span = floor.span(arm)
+    strength = grip(floor.age(arm, now)) * mobility
+    pull = span * (strength * (1.0 + urge) / max(span.length(), swap_length))
+    imbalance = pressures[floor.network.cell_across(arm)] - pressures[floor.network.cell(arm)]
+    shove = span.perpendicular() * (strength * imbalance / 2.0)
+    pushes[floor.network.start(arm)] += shove + pull
+    pushes[floor.network.end(arm)] += shove - pull
+  }
+
+  pushes
+}
+
+// A crack that has shrunk away swaps, or takes its triangle with it.
+fn give_way(edit floor: Floor, arm: Int, now: F64) {
+  for side in [arm, twin(arm)] {
+    if floor.network.sides(floor.network.cell(side)) > 3 { continue }
+    for edge in floor.network.ring_from(side) {
+      if floor.heal(edge) { return }
+    }
+  }
+
+  if now - floor.marks[arm].swapped_at > 0.5 { _ = floor.swap(arm, now) }
+}
+
+fn grip(age: F64) -> F64 {
+  share = (age / seconds_to_grip).clamp(0.0, 1.0)
+  share * share * share
+}
+
+// Moves each heart to the middle of its cell, and returns each cell's area.
+pub fn center_cells(edit floor: Floor) -> List<F64> {
+  var areas = List.filled(floor.network.cell_limit(), 0.0)
+  for cell in 0..areas.size {
+    if not floor.network.has_cell(cell) { continue }
+    (area, to_middle) = weigh(floor, cell)
+    if to_middle.length_squared() > area * 0.001 { floor.move_heart(cell, to_middle) }
+    areas[cell] = area
+  }
+
+  areas
+}
+
+// A cell's area, and the way from its heart to its middle.
+fn weigh(floor: Floor, cell: Int) -> (F64, Span) {
+  var side = floor.network.first_side(cell), area = 0.0, moment = vec2(0.0, 0.0)
+  var from = floor.hearts[cell].to(floor.start(side))
+  for _ in 0..floor.network.sides(cell) {
+    side = floor.network.next(side)
+    to = floor.hearts[cell].to(floor.start(side))
+    wedge = from.cross(to) / 2.0
+    area += wedge
+    moment += (from + to) * wedge
+    from = to
+  }
+
+  (area, moment / (3.0 * area))
+}
+
+// Below a sliver's size, a cell pushes back less the more it's squeezed.
+fn pressure(area: F64) -> F64 {
+  if area >= sliver_area { return stiffness * max(1.0 - area, -0.6) }
+  stiffness * (1.0 - sliver_area) * (1.5 * area / sliver_area - 0.5)
+}
