@@ -16,7 +16,8 @@ const seconds_to_grip = 22.0
 const seconds_before_swapping = 6.0
 
 const stiffness = 2.0
-const sliver_area = 0.55
+const sliver_area = 0.62
+const speck_area = 0.02
 
 // The ends of the `healing` cracks ignore all that, and make straight for where they can go unseen.
 pub fn ease(edit floor: Floor, areas: [F64], healing: [Int], now: F64) {
@@ -53,10 +54,11 @@ fn pushes_on(floor: Floor, pressures: [F64], now: F64) -> List<Span> {
   pushes
 }
 
-// A crack that has shrunk away swaps, or takes its triangle with it.
+// A crack that has shrunk away swaps, unless it's a side of a triangle or a speck, which then goes.
 fn give_way(edit floor: Floor, arm: Int, now: F64) {
   for side in [arm, twin(arm)] {
-    if floor.network.sides(floor.network.cell(side)) > 3 { continue }
+    cell = floor.network.cell(side)
+    if floor.network.sides(cell) > 3 and floor.area(cell) > speck_area { continue }
     for edge in floor.network.ring_from(side) {
       if floor.heal(edge) { return }
     }
@@ -102,5 +104,5 @@ fn weigh(floor: Floor, cell: Int) -> (F64, Span) {
 // Below a sliver's size, a cell pushes back less the more it's squeezed.
 fn pressure(area: F64) -> F64 {
   if area >= sliver_area { return stiffness * max(1.0 - area, -0.6) }
-  stiffness * (1.0 - sliver_area) * (1.5 * area / sliver_area - 0.5)
+  stiffness * (1.0 - sliver_area) * (3.0 * area / sliver_area - 2.0)
 }

@@ -176,7 +176,7 @@ pub fn Floor.split(edit self, from: Landing, to: Landing) -> Int? {
   old_corners = @corners_from(@network.next(from.side))
   cut_off = try @network.ring_from(from.side).find(to.side)
   if cut_off == 0 { return none }
-  (start, end) = (@corner_at(from), @corner_at(to))
+  (start, end) = (try @corner_at(from), try @corner_at(to))
   kept = [start, end.reversed()] + old_corners[cut_off..]
   added = [end, start.reversed()] + old_corners[..cut_off]
   (kept_heart, added_heart) = (try heart_of(kept), try heart_of(added))
@@ -190,6 +190,12 @@ pub fn Floor.split(edit self, from: Landing, to: Landing) -> Int? {
   arm
 }
 
+// Makes a crack as good as new, and so as slack.
+pub fn Floor.soften(edit self, arm: Int, now: F64) {
+  @marks[arm].opened_at = now
+  @marks[twin(arm)].opened_at = now
+}
+
 // The way from an arm's start to where the other two cracks there would run straight.
 pub fn Floor.way_to_straight(self, arm: Int) -> Span {
   left = @span(@network.turn(arm))
@@ -201,8 +207,8 @@ pub fn Floor.way_to_straight(self, arm: Int) -> Span {
 pub fn Floor.heal(edit self, arm: Int) -> Bool {
   claim identical(@places, old @places)
 
-  bend = max(@way_to_straight(arm).length(), @way_to_straight(twin(arm)).length())
-  if bend > healing_slack or not surgery.can_merge(@network, arm) { return false }
+  if not @can_lose_start(arm) or not @can_lose_start(twin(arm)) { return false }
+  if not surgery.can_merge(@network, arm) { return false }
   corners = @corners_from(arm)[2..] + @corners_from(twin(arm))[2..]
   heart = heart_of(corners) else return false
 
@@ -211,6 +217,13 @@ pub fn Floor.heal(edit self, arm: Int) -> Bool {
   first = @network.ring(keeper).first_where(side => @network.start(side) == first_junction)
   @lay_out(first else panic("a merge lost a corner"), corners, heart)
   true
+}
+
+// Whether the two other cracks at an arm's start could be made into one.
+fn Floor.can_lose_start(self, arm: Int) -> Bool {
+  left = @network.turn(arm)
+  @way_to_straight(arm).length() <= healing_slack
+    and sees(@hearts[@network.cell_behind(arm)], @end(left), @end(@network.turn(left)))
 }
 
 fn Floor.corners_from(self, first: Int) -> List<Corner> {
@@ -222,10 +235,13 @@ fn Floor.corners_from(self, first: Int) -> List<Corner> {
 }
 
 // The corner at which an old side arrives and the new crack leaves.
-fn Floor.corner_at(self, landing: Landing) -> Corner {
+fn Floor.corner_at(self, landing: Landing) -> Corner? {
+  side = landing.side
+  place = @start(side).plus(@span(side) * landing.share)
+  if not @fits(side, @start(side), place) or not @fits(side, place, @end(side)) { return none }
   Corner {
-    place: @start(landing.side).plus(@span(landing.side) * landing.share),
-    arriving: Mark { opened_at: @opened_at(landing.side, landing.share) },
+    place,
+    arriving: Mark { opened_at: @opened_at(side, landing.share) },
     leaving: Mark { opened_at: landing.time },
   }
 }

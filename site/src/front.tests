@@ -1,0 +1,120 @@
+import vectors { vec2 }
+import ./helpers { tiles_the_lake }
+import ./lake { Place, Span }
+
+fn Front.run(edit self, seconds: Int) {
+  for _ in 0..seconds * ticks_a_second { @tick() }
+}
+
+fn settled() -> Front {
+  var front = Front(3)
+  front.run(45)
+  front
+}
+
+// The cells whose hearts are in a rectangle.
+fn Front.cells_in(self, low: Span, high: Span) -> List<Int> {
+  @floor.network.cells().filter(cell => {
+    at = @floor.hearts[cell].in_paces()
+    low.x < at.x < high.x and low.y < at.y < high.y
+  })
+}
+
+fn Front.percent_misfits(self, cells: [Int]) -> Int {
+  100 * cells.count(cell => @floor.network.sides(cell) != 6) / cells.size
+}
+
+test "heat melts a stripe into pools, which crack again as a mess, and are then tidied" {
+  set_time_limit(2m)
+  var front = settled()
+  (low, high) = (vec2(8.0, 11.0), vec2(36.0, 13.0))
+  before = front.cells_in(low, high).size
+  front.weather.heat(vec2(8.0, 12.0), vec2(36.0, 12.0))
+
+  front.run(4)
+  expect front.cells_in(low, high).size * 3 < before * 2
+  expect front.cells_in(vec2(0.0, 0.0), vec2(44.0, 9.0)).all(cell => front.floor.area(cell) < 1.6)
+  front.run(8)
+  expect front.cells_in(low, high).all(cell => front.floor.area(cell) < 1.7)
+  expect front.percent_misfits(front.cells_in(low, high)) > 45
+  front.run(60)
+  expect front.percent_misfits(front.cells_in(low, high)) < 30
+}
+
+test "rain shatters a patch into tiny tiles, most of which are then squeezed out" {
+  set_time_limit(2m)
+  var front = settled()
+  (low, high) = (vec2(20.0, 10.0), vec2(24.0, 14.0))
+  for k in 0..81 { front.weather.drip(low + vec2(F64(k % 9), F64(k / 9)) / 2.0) }
+
+  front.run(3)
+  expect front.cells_in(low, high).size > 80
+  expect front.cells_in(vec2(5.0, 10.0), vec2(9.0, 14.0)).size < 22
+  front.run(60)
+  expect front.cells_in(low, high).size < 26
+}
+
+test "a cell's glow follows its sides" {
+  set_time_limit(1m)
+  front = settled()
+  for sides in 5..=7 {
+    cells = front.floor.network.cells().filter(cell => front.floor.network.sides(cell) == sides)
+    mean = cells.sum(cell => front.glows[cell]) / F64(cells.size)
+    expect (mean - F64(sides - 6)).abs() < 0.2
+  }
+}
+
+// Heats or rains somewhere in a small part of the lake, so that the two keep running into each
+// other.
+fn Front.meddle(edit self, edit rng: Rng) {
+  at = vec2(rng.float(), rng.float()) * 9.0
+  if rng.chance(0.02) { @weather.heat(at, vec2(rng.float(), rng.float()) * 9.0) }
+  if rng.chance(0.5) { @weather.drip(at) }
+}
+
+fn distance_to_cracks(floor: Floor, place: Place) -> F64 {
+  distances = floor.network.cracks().map(arm => {
+    (start, span) = (place.to(floor.start(arm)), floor.span(arm))
+    (start + span * (-start.dot(span) / span.length_squared()).clamp(0.0, 1.0)).length()
+  })
+
+  distances.min() else panic("no cracks")
+}
+
+test "under any meddling the floor stays whole, no junction jumps, and new ones start on old cracks" {
+  set_time_limit(3m)
+  seed = each(1..=4)
+  var front = Front(seed), rng = random.new(seed)
+  for tick in 0..40 * ticks_a_second {
+    before = copy front.floor
+    if tick < 25 * ticks_a_second { front.meddle(edit rng) }
+    front.tick()
+    for junction, place in front.floor.places {
+      if not front.floor.network.has_junction(junction) { continue }
+      was_there = junction < before.places.size and before.network.has_junction(junction)
+      if was_there and before.places[junction].to(place).length() < 0.1 { continue }
+      expect distance_to_cracks(before, place) < 0.1
+    }
+
+    if tick % 10 == 0 { expect tiles_the_lake(front.floor) }
+  }
+}
+
+test "a flood stops at the most cells, and a lake that's all melted cracks again" {
+  set_time_limit(2m)
+  var front = Front(5)
+  front.run(8)
+  for k in 0..88 * 48 { front.weather.drip(vec2(F64(k % 88), F64(k / 88)) / 2.0) }
+  front.run(2)
+  expect front.floor.network.census.cells() == 2400
+
+  for _ in 0..20 {
+    for y in 0..=24 { front.weather.heat(vec2(0.0, F64(y)), vec2(44.0, F64(y))) }
+    front.run(1)
+  }
+
+  expect front.floor.network.census.cells() < 600
+  front.run(20)
+  expect front.floor.network.census.cells() > 900
+  expect tiles_the_lake(front.floor)
+}
