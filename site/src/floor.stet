@@ -185,6 +185,8 @@ pub fn Floor.split(edit self, from: Landing, to: Landing) -> Int? {
   @places.grow_by(@network.junction_limit() - @places.size, start.place)
   @hearts.grow_by(@network.cell_limit() - @hearts.size, added_heart)
   @marks.grow_by(@network.arm_limit() - @marks.size, start.leaving)
+  @places[@network.start(arm)] = start.place
+  @places[@network.end(arm)] = end.place
   @lay_out(arm, kept, kept_heart)
   @lay_out(twin(arm), added, added_heart)
   arm
@@ -263,7 +265,6 @@ fn heart_of(corners: [Corner]) -> Place? {
 fn Floor.lay_out(edit self, first: Int, corners: [Corner], heart: Place) {
   @hearts[@network.cell(first)] = heart
   for k, side in @network.ring_from(first) {
-    @places[@network.start(side)] = corners[k].place
     @marks[side] = corners[k].leaving
     @marks[twin(@network.previous(side))] = corners[k].arriving
   }

@@ -1,0 +1,152 @@
+// The floor as it was at one moment. Both views are drawn from layers, so they can't disagree.
+//
+// Hundreds are kept, so each is packed into lists of small numbers, and unpacked a tile at a time.
+import shading { Vec2, vec2 }
+import ./floor { Floor }
+import ./front { Front }
+import ./lake
+
+// One cell, in paces. `glow` is as in a Front.
+pub data Tile { cell: Int, heart: Vec2, glow: F32, sides: List<Side> }
+
+// The crack is open between two shares of the way along. Its warmth fades from 1 to 0 with age.
+pub data Side { from: Vec2, to: Vec2, open_from: F32, open_to: F32, warmth: F32 }
+
+// Tile k has the sides from `firsts[k]` up to `firsts[k + 1]`. Places are in grains, and a side's
+// is that of its start, measured from the tile's heart.
+type Tiles { cells: List<u16>, xs: List<u16>, ys: List<u16>, glows: List<i8>, firsts: List<u16> }
+
+type Sides {
+  xs: List<i16>,
+  ys: List<i16>,
+  open_from: List<u8>,
+  open_to: List<u8>,
+  warmths: List<u8>,
+}
+
+pub type Layer { pub readonly time: F64, tiles: Tiles, sides: Sides, temperatures: List<i8> }
+
+const seconds_of_warmth = 30.0
+const seconds_of_flash = 3.0
+
+pub fn Layer.of(front: Front) -> Layer {
+  cells = front.floor.network.cells()
+  Layer {
+    time: front.now(),
+    tiles: pack_tiles(front, cells),
+    sides: pack_sides(front.floor, cells, front.now()),
+    temperatures: front.weather.spots.map(pack_signed),
+  }
+}
+
+fn pack_tiles(front: Front, cells: [Int]) -> Tiles {
+  var firsts = List.filled(cells.size + 1, u16(0))
+  for k, cell in cells {
+    firsts[k + 1] = firsts[k] + u16(front.floor.network.sides(cell))
+  }
+
+  Tiles {
+    cells: cells.map(cell => u16(cell)),
+    xs: cells.map(cell => u16(front.floor.hearts[cell].x)),
+    ys: cells.map(cell => u16(front.floor.hearts[cell].y)),
+    glows: cells.map(cell => pack_signed(front.glows[cell])),
+    firsts,
+  }
+}
+
+fn pack_sides(floor: Floor, cells: [Int], now: F64) -> Sides {
+  // The census proves that there are six sides to a cell on average.
+  (offsets, shares) = (List.filled(6 * cells.size, i16(0)), List.filled(6 * cells.size, u8(0)))
+  var sides = Sides {
+    xs: offsets,
+    ys: offsets,
+    open_from: shares,
+    open_to: shares,
+    warmths: shares,
+  }
+
+  var k = 0
+  for cell in cells {
+    var side = floor.network.first_side(cell)
+    for _ in 0..floor.network.sides(cell) {
+      offset = floor.hearts[cell].to(floor.start(side))
+      (open_from, open_to) = open_part(floor, side, now)
+      sides.xs[k] = i16(lake.to_grains(offset.x, 32767))
+      sides.ys[k] = i16(lake.to_grains(offset.y, 32767))
+      sides.open_from[k] = pack_share(open_from)
+      sides.open_to[k] = pack_share(open_to)
+      sides.warmths[k] = pack_share(warmth(floor, side, now))
+      side = floor.network.next(side)
+      k += 1
+    }
+  }
+
+  sides
+}
+
+fn open_part(floor: Floor, side: Int, now: F64) -> (F64, F64) {
+  (start, end) = (floor.opened_at(side, 0.0), floor.opened_at(side, 1.0))
+  if start <= now and end <= now { return (0.0, 1.0) }
+  if start > now and end > now { return (0.0, 0.0) }
+  tip = (now - start) / (end - start)
+  if start <= now { (0.0, tip) } else { (tip, 1.0) }
+}
+
+fn warmth(floor: Floor, side: Int, now: F64) -> F64 {
+  flash = 1.0 - (now - floor.marks[side].swapped_at) / seconds_of_flash
+  max(flash, 1.0 - floor.age(side, now) / seconds_of_warmth)
+}
+
+fn pack_share(share: F64) -> u8 { u8((share * 255.0 + 0.5).to_int_clamped(0, 255)) }
+fn unpack_share(packed: u8) -> F32 { F32(packed) / 255 }
+
+fn pack_signed(amount: F64) -> i8 { i8((amount * 60.0).to_int_clamped(-120, 120)) }
+fn unpack_signed(packed: i8) -> F32 { F32(packed) / 60 }
+
+fn unpack_grains(grains: Int) -> F32 { F32(lake.to_paces(grains)) }
+
+// The tiles that have any part between two lines across the lake.
+pub fn Layer.tiles_between(self, top: F32, bottom: F32) -> List<Tile> {
+  var found = List<Tile>()
+  for k, y in @tiles.ys {
+    var highest = 0, lowest = 0
+    for side in Int(@tiles.firsts[k])..Int(@tiles.firsts[k + 1]) {
+      highest = min(highest, Int(@sides.ys[side]))
+      lowest = max(lowest, Int(@sides.ys[side]))
+    }
+
+    if unpack_grains(y + highest) <= bottom and unpack_grains(y + lowest) >= top {
+      found.push(@tile(k))
+    }
+  }
+
+  found
+}
+
+fn Layer.tile(self, k: Int) -> Tile {
+  heart = vec2(unpack_grains(@tiles.xs[k]), unpack_grains(@tiles.ys[k]))
+  first = Int(@tiles.firsts[k])
+  count = @tiles.firsts[k + 1] - first
+  sides = List.filled_by(count, n => Side {
+    from: heart + @offset(first + n),
+    to: heart + @offset(first + (n + 1) % count),
+    open_from: unpack_share(@sides.open_from[first + n]),
+    open_to: unpack_share(@sides.open_to[first + n]),
+    warmth: unpack_share(@sides.warmths[first + n]),
+  })
+
+  Tile { cell: @tiles.cells[k], heart, glow: unpack_signed(@tiles.glows[k]), sides }
+}
+
+fn Layer.offset(self, side: Int) -> Vec2 {
+  vec2(unpack_grains(@sides.xs[side]), unpack_grains(@sides.ys[side]))
+}
+
+// The spots are numbered as a Weather's are.
+pub fn Layer.temperature(self, spot: Int) -> F32 { unpack_signed(@temperatures[spot]) }
+
+pub fn Tile.warmth(self) -> F32 { @sides.sum(side => side.warmth) / F32(@sides.size) }
+
+pub fn Tile.is_outlined(self) -> Bool {
+  @sides.all(side => side.open_from == 0 and side.open_to == 1)
+}
