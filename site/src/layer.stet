@@ -56,13 +56,13 @@ fn pack_tiles(front: Front, cells: [Int]) -> Tiles {
 
 fn pack_sides(floor: Floor, cells: [Int], now: F64) -> Sides {
   // The census proves that there are six sides to a cell on average.
-  (offsets, shares) = (List.filled(6 * cells.size, i16(0)), List.filled(6 * cells.size, u8(0)))
+  count = 6 * cells.size
   var sides = Sides {
-    xs: offsets,
-    ys: offsets,
-    open_from: shares,
-    open_to: shares,
-    warmths: shares,
+    xs: List.filled(count, 0),
+    ys: List.filled(count, 0),
+    open_from: List.filled(count, 0),
+    open_to: List.filled(count, 0),
+    warmths: List.filled(count, 0),
   }
 
   var k = 0

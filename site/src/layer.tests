@@ -10,7 +10,7 @@ fn open_length(layer: Layer) -> F32 {
 }
 
 test "a layer has every cell, with each corner exactly where it was" {
-  front = front_after(300)
+  front = front_after(360)
   tiles = Layer.of(front).tiles_between(-9, 99)
   expect tiles.map(tile => tile.cell) == front.floor.network.cells()
   for tile in tiles {
@@ -28,7 +28,7 @@ test "the first cracks grow a little in each tick" {
   var front = Front(1)
   var length = open_length(Layer.of(front))
   expect length < 500
-  for _ in 0..240 {
+  for _ in 0..300 {
     front.tick()
     longer = open_length(Layer.of(front))
     expect length - 5 < longer < length + 100

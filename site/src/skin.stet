@@ -23,12 +23,15 @@ pub fn first_cracks(edit rng: Rng) -> Floor {
       area = floor.area(cell)
       if area <= largest_plate { continue }
       manner = Manner { wander: 0.7, tries: 3, speed: 1.0 + area.sqrt() * 1.6, pause: 0.7 }
-      _ = cracking.crack(edit floor, cell, manner, -head_start, edit rng)
+      _ = cracking.crack(edit floor, cell, manner, time_to_crack(area), edit rng)
     }
   }
 
   bent(floor, edit rng)
 }
+
+// Small plates hold out for longer, so the long cracks come first.
+fn time_to_crack(area: F64) -> F64 { 5.5 - 1.5 * area.ln() }
 
 // A few huge plates, whose cracks spread out from somewhere near the middle.
 fn great_plates(edit rng: Rng) -> Floor {
@@ -83,9 +86,9 @@ fn bent(take floor: Floor, edit rng: Rng) -> Floor {
 fn meander(at: Span, phases: [F64], strength: F64) -> Span {
   (across, down) = (tau / F64(lake.width), tau / F64(lake.height))
   var x = at.x, y = at.y
-  y += (x * across * 2.0 + phases[0]).sin() * 1.7 * strength
-  x += (y * down + phases[1]).sin() * 1.7 * strength
-  y += (x * across * 7.0 + phases[2]).sin() * 0.22 * strength
-  x += (y * down * 4.0 + phases[3]).sin() * 0.22 * strength
+  y += (x * across * 2.0 + phases[0]).sin() * 2.3 * strength
+  x += (y * down + phases[1]).sin() * 2.4 * strength
+  y += (x * across * 7.0 + phases[2]).sin() * 0.26 * strength
+  x += (y * down * 4.0 + phases[3]).sin() * 0.26 * strength
   vec2(x, y)
 }
