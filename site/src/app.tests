@@ -16,5 +16,7 @@ test "the lake begins red hot, and a dark skin forms on it" {
   tab.set_gpu_drawing(true)
   wait(200ms)
   later = List.filled_by(20, k => tab.color_at(css("canvas"), F64(k) * 30.0, 300.0).r)
-  expect at_first.sorted()[10] > 120 and later.sorted()[10] < 70
+
+  // About half of the later points are on a bright crack or beside one.
+  expect at_first.sorted()[5] > 100 and later.sorted()[5] < 70
 }

@@ -27,7 +27,7 @@ pub fn paint(canvas: HTMLCanvasElement, world: World, layout: Layout) {
   near_glare = blurred(edit frame, scene, vec2(0.35, 0.35) / layout.camera.size)
   far_glare = blurred(edit frame, near_glare, vec2(1.8, 1.8) / layout.camera.size)
   frame.render_to_screen(black, (edit pass) => pass.fill(pixel => {
-    glare = near_glare.sample(pixel.uv) * 0.07 + far_glare.sample(pixel.uv) * 0.06
+    glare = near_glare.sample(pixel.uv) * 0.07 + far_glare.sample(pixel.uv) * 0.045
     (scene.sample(pixel.uv) + glare).rgb().map(film_curve)
   }))
 }
@@ -45,5 +45,5 @@ fn blurred(edit frame: Frame, picture: Texture, radius: Vec2) -> Texture {
   }))
 }
 
-// Lets bright light fade gently toward white.
-fn film_curve(light: F32) -> F32 { 1 - exp(-light * 1.15) }
+// Deepens the shadows, and lets bright light fade gently toward white.
+fn film_curve(light: F32) -> F32 { max(1 - exp(-light * 1.4), 0).pow(1.25) }

@@ -1,0 +1,37 @@
+import vectors { vec2 }
+import ./front { Front }
+import ./lake { Place }
+
+// Counts the cell's sides that are straight above the place, which is odd if it's inside.
+fn is_inside(front: Front, cell: Int, place: Place) -> Bool {
+  above = front.floor.network.ring(cell).count(side => {
+    (from, to) = (place.to(front.floor.start(side)), place.to(front.floor.end(side)))
+    (from.x <= 0.0) != (to.x <= 0.0) and from.mix(to, from.x / (from.x - to.x)).y < 0.0
+  })
+
+  above % 2 == 1
+}
+
+test "the columns are the cells under the line, side by side, and their facets cover them" {
+  var front = Front(1)
+  for _ in 0..450 { front.tick() }
+  layer = Layer.of(front)
+  for line in 8..88 {
+    y = F32(line) / 4
+    row = columns(layer, y).sorted_by(column => (column.left.x, column.right.x))
+    expect (row.sum(column => column.right.x - column.left.x) - 44).abs() < 0.01
+    for k, column in row {
+      width = column.right.x - column.left.x
+      middle = Place.at(vec2(F64(column.left.x + width / 2), F64(y)))
+      expect width < 0.1 or is_inside(front, column.tile.cell, middle)
+      expect column.facets().sum(facet => facet.right - facet.left) > width - 0.001
+      expect column.left.is_open and column.right.is_open
+      if 2 < column.left.x < 42 { expect (row[k - 1].right.x - column.left.x).abs() < 0.001 }
+    }
+  }
+}
+
+test "at the surface, most joints haven't opened" {
+  row = columns(Layer.of(Front(1)), 12)
+  expect row.count(column => column.left.is_open) * 4 < row.size
+}
