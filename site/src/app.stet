@@ -4,7 +4,7 @@ import gpu
 import graphics
 import ./front { ticks_a_second }
 import ./layout { Layout }
-import ./painter
+import ./painter { Painter, Viewpoint }
 import ./world { World }
 
 // A slow or hidden tab lets the lake fall behind, and doesn't try to catch up.
@@ -30,6 +30,7 @@ task play {
   run while @has_gpu == true and @screen is some(canvas)
 
   var world = World(1)
+  var painter = Painter(world)
   var last_frame = await Window.next_frame(), ticks_due = 0.25
   loop {
     now = await Window.next_frame()
@@ -41,7 +42,8 @@ task play {
     }
 
     graphics.resize_to_display(canvas)
-    painter.paint(canvas, world, Layout(F32(canvas.width) / F32(max(canvas.height, 1))))
+    layout = Layout(F32(canvas.width) / F32(max(canvas.height, 1)))
+    painter.paint(canvas, world, Viewpoint { layout, line: layout.line_at(0.42) })
   }
 }
 

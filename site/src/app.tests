@@ -1,22 +1,63 @@
-import test_tabs { css, open_blank_tab, wait }
+import shading { Vec2, vec2 }
+import test_tabs { BrowserTab, TestColor, css, open_blank_tab, wait }
+import ./cliff_art
+import ./cut
+import ./layout { layers_per_pace }
 
 with test_tabs
 
-test "the lake begins red hot, and a dark skin forms on it" {
-  set_time_limit(3m)
+const window: Vec2 = vec2(800, 500)
+
+// At this rate each frame is three ticks, and the first has none.
+fn open_lake() -> BrowserTab {
   tab = open_blank_tab()
   tab.add_gpu()
-  tab.resize(640, 400)
+  tab.resize(800, 500)
   tab.set_frame_rate(10)
   tab.visit("/")
-  wait(200ms)
-  at_first = List.filled_by(20, k => tab.color_at(css("canvas"), F64(k) * 30.0, 300.0).r)
   tab.set_gpu_drawing(false)
-  wait(3s)
+  tab
+}
+
+// Drawing is slow in a test, so it's only turned on for a moment before the picture is read.
+fn draw(tab: BrowserTab) {
   tab.set_gpu_drawing(true)
   wait(200ms)
-  later = List.filled_by(20, k => tab.color_at(css("canvas"), F64(k) * 30.0, 300.0).r)
+  tab.set_gpu_drawing(false)
+}
+
+fn color_at(tab: BrowserTab, at: Vec2) -> TestColor {
+  pixel = (Layout(1.6).to_window(at) * window).to_f64()
+  tab.color_at(css("canvas"), pixel.x, pixel.y)
+}
+
+test "the lake begins red hot under the sky, and a dark skin forms on it" {
+  set_time_limit(3m)
+  tab = open_lake()
+  draw(tab)
+  at_first = List.filled_by(20, k => color_at(tab, vec2(3 + F32(k) * 2, 14)).r)
+  sky = color_at(tab, vec2(22, -4))
+  wait(3s)
+  draw(tab)
+  later = List.filled_by(20, k => color_at(tab, vec2(3 + F32(k) * 2, 14)).r)
 
   // About half of the later points are on a bright crack or beside one.
   expect at_first.sorted()[5] > 100 and later.sorted()[5] < 70
+  expect sky.b > sky.r and sky.b > 25
+}
+
+test "the cliff rises as layers are laid, with a joint over each crack that the cut crosses" {
+  set_time_limit(3m)
+  tab = open_lake()
+  wait(12s)
+  draw(tab)
+
+  var twin = World(1)
+  for _ in 0..363 { twin.tick() }
+  y = Layout(1.6).foot - cliff_art.seam - (F32(twin.depth()) - 15) / layers_per_pace
+  for column in cut.columns(twin.rock.layer(15), Layout(1.6).line_at(0.42)) {
+    if not (3 < column.left.x < 40) or column.right.x - column.left.x < 0.8 { continue }
+    expect color_at(tab, vec2(column.left.x + 0.4, y)).b > 35
+    if column.left.is_open { expect color_at(tab, vec2(column.left.x, y)).b < 35 }
+  }
 }

@@ -1,11 +1,12 @@
 // The shader for the floor.
-import shading { Rgb, Rgba, Vec2, exp, mix, noise, rgb, saturate, smoothstep, vec2 }
-import ./layout { Layout, lake_size }
-import ./look { clouds, incandescence }
+import shading { Rgb, Rgba, Vec2, exp, fract, mix, noise, rgb, saturate, smoothstep, vec2 }
+import ./layout { lake_size }
+import ./look { Scene, clouds, incandescence }
 import ./maps { Maps, crack_reach }
 
-// The light from a point of the floor. `blur` is the size of a pixel, and `age` is the lake's.
-pub fn light_at(maps: Maps, at: Vec2, layout: Layout, blur: F32, age: F32, time: F32) -> Rgb {
+pub fn light_at(at: Vec2, maps: Maps, scene: Scene) -> Rgb {
+  Scene { layout, blur, time } = scene
+
   // Looking the maps up a little askew makes straight cracks ragged.
   askew = vec2(noise(at * 5), noise(at * 5 + 40)) - 0.5
   uv = layout.to_window(at + askew * 0.05)
@@ -16,12 +17,13 @@ pub fn light_at(maps: Maps, at: Vec2, layout: Layout, blur: F32, age: F32, time:
   distance = (1 - crack.r) * crack_reach
   bevel = (toward_sky.r - crack.r) * crack_reach / 0.035 * smoothstep(0.17, 0.05, distance)
   grain = clouds(at * 6)
-  solid = stone(tile, grain, bevel, air.g) + inner_fire(tile, grain, distance, time)
+  solid = stone(tile, grain, bevel, air.g) * (1 - 0.6 * saturate(tile.r.abs()))
+    + inner_fire(tile, grain, distance, time)
   warmth = crack.g / max(crack.r.powi(3), 0.001)
   cracked = with_crack(solid, at, distance, warmth * warmth, blur, time)
 
   // At first the whole lake is open lava, and its skin darkens in patches.
-  heat = max(air.r + (grain - 0.5) * 0.1, 0.72 - age * 0.14 - noise(at * 0.22) * 0.45)
+  heat = max(air.r + (grain - 0.5) * 0.1, 0.72 - time * 0.14 - noise(at * 0.22) * 0.45)
   if heat < 0.06 { return cracked }
   cracked * smoothstep(0.75, 0.35, air.r) + look.lava(at, (heat - 0.06) / 0.94, time)
 }
@@ -38,7 +40,7 @@ fn stone(tile: Rgba, grain: F32, bevel: F32, wetness: F32) -> Rgb {
 fn inner_fire(tile: Rgba, grain: F32, distance: F32, time: F32) -> Rgb {
   core = 1 - tile.a * tile.a
   flicker = 1 + 0.07 * (time * (2 + tile.g * 2) + tile.g * 60).sin()
-  shape = (0.25 + 0.45 * core + 0.25 * smoothstep(0, crack_reach, distance)) * (0.6 + grain * 0.8)
+  shape = (0.16 + 0.6 * core * core + 0.25 * smoothstep(0, 0.15, distance)) * (0.6 + grain * 0.8)
   look.ember(tile.r, shape * flicker * mix(1, 0.22, smoothstep(0.6, 1, tile.b)))
 }
 
@@ -53,4 +55,10 @@ fn with_crack(solid: Rgb, at: Vec2, distance: F32, warmth: F32, blur: F32, time:
   solid * (1 - gap * 0.9)
     + incandescence(heat) * thread
     + incandescence(heat * 0.6) * (spill * 0.16)
+}
+
+// The dashes that show where the rock is cut.
+pub fn cut_line(at: Vec2, line: F32, scene: Scene) -> Rgb {
+  dash = smoothstep(0.3, 0.25, (fract(at.x * 2) - 0.5).abs())
+  rgb(0.16, 0.22, 0.32) * (dash * smoothstep(0.015 + scene.blur, 0.005, (at.y - line).abs()))
 }

@@ -6,6 +6,9 @@ import ./lake
 // style.css has the same share, as --cliff.
 pub const cliff_share: F32 = 0.34
 
+// How tall the layers are drawn.
+pub const layers_per_pace: F32 = 16
+
 // The window never comes this near the lake's edges, where the floor wraps round.
 const margin: F32 = 2
 
@@ -28,7 +31,11 @@ pub fn Layout.new(aspect: F32) -> Layout {
 pub fn Layout.to_lake(self, uv: Vec2) -> Vec2 { @camera.top_left + uv * @camera.size }
 pub fn Layout.to_window(self, at: Vec2) -> Vec2 { (at - @camera.top_left) / @camera.size }
 
+pub fn Layout.cliff_height(self) -> F32 { @foot - @camera.top_left.y }
 pub fn Layout.bottom(self) -> F32 { @camera.top_left.y + @camera.size.y }
+
+// The y of a line that's this share of the way down the floor.
+pub fn Layout.line_at(self, share: F32) -> F32 { @foot + (@bottom() - @foot) * share }
 
 test "any window shows the middle of the lake, and keeps clear of its edges" {
   layout = Layout(each(0.3, 1.0, 1.6, 4.0))

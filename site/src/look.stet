@@ -1,8 +1,13 @@
 // The colors and textures that the floor and the cliff share.
 import shading { Rgb, Vec2, abs, noise, random, rgb, saturate, smoothstep, vec2 }
+import ./layout { Layout }
+
+// What every shader needs to know. `blur` is the size of a pixel in paces, and `time` is the age of
+// the lake in the layer that's shown.
+pub data Scene { layout: Layout, blur: F32, time: F32 }
 
 // Cold basalt, under the evening sky.
-pub const basalt: Rgb = rgb(0.008, 0.013, 0.03)
+pub const basalt: Rgb = rgb(0.014, 0.021, 0.042)
 
 // The light from hot rock, which goes from dull red to yellow as `heat` goes from 0 to 1.
 pub fn incandescence(heat: F32) -> Rgb {
@@ -15,7 +20,7 @@ pub fn incandescence(heat: F32) -> Rgb {
 pub fn ember(glow: F32, brightness: F32) -> Rgb {
   level = brightness * (saturate(abs(glow)) + 0.2 * smoothstep(1, 2, abs(glow)))
   gold = rgb(2.6, 0.35 + 0.85 * level, 0.07 * level * level)
-  crimson = rgb(1.7, 0.03 * level * level, 0.03 + 0.04 * level)
+  crimson = rgb(1.25, 0.028 * level * level, 0.025 + 0.025 * level)
   (if glow < 0 { gold } else { crimson }) * (level * level)
 }
 

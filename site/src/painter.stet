@@ -1,11 +1,14 @@
 // Puts a frame together.
 import browser
 import graphics { Frame, Texture }
-import shading { Rgb, Vec2, black, direction, exp, sqrt, transparent, vec2 }
+import shading { Vec2, black, direction, exp, transparent, vec2 }
+import ./cliff_art { Depths }
 import ./floor_art
-import ./maps { Shapes }
 import ./layer { Layer }
-import ./layout { Layout }
+import ./layout { Layout, layers_per_pace }
+import ./look { Scene }
+import ./maps { Maps, Shapes }
+import ./strata { Section, Strata }
 import ./world { World }
 
 const glare_samples = 24
@@ -13,22 +16,57 @@ const glare_samples = 24
 // Turning by this much each time spreads samples evenly round a point.
 const golden_angle: F32 = 2.4
 
-pub fn paint(canvas: HTMLCanvasElement, world: World, layout: Layout) {
+// What the viewer has chosen to see. `line` is the y along which the rock is cut.
+pub data Viewpoint { layout: Layout, line: F32 }
+
+// Keeps what's already on the GPU for one world.
+pub type Painter { strata: Strata, shapes: Shapes }
+
+pub fn Painter.new(world: World) -> Painter {
+  Painter { strata: Strata(), shapes: Shapes.of(Layer.of(world.front), Layout(1)) }
+}
+
+pub fn Painter.paint(edit self, canvas: HTMLCanvasElement, world: World, viewpoint: Viewpoint) {
+  (layout, line) = (viewpoint.layout, viewpoint.line)
+  @prepare_floor(world, viewpoint)
+  depths = @prepare_cliff(world, viewpoint)
+
   var frame = Frame.new(canvas)
-  layer = Layer.of(world.front)
-  maps = Shapes.of(layer, layout).draw(edit frame)
-  blur = layout.camera.size.y / F32(frame.height)
-  (age, time) = (F32(layer.time), F32(layer.time))
-  scene = frame.render_to_texture(frame.width, frame.height, transparent, (edit pass) => {
+  (maps, sheets) = (@shapes.draw(edit frame), @strata.draw(edit frame, layout))
+  scene = Scene { layout, blur: layout.camera.size.y / F32(frame.height), time: F32(@shapes.time) }
+  picture = frame.render_to_texture(frame.width, frame.height, transparent, (edit pass) => {
     pass.camera = layout.camera
-    pass.fill(pixel => floor_art.light_at(maps, pixel.position_2d(), layout, blur, age, time))
+    pass.fill(pixel => {
+      at = pixel.position_2d()
+      if at.y < layout.foot { return cliff_art.light_at(at, sheets, depths, scene) }
+      floor_art.light_at(at, maps, scene) + floor_art.cut_line(at, line, scene)
+    })
   })
 
-  near_glare = blurred(edit frame, scene, vec2(0.35, 0.35) / layout.camera.size)
-  far_glare = blurred(edit frame, near_glare, vec2(1.8, 1.8) / layout.camera.size)
+  develop(frame, picture, layout)
+}
+
+fn Painter.prepare_floor(edit self, world: World, viewpoint: Viewpoint) {
+  if @shapes.time == world.front.now() and @shapes.layout == viewpoint.layout { return }
+  @shapes = Shapes.of(Layer.of(world.front), viewpoint.layout)
+}
+
+fn Painter.prepare_cliff(edit self, world: World, viewpoint: Viewpoint) -> Depths {
+  (foot, deepest) = (world.depth(), world.rock.deepest())
+  in_view =
+    (viewpoint.layout.cliff_height() * layers_per_pace + 4).to_int_clamped(0, strata.rows - 1)
+  highest = max(world.rock.worn_away, deepest - in_view)
+  @strata.show(world.rock, Section { y: viewpoint.line, highest, deepest })
+  Depths { foot: F32(foot), highest: F32(highest), deepest: F32(deepest) }
+}
+
+// Adds the glare round bright things, and puts the picture on the screen.
+fn develop(take frame: Frame, picture: Texture, layout: Layout) {
+  near_glare = blurred(edit frame, picture, vec2(0.35, 0.35) / layout.camera.size)
+  far_glare = blurred(edit frame, near_glare, vec2(1.6, 1.6) / layout.camera.size)
   frame.render_to_screen(black, (edit pass) => pass.fill(pixel => {
-    glare = near_glare.sample(pixel.uv) * 0.07 + far_glare.sample(pixel.uv) * 0.045
-    (scene.sample(pixel.uv) + glare).rgb().map(film_curve)
+    glare = near_glare.sample(pixel.uv) * 0.09 + far_glare.sample(pixel.uv) * 0.07
+    (picture.sample(pixel.uv) + glare).rgb().map(film_curve)
   }))
 }
 
