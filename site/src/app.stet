@@ -4,6 +4,7 @@ import gpu
 import graphics
 import ./front { ticks_a_second }
 import ./layout { Layout }
+import ./meddling
 import ./painter { Painter, Viewpoint }
 import ./world { World }
 
@@ -36,13 +37,15 @@ task play {
     now = await Window.next_frame()
     ticks_due += min((now - last_frame) / 1000.0, longest_frame_seconds) * F64(ticks_a_second)
     last_frame = now
+    graphics.resize_to_display(canvas)
+    layout = Layout(F32(canvas.width) / F32(max(canvas.height, 1)))
+    meddling.apply_strokes(edit world, layout)
     while ticks_due >= 1.0 {
+      meddling.apply_hands(edit world, layout)
       world.tick()
       ticks_due -= 1.0
     }
 
-    graphics.resize_to_display(canvas)
-    layout = Layout(F32(canvas.width) / F32(max(canvas.height, 1)))
     painter.paint(canvas, world, Viewpoint { layout, line: layout.line_at(0.42) })
   }
 }
@@ -53,7 +56,16 @@ view Page() {
       role="img"
       aria-label="The cracked floor of a cooling lava lake"
       on.mount={@screen = element}
+      on.pointerdown={meddling.press(event)}
+      on.pointermove={meddling.drag(event)}
+      on.pointerup={meddling.lift(event)}
+      on.pointercancel={meddling.lift(event)}
+      on.contextmenu={event.prevent_default()}
     ></canvas>
+    <p>
+      <button on.click={meddling.choose(:heat)}>"Heat"</button>
+      <button on.click={meddling.choose(:rain)}>"Rain"</button>
+    </p>
     if @has_gpu == false { <p>"This page needs WebGPU."</p> }
   </main>
 }

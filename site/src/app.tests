@@ -61,3 +61,29 @@ test "the cliff rises as layers are laid, with a joint over each crack that the 
     if column.left.is_open { expect color_at(tab, vec2(column.left.x, y)).b < 35 }
   }
 }
+
+fn point_at(tab: BrowserTab, at: Vec2) {
+  pixel = (Layout(1.6).to_window(at) * window).to_f64()
+  tab.point_at(css("canvas"), pixel.x, pixel.y)
+}
+
+test "dragging melts a stripe, and a shower steams" {
+  set_time_limit(3m)
+  tab = open_lake()
+  wait(10s)
+  point_at(tab, vec2(6, 8))
+  tab.pointer_down()
+  point_at(tab, vec2(16, 16))
+  tab.pointer_up()
+  point_at(tab, vec2(6, 16))
+
+  tab.click("Rain")
+  point_at(tab, vec2(34, 5))
+  tab.pointer_down()
+  wait(1.5s)
+  draw(tab)
+  is_lava = [8, 11, 14].map(x => color_at(tab, vec2(F32(x), 3.2 + F32(x) * 0.8)).r > 220)
+  expect is_lava == [true, true, true]
+  expect [7, 9, 11].any(x => color_at(tab, vec2(F32(x), 16)).r < 150)
+  expect color_at(tab, vec2(34, 4.5)).b > color_at(tab, vec2(26, 4.5)).b + 40
+}

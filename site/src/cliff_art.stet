@@ -54,9 +54,9 @@ fn rock_face(form: Rgba, fire: Rgba, on_rock: Vec2, height: F32, scene: Scene) -
 
   bulge = smoothstep(0, 0.3, distance)
   stain = look.ember(fire.r, 0.75 + 0.2 * bulge - facing * 0.2) * mix(0.13, 0.05, fire.g)
-  scar = incandescence(max(fire.b, 0) * 0.5) + rgb(0.03, 0.16, 0.3) * max(-fire.b, 0)
+  scar = incandescence(max(fire.b, 0) * 0.4) + rgb(0.03, 0.16, 0.3) * max(-fire.b, 0)
   joint = smoothstep(0.045 + scene.blur * 0.5, 0.012, distance)
-  ((stone * (1 - 0.7 * saturate(fire.r.abs())) + stain + scar) * texture).mix(
+  ((stone * (1 - 0.8 * saturate(fire.r.abs() + fire.b)) + stain + scar) * texture).mix(
     incandescence(0.62 * exp(-height * 0.9)),
     joint,
   )

@@ -11,8 +11,8 @@ import ./wandering
 // How far a junction goes in a tick, in paces, under the full pull of one crack.
 const mobility = 0.04
 
-// A new crack is slack, and takes this long to pull its weight.
-const seconds_to_grip = 22.0
+// A new crack holds its junctions still, and lets go slowly. So a scribble keeps its shape a while.
+const seconds_to_loosen = 20.0
 const seconds_before_swapping = 6.0
 
 const stiffness = 2.0
@@ -39,18 +39,23 @@ pub fn ease(edit floor: Floor, areas: [F64], healing: [Int], now: F64) {
 
 fn pushes_on(floor: Floor, pressures: [F64], now: F64) -> List<Span> {
   var pushes = List.filled(floor.places.size, vec2(0.0, 0.0))
+  var speeds = List.filled(floor.places.size, mobility)
   for crack, urge in wandering.urges(floor, now) {
     arm = 2 * crack
     if not floor.network.has_arm(arm) { continue }
-    span = floor.span(arm)
-    strength = grip(floor.age(arm, now)) * mobility
-    pull = span * (strength * (1.0 + urge) / max(span.length(), swap_length))
+    (start, end, span) = (floor.network.start(arm), floor.network.end(arm), floor.span(arm))
+    pull = span * ((1.0 + urge) / max(span.length(), swap_length))
     imbalance = pressures[floor.network.cell_across(arm)] - pressures[floor.network.cell(arm)]
-    shove = span.perpendicular() * (strength * imbalance / 2.0)
-    pushes[floor.network.start(arm)] += shove + pull
-    pushes[floor.network.end(arm)] += shove - pull
+    shove = span.perpendicular() * (imbalance / 2.0)
+    pushes[start] += shove + pull
+    pushes[end] += shove - pull
+
+    speed = mobility * readiness(floor.age(arm, now))
+    speeds[start] = min(speeds[start], speed)
+    speeds[end] = min(speeds[end], speed)
   }
 
+  for junction, speed in speeds { pushes[junction] *= speed }
   pushes
 }
 
@@ -67,8 +72,8 @@ fn give_way(edit floor: Floor, arm: Int, now: F64) {
   if now - floor.marks[arm].swapped_at > 0.5 { _ = floor.swap(arm, now) }
 }
 
-fn grip(age: F64) -> F64 {
-  share = (age / seconds_to_grip).clamp(0.0, 1.0)
+fn readiness(age: F64) -> F64 {
+  share = (age / seconds_to_loosen).clamp(0.0, 1.0)
   share * share * share
 }
 

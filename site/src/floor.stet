@@ -192,7 +192,7 @@ pub fn Floor.split(edit self, from: Landing, to: Landing) -> Int? {
   arm
 }
 
-// Makes a crack as good as new, and so as slack.
+// Makes a crack as good as new.
 pub fn Floor.soften(edit self, arm: Int, now: F64) {
   @marks[arm].opened_at = now
   @marks[twin(arm)].opened_at = now

@@ -23,9 +23,12 @@ pub fn light_at(at: Vec2, maps: Maps, scene: Scene) -> Rgb {
   cracked = with_crack(solid, at, distance, warmth * warmth, blur, time)
 
   // At first the whole lake is open lava, and its skin darkens in patches.
-  heat = max(air.r + (grain - 0.5) * 0.1, 0.72 - time * 0.14 - noise(at * 0.22) * 0.45)
+  heat = max(
+    air.r * (1.7 - 0.6 * air.r) + (grain - 0.5) * 0.1,
+    0.72 - time * 0.14 - noise(at * 0.22) * 0.45,
+  )
   if heat < 0.06 { return cracked }
-  cracked * smoothstep(0.75, 0.35, air.r) + look.lava(at, (heat - 0.06) / 0.94, time)
+  cracked * smoothstep(0.6, 0.15, air.r) + look.lava(at, (heat - 0.06) / 0.94, time)
 }
 
 fn stone(tile: Rgba, grain: F32, bevel: F32, wetness: F32) -> Rgb {

@@ -1,7 +1,9 @@
 // Puts a frame together.
 import browser
+import gpu
 import graphics { Frame, Texture }
 import shading { Vec2, black, direction, exp, transparent, vec2 }
+import ./air_art
 import ./cliff_art { Depths }
 import ./floor_art
 import ./layer { Layer }
@@ -20,10 +22,14 @@ const golden_angle: F32 = 2.4
 pub data Viewpoint { layout: Layout, line: F32 }
 
 // Keeps what's already on the GPU for one world.
-pub type Painter { strata: Strata, shapes: Shapes }
+pub type Painter { strata: Strata, shapes: Shapes, sparks: gpu.Buffer<u32> }
 
 pub fn Painter.new(world: World) -> Painter {
-  Painter { strata: Strata(), shapes: Shapes.of(Layer.of(world.front), Layout(1)) }
+  Painter {
+    strata: Strata(),
+    shapes: Shapes.of(Layer.of(world.front), Layout(1)),
+    sparks: air_art.spark_numbers(),
+  }
 }
 
 pub fn Painter.paint(edit self, canvas: HTMLCanvasElement, world: World, viewpoint: Viewpoint) {
@@ -41,6 +47,9 @@ pub fn Painter.paint(edit self, canvas: HTMLCanvasElement, world: World, viewpoi
       if at.y < layout.foot { return cliff_art.light_at(at, sheets, depths, scene) }
       floor_art.light_at(at, maps, scene) + floor_art.cut_line(at, line, scene)
     })
+
+    air_art.draw_sparks(edit pass, @sparks, maps, scene)
+    air_art.draw_rain(edit pass, world.drops, scene)
   })
 
   develop(frame, picture, layout)

@@ -8,7 +8,7 @@ pub const columns = lake.width * spots_per_pace
 pub const rows = lake.height * spots_per_pace
 
 pub const melting_point = 0.35
-pub const torch_radius = 1.3
+pub const torch_radius = 1.0
 const drop_radius = 0.7
 
 const seconds_to_cool = 9.0

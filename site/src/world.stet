@@ -1,15 +1,32 @@
 // The lake: its cooling front, and the rock that the front leaves behind.
+import math { tau }
+import random { Rng }
+import vectors { vec2 }
 import ./front { Front }
+import ./lake { Span }
 import ./layer { Layer }
 import ./rock { Rock }
 
 pub const ticks_per_layer = 6
 
-pub type World { pub readonly front: Front, pub readonly rock: Rock }
+pub const shower_radius = 1.2
+pub const seconds_of_steam = 3.0
+const drops_per_pace = 4.0
+const most_drops = 300
+
+pub data Drop { at: Span, fell_at: F64 }
+
+// `drops` has those that are still steaming.
+pub type World {
+  pub readonly front: Front,
+  pub readonly rock: Rock,
+  pub readonly drops: List<Drop> = [],
+  rng: Rng,
+}
 
 pub fn World.new(seed: Int) -> World {
   front = Front(seed)
-  World { rock: Rock(Layer.of(front)), front }
+  World { rock: Rock(Layer.of(front)), front, rng: random.stream(seed, 1) }
 }
 
 pub fn World.tick(edit self) {
@@ -19,8 +36,29 @@ pub fn World.tick(edit self) {
   }
 
   @front.tick()
+  now = @front.now()
+  @drops.retain(drop => now - drop.fell_at < seconds_of_steam)
   if @front.ticks % ticks_per_layer == 0 { @rock.lay(Layer.of(@front)) }
 }
 
 // How far down the front is, in layers.
 pub fn World.depth(self) -> F64 { F64(@front.ticks) / F64(ticks_per_layer) }
+
+pub fn World.heat(edit self, from: Span, to: Span) {
+  claim identical(@rock, old @rock) and identical(@front.floor, old @front.floor)
+
+  @front.weather.heat(from, to)
+}
+
+// Scatters drops along a stroke. A longer stroke gets more than `at_least`.
+pub fn World.sprinkle(edit self, from: Span, to: Span, at_least: Int) {
+  claim identical(@rock, old @rock) and identical(@front.floor, old @front.floor)
+
+  for_length = ((to - from).length() * drops_per_pace + @rng.float()).to_int_clamped(0, most_drops)
+  for _ in 0..at_least + for_length {
+    (angle, reach) = (@rng.float() * tau, @rng.float().sqrt() * shower_radius)
+    at = from.mix(to, @rng.float()) + vec2(angle.cos(), angle.sin()) * reach
+    @front.weather.drip(at)
+    if @drops.size < most_drops { @drops.push(Drop { at, fell_at: @front.now() }) }
+  }
+}

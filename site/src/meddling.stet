@@ -1,0 +1,69 @@
+// What the viewer's hands are doing to the floor.
+import shading { Vec2, vec2 }
+import ./layout { Layout, cliff_share }
+import ./world { World }
+
+pub type Tool = heat | rain
+
+// Points run from (0, 0) to (1, 1) across the window. `drops` only matters to rain.
+type Stroke { tool: Tool, from: Vec2, to: Vec2, drops: Int }
+type Hand { tool: Tool, at: Vec2 }
+
+const drops_in_a_tap = 9
+
+pub var tool = Tool.heat
+
+// Each pointer that's down on the floor, by its id.
+var hands = Map<Int, Hand>()
+
+// Strokes wait here for the next frame, so that even the quickest leaves its mark.
+var strokes: List<Stroke> = []
+
+pub fn choose(chosen: Tool) { @tool = chosen }
+
+// The right button or Shift gives the other tool.
+pub fn press(event: PointerEvent) {
+  is_other = event.button == 2 or event.shift
+  hand = Hand {
+    tool: if (@tool == :heat) != is_other { :heat } else { :rain },
+    at: point_of(event),
+  }
+
+  @hands[event.id] = hand
+  @strokes.push(Stroke { tool: hand.tool, from: hand.at, to: hand.at, drops: drops_in_a_tap })
+}
+
+pub fn drag(event: PointerEvent) {
+  hand = @hands.get(event.id) else return
+  stroke = Stroke { tool: hand.tool, from: hand.at, to: point_of(event), drops: 0 }
+  @hands[event.id] = Hand { tool: stroke.tool, at: stroke.to }
+  @strokes.push(stroke)
+}
+
+pub fn lift(event: PointerEvent) { _ = @hands.swap_remove(event.id) }
+
+// A hand that leaves the floor is kept to its edge.
+fn point_of(event: PointerEvent) -> Vec2 {
+  uv = vec2(F32(event.x / max(event.width, 1.0)), F32(event.y / max(event.height, 1.0)))
+  uv.max(vec2(0, cliff_share)).min(vec2(1, 1))
+}
+
+pub fn apply_strokes(edit world: World, layout: Layout) {
+  if @strokes.is_empty() { return }
+  for stroke in replace(edit @strokes, []) { stroke.apply(edit world, layout) }
+}
+
+// A hand that's held still goes on heating or raining. This is called once a tick.
+pub fn apply_hands(edit world: World, layout: Layout) {
+  for _, hand in @hands {
+    Stroke { tool: hand.tool, from: hand.at, to: hand.at, drops: 1 }.apply(edit world, layout)
+  }
+}
+
+fn Stroke.apply(self, edit world: World, layout: Layout) {
+  (from, to) = (layout.to_lake(@from).to_f64(), layout.to_lake(@to).to_f64())
+  match @tool {
+    :heat => world.heat(from, to)
+    :rain => world.sprinkle(from, to, @drops)
+  }
+}
