@@ -1,11 +1,15 @@
-// The page: it ticks the world, and has it painted on each frame.
+// The page: it ticks the world, has it painted on each frame, and passes on what the viewer does.
 import browser
 import gpu
 import graphics
+import widgets/shortcuts
+import widgets/tooltips { Tooltips }
+import ./controls { CutHandle, Hint, Order, Readings, Toolbar }
 import ./front { ticks_a_second }
 import ./layout { Layout }
 import ./meddling
 import ./painter { Painter, Viewpoint }
+import ./watching
 import ./world { World }
 
 // A slow or hidden tab lets the lake fall behind, and doesn't try to catch up.
@@ -13,6 +17,7 @@ const longest_frame_seconds = 0.1
 
 var screen: HTMLCanvasElement? = none
 var has_gpu: Bool? = none
+var gpus_lost = 0
 
 // A browser may take its GPU away, as after a long sleep, and then have none for a while.
 task find_gpu {
@@ -21,51 +26,95 @@ task find_gpu {
     if @has_gpu == true {
       await gpu.lost()
       @has_gpu = none
+      @gpus_lost += 1
     }
 
     await sleep(2s)
   }
 }
 
-task play {
-  run while @has_gpu == true and @screen is some(canvas)
+// Runs the world until the GPU is lost. Only the painter goes with it.
+fn play(edit world: World, canvas: HTMLCanvasElement, start: F64) {
+  lost_before = @gpus_lost
 
-  var world = World(1)
-  var painter = Painter(world)
-  var last_frame = await Window.next_frame(), ticks_due = 0.25
+  // Starting partway through a tick keeps rounding from moving ticks between frames.
+  var painter = Painter(world), last_frame = start, ticks_due = 0.25
   loop {
     now = await Window.next_frame()
-    ticks_due += min((now - last_frame) / 1000.0, longest_frame_seconds) * F64(ticks_a_second)
+    if @gpus_lost != lost_before { return }
+    seconds = min((now - last_frame) / 1000.0, longest_frame_seconds)
     last_frame = now
+
     graphics.resize_to_display(canvas)
     layout = Layout(F32(canvas.width) / F32(max(canvas.height, 1)))
     meddling.apply_strokes(edit world, layout)
+    ticks_due += seconds * watching.pace.rate * F64(ticks_a_second)
     while ticks_due >= 1.0 {
       meddling.apply_hands(edit world, layout)
       world.tick()
       ticks_due -= 1.0
     }
 
-    painter.paint(canvas, world, Viewpoint { layout, line: layout.line_at(0.42) })
+    watching.take_readings(world.rock)
+    painter.paint(canvas, world, Viewpoint {
+      layout,
+      line: layout.line_at(F32(watching.cut_place) / 1000),
+    })
   }
 }
 
-view Page() {
-  <main>
+view Page(edit seed: u32 = 1) at "/" {
+  var keys = shortcuts.Listener()
+
+  task cool {
+    run while @screen is some(canvas)
+    restart on @seed
+
+    var world = World(@seed)
+    watching.resume()
+    loop {
+      now = await Window.next_frame()
+      if @has_gpu == true { await play(edit world, canvas, now) }
+    }
+  }
+
+  fn obey(order: Order) {
+    match order {
+      :heat => meddling.choose(:heat)
+      :rain => meddling.choose(:rain)
+      :pause => watching.toggle(:paused)
+      :hurry => watching.toggle(:hurried)
+      :new_lake => @seed = u32((Int(@seed) + 1 + Random.below(9999)) % 10_000)
+    }
+  }
+
+  <title>"Lava Tidies Itself"</title>
+  <main
+    class="dark"
+    on.keydown={if @keys.press(event, controls.commands()) is some(order) { obey(order) }}
+  >
     <canvas
       role="img"
-      aria-label="The cracked floor of a cooling lava lake"
+      aria-label="The cracked floor of a cooling lava lake, under a cliff of the columns that it has left."
       on.mount={@screen = element}
-      on.pointerdown={meddling.press(event)}
+      on.pointerdown={
+        watching.resume()
+        meddling.press(event)
+      }
       on.pointermove={meddling.drag(event)}
       on.pointerup={meddling.lift(event)}
       on.pointercancel={meddling.lift(event)}
       on.contextmenu={event.prevent_default()}
     ></canvas>
-    <p>
-      <button on.click={meddling.choose(:heat)}>"Heat"</button>
-      <button on.click={meddling.choose(:rain)}>"Rain"</button>
-    </p>
-    if @has_gpu == false { <p>"This page needs WebGPU."</p> }
+    <header>
+      <hgroup><h1>"Lava Tidies Itself"</h1><Hint/></hgroup>
+      <Readings/>
+    </header>
+    <CutHandle/>
+    <Toolbar on.order={obey(value)}/>
+    if @has_gpu == false {
+      <p class="trouble" role="alert">"This page needs WebGPU."</p>
+    }
+    <Tooltips/>
   </main>
 }

@@ -8,13 +8,13 @@ with test_tabs
 
 const window: Vec2 = vec2(800, 500)
 
-// At this rate each frame is three ticks, and the first has none.
-fn open_lake() -> BrowserTab {
+// At this rate, each frame is three ticks.
+fn open_lake(address: Str = "/") -> BrowserTab {
   tab = open_blank_tab()
   tab.add_gpu()
   tab.resize(800, 500)
   tab.set_frame_rate(10)
-  tab.visit("/")
+  tab.visit(address)
   tab.set_gpu_drawing(false)
   tab
 }
@@ -32,7 +32,7 @@ fn color_at(tab: BrowserTab, at: Vec2) -> TestColor {
 }
 
 test "the lake begins red hot under the sky, and a dark skin forms on it" {
-  set_time_limit(3m)
+  set_time_limit(5m)
   tab = open_lake()
   draw(tab)
   at_first = List.filled_by(20, k => color_at(tab, vec2(3 + F32(k) * 2, 14)).r)
@@ -47,7 +47,7 @@ test "the lake begins red hot under the sky, and a dark skin forms on it" {
 }
 
 test "the cliff rises as layers are laid, with a joint over each crack that the cut crosses" {
-  set_time_limit(3m)
+  set_time_limit(5m)
   tab = open_lake()
   wait(12s)
   draw(tab)
@@ -68,7 +68,7 @@ fn point_at(tab: BrowserTab, at: Vec2) {
 }
 
 test "dragging melts a stripe, and a shower steams" {
-  set_time_limit(3m)
+  set_time_limit(5m)
   tab = open_lake()
   wait(10s)
   point_at(tab, vec2(6, 8))
@@ -86,4 +86,58 @@ test "dragging melts a stripe, and a shower steams" {
   expect is_lava == [true, true, true]
   expect [7, 9, 11].any(x => color_at(tab, vec2(F32(x), 16)).r < 150)
   expect color_at(tab, vec2(34, 4.5)).b > color_at(tab, vec2(26, 4.5)).b + 40
+}
+
+fn readings(tab: BrowserTab) -> List<Text> { tab.texts(css(".readings dd")) }
+
+// What the page should say of a world whose cracks have all opened.
+fn readings_of(world: World) -> List<Text> {
+  census = world.front.floor.network.census
+  [world.rock.deepest(), census.gold(), census.hexagons(), census.crimson()].map(
+    n => n.with_commas()
+  )
+}
+
+fn world_after(seed: Int, ticks: Int) -> World {
+  var world = World(seed)
+  for _ in 0..ticks { world.tick() }
+  world
+}
+
+test "the readings are those of the lake in the address, which can be paused and hurried" {
+  set_time_limit(5m)
+  tab = open_lake("/?seed=7")
+  wait(14s)
+  expect tab.texts(css(".readings dt")) == ["layer", "fewer sides", "six sides", "more sides"]
+  expect readings(tab) == readings_of(world_after(7, 420))
+
+  tab.click("Pause")
+  wait(2s)
+  expect readings(tab)[0] == "70"
+  tab.press("f")
+  wait(2s)
+  expect readings(tab) == readings_of(world_after(7, 600))
+
+  tab.click("New lake")
+  wait(1s)
+  expect readings(tab)[0] == "15"
+  expect not tab.address().ends_with("seed=7")
+}
+
+test "the lake outlasts the loss of its GPU" {
+  set_time_limit(5m)
+  tab = open_lake()
+  wait(2s)
+  tab.click("Pause")
+  tab.lose_gpu(missing_for: 1s)
+  wait(3s)
+  draw(tab)
+  expect readings(tab)[0] == "10"
+  expect color_at(tab, vec2(22, Layout(1.6).foot - 0.03)).r > 180
+}
+
+test "a browser with no GPU is told so" {
+  tab = open_blank_tab()
+  tab.visit("/")
+  expect tab.is_visible("This page needs WebGPU.")
 }

@@ -12,7 +12,7 @@ import ./wandering
 const mobility = 0.04
 
 // A new crack holds its junctions still, and lets go slowly. So a scribble keeps its shape a while.
-const seconds_to_loosen = 20.0
+const seconds_to_loosen = 24.0
 const seconds_before_swapping = 6.0
 
 const stiffness = 2.0

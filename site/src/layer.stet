@@ -24,19 +24,41 @@ type Sides {
   warmths: List<u8>,
 }
 
-pub type Layer { pub readonly time: F64, tiles: Tiles, sides: Sides, temperatures: List<i8> }
+// How many cells have fewer than six sides, six, and more. One counts once it's cracked all round.
+pub data Tally { gold: Int = 0, hexagons: Int = 0, crimson: Int = 0 }
+
+pub type Layer {
+  pub readonly time: F64,
+  pub readonly tally: Tally,
+  tiles: Tiles,
+  sides: Sides,
+  temperatures: List<i8>,
+}
 
 const seconds_of_warmth = 30.0
 const seconds_of_flash = 3.0
 
 pub fn Layer.of(front: Front) -> Layer {
   cells = front.floor.network.cells()
-  Layer {
-    time: front.now(),
-    tiles: pack_tiles(front, cells),
-    sides: pack_sides(front.floor, cells, front.now()),
-    temperatures: front.weather.spots.map(pack_signed),
+  (tiles, sides) = (pack_tiles(front, cells), pack_sides(front.floor, cells, front.now()))
+  temperatures = front.weather.spots.map(pack_signed)
+  Layer { time: front.now(), tally: tally_of(tiles, sides), tiles, sides, temperatures }
+}
+
+fn tally_of(tiles: Tiles, sides: Sides) -> Tally {
+  var tally = Tally {}
+  for k in 0..tiles.cells.size {
+    (first, end) = (Int(tiles.firsts[k]), Int(tiles.firsts[k + 1]))
+    if sides.open_from[first..end].any(share => share > 0) { continue }
+    if sides.open_to[first..end].any(share => share < 255) { continue }
+    match end - first {
+      0..=5 => tally.gold += 1
+      6 => tally.hexagons += 1
+      else => tally.crimson += 1
+    }
   }
+
+  tally
 }
 
 fn pack_tiles(front: Front, cells: [Int]) -> Tiles {

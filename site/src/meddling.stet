@@ -12,6 +12,7 @@ type Hand { tool: Tool, at: Vec2 }
 const drops_in_a_tap = 9
 
 pub var tool = Tool.heat
+pub var tried = Set<Tool>()
 
 // Each pointer that's down on the floor, by its id.
 var hands = Map<Int, Hand>()
@@ -30,6 +31,7 @@ pub fn press(event: PointerEvent) {
   }
 
   @hands[event.id] = hand
+  @tried.add(hand.tool)
   @strokes.push(Stroke { tool: hand.tool, from: hand.at, to: hand.at, drops: drops_in_a_tap })
 }
 

@@ -1,0 +1,90 @@
+// The words and buttons that lie over the picture.
+import icons { Icon }
+import widgets/shortcuts { Command, Keys }
+import ./meddling
+import ./watching
+
+pub table Order | label: Str | keys: Str | tip: Str {
+  heat          | "Heat"     | "h"       | "Drag to melt a stripe"
+  rain          | "Rain"     | "r"       | "Sprinkle to shatter a patch"
+  pause         | "Pause"    | "p"       | "Pause"
+  hurry         | "Hurry"    | "f"       | "Cool three times as fast"
+  new_lake      | "New lake" | "n"       | "Pour a new lake"
+}
+
+pub fn commands() -> List<Command<Order>> {
+  Order.all.map(order => Command { id: order, label: order.label, keys: Keys(order.keys) })
+}
+
+pub view Toolbar(on.order: Order) {
+  <div class="toolbar" role="group" aria-label="Controls">
+    <Button
+      order={:heat}
+      class="heat"
+      aria-pressed={meddling.tool == :heat}
+      on.click={on.order(:heat)}
+    >
+      <Icon name={icons.flame}/>"Heat"
+    </Button>
+    <Button
+      order={:rain}
+      class="rain"
+      aria-pressed={meddling.tool == :rain}
+      on.click={on.order(:rain)}
+    >
+      <Icon name={icons.cloud_rain}/>"Rain"
+    </Button>
+    <Button order={:pause} aria-pressed={watching.pace == :paused} on.click={on.order(:pause)}>
+      <Icon name={icons.pause}/>
+    </Button>
+    <Button order={:hurry} aria-pressed={watching.pace == :hurried} on.click={on.order(:hurry)}>
+      <Icon name={icons.fast_forward}/>
+    </Button>
+    <Button order={:new_lake} on.click={on.order(:new_lake)}><Icon name={icons.dices}/></Button>
+  </div>
+}
+
+view Button(order: Order, children: view(), ...button) {
+  <button
+    aria-label={order.label}
+    data-tip={order.tip}
+    data-tip-keys={order.keys.upper_ascii()}
+    ...
+  >
+    children()
+  </button>
+}
+
+pub view Readings() {
+  <dl class="readings">
+    <div><dt>"layer"</dt><dd>{watching.layer_number.with_commas()}</dd></div>
+    <div class="gold"><dt>"fewer sides"</dt><dd>{watching.tally.gold.with_commas()}</dd></div>
+    <div class="quiet"><dt>"six sides"</dt><dd>{watching.tally.hexagons.with_commas()}</dd></div>
+    <div class="crimson"><dt>"more sides"</dt><dd>{watching.tally.crimson.with_commas()}</dd></div>
+  </dl>
+}
+
+pub view CutHandle() {
+  <input
+    class="cut"
+    type="range"
+    aria-label="Where the rock is cut"
+    min="0"
+    max="1000"
+    step="2"
+    value={watching.cut_place}
+    on.input={watching.move_cut(value)}
+  />
+}
+
+pub view Hint() {
+  <p class="hint">
+    if not meddling.tried.has(:heat) {
+      "Drag heat across the floor. Try your initial."
+    } else if not meddling.tried.has(:rain) {
+      "Now sprinkle some rain."
+    } else {
+      "The columns are cut along the dashes. Slide them by the knob."
+    }
+  </p>
+}
