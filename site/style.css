@@ -14,6 +14,7 @@
 html, body { height: 100%; overflow: hidden; background: #0b0e18; }
 main { color: var(--ink); user-select: none; }
 canvas { position: fixed; inset: 0; width: 100%; height: 100%; touch-action: none; cursor: crosshair; }
+canvas.on-cliff { cursor: grab; }
 
 header {
   position: fixed;
@@ -67,6 +68,7 @@ h1 { margin: 0; font: italic 500 1.5rem/1.15 Georgia, serif; color: #ffe3b8; }
 .toolbar button[aria-pressed="true"] { background: var(--lit, var(--dim)); color: #10131d; }
 .heat { --lit: #ffa033; }
 .rain { --lit: #7cc8ff; }
+.come-back { position: fixed; top: var(--cliff); left: 50%; translate: -50% -50%; border-radius: 2rem; }
 
 /* The slider overhangs the floor by half its knob, so that the knob's middle is on the dashes. */
 input.cut {

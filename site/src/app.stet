@@ -6,7 +6,7 @@ import widgets/shortcuts
 import widgets/tooltips { Tooltips }
 import ./controls { CutHandle, Hint, Order, Readings, Toolbar }
 import ./front { ticks_a_second }
-import ./layout { Layout }
+import ./layout { Layout, cliff_share }
 import ./meddling
 import ./painter { Painter, Viewpoint }
 import ./watching
@@ -18,6 +18,7 @@ const longest_frame_seconds = 0.1
 var screen: HTMLCanvasElement? = none
 var has_gpu: Bool? = none
 var gpus_lost = 0
+var is_over_cliff = false
 
 // A browser may take its GPU away, as after a long sleep, and then have none for a while.
 task find_gpu {
@@ -48,7 +49,7 @@ fn play(edit world: World, canvas: HTMLCanvasElement, start: F64) {
     graphics.resize_to_display(canvas)
     layout = Layout(F32(canvas.width) / F32(max(canvas.height, 1)))
     meddling.apply_strokes(edit world, layout)
-    ticks_due += seconds * watching.pace.rate * F64(ticks_a_second)
+    ticks_due += seconds * watching.rate * F64(ticks_a_second)
     while ticks_due >= 1.0 {
       meddling.apply_hands(edit world, layout)
       world.tick()
@@ -56,11 +57,38 @@ fn play(edit world: World, canvas: HTMLCanvasElement, start: F64) {
     }
 
     watching.take_readings(world.rock)
-    painter.paint(canvas, world, Viewpoint {
-      layout,
-      line: layout.line_at(F32(watching.cut_place) / 1000),
-    })
+    painter.paint(canvas, world, viewpoint(layout))
   }
+}
+
+fn viewpoint(layout: Layout) -> Viewpoint {
+  Viewpoint {
+    layout,
+    line: layout.line_at(F32(watching.cut_place) / 1000),
+    past: if watching.is_looking_back { watching.layer_number } else { none },
+  }
+}
+
+fn is_on_cliff(event: PointerEvent) -> Bool { event.y < event.height * F64(cliff_share) }
+
+fn press(event: PointerEvent) {
+  if is_on_cliff(event) {
+    watching.grab_cliff(event)
+  } else {
+    watching.resume()
+    meddling.press(event)
+  }
+}
+
+fn move(event: PointerEvent) {
+  @is_over_cliff = is_on_cliff(event)
+  watching.pull_cliff(event)
+  meddling.drag(event)
+}
+
+fn lift(event: PointerEvent) {
+  watching.release_cliff(event)
+  meddling.lift(event)
 }
 
 view Page(edit seed: u32 = 1) at "/" {
@@ -82,6 +110,8 @@ view Page(edit seed: u32 = 1) at "/" {
     match order {
       :heat => meddling.choose(:heat)
       :rain => meddling.choose(:rain)
+      :look_back => watching.climb(25.0)
+      :come_back => watching.resume()
       :pause => watching.toggle(:paused)
       :hurry => watching.toggle(:hurried)
       :new_lake => @seed = u32((Int(@seed) + 1 + Random.below(9999)) % 10_000)
@@ -97,13 +127,12 @@ view Page(edit seed: u32 = 1) at "/" {
       role="img"
       aria-label="The cracked floor of a cooling lava lake, under a cliff of the columns that it has left."
       on.mount={@screen = element}
-      on.pointerdown={
-        watching.resume()
-        meddling.press(event)
-      }
-      on.pointermove={meddling.drag(event)}
-      on.pointerup={meddling.lift(event)}
-      on.pointercancel={meddling.lift(event)}
+      class.on-cliff={@is_over_cliff}
+      on.pointerdown={press(event)}
+      on.pointermove={move(event)}
+      on.pointerup={lift(event)}
+      on.pointercancel={lift(event)}
+      on.wheel={if is_on_cliff(event) { watching.turn_wheel(event) }}
       on.contextmenu={event.prevent_default()}
     ></canvas>
     <header>

@@ -2,6 +2,7 @@ import shading { Vec2, vec2 }
 import test_tabs { BrowserTab, TestColor, css, open_blank_tab, wait }
 import ./cliff_art
 import ./cut
+import ./layer { Layer }
 import ./layout { layers_per_pace }
 
 with test_tabs
@@ -44,22 +45,6 @@ test "the lake begins red hot under the sky, and a dark skin forms on it" {
   // About half of the later points are on a bright crack or beside one.
   expect at_first.sorted()[5] > 100 and later.sorted()[5] < 70
   expect sky.b > sky.r and sky.b > 25
-}
-
-test "the cliff rises as layers are laid, with a joint over each crack that the cut crosses" {
-  set_time_limit(5m)
-  tab = open_lake()
-  wait(12s)
-  draw(tab)
-
-  var twin = World(1)
-  for _ in 0..363 { twin.tick() }
-  y = Layout(1.6).foot - cliff_art.seam - (F32(twin.depth()) - 15) / layers_per_pace
-  for column in cut.columns(twin.rock.layer(15), Layout(1.6).line_at(0.42)) {
-    if not (3 < column.left.x < 40) or column.right.x - column.left.x < 0.8 { continue }
-    expect color_at(tab, vec2(column.left.x + 0.4, y)).b > 35
-    if column.left.is_open { expect color_at(tab, vec2(column.left.x, y)).b < 35 }
-  }
 }
 
 fn point_at(tab: BrowserTab, at: Vec2) {
@@ -140,4 +125,104 @@ test "a browser with no GPU is told so" {
   tab = open_blank_tab()
   tab.visit("/")
   expect tab.is_visible("This page needs WebGPU.")
+}
+
+type Hue = gold | crimson | blue | other
+
+fn hue_at(tab: BrowserTab, at: Vec2) -> Hue {
+  color = color_at(tab, at)
+  (r, g, b) = (color.r, color.g, color.b)
+  if b > r and b < 130 { return :blue }
+  if r < 70 or r < 2 * b { return :other }
+  if 2 * g > r { :gold } else if 3 * g < r and g < b + 20 { :crimson } else { :other }
+}
+
+const hues: [(F32, Hue); 3] = [(-1, :gold), (0, :blue), (1, :crimson)]
+
+// The floor has each kind of cell where this layer does.
+fn expect_floor(tab: BrowserTab, layer: Layer) {
+  tiles = layer.tiles_between(14, 18).filter(tile => 3 < tile.heart.x < 41)
+  for (glow, hue) in hues {
+    alike = tiles.filter(tile => (tile.glow - glow).abs() < 0.1)
+    expect alike[..4].map(tile => hue_at(tab, tile.heart)) == List.filled(4, hue)
+  }
+}
+
+// The cliff has this layer's columns and joints, so many layers above its foot.
+fn expect_cliff(tab: BrowserTab, layer: Layer, height: F32, cut_share: F32) {
+  y = Layout(1.6).foot - cliff_art.seam - height / layers_per_pace
+  all = cut.columns(layer, Layout(1.6).line_at(cut_share))
+  wide = all.filter(column => 3 < column.left.x < 40 and column.right.x - column.left.x > 0.7)
+  for (glow, hue) in hues {
+    column =
+      wide.first_where(one => (one.tile.glow - glow).abs() < 0.1) else panic("no such column")
+    middle = vec2((column.left.x + column.right.x) / 2, y)
+    expect hue_at(tab, middle) == hue
+    expect brightness(tab, vec2(column.left.x, y)) * 4 < brightness(tab, middle) * 3
+  }
+}
+
+fn brightness(tab: BrowserTab, at: Vec2) -> Int {
+  color = color_at(tab, at)
+  color.r + color.g + color.b
+}
+
+test "the floor shows the front, and the cliff shows its past along the dashes, wherever they are" {
+  set_time_limit(8m)
+  (tab, twin) = (open_lake(), world_after(1, 1200))
+  wait(40s)
+  tab.click("Pause")
+  draw(tab)
+  expect_floor(tab, Layer.of(twin.front))
+  expect_cliff(tab, twin.rock.layer(130), 70, 0.42)
+
+  dashes = [8.25, 20.25, 32.25].map(x => vec2(F32(x), Layout(1.6).line_at(0.2)))
+  undashed = dashes.map(at => color_at(tab, at).b).sum()
+  tab.type("Where the rock is cut", "200")
+  draw(tab)
+  expect dashes.map(at => color_at(tab, at).b).sum() > undashed + 60
+  expect_cliff(tab, twin.rock.layer(130), 70, 0.2)
+}
+
+test "climbing the cliff shows the floor as it was, whatever has been done since" {
+  set_time_limit(8m)
+  (tab, twin) = (open_lake(), world_after(1, 1080))
+  wait(38s)
+  expect tab.is_visible("Drag heat across the floor. Try your initial.")
+  point_at(tab, vec2(3, 16))
+  tab.pointer_down()
+  point_at(tab, vec2(40, 10))
+  tab.pointer_up()
+  expect tab.is_visible("Now sprinkle some rain.")
+  wait(2s)
+
+  point_at(tab, vec2(22, 0))
+  tab.pointer_down()
+  point_at(tab, vec2(22, 20.5 / layers_per_pace))
+  tab.pointer_up()
+  draw(tab)
+  expect tab.is_visible("This is the floor as it was.")
+  expect readings(tab) == readings_of(twin)
+  expect_floor(tab, twin.rock.layer(180))
+  expect_cliff(tab, twin.rock.layer(130), 50, 0.42)
+
+  for _ in 0..9 { tab.click("Look back") }
+  wait(1s)
+  expect readings(tab)[0] == "0"
+  tab.click("Back to now")
+  wait(1s)
+  expect readings(tab)[0] == "205"
+}
+
+test "a crack is drawn once it has opened, and not before" {
+  set_time_limit(5m)
+  (tab, twin) = (open_lake(), world_after(1, 102))
+  wait(3200ms)
+  draw(tab)
+  sides = Layer.of(twin.front).tiles_between(14, 18).flat_map(tile => tile.sides)
+  long = sides.filter(side => 4 < side.from.x < 40 and (side.to - side.from).length() > 1)
+  opened = long.filter(side => side.open_to - side.open_from == 1)
+  unopened = long.filter(side => side.open_to == 0)
+  for side in opened[..4] { expect color_at(tab, side.from.mix(side.to, 0.5)).g > 100 }
+  for side in unopened[..4] { expect color_at(tab, side.from.mix(side.to, 0.5)).g < 60 }
 }

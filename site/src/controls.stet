@@ -7,6 +7,8 @@ import ./watching
 pub table Order | label: Str | keys: Str | tip: Str {
   heat          | "Heat"     | "h"       | "Drag to melt a stripe"
   rain          | "Rain"     | "r"       | "Sprinkle to shatter a patch"
+  look_back | "Look back" | "b" | "Climb back up the rock"
+  come_back | "Back to now" | "escape" | "Go down to the cooling front"
   pause         | "Pause"    | "p"       | "Pause"
   hurry         | "Hurry"    | "f"       | "Cool three times as fast"
   new_lake      | "New lake" | "n"       | "Pour a new lake"
@@ -17,6 +19,9 @@ pub fn commands() -> List<Command<Order>> {
 }
 
 pub view Toolbar(on.order: Order) {
+  if watching.is_looking_back {
+    <Button order={:come_back} class="primary come-back" on.click={on.order(:come_back)}>"Back to now"</Button>
+  }
   <div class="toolbar" role="group" aria-label="Controls">
     <Button
       order={:heat}
@@ -34,6 +39,7 @@ pub view Toolbar(on.order: Order) {
     >
       <Icon name={icons.cloud_rain}/>"Rain"
     </Button>
+    <Button order={:look_back} on.click={on.order(:look_back)}><Icon name={icons.rewind}/></Button>
     <Button order={:pause} aria-pressed={watching.pace == :paused} on.click={on.order(:pause)}>
       <Icon name={icons.pause}/>
     </Button>
@@ -79,12 +85,16 @@ pub view CutHandle() {
 
 pub view Hint() {
   <p class="hint">
-    if not meddling.tried.has(:heat) {
+    if watching.is_looking_back {
+      "This is the floor as it was."
+    } else if not meddling.tried.has(:heat) {
       "Drag heat across the floor. Try your initial."
     } else if not meddling.tried.has(:rain) {
       "Now sprinkle some rain."
+    } else if not watching.has_climbed {
+      "Pull the cliff down to climb into the past."
     } else {
-      "The columns are cut along the dashes. Slide them by the knob."
+      "Slide the dashes by their knob to cut elsewhere."
     }
   </p>
 }

@@ -18,8 +18,9 @@ const glare_samples = 24
 // Turning by this much each time spreads samples evenly round a point.
 const golden_angle: F32 = 2.4
 
-// What the viewer has chosen to see. `line` is the y along which the rock is cut.
-pub data Viewpoint { layout: Layout, line: F32 }
+// What the viewer has chosen to see. `line` is the y along which the rock is cut, and `past` is the
+// layer that they've climbed to, unless they're at the front.
+pub data Viewpoint { layout: Layout, line: F32, past: Int? }
 
 // Keeps what's already on the GPU for one world.
 pub type Painter { strata: Strata, shapes: Shapes, sparks: gpu.Buffer<u32> }
@@ -49,19 +50,24 @@ pub fn Painter.paint(edit self, canvas: HTMLCanvasElement, world: World, viewpoi
     })
 
     air_art.draw_sparks(edit pass, @sparks, maps, scene)
-    air_art.draw_rain(edit pass, world.drops, scene)
+    if viewpoint.past is none { air_art.draw_rain(edit pass, world.drops, scene) }
   })
 
   develop(frame, picture, layout)
 }
 
 fn Painter.prepare_floor(edit self, world: World, viewpoint: Viewpoint) {
-  if @shapes.time == world.front.now() and @shapes.layout == viewpoint.layout { return }
-  @shapes = Shapes.of(Layer.of(world.front), viewpoint.layout)
+  time = if viewpoint.past is some(number) { world.rock.layer(number).time } else { world.front.now() }
+  if @shapes.time == time and @shapes.layout == viewpoint.layout { return }
+  @shapes = match viewpoint.past {
+    some(number) => Shapes.of(world.rock.layer(number), viewpoint.layout)
+    none => Shapes.of(Layer.of(world.front), viewpoint.layout)
+  }
 }
 
 fn Painter.prepare_cliff(edit self, world: World, viewpoint: Viewpoint) -> Depths {
-  (foot, deepest) = (world.depth(), world.rock.deepest())
+  deepest = viewpoint.past else world.rock.deepest()
+  foot = if viewpoint.past is none { world.depth() } else { F64(deepest) }
   in_view =
     (viewpoint.layout.cliff_height() * layers_per_pace + 4).to_int_clamped(0, strata.rows - 1)
   highest = max(world.rock.worn_away, deepest - in_view)

@@ -1,5 +1,6 @@
 // How the viewer is watching the lake, and what the page has to say about it.
 import ./layer { Tally }
+import ./layout { Layout, layers_per_pace }
 import ./rock { Rock }
 
 pub table Pace | rate: F64 {
@@ -14,6 +15,15 @@ pub type CutPlace = Int where 0 <= it <= 1000
 pub var pace = Pace.steady
 pub var cut_place: CutPlace = 420
 
+// How many layers above the deepest the viewer has climbed. The lake waits while they look.
+var climbed = 0.0
+pub live is_looking_back = @climbed >= 1.0
+pub live rate = if @is_looking_back { 0.0 } else { @pace.rate }
+
+// The pointer that has hold of the cliff, and its last y.
+var grip: (Int, F64)? = none
+pub var has_climbed = false
+
 // The number of the layer that's shown, and how many cells of each color it has.
 pub var layer_number = 0
 pub var tally = Tally {}
@@ -24,12 +34,42 @@ pub fn toggle(wanted: Pace) {
 }
 
 pub fn resume() {
+  @climbed = 0.0
   if @pace == :paused { @pace = :steady }
 }
 
 pub fn move_cut(to: CutPlace) { @cut_place = to }
 
+pub fn climb(layers: F64) {
+  @climbed = max(@climbed + layers, 0.0)
+  if @climbed >= 1.0 { @has_climbed = true }
+}
+
+pub fn grab_cliff(event: PointerEvent) { @grip = (event.id, event.y) }
+
+pub fn pull_cliff(event: PointerEvent) {
+  (id, last_y) = @grip else return
+  if id != event.id { return }
+  @grip = (id, event.y)
+  climb(layers_in(event.y - last_y, event))
+}
+
+pub fn release_cliff(event: PointerEvent) {
+  if @grip is some((id, _)) and id == event.id { @grip = none }
+}
+
+pub fn turn_wheel(event: PointerEvent) { climb(layers_in(-event.dy / 4.0, event)) }
+
+// How many layers are drawn in this many pixels.
+fn layers_in(pixels: F64, event: PointerEvent) -> F64 {
+  height = max(event.height, 1.0)
+  pixels / height * F64(Layout(F32(event.width / height)).camera.size.y * layers_per_pace)
+}
+
+// This is called on each frame, before the world is painted.
 pub fn take_readings(rock: Rock) {
-  @layer_number = rock.deepest()
+  reach = rock.deepest() - rock.worn_away
+  @climbed = min(@climbed, F64(reach))
+  @layer_number = rock.deepest() - @climbed.to_int_clamped(0, reach)
   @tally = rock.layer(@layer_number).tally
 }
