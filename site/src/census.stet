@@ -31,6 +31,7 @@ pub fn Census.cells(self) -> Int { @sides.count(count => count > 0) }
 pub fn Census.gold(self) -> Int { @sides.count(count => 0 < count < 6) }
 pub fn Census.hexagons(self) -> Int { @sides.count(count => count == 6) }
 pub fn Census.crimson(self) -> Int { @sides.count(count => count > 6) }
+pub fn Census.misfits(self) -> Int { @sides.sum(misfits_in) }
 
 // A number that no cell has.
 pub fn Census.vacancy(edit self) -> Int {

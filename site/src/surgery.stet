@@ -8,7 +8,7 @@ pub fn split(edit network: Network, from: Int, to: Int) -> Int? {
   require from != to and network.cell(from) == network.cell(to)
 
   // Halving the last octagon could leave a perfect honeycomb partway through.
-  if network.sides(network.cell(from)) == 8 and misfits(network) <= 3 { return none }
+  if network.sides(network.cell(from)) == 8 and network.census.misfits() <= 3 { return none }
 
   // Cut off one corner, and then slide the far end of the cut past each of the others.
   var passed = network.next(from)
@@ -31,7 +31,7 @@ pub fn can_merge(network: Network, arm: Int) -> Bool {
     and network.sides(ahead) > 3
     and network.sides(network.cell(arm)) + network.sides(keeper) > 6
     and network.ring_from(arm).count(side => network.cell_across(side) == keeper) == 1
-    and misfits(network) > 4
+    and network.census.misfits() > 4
 }
 
 // Removes a crack and the junctions at its ends. The cell on the arm's left takes in the other.
@@ -45,5 +45,3 @@ pub fn merge(edit network: Network, arm: Int) {
 
   if not network.close_triangle(network.previous(arm)) { panic("a healed crack couldn't close") }
 }
-
-fn misfits(network: Network) -> Int { network.census.gold() + network.census.crimson() }

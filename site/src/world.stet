@@ -2,7 +2,7 @@
 import math { tau }
 import random { Rng }
 import vectors { vec2 }
-import ./front { Front }
+import ./front { Front, ticks_a_second }
 import ./lake { Span }
 import ./layer { Layer }
 import ./rock { Rock }
@@ -14,13 +14,17 @@ pub const seconds_of_steam = 3.0
 const drops_per_pace = 4.0
 const most_drops = 300
 
+// A lake that has almost run out of mistakes gets a few drops now and then, so it never goes dull.
+const ticks_between_showers = 30 * ticks_a_second
+
 pub data Drop { at: Span, fell_at: F64 }
 
-// `drops` has those that are still steaming.
+// `drops` has those that are still steaming. Showers pass while there are under `fewest_misfits`.
 pub type World {
   pub readonly front: Front,
   pub readonly rock: Rock,
   pub readonly drops: List<Drop> = [],
+  fewest_misfits: Int = 30,
   rng: Rng,
 }
 
@@ -39,6 +43,13 @@ pub fn World.tick(edit self) {
   now = @front.now()
   @drops.retain(drop => now - drop.fell_at < seconds_of_steam)
   if @front.ticks % ticks_per_layer == 0 { @rock.lay(Layer.of(@front)) }
+  if @front.ticks % ticks_between_showers == 0 { @pass_shower() }
+}
+
+fn World.pass_shower(edit self) {
+  if @front.floor.network.census.misfits() >= @fewest_misfits { return }
+  at = vec2(F64(lake.width), F64(lake.height)) * (vec2(@rng.float(), @rng.float()) * 0.6 + 0.2)
+  @sprinkle(at, at, 6)
 }
 
 // How far down the front is, in layers.

@@ -17,3 +17,12 @@ test "rain falls round the stroke, and its steam clears" {
   for _ in 0..91 { world.tick() }
   expect world.drops.is_empty()
 }
+
+test "a shower passes by itself, but only over a lake that's short of mistakes" {
+  set_time_limit(1m)
+  is_short = each(true, false)
+  var world = World(1)
+  if is_short { world.fewest_misfits = 1000 }
+  for _ in 0..900 { world.tick() }
+  expect world.drops.is_empty() != is_short
+}
