@@ -48,9 +48,9 @@ fn Puff.steam_at(self, uv: Vec2) -> Rgba? {
 pub fn spark_numbers() -> gpu.Buffer<u32> { gpu.Buffer.of(List.filled_by(2400, k => u32(k))) }
 
 // Each flight starts somewhere new, and is only seen if the floor there is molten or glowing.
-data Flight { start: Vec2, life: F32, lean: F32 }
+pub data Flight { start: Vec2, life: F32, lean: F32 }
 
-fn flight_of(spark: u32, time: F32) -> Flight {
+pub fn flight_of(spark: u32, time: F32) -> Flight {
   clock = time * (0.35 + random(spark) * 0.3) + F32(spark) * 0.618
   seed = (u32.wrap(floor(clock).to_int_clamped(0, 1_000_000)) *% 7919 +% spark) *% 3
   Flight {
@@ -60,7 +60,7 @@ fn flight_of(spark: u32, time: F32) -> Flight {
   }
 }
 
-fn Flight.quad(self) -> Quad {
+pub fn Flight.quad(self) -> Quad {
   sway = @lean * @life * 1.4 + (@life * 7 + @lean * 40).sin() * @life * 0.15
   Quad.square(@start + vec2(sway, -2 * @life), 0.06)
 }

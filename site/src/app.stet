@@ -132,7 +132,7 @@ view Page(edit seed: u32 = 1) at "/" {
       on.pointermove={move(event)}
       on.pointerup={lift(event)}
       on.pointercancel={lift(event)}
-      on.wheel={if is_on_cliff(event) { watching.turn_wheel(event) }}
+      on.wheel={if not event.ctrl { watching.turn_wheel(event) }}
       on.contextmenu={event.prevent_default()}
     ></canvas>
     <header>

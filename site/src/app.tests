@@ -1,5 +1,6 @@
 import shading { Vec2, vec2 }
 import test_tabs { BrowserTab, TestColor, css, open_blank_tab, wait }
+import ./air_art
 import ./cliff_art
 import ./cut
 import ./layer { Layer }
@@ -225,4 +226,62 @@ test "a crack is drawn once it has opened, and not before" {
   unopened = long.filter(side => side.open_to == 0)
   for side in opened[..4] { expect color_at(tab, side.from.mix(side.to, 0.5)).g > 100 }
   for side in unopened[..4] { expect color_at(tab, side.from.mix(side.to, 0.5)).g < 60 }
+}
+
+test "two fingers melt a stripe each, which throws sparks and scars the columns" {
+  set_time_limit(5m)
+  tab = open_lake()
+  wait(6s)
+  canvas = css("canvas")
+  tab.finger_down(canvas, 20.0, 180.0, finger: 1)
+  tab.finger_down(canvas, 100.0, 250.0, finger: 2)
+  tab.finger_move(canvas, 740.0, 180.0, finger: 1)
+  tab.finger_move(canvas, 100.0, 400.0, finger: 2)
+  wait(3800ms)
+  draw(tab)
+  expect color_at(tab, vec2(30, 4.25)).r > 220 and color_at(tab, vec2(7, 13)).r > 220
+  expect color_at(tab, vec2(7, 2.8)).r > color_at(tab, vec2(11, 2.8)).r + 30
+
+  flights = List.filled_by(2400, k => air_art.flight_of(u32(k), 10))
+  risen = flights.filter(
+    one => 12 < one.start.x < 38 and 3.9 < one.start.y < 4.5 and 0.55 < one.life < 0.7
+  )
+  sparks = risen[..4].map(flight => flight.quad().center)
+  beside = sparks.map(at => color_at(tab, at + vec2(0.2, 0)).g).sum()
+  expect sparks.map(at => color_at(tab, at).g).sum() > beside + 100
+}
+
+test "the right button rains, with a splash, and leaves a blue stain that the wheel can climb past" {
+  set_time_limit(5m)
+  tab = open_lake()
+  wait(10s)
+  spot = vec2(22, 10.75)
+  point_at(tab, spot)
+  tab.right_click(css("canvas"))
+  draw(tab)
+
+  var twin = World(1)
+  twin.sprinkle(spot.to_f64(), spot.to_f64(), 9)
+  rings = twin.drops.map(drop => color_at(tab, drop.at.to_f32() + vec2(0.46, 0)).b)
+  expect rings.sorted()[4] > 120
+
+  wait(4800ms)
+  draw(tab)
+  stain = color_at(tab, vec2(22, Layout(1.6).foot - cliff_art.seam - 23 / layers_per_pace))
+  expect stain.b > 90 and stain.b > stain.r
+
+  point_at(tab, vec2(22, 0))
+  tab.scroll_by(css("canvas"), 0.0, -152.0)
+  wait(100ms)
+  expect readings(tab)[0] == "46"
+}
+
+test "the controls fit a phone" {
+  tab = open_blank_tab()
+  tab.resize(360, 700)
+  tab.visit("/")
+  for part in [css(".toolbar"), css(".readings")] {
+    box = tab.bounding_box(part)
+    expect box.x >= 0.0 and box.x + box.width <= 360.0
+  }
 }

@@ -57,7 +57,12 @@ pub fn Painter.paint(edit self, canvas: HTMLCanvasElement, world: World, viewpoi
 }
 
 fn Painter.prepare_floor(edit self, world: World, viewpoint: Viewpoint) {
-  time = if viewpoint.past is some(number) { world.rock.layer(number).time } else { world.front.now() }
+  time = if viewpoint.past is some(number) {
+    world.rock.layer(number).time
+  } else {
+    world.front.now()
+  }
+
   if @shapes.time == time and @shapes.layout == viewpoint.layout { return }
   @shapes = match viewpoint.past {
     some(number) => Shapes.of(world.rock.layer(number), viewpoint.layout)
