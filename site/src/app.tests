@@ -71,7 +71,10 @@ test "dragging melts a stripe, and a shower steams" {
   is_lava = [8, 11, 14].map(x => color_at(tab, vec2(F32(x), 3.2 + F32(x) * 0.8)).r > 220)
   expect is_lava == [true, true, true]
   expect [7, 9, 11].any(x => color_at(tab, vec2(F32(x), 16)).r < 150)
-  expect color_at(tab, vec2(34, 4.5)).b > color_at(tab, vec2(26, 4.5)).b + 40
+
+  // This point is over the cliff, where nothing but steam is pale.
+  steam = color_at(tab, vec2(34.2, 3.4))
+  expect min(steam.g, steam.b) > 100
 }
 
 fn readings(tab: BrowserTab) -> List<Text> { tab.texts(css(".readings dd")) }
