@@ -36,7 +36,13 @@ pub fn Front.new(seed: Int) -> Front {
 
 pub fn Front.now(self) -> F64 { F64(@ticks) / F64(ticks_a_second) }
 
+pub spec fn Front.differs_only_in_weather(self, other: Front) -> Bool {
+  identical(self, Front { ..other, weather: @weather })
+}
+
 pub fn Front.tick(edit self) {
+  claim @ticks == old @ticks + 1
+
   @ticks += 1
   @weather.fade(1.0 / F64(ticks_a_second))
   areas = easing.center_cells(edit @floor)

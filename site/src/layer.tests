@@ -1,3 +1,6 @@
+import vectors
+import ./weather
+
 fn front_after(ticks: Int) -> Front {
   var front = Front(1)
   for _ in 0..ticks { front.tick() }
@@ -9,8 +12,22 @@ fn open_length(layer: Layer) -> F32 {
   sides.sum(side => (side.to - side.from).length() * (side.open_to - side.open_from))
 }
 
+// Pools and splinters, some of which lie across the lake's edges.
+fn scribbled_front() -> Front {
+  var front = front_after(360)
+  front.weather.heat(vectors.vec2(0.0, 0.0), vectors.vec2(44.0, 9.0))
+  for k in 0..=48 { front.weather.drip(vectors.vec2(43.8, F64(k) / 2.0)) }
+  for _ in 0..105 { front.tick() }
+  front
+}
+
+fn is_still_cracking(front: Front, cell: Int) -> Bool {
+  front.floor.network.ring(cell).any(side => front.floor.age(side, front.now()) < 0.0)
+}
+
 test "a layer has every cell, with each corner exactly where it was" {
-  front = front_after(360)
+  is_scribbled = each(false, true)
+  front = if is_scribbled { scribbled_front() } else { front_after(360) }
   tiles = Layer.of(front).tiles_between(-9, 99)
   expect tiles.map(tile => tile.cell) == front.floor.network.cells()
   for tile in tiles {
@@ -20,8 +37,27 @@ test "a layer has every cell, with each corner exactly where it was" {
     expect tile.sides.map(side => lake.Place.at(side.to.to_f64()))
       == ring.map(arm => front.floor.end(arm))
     expect (F64(tile.glow) - front.glows[tile.cell]).abs() < 0.02
-    expect tile.is_outlined()
+    expect tile.is_outlined() == not (is_scribbled and is_still_cracking(front, tile.cell))
   }
+}
+
+test "a layer has the weather, and counts the cells that have cracked all round" {
+  front = scribbled_front()
+  (layer, network) = (Layer.of(front), front.floor.network)
+  for spot, temperature in front.weather.spots {
+    expect (F64(layer.temperature(spot)) - temperature).abs() < 0.02
+  }
+
+  expect layer.temperature(weather.spot_under(lake.Place.at(vectors.vec2(22.0, 4.5)))) > 0.5
+  expect layer.temperature(weather.spot_under(lake.Place.at(vectors.vec2(43.8, 16.0)))) < -0.2
+
+  outlined = network.cells().filter(cell => not is_still_cracking(front, cell))
+  sides = outlined.map(cell => network.sides(cell))
+  expect sides.size < network.census.cells()
+  expect layer.tally.gold == sides.count(count => count < 6)
+  expect layer.tally.hexagons == sides.count(count => count == 6)
+  expect layer.tally.crimson == sides.count(count => count > 6)
+  expect Layer.of(Front(1)).tally == Tally {}
 }
 
 test "the first cracks grow a little in each tick" {

@@ -6,6 +6,8 @@ pub const most_layers = 900
 
 pub type Rock { layers: List<Layer>, pub readonly worn_away: Int }
   claim 1 <= @layers.size <= most_layers and @worn_away >= 0
+  // Nothing wears away until the rock is full.
+  claim @worn_away == 0 or @layers.size == 900
 
 pub fn Rock.new(take surface: Layer) -> Rock { Rock { layers: [surface], worn_away: 0 } }
 

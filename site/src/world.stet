@@ -27,23 +27,34 @@ pub type World {
   fewest_misfits: Int = 30,
   rng: Rng,
 }
+  // There's a layer for every sixth tick, with none skipped or laid twice.
+  claim @front.ticks >= 0 and @rock.deepest() == @front.ticks / 6
+  claim every number in @rock.worn_away..=@rock.deepest() {
+    identical(@rock.layer(number).time, F64(6 * number) / 30.0)
+  }
 
 pub fn World.new(seed: Int) -> World {
+  claim identical(result.rock.layer(0), Layer.of(result.front))
+
   front = Front(seed)
   World { rock: Rock(Layer.of(front)), front, rng: random.stream(seed, 1) }
 }
 
 pub fn World.tick(edit self) {
-  claim @rock.worn_away >= old @rock.worn_away and @rock.deepest() >= old @rock.deepest()
+  claim @front.ticks == old @front.ticks + 1
+
+  // A new layer is the front as this tick leaves it. The latest 900 are kept, just as they were.
+  claim if @front.ticks % 6 == 0 { identical(@rock.layer(@front.ticks / 6), Layer.of(@front)) }
+  claim @rock.worn_away == max(@front.ticks / 6 - 899, 0)
   claim every number in @rock.worn_away..=old @rock.deepest() {
     identical(@rock.layer(number), (old @rock).layer(number))
   }
 
+  if (@front.ticks + 1) % ticks_between_showers == 0 { @pass_shower() }
   @front.tick()
   now = @front.now()
   @drops.retain(drop => now - drop.fell_at < seconds_of_steam)
   if @front.ticks % ticks_per_layer == 0 { @rock.lay(Layer.of(@front)) }
-  if @front.ticks % ticks_between_showers == 0 { @pass_shower() }
 }
 
 fn World.pass_shower(edit self) {
@@ -56,14 +67,14 @@ fn World.pass_shower(edit self) {
 pub fn World.depth(self) -> F64 { F64(@front.ticks) / F64(ticks_per_layer) }
 
 pub fn World.heat(edit self, from: Span, to: Span) {
-  claim identical(@rock, old @rock) and identical(@front.floor, old @front.floor)
+  claim identical(@rock, old @rock) and @front.differs_only_in_weather(old @front)
 
   @front.weather.heat(from, to)
 }
 
 // Scatters drops along a stroke. A longer stroke gets more than `at_least`.
 pub fn World.sprinkle(edit self, from: Span, to: Span, at_least: Int) {
-  claim identical(@rock, old @rock) and identical(@front.floor, old @front.floor)
+  claim identical(@rock, old @rock) and @front.differs_only_in_weather(old @front)
 
   for_length = ((to - from).length() * drops_per_pace + @rng.float()).to_int_clamped(0, most_drops)
   for _ in 0..at_least + for_length {

@@ -1,12 +1,29 @@
-test "each layer of the rock is the floor as it was when the front passed that depth" {
-  var world = World(1), seen = List<Layer>()
-  for _ in 0..300 {
-    if world.depth() == F64(seen.size) { seen.push(Layer.of(world.front)) }
-    world.tick()
-  }
+// Heats or rains somewhere on the lake, about once a second.
+fn World.meddle(edit self, edit rng: Rng) {
+  from = vec2(rng.float() * 44.0, rng.float() * 24.0)
+  to = from + vec2(rng.normal(), rng.normal())
+  if rng.chance(0.015) { @heat(from, to) }
+  if rng.chance(0.015) { @sprinkle(from, to, 9) }
+}
 
-  expect seen.size == 50 and world.rock.deepest() == 50
-  for number, layer in seen { expect world.rock.layer(number) == layer }
+test "under meddling, each layer stays the floor as it was at that depth, until it wears away" {
+  set_time_limit(5m)
+  var world = World(1), rng = random.new(1)
+  var seen: List<Layer> = [Layer.of(world.front)]
+  for (deepest, worn_away) in [(50, 0), (899, 0), (900, 1), (925, 26)] {
+    while seen.size <= deepest {
+      for _ in 0..6 {
+        world.meddle(edit rng)
+        world.tick()
+      }
+
+      seen.push(Layer.of(world.front))
+    }
+
+    expect (world.rock.deepest(), world.rock.worn_away) == (deepest, worn_away)
+    expect world.depth() == F64(deepest)
+    for number in worn_away..=deepest { expect world.rock.layer(number) == seen[number] }
+  }
 }
 
 test "rain falls round the stroke, and its steam clears" {
