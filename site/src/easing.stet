@@ -31,9 +31,15 @@ pub fn ease(edit floor: Floor, areas: [F64], healing: [Int], now: F64) {
   short = floor.network.cracks().filter(arm => floor.span(arm).length() < swap_length)
   lengths = short.map(arm => floor.span(arm).length())
   floor.drift(pushes)
+
+  // Swaps at the same junction would add up to a jump, so each gets only one in a tick.
+  var has_swapped = List.filled(floor.places.size, false)
   for k, arm in short {
     if not floor.network.has_arm(arm) or floor.age(arm, now) < seconds_before_swapping { continue }
-    if floor.span(arm).length() <= lengths[k] { give_way(edit floor, arm, now) }
+    (start, end) = (floor.network.start(arm), floor.network.end(arm))
+    if has_swapped[start] or has_swapped[end] or floor.span(arm).length() > lengths[k] { continue }
+    if squeeze_out(edit floor, arm) or now - floor.marks[arm].swapped_at <= 0.5 { continue }
+    if floor.swap(arm, now) { (has_swapped[start], has_swapped[end]) = (true, true) }
   }
 }
 
@@ -59,17 +65,17 @@ fn pushes_on(floor: Floor, pressures: [F64], now: F64) -> List<Span> {
   pushes
 }
 
-// A crack that has shrunk away swaps, unless it's a side of a triangle or a speck, which then goes.
-fn give_way(edit floor: Floor, arm: Int, now: F64) {
+// If a crack that has shrunk away is a side of a triangle or a speck, that cell goes.
+fn squeeze_out(edit floor: Floor, arm: Int) -> Bool {
   for side in [arm, twin(arm)] {
     cell = floor.network.cell(side)
     if floor.network.sides(cell) > 3 and floor.area(cell) > speck_area { continue }
     for edge in floor.network.ring_from(side) {
-      if floor.heal(edge) { return }
+      if floor.heal(edge) { return true }
     }
   }
 
-  if now - floor.marks[arm].swapped_at > 0.5 { _ = floor.swap(arm, now) }
+  false
 }
 
 fn readiness(age: F64) -> F64 {

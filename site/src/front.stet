@@ -45,7 +45,10 @@ pub fn Front.tick(edit self) {
 
   @ticks += 1
   @weather.fade(1.0 / F64(ticks_a_second))
-  areas = easing.center_cells(edit @floor)
+  var areas = easing.center_cells(edit @floor)
+
+  // Cracking comes before any healing, so that no number stands for two junctions in one tick.
+  @crack_large_cells(edit areas)
   molten = @molten_cracks()
   for arm in molten { @floor.soften(arm, @now()) }
 
@@ -56,7 +59,6 @@ pub fn Front.tick(edit self) {
     if @floor.network.has_arm(arm) and @is_molten(arm) { _ = @floor.heal(arm) }
   }
 
-  @crack_large_cells(areas)
   @follow_glows()
 }
 
@@ -85,20 +87,23 @@ fn pair_off(floor: Floor, molten: [Int], areas: [F64]) -> List<Int> {
 }
 
 // A cell cracks if it's too large for how fast it's cooling. A molten one can't.
-fn Front.crack_large_cells(edit self, areas: [F64]) {
+fn Front.crack_large_cells(edit self, edit areas: List<F64>) {
   var room = most_cells - @floor.network.census.cells()
-  for cell, area in areas {
+  for cell in 0..areas.size {
     if not @floor.network.has_cell(cell) { continue }
     temperature = @weather.at(@floor.hearts[cell])
     is_soaked = temperature < -0.4
     largest = if is_soaked { largest_soaked_cell } else { largest_dry_cell }
-    if area <= largest or temperature > melting_point or room <= 0 { continue }
+    if areas[cell] <= largest or temperature > melting_point or room <= 0 { continue }
     if not @is_outlined(cell) or not @rng.chance(0.4) { continue }
 
     manner = if is_soaked { shattering } else { recracking }
     arm = cracking.crack(edit @floor, cell, manner, @now(), edit @rng) else continue
+    added = @floor.network.cell_across(arm)
+    areas.grow_by(@floor.network.cell_limit() - areas.size, 0.0)
+    for half in [cell, added] { areas[half] = @floor.area(half) }
     @glows.grow_by(@floor.network.cell_limit() - @glows.size, 0.0)
-    @glows[@floor.network.cell_across(arm)] = @glows[cell]
+    @glows[added] = @glows[cell]
     room -= 1
   }
 }

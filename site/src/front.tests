@@ -81,30 +81,51 @@ fn distance_to_cracks(floor: Floor, place: Place) -> F64 {
   distances.min() else panic("no cracks")
 }
 
+// Ticks once, and checks that old junctions have hardly moved and new ones are on old cracks.
+fn Front.tick_gradually(edit self) {
+  before = copy @floor
+  @tick()
+  for junction, place in @floor.places {
+    if junction < before.places.size and before.network.has_junction(junction) {
+      expect before.places[junction].to(place).length() < 0.1
+    } else if @floor.network.has_junction(junction) {
+      expect distance_to_cracks(before, place) < 0.1
+    }
+  }
+}
+
 test "under any meddling the floor stays whole, no junction jumps, and new ones start on old cracks" {
   set_time_limit(3m)
   seed = each(1..=4)
   var front = Front(seed), rng = random.new(seed)
   for tick in 0..40 * ticks_a_second {
-    before = copy front.floor
     if tick < 25 * ticks_a_second { front.meddle(edit rng) }
-    front.tick()
-    for junction, place in front.floor.places {
-      if not front.floor.network.has_junction(junction) { continue }
-      was_there = junction < before.places.size and before.network.has_junction(junction)
-      if was_there and before.places[junction].to(place).length() < 0.1 { continue }
-      expect distance_to_cracks(before, place) < 0.1
-    }
-
+    front.tick_gradually()
     if tick % 10 == 0 { expect tiles_the_lake(front.floor) }
   }
+}
+
+fn Front.flood(edit self) {
+  for k in 0..88 * 48 { @weather.drip(vec2(F64(k % 88), F64(k / 88)) / 2.0) }
+}
+
+// In the second flood, one junction used to be swapped again and again, and go 0.108 in a tick.
+test "no junction jumps where floods have left several tiny cracks side by side" {
+  set_time_limit(3m)
+  var front = Front(7)
+  for tick in 0..1200 {
+    if tick == 240 or tick == 1140 { front.flood() }
+    front.tick_gradually()
+  }
+
+  expect tiles_the_lake(front.floor)
 }
 
 test "a flood stops at the most cells, and a lake that's all melted cracks again" {
   set_time_limit(2m)
   var front = Front(5)
   front.run(8)
-  for k in 0..88 * 48 { front.weather.drip(vec2(F64(k % 88), F64(k / 88)) / 2.0) }
+  front.flood()
   front.run(2)
   expect front.floor.network.census.cells() == 2400
 
