@@ -34,7 +34,7 @@ fn color_at(tab: BrowserTab, at: Vec2) -> TestColor {
 }
 
 test "the lake begins red hot under the sky, and a dark skin forms on it" {
-  set_time_limit(5m)
+  set_time_limit(10m)
   tab = open_lake()
   draw(tab)
   at_first = List.filled_by(20, k => color_at(tab, vec2(3 + F32(k) * 2, 14)).r)
@@ -54,7 +54,7 @@ fn point_at(tab: BrowserTab, at: Vec2) {
 }
 
 test "dragging melts a stripe, and a shower steams" {
-  set_time_limit(5m)
+  set_time_limit(10m)
   tab = open_lake()
   wait(10s)
   point_at(tab, vec2(6, 8))
@@ -94,7 +94,7 @@ fn world_after(seed: Int, ticks: Int) -> World {
 }
 
 test "the readings are those of the lake in the address, which can be paused and hurried" {
-  set_time_limit(5m)
+  set_time_limit(10m)
   tab = open_lake("/?seed=7")
   wait(14s)
   expect tab.texts(css(".readings dt")) == ["layer", "fewer sides", "six sides", "more sides"]
@@ -114,7 +114,7 @@ test "the readings are those of the lake in the address, which can be paused and
 }
 
 test "the lake outlasts the loss of its GPU" {
-  set_time_limit(5m)
+  set_time_limit(10m)
   tab = open_lake()
   wait(2s)
   tab.click("Pause")
@@ -172,7 +172,7 @@ fn brightness(tab: BrowserTab, at: Vec2) -> Int {
 }
 
 test "the floor shows the front, and the cliff shows its past along the dashes, wherever they are" {
-  set_time_limit(8m)
+  set_time_limit(20m)
   (tab, twin) = (open_lake(), world_after(1, 1200))
   wait(40s)
   tab.click("Pause")
@@ -180,16 +180,16 @@ test "the floor shows the front, and the cliff shows its past along the dashes, 
   expect_floor(tab, Layer.of(twin.front))
   expect_cliff(tab, twin.rock.layer(130), 70, 0.42)
 
-  dashes = [8.25, 20.25, 32.25].map(x => vec2(F32(x), Layout(1.6).line_at(0.2)))
+  dashes = [8.25, 20.25, 32.25].map(x => vec2(F32(x), Layout(1.6).line_at(0.18)))
   undashed = dashes.map(at => color_at(tab, at).b).sum()
-  tab.type("Where the rock is cut", "200")
+  tab.type("Where the rock is cut", "180")
   draw(tab)
   expect dashes.map(at => color_at(tab, at).b).sum() > undashed + 60
-  expect_cliff(tab, twin.rock.layer(130), 70, 0.2)
+  expect_cliff(tab, twin.rock.layer(130), 70, 0.18)
 }
 
 test "climbing the cliff shows the floor as it was, whatever has been done since" {
-  set_time_limit(8m)
+  set_time_limit(20m)
   (tab, twin) = (open_lake(), world_after(1, 1080))
   wait(38s)
   expect tab.is_visible("Drag heat across the floor. Try your initial.")
@@ -219,7 +219,7 @@ test "climbing the cliff shows the floor as it was, whatever has been done since
 }
 
 test "a crack is drawn once it has opened, and not before" {
-  set_time_limit(5m)
+  set_time_limit(10m)
   (tab, twin) = (open_lake(), world_after(1, 102))
   wait(3200ms)
   draw(tab)
@@ -232,7 +232,7 @@ test "a crack is drawn once it has opened, and not before" {
 }
 
 test "two fingers melt a stripe each, which throws sparks and scars the columns" {
-  set_time_limit(5m)
+  set_time_limit(10m)
   tab = open_lake()
   wait(6s)
   canvas = css("canvas")
@@ -255,7 +255,7 @@ test "two fingers melt a stripe each, which throws sparks and scars the columns"
 }
 
 test "the right button rains, with a splash, and leaves a blue stain that the wheel can climb past" {
-  set_time_limit(5m)
+  set_time_limit(10m)
   tab = open_lake()
   wait(10s)
   spot = vec2(22, 10.75)

@@ -38,7 +38,7 @@ pub fn ease(edit floor: Floor, areas: [F64], healing: [Int], now: F64) {
     if not floor.network.has_arm(arm) or floor.age(arm, now) < seconds_before_swapping { continue }
     (start, end) = (floor.network.start(arm), floor.network.end(arm))
     if has_swapped[start] or has_swapped[end] or floor.span(arm).length() > lengths[k] { continue }
-    if squeeze_out(edit floor, arm) or now - floor.marks[arm].swapped_at <= 0.5 { continue }
+    if squeeze_out(edit floor, arm, now) or now - floor.marks[arm].swapped_at <= 0.5 { continue }
     if floor.swap(arm, now) { (has_swapped[start], has_swapped[end]) = (true, true) }
   }
 }
@@ -66,12 +66,12 @@ fn pushes_on(floor: Floor, pressures: [F64], now: F64) -> List<Span> {
 }
 
 // If a crack that has shrunk away is a side of a triangle or a speck, that cell goes.
-fn squeeze_out(edit floor: Floor, arm: Int) -> Bool {
+fn squeeze_out(edit floor: Floor, arm: Int, now: F64) -> Bool {
   for side in [arm, twin(arm)] {
     cell = floor.network.cell(side)
     if floor.network.sides(cell) > 3 and floor.area(cell) > speck_area { continue }
     for edge in floor.network.ring_from(side) {
-      if floor.heal(edge) { return true }
+      if floor.heal(edge, now) { return true }
     }
   }
 

@@ -206,10 +206,10 @@ pub fn Floor.way_to_straight(self, arm: Int) -> Span {
 }
 
 // Closes a crack, if its ends can go without a jump. The cell on the arm's left takes in the other.
-pub fn Floor.heal(edit self, arm: Int) -> Bool {
+pub fn Floor.heal(edit self, arm: Int, now: F64) -> Bool {
   claim identical(@places, old @places)
 
-  if not @can_lose_start(arm) or not @can_lose_start(twin(arm)) { return false }
+  if not @can_lose_start(arm, now) or not @can_lose_start(twin(arm), now) { return false }
   if not surgery.can_merge(@network, arm) { return false }
   corners = @corners_from(arm)[2..] + @corners_from(twin(arm))[2..]
   heart = heart_of(corners) else return false
@@ -221,11 +221,15 @@ pub fn Floor.heal(edit self, arm: Int) -> Bool {
   true
 }
 
-// Whether the two other cracks at an arm's start could be made into one.
-fn Floor.can_lose_start(self, arm: Int) -> Bool {
+// Whether the two other cracks at an arm's start could be made into one. If either were still
+// growing, that would open or shut a stretch of it at a stroke.
+fn Floor.can_lose_start(self, arm: Int, now: F64) -> Bool {
   left = @network.turn(arm)
-  @way_to_straight(arm).length() <= healing_slack
-    and sees(@hearts[@network.cell_behind(arm)], @end(left), @end(@network.turn(left)))
+  right = @network.turn(left)
+  @age(left, now) >= 0.0
+    and @age(right, now) >= 0.0
+    and @way_to_straight(arm).length() <= healing_slack
+    and sees(@hearts[@network.cell_behind(arm)], @end(left), @end(right))
 }
 
 fn Floor.corners_from(self, first: Int) -> List<Corner> {

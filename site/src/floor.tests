@@ -54,7 +54,7 @@ test "a split starts and ends on old cracks, moves no junction, and is undone by
   expect floor.network.cracks().count(crack => floor.age(crack, 10.0) < 10.0) == 1
   expect tiles_the_lake(floor)
 
-  expect floor.heal(each(arm, twin(arm)))
+  expect floor.heal(each(arm, twin(arm)), 10.0)
   expect floor.network.cracks().all(crack => floor.age(crack, 10.0) == 10.0)
   expect floor.network.census.cells() == 15
   expect tiles_the_lake(floor)
@@ -62,5 +62,18 @@ test "a split starts and ends on old cracks, moves no junction, and is undone by
 
 test "a crack won't heal while that would make others jump" {
   var floor = brick_floor()
-  expect not floor.heal(floor.network.previous(2))
+  expect not floor.heal(floor.network.previous(2), 10.0)
+}
+
+test "a crack won't heal until the cracks at its ends have finished growing" {
+  var floor = brick_floor()
+  far_side = floor.network.ring_from(2).first_where(side => floor.span(side).y < 0.0)
+  from = Landing { side: 2, share: 0.5, time: 0.0 }
+  arm = floor.split(from, Landing { ..from, side: far_side else panic("no far side") })
+    else panic("refused")
+
+  left = floor.network.turn(each(arm, twin(arm)))
+  floor.marks[twin(each(left, floor.network.turn(left)))].opened_at = 5.0
+  expect not floor.heal(arm, 4.9)
+  expect floor.heal(arm, 5.0)
 }

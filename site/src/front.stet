@@ -56,7 +56,7 @@ pub fn Front.tick(edit self) {
   easing.ease(edit @floor, areas, healing, @now())
   for arm in healing {
     // A healing renumbers the cracks around it, so each has to be looked at again.
-    if @floor.network.has_arm(arm) and @is_molten(arm) { _ = @floor.heal(arm) }
+    if @floor.network.has_arm(arm) and @is_molten(arm) { _ = @floor.heal(arm, @now()) }
   }
 
   @follow_glows()

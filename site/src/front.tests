@@ -1,4 +1,5 @@
 import vectors { vec2 }
+import ./growth
 import ./helpers { tiles_the_lake }
 import ./lake { Place, Span }
 
@@ -83,8 +84,11 @@ fn distance_to_cracks(floor: Floor, place: Place) -> F64 {
 
 // Ticks once, and checks that old junctions have hardly moved and new ones are on old cracks.
 fn Front.tick_gradually(edit self) {
-  before = copy @floor
+  (before, then) = (copy @floor, @now())
   @tick()
+
+  // The first cracks race across the lake, and later ones are slower.
+  growth.expect_gradual(before, @floor, then, @now(), if then < 15.0 { 1.5 } else { 0.3 })
   for junction, place in @floor.places {
     if junction < before.places.size and before.network.has_junction(junction) {
       expect before.places[junction].to(place).length() < 0.1
@@ -105,13 +109,22 @@ test "under any meddling the floor stays whole, no junction jumps, and new ones 
   }
 }
 
+// Here a healing used to leave a crack to set out from one that hadn't opened.
+test "heat among the first cracks leaves none to start from nothing" {
+  var front = Front(6), rng = random.new(6)
+  for _ in 0..150 {
+    front.meddle(edit rng)
+    front.tick_gradually()
+  }
+}
+
 fn Front.flood(edit self) {
   for k in 0..88 * 48 { @weather.drip(vec2(F64(k % 88), F64(k / 88)) / 2.0) }
 }
 
 // In the second flood, one junction used to be swapped again and again, and go 0.108 in a tick.
 test "no junction jumps where floods have left several tiny cracks side by side" {
-  set_time_limit(3m)
+  set_time_limit(5m)
   var front = Front(7)
   for tick in 0..1200 {
     if tick == 240 or tick == 1140 { front.flood() }

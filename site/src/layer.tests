@@ -1,4 +1,5 @@
 import vectors
+import ./growth
 import ./weather
 
 fn front_after(ticks: Int) -> Front {
@@ -72,4 +73,26 @@ test "the first cracks grow a little in each tick" {
   }
 
   expect length > 4000
+}
+
+test "a growing crack is open from the end that it left, as far as its tip" {
+  front = front_after(90)
+  var growing = 0
+  for tile in Layer.of(front).tiles_between(-9, 99) {
+    for k, arm in front.floor.network.ring(tile.cell) {
+      side = tile.sides[k]
+      gap = growth.gap_of(front.floor, arm, 3.0) else {
+        expect side.open_from == side.open_to
+        continue
+      }
+
+      middle = lake.Place.at(side.from.mix(side.to, (side.open_from + side.open_to) / 2).to_f64())
+      length = F64((side.to - side.from).length() * (side.open_to - side.open_from))
+      expect (gap.start.to(middle) - gap.span / 2.0).length() < 0.02
+      expect (length - gap.span.length()).abs() < 0.02
+      if front.floor.age(arm, 3.0) < 0.0 { growing += 1 }
+    }
+  }
+
+  expect growing > 100
 }

@@ -6,6 +6,7 @@ import ./bricks
 import ./cracking { Manner }
 import ./floor { Floor, Mark }
 import ./lake { Place, Span }
+import ./network { Network }
 
 // Rows of different lengths can't make a perfect honeycomb, which the network would refuse.
 const bricks_in_rows = [4, 5, 6]
@@ -54,11 +55,25 @@ fn great_plates(edit rng: Rng) -> Floor {
     }
   }
 
-  marks = List.filled_by(wall.network.arm_limit(), arm => Mark {
-    opened_at: times[wall.network.start(arm)],
+  marks = marks_of(wall.network, places, times)
+  Floor.of(wall.network, places, marks) else panic("the plates overlap")
+}
+
+// `times` says how soon each junction can be reached. A crack runs from its earlier end, and keeps
+// its own pace even if others get to the far end first, or it would have to open all at once.
+fn marks_of(network: Network, places: [Place], times: [F64]) -> List<Mark> {
+  reached = List.filled_by(network.arm_limit(), arm => {
+    (start, end) = (network.start(arm), network.end(arm))
+    is_source = times[start] < times[end] or (times[start] == times[end] and start < end)
+    arrival = times[end] + places[end].to(places[start]).length() / paces_a_second
+    if is_source { times[start] } else { arrival }
   })
 
-  Floor.of(wall.network, places, marks) else panic("the plates overlap")
+  // Where three run together, the first slows down to meet the second.
+  List.filled_by(reached.size, arm => {
+    left = network.turn(arm)
+    Mark { opened_at: max(reached[arm], min(reached[left], reached[network.turn(left)])) }
+  })
 }
 
 // Where a row's upright cracks are, in grains. Each row has a remainder of its own, so that two
