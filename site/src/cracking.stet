@@ -13,6 +13,8 @@ type Route { from: Landing, to: Landing, length: F64 }
 
 // Returns the new crack's arm, as Floor.split does.
 pub fn crack(edit floor: Floor, cell: Int, manner: Manner, now: F64, edit rng: Rng) -> Int? {
+  claim floor.only_adds_to(old floor)
+
   var routes = List<Route>()
   for _ in 0..manner.tries {
     if propose(floor, cell, manner.wander, edit rng) is some(route) { routes.push(route) }

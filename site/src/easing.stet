@@ -4,7 +4,7 @@
 // until it has a fair share of the floor, except for slivers, which give way.
 import vectors { vec2 }
 import ./floor { Floor, swap_length }
-import ./lake { Span }
+import ./lake { Span, steps_add_up }
 import ./network { twin }
 import ./wandering
 
@@ -21,6 +21,8 @@ const speck_area = 0.02
 
 // The ends of the `healing` cracks ignore all that, and make straight for where they can go unseen.
 pub fn ease(edit floor: Floor, areas: [F64], healing: [Int], now: F64) {
+  claim floor.is_within(64, old floor)
+
   var pushes = pushes_on(floor, areas.map(pressure), now)
   for crack in healing {
     for arm in [crack, twin(crack)] {
@@ -35,11 +37,32 @@ pub fn ease(edit floor: Floor, areas: [F64], healing: [Int], now: F64) {
   // Swaps at the same junction would add up to a jump, so each gets only one in a tick.
   var has_swapped = List.filled(floor.places.size, false)
   for k, arm in short {
+    invariant floor.places.size == old floor.places.size and has_swapped.size == floor.places.size
+    invariant every junction, place in old floor.places {
+      place.is_within(64, floor.places[junction])
+    }
+
+    invariant every junction, place in old floor.places {
+      has_swapped[junction] or place.is_within(16, floor.places[junction])
+    }
+
     if not floor.network.has_arm(arm) or floor.age(arm, now) < seconds_before_swapping { continue }
     (start, end) = (floor.network.start(arm), floor.network.end(arm))
     if has_swapped[start] or has_swapped[end] or floor.span(arm).length() > lengths[k] { continue }
     if squeeze_out(edit floor, arm, now) or now - floor.marks[arm].swapped_at <= 0.5 { continue }
-    if floor.swap(arm, now) { (has_swapped[start], has_swapped[end]) = (true, true) }
+
+    spec drifted = floor.places
+    if not floor.swap(arm, now) { continue }
+    (has_swapped[start], has_swapped[end]) = (true, true)
+    prove every junction, place in old floor.places {
+      if junction == start or junction == end { place.is_within(64, floor.places[junction]) }
+    } by {
+      steps_add_up(place, drifted[junction], floor.places[junction], 16, 48)
+    }
+
+    prove every junction, place in drifted {
+      junction == start or junction == end or identical(place, floor.places[junction])
+    }
   }
 }
 
@@ -67,6 +90,9 @@ fn pushes_on(floor: Floor, pressures: [F64], now: F64) -> List<Span> {
 
 // If a crack that has shrunk away is a side of a triangle or a speck, that cell goes.
 fn squeeze_out(edit floor: Floor, arm: Int, now: F64) -> Bool {
+  claim if not result { identical(floor, old floor) }
+  claim identical(floor.places, old floor.places)
+
   for side in [arm, twin(arm)] {
     cell = floor.network.cell(side)
     if floor.network.sides(cell) > 3 and floor.area(cell) > speck_area { continue }
@@ -85,6 +111,8 @@ fn readiness(age: F64) -> F64 {
 
 // Moves each heart to the middle of its cell, and returns each cell's area.
 pub fn center_cells(edit floor: Floor) -> List<F64> {
+  claim identical(floor.places, old floor.places) and identical(floor.network, old floor.network)
+
   var areas = List.filled(floor.network.cell_limit(), 0.0)
   for cell in 0..areas.size {
     if not floor.network.has_cell(cell) { continue }

@@ -91,6 +91,13 @@ fn balance_point(corners: [Place]) -> Place {
 
 // ## Moving
 
+// No junction of the earlier floor has gone more than this many grains along either axis.
+pub spec fn Floor.is_within(self, grains: Int, earlier: Floor) -> Bool {
+  @places.size >= earlier.places.size and every junction, place in earlier.places {
+    if earlier.network.uses(junction) { place.is_within(grains, @places[junction]) }
+  }
+}
+
 // Moves each junction a little way by its push, unless that would fold a cell over.
 pub fn Floor.drift(edit self, pushes: [Span]) {
   claim identical(@network, old @network) and @places.size == old @places.size
@@ -132,6 +139,11 @@ pub fn Floor.swap(edit self, arm: Int, now: F64) -> Bool {
   claim if not result { identical(self, old self) }
   claim @places.size == old @places.size
   claim every junction, place in old @places { place.is_within(48, @places[junction]) }
+  claim every junction, place in old @places {
+    junction == old @network.start(arm)
+      or junction == old @network.end(arm)
+      or identical(place, @places[junction])
+  }
 
   (back, span) = (twin(arm), @span(arm))
   if span.length() >= swap_length { return false }
@@ -170,9 +182,24 @@ pub fn Floor.opened_at(self, arm: Int, share: F64) -> F64 {
   @marks[arm].opened_at * (1.0 - share) + @marks[twin(arm)].opened_at * share
 }
 
+spec fn Floor.place_of(self, landing: Landing) -> Place {
+  @start(landing.side).plus(@span(landing.side) * landing.share)
+}
+
+// Every junction of the earlier floor is still here, and hasn't moved.
+pub spec fn Floor.only_adds_to(self, earlier: Floor) -> Bool {
+  @network.has_junctions_of(earlier.network) and @is_within(0, earlier)
+}
+
 // Runs a crack across a cell, from one of its sides to another. It returns the crack's arm, which
 // has the old cell on its right.
 pub fn Floor.split(edit self, from: Landing, to: Landing) -> Int? {
+  claim if result is none { identical(self, old self) }
+  claim @only_adds_to(old self)
+  claim if result is some(arm) {
+    @start(arm) == old @place_of(from) and @end(arm) == old @place_of(to)
+  }
+
   old_corners = @corners_from(@network.next(from.side))
   cut_off = try @network.ring_from(from.side).find(to.side)
   if cut_off == 0 { return none }
@@ -207,6 +234,7 @@ pub fn Floor.way_to_straight(self, arm: Int) -> Span {
 
 // Closes a crack, if its ends can go without a jump. The cell on the arm's left takes in the other.
 pub fn Floor.heal(edit self, arm: Int, now: F64) -> Bool {
+  claim if not result { identical(self, old self) }
   claim identical(@places, old @places)
 
   if not @can_lose_start(arm, now) or not @can_lose_start(twin(arm), now) { return false }

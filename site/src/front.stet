@@ -42,6 +42,8 @@ pub spec fn Front.differs_only_in_weather(self, other: Front) -> Bool {
 
 pub fn Front.tick(edit self) {
   claim @ticks == old @ticks + 1
+  // 64 grains along both axes come to less than a tenth of a pace.
+  claim @floor.is_within(64, old @floor)
 
   @ticks += 1
   @weather.fade(1.0 / F64(ticks_a_second))
@@ -88,6 +90,8 @@ fn pair_off(floor: Floor, molten: [Int], areas: [F64]) -> List<Int> {
 
 // A cell cracks if it's too large for how fast it's cooling. A molten one can't.
 fn Front.crack_large_cells(edit self, edit areas: List<F64>) {
+  claim @floor.only_adds_to(old @floor)
+
   var room = most_cells - @floor.network.census.cells()
   for cell in 0..areas.size {
     if not @floor.network.has_cell(cell) { continue }

@@ -134,6 +134,16 @@ pub fn Network.has_arm(self, arm: Int) -> Bool { @arms[arm].cell != vacant }
 pub fn Network.has_junction(self, junction: Int) -> Bool { @arm_at[junction] != vacant }
 pub fn Network.has_cell(self, cell: Int) -> Bool { @sides(cell) > 0 }
 
+pub spec fn Network.uses(self, junction: Int) -> Bool {
+  0 <= junction < @arm_at.size and @arm_at[junction] != vacant
+}
+
+pub spec fn Network.has_junctions_of(self, earlier: Network) -> Bool {
+  every junction in 0..earlier.arm_at.size {
+    if earlier.uses(junction) { @uses(junction) }
+  }
+}
+
 pub fn Network.start(self, arm: Int) -> Int { @arms[arm].junction }
 pub fn Network.end(self, arm: Int) -> Int { @arms[twin(arm)].junction }
 pub fn Network.cell(self, arm: Int) -> Int { @arms[arm].cell }
@@ -176,6 +186,16 @@ pub fn Network.swap(edit self, arm: Int) -> Bool {
   require @has_arm(arm)
   claim if not result { identical(self, old self) }
 
+  // The sides before and after it now meet, at the junction where it started.
+  claim if result {
+    @start(old @next(arm)) == old @start(arm) and @previous(old @next(arm)) == old @previous(arm)
+  }
+
+  // The junction before that one is left alone.
+  claim every k, other in old @arms {
+    if other.junction == old @start(@previous(arm)) { @arms[k] == other }
+  }
+
   back = twin(arm)
   (near, near_left) = (@arms[arm].junction, @arms[arm].turn)
   (far, far_right) = (@arms[back].junction, @arms[back].turn)
@@ -194,6 +214,13 @@ pub fn Network.swap(edit self, arm: Int) -> Bool {
 // Turns the junction where an arm starts into a triangle. That arm keeps the junction's number.
 pub fn Network.open_triangle(edit self, x: Int) {
   require @has_arm(x)
+  spec y = old @turn(x)
+  spec z = old @turn(@turn(x))
+  claim @has_junctions_of(old self)
+
+  // The other two arms get a new junction each, with a new crack between them.
+  claim @start(y) != @start(z) and not (old self).uses(@start(y)) and not (old self).uses(@start(z))
+  claim @has_arm(y) and @has_arm(z) and @previous(z) == @turn(y)
 
   xy = @vacant_crack(0)
   yz = @vacant_crack(xy + 2)

@@ -6,6 +6,15 @@ import ./network { Network, twin }
 // that runs that way. The old cell is on that arm's right, and the new one on its left.
 pub fn split(edit network: Network, from: Int, to: Int) -> Int? {
   require from != to and network.cell(from) == network.cell(to)
+  claim if result is none { identical(network, old network) }
+  claim network.has_junctions_of(old network)
+
+  // The crack runs between two junctions that weren't there before.
+  claim if result is some(arm) {
+    network.start(arm) != network.end(arm)
+      and not (old network).uses(network.start(arm))
+      and not (old network).uses(network.end(arm))
+  }
 
   // Halving the last octagon could leave a perfect honeycomb partway through.
   if network.sides(network.cell(from)) == 8 and network.census.misfits() <= 3 { return none }
@@ -13,7 +22,12 @@ pub fn split(edit network: Network, from: Int, to: Int) -> Int? {
   // Cut off one corner, and then slide the far end of the cut past each of the others.
   var passed = network.next(from)
   network.open_triangle(network.turn(passed))
+  spec ends = (network.end(from), network.start(passed))
   while passed != to {
+    invariant network.has_arm(from) and network.has_arm(passed)
+    invariant network.previous(passed) == network.next(from)
+    invariant network.end(from) == ends.0 and network.start(passed) == ends.1
+
     ahead = network.next(passed)
     if not network.swap(passed) { panic("a new crack couldn't slide") }
     passed = ahead

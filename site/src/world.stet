@@ -35,6 +35,8 @@ pub type World {
 
 pub fn World.new(seed: Int) -> World {
   claim identical(result.rock.layer(0), Layer.of(result.front))
+  claim never uses Random
+  claim never uses Clock
 
   front = Front(seed)
   World { rock: Rock(Layer.of(front)), front, rng: random.stream(seed, 1) }
@@ -42,6 +44,7 @@ pub fn World.new(seed: Int) -> World {
 
 pub fn World.tick(edit self) {
   claim @front.ticks == old @front.ticks + 1
+  claim @front.floor.is_within(64, old @front.floor)
 
   // A new layer is the front as this tick leaves it. The latest 900 are kept, just as they were.
   claim if @front.ticks % 6 == 0 { identical(@rock.layer(@front.ticks / 6), Layer.of(@front)) }
