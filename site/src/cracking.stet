@@ -14,9 +14,14 @@ type Route { from: Landing, to: Landing, length: F64 }
 // Returns the new crack's arm, as Floor.split does.
 pub fn crack(edit floor: Floor, cell: Int, manner: Manner, now: F64, edit rng: Rng) -> Int? {
   claim floor.only_adds_to(old floor)
+  claim before Floor.split(given, from, to) {
+    identical(given, old floor) and crosses(given, cell, from, to)
+  }
 
   var routes = List<Route>()
   for _ in 0..manner.tries {
+    invariant every route in routes { crosses(floor, cell, route.from, route.to) }
+
     if propose(floor, cell, manner.wander, edit rng) is some(route) { routes.push(route) }
   }
 
@@ -27,7 +32,13 @@ pub fn crack(edit floor: Floor, cell: Int, manner: Manner, now: F64, edit rng: R
   floor.split(Landing { ..from, time: sets_out }, Landing { ..to, time: arrives })
 }
 
+spec fn crosses(floor: Floor, cell: Int, from: Landing, to: Landing) -> Bool {
+  floor.network.ring(cell).has(from.side) and floor.network.ring(cell).has(to.side)
+}
+
 fn propose(floor: Floor, cell: Int, wander: F64, edit rng: Rng) -> Route? {
+  claim if result is some(route) { crosses(floor, cell, route.from, route.to) }
+
   ring = floor.network.ring(cell)
   (one, other) = (try rng.choice(ring), try rng.choice(ring))
   longer = if floor.span(one).length() > floor.span(other).length() { one } else { other }
@@ -41,6 +52,8 @@ fn propose(floor: Floor, cell: Int, wander: F64, edit rng: Rng) -> Route? {
 
 // Where a line leaves a cell. It's kept off the corners, where it would make a four-way junction.
 fn landing(floor: Floor, cell: Int, through: Span, heading: Span) -> Landing? {
+  claim if result is some(point) { floor.network.ring(cell).has(point.side) }
+
   for side in floor.network.ring(cell) {
     start = heading.cross(floor.hearts[cell].to(floor.start(side)) - through)
     end = heading.cross(floor.hearts[cell].to(floor.end(side)) - through)

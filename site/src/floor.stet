@@ -236,6 +236,9 @@ pub fn Floor.way_to_straight(self, arm: Int) -> Span {
 pub fn Floor.heal(edit self, arm: Int, now: F64) -> Bool {
   claim if not result { identical(self, old self) }
   claim identical(@places, old @places)
+  claim if result {
+    old @has_open_neighbors(arm, now) and old @has_open_neighbors(twin(arm), now)
+  }
 
   if not @can_lose_start(arm, now) or not @can_lose_start(twin(arm), now) { return false }
   if not surgery.can_merge(@network, arm) { return false }
@@ -247,6 +250,15 @@ pub fn Floor.heal(edit self, arm: Int, now: F64) -> Bool {
   first = @network.ring(keeper).first_where(side => @network.start(side) == first_junction)
   @lay_out(first else panic("a merge lost a corner"), corners, heart)
   true
+}
+
+// Every other crack at the arm's start has finished growing.
+pub spec fn Floor.has_open_neighbors(self, arm: Int, now: F64) -> Bool {
+  every other in 0..@network.arm_limit() {
+    if other != arm and @network.has_arm(other) and @network.start(other) == @network.start(arm) {
+      @age(other, now) >= 0.0
+    }
+  }
 }
 
 // Whether the two other cracks at an arm's start could be made into one. If either were still

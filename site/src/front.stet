@@ -42,8 +42,10 @@ pub spec fn Front.differs_only_in_weather(self, other: Front) -> Bool {
 
 pub fn Front.tick(edit self) {
   claim @ticks == old @ticks + 1
+
   // 64 grains along both axes come to less than a tenth of a pace.
   claim @floor.is_within(64, old @floor)
+  claim never uses Floor.split except [Front.crack_large_cells]
 
   @ticks += 1
   @weather.fade(1.0 / F64(ticks_a_second))
@@ -92,8 +94,15 @@ fn pair_off(floor: Floor, molten: [Int], areas: [F64]) -> List<Int> {
 fn Front.crack_large_cells(edit self, edit areas: List<F64>) {
   claim @floor.only_adds_to(old @floor)
 
+  // A new crack runs between two that are wholly open.
+  claim before Floor.split(floor, from, to) {
+    floor.age(from.side, old @now()) >= 0.0 and floor.age(to.side, old @now()) >= 0.0
+  }
+
   var room = most_cells - @floor.network.census.cells()
   for cell in 0..areas.size {
+    invariant @ticks == old @ticks
+
     if not @floor.network.has_cell(cell) { continue }
     temperature = @weather.at(@floor.hearts[cell])
     is_soaked = temperature < -0.4

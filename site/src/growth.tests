@@ -10,9 +10,7 @@ const leeway = 0.16
 // Checks one tick, from `then` to `now`. No crack's tip may go more than `longest_step` paces.
 pub fn expect_gradual(before: Floor, after: Floor, then: F64, now: F64, longest_step: F64) {
   expect loose_ends(after, now) == []
-  for crack in before.network.cracks() {
-    expect growth(before, crack, then, now) <= longest_step
-  }
+  for crack in before.network.cracks() { expect growth(before, crack, then, now) <= longest_step }
 
   // Splits, swaps and healings open nothing that time alone wouldn't have.
   changed = after.network.cracks().filter(crack => {
