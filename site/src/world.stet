@@ -15,16 +15,16 @@ const drops_per_pace = 4.0
 const most_drops = 300
 
 // A lake that has almost run out of mistakes gets a few drops now and then, so it never goes dull.
+const fewest_misfits = 30
 const ticks_between_showers = 30 * ticks_a_second
 
 pub data Drop { at: Span, fell_at: F64 }
 
-// `drops` has those that are still steaming. Showers pass while there are under `fewest_misfits`.
+// `drops` has those that are still steaming.
 pub type World {
   pub readonly front: Front,
   pub readonly rock: Rock,
   pub readonly drops: List<Drop> = [],
-  fewest_misfits: Int = 30,
   rng: Rng,
 }
   // There's a layer for every sixth tick, with none skipped or laid twice.
@@ -61,7 +61,7 @@ pub fn World.tick(edit self) {
 }
 
 fn World.pass_shower(edit self) {
-  if @front.floor.network.census.misfits() >= @fewest_misfits { return }
+  if @front.floor.network.census.misfits() >= fewest_misfits { return }
   at = vec2(F64(lake.width), F64(lake.height)) * (vec2(@rng.float(), @rng.float()) * 0.6 + 0.2)
   @sprinkle(at, at, 6)
 }

@@ -1,3 +1,7 @@
+import ./floor { Floor }
+import ./helpers { square_share, tiles_the_lake }
+import ./wandering
+
 // Heats or rains somewhere on the lake, about once a second.
 fn World.meddle(edit self, edit rng: Rng) {
   from = vec2(rng.float() * 44.0, rng.float() * 24.0)
@@ -35,11 +39,66 @@ test "rain falls round the stroke, and its steam clears" {
   expect world.drops.is_empty()
 }
 
-test "a shower passes by itself, but only over a lake that's short of mistakes" {
-  set_time_limit(1m)
-  is_short = each(true, false)
-  var world = World(1)
-  if is_short { world.fewest_misfits = 1000 }
-  for _ in 0..900 { world.tick() }
-  expect world.drops.is_empty() != is_short
+fn World.run(edit self, ticks: Int) {
+  for _ in 0..ticks { @tick() }
+}
+
+fn percent_hexagons(floor: Floor) -> Int {
+  100 * floor.network.census.hexagons() / floor.network.census.cells()
+}
+
+fn slivers(floor: Floor) -> Int { floor.network.cells().count(cell => floor.area(cell) < 0.4) }
+
+fn misfits(floor: Floor) -> List<Int> {
+  floor.network.cells().filter(cell => floor.network.sides(cell) != 6)
+}
+
+test "left alone, Ts become Ys, slivers go, hexagons spread, and the rest wander in pairs" {
+  set_time_limit(5m)
+  var world = World(each(1, 2))
+  expect slivers(world.front.floor) > 20
+
+  world.run(40 * 30)
+  expect square_share(world.front.floor) < 0.01
+  expect slivers(world.front.floor) <= 2
+  expect percent_hexagons(world.front.floor) > 75
+
+  world.run(110 * 30)
+  earlier = misfits(world.front.floor)
+  world.run(30 * 30)
+  floor = world.front.floor
+  later = misfits(floor)
+  expect 87 < percent_hexagons(floor) < 100
+  expect later.count(cell => wandering.is_stray(floor.network, cell)) * 5 < later.size
+  expect later.count(cell => earlier.has(cell)) * 2 < later.size
+  expect tiles_the_lake(floor)
+}
+
+fn misfits_near(floor: Floor, at: Span) -> Int {
+  misfits(floor).count(cell => lake.Place.at(at).to(floor.hearts[cell]).length() < 3.0)
+}
+
+// This lake lingers at exactly 30 mistakes, which isn't short, before it drops below that.
+test "a shower passes only once a lake is short of mistakes, and leaves new ones where it falls" {
+  set_time_limit(10m)
+  var world = World(3), showers = 0
+  while showers < 2 and world.front.now() < 900.0 {
+    while world.front.ticks % 900 != 899 {
+      world.tick()
+      expect world.drops.is_empty()
+    }
+
+    before = copy world.front.floor
+    world.tick()
+    expect world.drops.size == if misfits(before).size < 30 { 6 } else { 0 }
+    drop = world.drops.first() else continue
+
+    world.run(3 * 30)
+    expect misfits_near(world.front.floor, drop.at) >= misfits_near(before, drop.at) + 10
+    expect 30 < misfits(world.front.floor).size < 80
+    showers += 1
+  }
+
+  expect showers == 2
+  expect percent_hexagons(world.front.floor) > 90 and tiles_the_lake(world.front.floor)
 }
