@@ -2,13 +2,12 @@ import shading { Vec2, vec2 }
 import test_tabs { BrowserTab, TestColor, css, open_blank_tab, wait }
 import ./air_art
 import ./cliff_art
-import ./cut
+import ./cut { Column }
 import ./layer { Layer }
 import ./layout { layers_per_pace }
+import ./rock { Rock }
 
 with test_tabs
-
-const window: Vec2 = vec2(800, 500)
 
 // At this rate, each frame is three ticks.
 fn open_lake(address: Str = "/") -> BrowserTab {
@@ -28,8 +27,20 @@ fn draw(tab: BrowserTab) {
   tab.set_gpu_drawing(false)
 }
 
+fn window_of(tab: BrowserTab) -> Vec2 {
+  box = tab.bounding_box(css("canvas"))
+  vec2(F32(box.width), F32(box.height))
+}
+
+fn layout_of(tab: BrowserTab) -> Layout {
+  window = window_of(tab)
+  Layout(window.x / window.y)
+}
+
+fn pixel_at(tab: BrowserTab, at: Vec2) -> Vec2 { layout_of(tab).to_window(at) * window_of(tab) }
+
 fn color_at(tab: BrowserTab, at: Vec2) -> TestColor {
-  pixel = (Layout(1.6).to_window(at) * window).to_f64()
+  pixel = pixel_at(tab, at).to_f64()
   tab.color_at(css("canvas"), pixel.x, pixel.y)
 }
 
@@ -49,7 +60,7 @@ test "the lake begins red hot under the sky, and a dark skin forms on it" {
 }
 
 fn point_at(tab: BrowserTab, at: Vec2) {
-  pixel = (Layout(1.6).to_window(at) * window).to_f64()
+  pixel = pixel_at(tab, at).to_f64()
   tab.point_at(css("canvas"), pixel.x, pixel.y)
 }
 
@@ -145,25 +156,60 @@ const hues: [(F32, Hue); 3] = [(-1, :gold), (0, :blue), (1, :crimson)]
 
 // The floor has each kind of cell where this layer does.
 fn expect_floor(tab: BrowserTab, layer: Layer) {
-  tiles = layer.tiles_between(14, 18).filter(tile => 3 < tile.heart.x < 41)
+  (low, high) = (layout_of(tab).to_lake(vec2(0, 0)), layout_of(tab).to_lake(vec2(1, 1)))
+  tiles =
+    layer.tiles_between(14, high.y - 2.25).filter(tile => low.x + 1 < tile.heart.x < high.x - 1)
   for (glow, hue) in hues {
     alike = tiles.filter(tile => (tile.glow - glow).abs() < 0.1)
     expect alike[..4].map(tile => hue_at(tab, tile.heart)) == List.filled(4, hue)
   }
 }
 
+// The columns that are in view, and wide enough to tell their middles from their joints.
+fn wide_columns(layout: Layout, layer: Layer, cut_share: F32) -> List<Column> {
+  (left, right) = (layout.to_lake(vec2(0, 0)).x, layout.to_lake(vec2(1, 1)).x)
+  cut.columns(layer, layout.line_at(cut_share))
+    .filter(column => left + 1 < column.left.x < right - 2 and column.right.x - column.left.x > 0.7)
+}
+
+fn has_glow(column: Column, glow: F32) -> Bool { (column.tile.glow - glow).abs() < 0.1 }
+
+fn middle_of(column: Column, y: F32) -> Vec2 { vec2((column.left.x + column.right.x) / 2, y) }
+
+// The y of a line that's so many layers above the cliff's foot.
+fn up_the_cliff(tab: BrowserTab, height: F32) -> F32 {
+  layout_of(tab).foot - cliff_art.seam - height / layers_per_pace
+}
+
+fn shows_joint(tab: BrowserTab, column: Column, y: F32) -> Bool {
+  brightness(tab, vec2(column.left.x, y)) * 4 < brightness(tab, middle_of(column, y)) * 3
+}
+
 // The cliff has this layer's columns and joints, so many layers above its foot.
 fn expect_cliff(tab: BrowserTab, layer: Layer, height: F32, cut_share: F32) {
-  y = Layout(1.6).foot - cliff_art.seam - height / layers_per_pace
-  all = cut.columns(layer, Layout(1.6).line_at(cut_share))
-  wide = all.filter(column => 3 < column.left.x < 40 and column.right.x - column.left.x > 0.7)
+  (y, wide) = (up_the_cliff(tab, height), wide_columns(layout_of(tab), layer, cut_share))
   for (glow, hue) in hues {
-    column =
-      wide.first_where(one => (one.tile.glow - glow).abs() < 0.1) else panic("no such column")
-    middle = vec2((column.left.x + column.right.x) / 2, y)
-    expect hue_at(tab, middle) == hue
-    expect brightness(tab, vec2(column.left.x, y)) * 4 < brightness(tab, middle) * 3
+    column = wide.first_where(one => has_glow(one, glow)) else panic("no such column")
+    expect hue_at(tab, middle_of(column, y)) == hue
+    expect shows_joint(tab, column, y)
   }
+
+  // A spark may hide a joint.
+  expect wide.count(column => not shows_joint(tab, column, y)) <= 1
+}
+
+// The same for a layer at or just below this one, which has a column of each color in view.
+fn expect_cliff_near(tab: BrowserTab, rock: Rock, number: Int, at_foot: Int) {
+  layout = layout_of(tab)
+  for below in number..number + 20 {
+    wide = wide_columns(layout, rock.layer(below), 0.42)
+    if hues.all(((glow, _)) => wide.any(column => has_glow(column, glow))) {
+      expect_cliff(tab, rock.layer(below), F32(at_foot - below), 0.42)
+      return
+    }
+  }
+
+  panic("no such layer")
 }
 
 fn brightness(tab: BrowserTab, at: Vec2) -> Int {
@@ -218,17 +264,110 @@ test "climbing the cliff shows the floor as it was, whatever has been done since
   expect readings(tab)[0] == "205"
 }
 
-test "a crack is drawn once it has opened, and not before" {
-  set_time_limit(10m)
-  (tab, twin) = (open_lake(), world_after(1, 102))
+// Lets the lake cool for three times this long, which is 15 layers for each second, and pauses it.
+fn hurry_for(tab: BrowserTab, time: Duration) {
+  tab.press("f")
+  wait(time)
+  tab.press("p")
+}
+
+test "a paused lake is drawn afresh when its window turns from wide to tall, and heat lands true" {
+  set_time_limit(20m)
+  (tab, twin) = (open_lake(), world_after(1, 1620))
+  tab.resize(400, 160)
+  hurry_for(tab, 18s)
+  tab.resize(400, 600)
+  draw(tab)
+  expect readings(tab) == readings_of(twin)
+  expect_floor(tab, Layer.of(twin.front))
+  expect_cliff_near(tab, twin.rock, 220, 270)
+
+  // Only a tall window's cliff goes back this far.
+  expect_cliff_near(tab, twin.rock, 115, 270)
+
+  spots = [vec2(14, 17), vec2(29, 4)]
+  expect spots.all(at => color_at(tab, at).r < 220)
+  for at in spots {
+    point_at(tab, at)
+    tab.pointer_down()
+    tab.pointer_up()
+  }
+
+  draw(tab)
+  expect spots.all(at => color_at(tab, at).r > 220)
+}
+
+test "once the rock has begun to wear, both views are still true, and the cliff ends at what's left" {
+  set_time_limit(30m)
+  (tab, twin) = (open_lake(), world_after(1, 6300))
+  tab.resize(400, 600)
+  hurry_for(tab, 70s)
+  draw(tab)
+  expect readings(tab) == readings_of(twin) and readings(tab)[0] == "1,050"
+  expect_floor(tab, Layer.of(twin.front))
+  expect_cliff_near(tab, twin.rock, 960, 1050)
+
+  for _ in 0..33 { tab.press("b") }
+  draw(tab)
+  expect readings(tab)[0] == "225"
+  expect_cliff_near(tab, twin.rock, 155, 225)
+  oldest = wide_columns(layout_of(tab), twin.rock.layer(151), 0.42)
+  sky = up_the_cliff(tab, 140)
+  expect oldest.size > 5 and not oldest.any(column => shows_joint(tab, column, sky))
+
+  for _ in 0..5 { tab.press("b") }
+  draw(tab)
+  expect readings(tab) == readings_of(world_after(1, 151 * 6))
+  expect_floor(tab, twin.rock.layer(151))
+
+  tab.press("escape")
+  wait(1s)
+  expect readings(tab)[0] == "1,055"
+}
+
+test "a new lake is drawn from the seed in its address, with nothing left of the old one" {
+  set_time_limit(20m)
+  tab = open_lake()
+  hurry_for(tab, 3s)
+  point_at(tab, vec2(3, 16))
+  tab.pointer_down()
+  point_at(tab, vec2(40, 10))
+  tab.pointer_up()
+  wait(1s)
+  tab.click("Look back")
+  wait(100ms)
+
+  tab.click("New lake")
+  seed = tab.address().cut('=').1?.to_int() else panic("no seed")
+  expect seed != 1 and not tab.is_visible("This is the floor as it was.")
   wait(3200ms)
   draw(tab)
-  sides = Layer.of(twin.front).tiles_between(14, 18).flat_map(tile => tile.sides)
+  expect_first_cracks(tab, Layer.of(world_after(seed, 102).front))
+
+  hurry_for(tab, 12s)
+  draw(tab)
+  twin = world_after(seed, 1182)
+  expect readings(tab) == readings_of(twin)
+  expect_floor(tab, Layer.of(twin.front))
+  expect_cliff_near(tab, twin.rock, 125, 197)
+}
+
+// The floor has the cracks that have opened in this layer, and not those that are only planned.
+fn expect_first_cracks(tab: BrowserTab, layer: Layer) {
+  sides = layer.tiles_between(14, 18).flat_map(tile => tile.sides)
   long = sides.filter(side => 4 < side.from.x < 40 and (side.to - side.from).length() > 1)
   opened = long.filter(side => side.open_to - side.open_from == 1)
   unopened = long.filter(side => side.open_to == 0)
   for side in opened[..4] { expect color_at(tab, side.from.mix(side.to, 0.5)).g > 100 }
   for side in unopened[..4] { expect color_at(tab, side.from.mix(side.to, 0.5)).g < 60 }
+}
+
+test "a crack is drawn once it has opened, and not before" {
+  set_time_limit(10m)
+  (tab, twin) = (open_lake(), world_after(1, 102))
+  wait(3200ms)
+  draw(tab)
+  expect_first_cracks(tab, Layer.of(twin.front))
 }
 
 test "two fingers melt a stripe each, which throws sparks and scars the columns" {

@@ -38,7 +38,9 @@ pub fn Layout.bottom(self) -> F32 { @camera.top_left.y + @camera.size.y }
 pub fn Layout.line_at(self, share: F32) -> F32 { @foot + (@bottom() - @foot) * share }
 
 test "any window shows the middle of the lake, and keeps clear of its edges" {
-  layout = Layout(each(0.3, 1.0, 1.6, 4.0))
+  aspect: F32 = each(0.3, 1.0, 1.6, 4.0)
+  layout = Layout(aspect)
+  expect (layout.camera.size.x / layout.camera.size.y - aspect).abs() < 0.001
   (low, high) = (layout.to_lake(vec2(0, 0.34)), layout.to_lake(vec2(1, 1)))
   expect ((low + high) / 2 - vec2(22, 12)).length() < 0.01
   expect (min(low.x, low.y) - 2).abs() < 0.01

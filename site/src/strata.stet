@@ -122,3 +122,6 @@ fn Strip.form_at(self, share: F32) -> Rgba {
 fn Strip.fire_at(self, share: F32) -> Rgba {
   rgba(@glow, @warmth, mix(@temperatures.x, @temperatures.y, share), 0)
 }
+
+// The painter asks for four layers more than are in view.
+expect Layout(each(0.05, 0.5, 1.6, 9.0)).cliff_height() * layout.layers_per_pace + 4 < F32(rows)
