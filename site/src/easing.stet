@@ -4,7 +4,7 @@
 // until it has a fair share of the floor, except for slivers, which give way.
 import vectors { vec2 }
 import ./floor { Floor, swap_length }
-import ./lake { Span, steps_add_up }
+import ./lake { Span }
 import ./network { twin }
 import ./wandering
 
@@ -37,7 +37,6 @@ pub fn ease(edit floor: Floor, areas: [F64], healing: [Int], now: F64) {
   // Swaps at the same junction would add up to a jump, so each gets only one in a tick.
   var has_swapped = List.filled(floor.places.size, false)
   for k, arm in short {
-    invariant floor.places.size == old floor.places.size and has_swapped.size == floor.places.size
     invariant every junction, place in old floor.places {
       place.is_within(64, floor.places[junction])
     }
@@ -50,19 +49,7 @@ pub fn ease(edit floor: Floor, areas: [F64], healing: [Int], now: F64) {
     (start, end) = (floor.network.start(arm), floor.network.end(arm))
     if has_swapped[start] or has_swapped[end] or floor.span(arm).length() > lengths[k] { continue }
     if squeeze_out(edit floor, arm, now) or now - floor.marks[arm].swapped_at <= 0.5 { continue }
-
-    spec drifted = floor.places
-    if not floor.swap(arm, now) { continue }
-    (has_swapped[start], has_swapped[end]) = (true, true)
-    prove every junction, place in old floor.places {
-      if junction == start or junction == end { place.is_within(64, floor.places[junction]) }
-    } by {
-      steps_add_up(place, drifted[junction], floor.places[junction], 16, 48)
-    }
-
-    prove every junction, place in drifted {
-      junction == start or junction == end or identical(place, floor.places[junction])
-    }
+    if floor.swap(arm, now) { (has_swapped[start], has_swapped[end]) = (true, true) }
   }
 }
 

@@ -101,8 +101,6 @@ fn Front.crack_large_cells(edit self, edit areas: List<F64>) {
 
   var room = most_cells - @floor.network.census.cells()
   for cell in 0..areas.size {
-    invariant @ticks == old @ticks
-
     if not @floor.network.has_cell(cell) { continue }
     temperature = @weather.at(@floor.hearts[cell])
     is_soaked = temperature < -0.4

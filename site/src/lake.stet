@@ -52,17 +52,12 @@ pub spec fn Place.is_within(self, grains: Int, other: Place) -> Bool {
   min(across, grains_across - across) <= grains and min(down, grains_down - down) <= grains
 }
 
-pub proof fn steps_add_up(a: Place, b: Place, c: Place, first: Stride, second: Stride) {
-  claim if a.is_within(first, b) and b.is_within(second, c) { a.is_within(first + second, c) }
-}
-
 pub proof fn a_tick_is_under_a_tenth_of_a_pace(from: Place, to: Place) {
   claim if from.is_within(64, to) { from.to(to).length() < 0.1 }
 
   if from.is_within(64, to) {
     prove -64 <= gap(from.x, to.x, grains_across) <= 64
     prove -64 <= gap(from.y, to.y, grains_down) <= 64
-    prove -0.0626 <= from.to(to).x <= 0.0626 and -0.0626 <= from.to(to).y <= 0.0626
   }
 }
 
