@@ -20,19 +20,26 @@ Distances are in paces. A cell is about one pace across.
 - Every crack has two ends, meets exactly two others at each, and has a different cell on each side (network.stet). That includes the cracks that are planned and haven't yet been seen to open.
 - Every cell has at least three sides, and the sides that the gold cells lack are exactly the extra ones that the crimson cells have (census.stet, network.stet).
 - The floor is never a perfect honeycomb: there's always a cell of each color, though it may be out of view. This is checked on every move, and one that would remove the last mistake is refused.
-- A drift moves no junction more than 1/64 of a pace along either axis, a swap of neighbors none more than 3/64, and a healing moves none (floor.stet).
-- Nothing changes a layer once it's laid: not a later layer, a tick, heat or rain. The latest 900 are kept, which is three minutes' worth, and older ones wear away (rock.stet, world.stet).
+- No junction goes a tenth of a pace in a whole tick, and heat and rain move none between ticks (world.stet, lake.stet). A drift moves one at most 1/64 of a pace along either axis, and a swap of neighbors 3/64. A split or a healing moves none (floor.stet).
+- Each crack that a tick adds runs between two that are wholly open (front.stet). A healing is refused while any other crack at its ends has yet to finish growing (floor.stet).
+- Every sixth tick lays exactly one layer, which is packed from the floor as that tick leaves it. Nothing changes a layer once it's laid: not a later layer, a tick, heat or rain. Exactly the latest 900 are kept, which is three minutes' worth, and older ones wear away (rock.stet, world.stet).
+- Pouring a lake never reads the clock or the browser's random numbers (world.stet).
 
-The proofs say what a move does if it's made. That moves are made at all, and that nothing panics, is only tested.
+**Where the proofs stop.** Each of these is only tested:
+- That moves are made at all, and that nothing panics. The proofs say what a move does if it's made.
+- That a split or a healing leaves the other cracks joined to the right junctions. The proofs follow each junction's place.
+- When each part of a new crack opens, all the first cracks' times, and that a healing is told the right time.
+- Packing a floor into a layer, unpacking it, and everything that the page does with it.
 
 **Only tested,** by `stet test`:
 - Under random meddling, each cell is one ring of sides, and the cells cover the lake exactly once.
-- No junction goes a tenth of a pace in a whole tick. A new crack starts on one that has already opened, and grows to another.
+- A crack starts on one that has already opened, and grows to another a little at a time. No split, swap or healing opens one more than 0.16 of a pace from those that were open anyway. growth.tests checks that on every tick of lakes under heat, rain and floods.
 - Left alone, square junctions become forks and slivers go. After three minutes about nine cells in ten are hexagons, and the rest are mostly in pairs and still moving.
+- A lake that's left until it's short of mistakes gets a shower, and new mistakes where that falls. It gets none before then.
 - Heat merges cells into pools that crack again, and rain shatters them, up to 2,400 cells in all.
-- The first cracks depend on the seed alone.
-- Each layer is the floor as it was at that moment, and the cliff's columns are its cells along the cut.
-- The picture and the readings show all this. app.tests runs a twin of the world, and looks for its cells, cracks, columns, lava, steam and sparks on a software GPU. Nothing has been run on a real one.
+- The same seed gives the same first cracks, another gives others, and none of them snaps open.
+- A layer unpacks to the floor's cells, growing cracks and weather, and the cliff's columns are its cells along the cut.
+- The picture and the readings show all this. app.tests runs a twin of the world, and looks for its cells, cracks, columns, lava, steam and sparks on a software GPU. It also reads the floor and the cliff after a resize to a tall window, after the rock has begun to wear, and after New lake. Nothing has been run on a real GPU.
 
 ## Choices where the brief was silent
 - The lake wraps round both ways, out of sight, which is why the two colors balance exactly.
