@@ -166,9 +166,9 @@ fn expect_floor(tab: BrowserTab, layer: Layer) {
 }
 
 // The columns that are in view, and wide enough to tell their middles from their joints.
-fn wide_columns(layout: Layout, layer: Layer, cut_share: F32) -> List<Column> {
+fn wide_columns(layout: Layout, layer: Layer, line: F32) -> List<Column> {
   (left, right) = (layout.to_lake(vec2(0, 0)).x, layout.to_lake(vec2(1, 1)).x)
-  cut.columns(layer, layout.line_at(cut_share))
+  cut.columns(layer, line)
     .filter(column => left + 1 < column.left.x < right - 2 and column.right.x - column.left.x > 0.7)
 }
 
@@ -186,8 +186,8 @@ fn shows_joint(tab: BrowserTab, column: Column, y: F32) -> Bool {
 }
 
 // The cliff has this layer's columns and joints, so many layers above its foot.
-fn expect_cliff(tab: BrowserTab, layer: Layer, height: F32, cut_share: F32) {
-  (y, wide) = (up_the_cliff(tab, height), wide_columns(layout_of(tab), layer, cut_share))
+fn expect_cliff(tab: BrowserTab, layer: Layer, height: F32, line: F32) {
+  (y, wide) = (up_the_cliff(tab, height), wide_columns(layout_of(tab), layer, line))
   for (glow, hue) in hues {
     column = wide.first_where(one => has_glow(one, glow)) else panic("no such column")
     expect hue_at(tab, middle_of(column, y)) == hue
@@ -202,9 +202,9 @@ fn expect_cliff(tab: BrowserTab, layer: Layer, height: F32, cut_share: F32) {
 fn expect_cliff_near(tab: BrowserTab, rock: Rock, number: Int, at_foot: Int) {
   layout = layout_of(tab)
   for below in number..number + 20 {
-    wide = wide_columns(layout, rock.layer(below), 0.42)
+    wide = wide_columns(layout, rock.layer(below), layout.line_at(0.42))
     if hues.all(((glow, _)) => wide.any(column => has_glow(column, glow))) {
-      expect_cliff(tab, rock.layer(below), F32(at_foot - below), 0.42)
+      expect_cliff(tab, rock.layer(below), F32(at_foot - below), layout.line_at(0.42))
       return
     }
   }
@@ -224,14 +224,14 @@ test "the floor shows the front, and the cliff shows its past along the dashes, 
   tab.click("Pause")
   draw(tab)
   expect_floor(tab, Layer.of(twin.front))
-  expect_cliff(tab, twin.rock.layer(130), 70, 0.42)
+  expect_cliff(tab, twin.rock.layer(130), 70, Layout(1.6).line_at(0.42))
 
   dashes = [8.25, 20.25, 32.25].map(x => vec2(F32(x), Layout(1.6).line_at(0.18)))
   undashed = dashes.map(at => color_at(tab, at).b).sum()
   tab.type("Where the rock is cut", "180")
   draw(tab)
   expect dashes.map(at => color_at(tab, at).b).sum() > undashed + 60
-  expect_cliff(tab, twin.rock.layer(130), 70, 0.18)
+  expect_cliff(tab, twin.rock.layer(130), 70, Layout(1.6).line_at(0.18))
 }
 
 test "climbing the cliff shows the floor as it was, whatever has been done since" {
@@ -254,7 +254,7 @@ test "climbing the cliff shows the floor as it was, whatever has been done since
   expect tab.is_visible("This is the floor as it was.")
   expect readings(tab) == readings_of(twin)
   expect_floor(tab, twin.rock.layer(180))
-  expect_cliff(tab, twin.rock.layer(130), 50, 0.42)
+  expect_cliff(tab, twin.rock.layer(130), 50, Layout(1.6).line_at(0.42))
 
   for _ in 0..9 { tab.click("Look back") }
   wait(1s)
@@ -297,6 +297,16 @@ test "a paused lake is drawn afresh when its window turns from wide to tall, and
   expect spots.all(at => color_at(tab, at).r > 220)
 }
 
+test "a wider window leaves the columns as they were" {
+  set_time_limit(10m)
+  (tab, twin) = (open_lake(), world_after(1, 1170))
+  tab.type("Where the rock is cut", "180")
+  hurry_for(tab, 13s)
+  tab.resize(800, 400)
+  draw(tab)
+  expect_cliff(tab, twin.rock.layer(130), 65, Layout(1.6).line_at(0.18))
+}
+
 test "once the rock has begun to wear, both views are still true, and the cliff ends at what's left" {
   set_time_limit(30m)
   (tab, twin) = (open_lake(), world_after(1, 6300))
@@ -311,7 +321,7 @@ test "once the rock has begun to wear, both views are still true, and the cliff 
   draw(tab)
   expect readings(tab)[0] == "225"
   expect_cliff_near(tab, twin.rock, 155, 225)
-  oldest = wide_columns(layout_of(tab), twin.rock.layer(151), 0.42)
+  oldest = wide_columns(layout_of(tab), twin.rock.layer(151), layout_of(tab).line_at(0.42))
   sky = up_the_cliff(tab, 140)
   expect oldest.size > 5 and not oldest.any(column => shows_joint(tab, column, sky))
 
