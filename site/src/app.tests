@@ -307,6 +307,29 @@ test "a wider window leaves the columns as they were" {
   expect_cliff(tab, twin.rock.layer(130), 65, Layout(1.6).line_at(0.18))
 }
 
+fn knob_line(tab: BrowserTab) -> F32 {
+  place = tab.value("Where the rock is cut").to_int() else panic("the knob has no place")
+  layout_of(tab).line_at(F32(place) / 1000)
+}
+
+test "in any window the cliff is cut where the viewer left it, or as near as the window shows" {
+  set_time_limit(20m)
+  (tab, twin) = (open_lake(), world_after(1, 630))
+  tab.type("Where the rock is cut", each("100", "760"))
+  chosen = knob_line(tab)
+  hurry_for(tab, 7s)
+  for (width, height) in [(300, 500), (800, 250), (700, 380)] {
+    tab.resize(width, height)
+    draw(tab)
+    layout = layout_of(tab)
+    line = chosen.clamp(layout.foot, layout.bottom())
+    wide = wide_columns(layout, twin.rock.layer(55), line)
+    expect wide.size > 5
+    expect wide.count(column => not shows_joint(tab, column, up_the_cliff(tab, 50))) <= 1
+    expect (knob_line(tab) - line).abs() < 0.05
+  }
+}
+
 test "once the rock has begun to wear, both views are still true, and the cliff ends at what's left" {
   set_time_limit(30m)
   (tab, twin) = (open_lake(), world_after(1, 6300))
