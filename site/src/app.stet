@@ -48,6 +48,7 @@ fn play(edit world: World, canvas: HTMLCanvasElement, start: F64) {
 
     graphics.resize_to_display(canvas)
     layout = Layout(F32(canvas.width) / F32(max(canvas.height, 1)))
+    watching.fit_to(layout)
     meddling.apply_strokes(edit world, layout)
     ticks_due += seconds * watching.rate * F64(ticks_a_second)
     while ticks_due >= 1.0 {
@@ -64,7 +65,7 @@ fn play(edit world: World, canvas: HTMLCanvasElement, start: F64) {
 fn viewpoint(layout: Layout) -> Viewpoint {
   Viewpoint {
     layout,
-    line: layout.line_at(F32(watching.cut_place) / 1000),
+    line: watching.line,
     past: if watching.is_looking_back { watching.layer_number } else { none },
   }
 }

@@ -165,6 +165,9 @@ fn expect_floor(tab: BrowserTab, layer: Layer) {
   }
 }
 
+// Where the rock is cut until the knob is moved.
+const first_line: F32 = 10.68
+
 // The columns that are in view, and wide enough to tell their middles from their joints.
 fn wide_columns(layout: Layout, layer: Layer, line: F32) -> List<Column> {
   (left, right) = (layout.to_lake(vec2(0, 0)).x, layout.to_lake(vec2(1, 1)).x)
@@ -202,9 +205,9 @@ fn expect_cliff(tab: BrowserTab, layer: Layer, height: F32, line: F32) {
 fn expect_cliff_near(tab: BrowserTab, rock: Rock, number: Int, at_foot: Int) {
   layout = layout_of(tab)
   for below in number..number + 20 {
-    wide = wide_columns(layout, rock.layer(below), layout.line_at(0.42))
+    wide = wide_columns(layout, rock.layer(below), first_line)
     if hues.all(((glow, _)) => wide.any(column => has_glow(column, glow))) {
-      expect_cliff(tab, rock.layer(below), F32(at_foot - below), layout.line_at(0.42))
+      expect_cliff(tab, rock.layer(below), F32(at_foot - below), first_line)
       return
     }
   }
@@ -224,7 +227,7 @@ test "the floor shows the front, and the cliff shows its past along the dashes, 
   tab.click("Pause")
   draw(tab)
   expect_floor(tab, Layer.of(twin.front))
-  expect_cliff(tab, twin.rock.layer(130), 70, Layout(1.6).line_at(0.42))
+  expect_cliff(tab, twin.rock.layer(130), 70, first_line)
 
   dashes = [8.25, 20.25, 32.25].map(x => vec2(F32(x), Layout(1.6).line_at(0.18)))
   undashed = dashes.map(at => color_at(tab, at).b).sum()
@@ -254,7 +257,7 @@ test "climbing the cliff shows the floor as it was, whatever has been done since
   expect tab.is_visible("This is the floor as it was.")
   expect readings(tab) == readings_of(twin)
   expect_floor(tab, twin.rock.layer(180))
-  expect_cliff(tab, twin.rock.layer(130), 50, Layout(1.6).line_at(0.42))
+  expect_cliff(tab, twin.rock.layer(130), 50, first_line)
 
   for _ in 0..9 { tab.click("Look back") }
   wait(1s)
@@ -344,7 +347,7 @@ test "once the rock has begun to wear, both views are still true, and the cliff 
   draw(tab)
   expect readings(tab)[0] == "225"
   expect_cliff_near(tab, twin.rock, 155, 225)
-  oldest = wide_columns(layout_of(tab), twin.rock.layer(151), layout_of(tab).line_at(0.42))
+  oldest = wide_columns(layout_of(tab), twin.rock.layer(151), first_line)
   sky = up_the_cliff(tab, 140)
   expect oldest.size > 5 and not oldest.any(column => shows_joint(tab, column, sky))
 

@@ -36,6 +36,7 @@ pub fn Layout.bottom(self) -> F32 { @camera.top_left.y + @camera.size.y }
 
 // The y of a line that's this share of the way down the floor.
 pub fn Layout.line_at(self, share: F32) -> F32 { @foot + (@bottom() - @foot) * share }
+pub fn Layout.share_at(self, line: F32) -> F32 { (line - @foot) / (@bottom() - @foot) }
 
 test "any window shows the middle of the lake, and keeps clear of its edges" {
   aspect: F32 = each(0.3, 1.0, 1.6, 4.0)

@@ -13,7 +13,14 @@ pub table Pace | rate: F64 {
 pub type CutPlace = Int where 0 <= it <= 1000
 
 pub var pace = Pace.steady
-pub var cut_place: CutPlace = 420
+var layout = Layout(1.6)
+
+// The y at which the viewer has cut the rock. It's in paces, so that a resize can't move it.
+var chosen_line: F32 = 10.68
+
+// While the window doesn't reach that far, the cut is along the nearest edge of the floor.
+pub live line = @chosen_line.clamp(@layout.foot, @layout.bottom())
+pub live cut_place: CutPlace = (@layout.share_at(@line) * 1000).round().to_int_clamped(0, 1000)
 
 // How many layers above the deepest the viewer has climbed. The lake waits while they look.
 var climbed = 0.0
@@ -38,7 +45,9 @@ pub fn resume() {
   if @pace == :paused { @pace = :steady }
 }
 
-pub fn move_cut(to: CutPlace) { @cut_place = to }
+pub fn fit_to(window: Layout) { @layout = window }
+
+pub fn move_cut(to: CutPlace) { @chosen_line = @layout.line_at(F32(to) / 1000) }
 
 pub fn climb(layers: F64) {
   @climbed = max(@climbed + layers, 0.0)
