@@ -463,3 +463,20 @@ test "the controls fit a phone" {
     expect box.x >= 0.0 and box.x + box.width <= 360.0
   }
 }
+
+test "a drag that goes on after Pause leaves no hidden stripe" {
+  set_time_limit(10m)
+  tab = open_lake()
+  wait(3s)
+  point_at(tab, vec2(6, 14))
+  tab.pointer_down()
+  wait(100ms)
+  tab.press("p")
+  point_at(tab, vec2(36, 14))
+  tab.pointer_up()
+  wait(100ms)
+  tab.press("p")
+  draw(tab)
+  expect color_at(tab, vec2(6, 14)).r > 220
+  expect List.filled_by(20, k => color_at(tab, vec2(12 + F32(k), 14)).r).sorted()[5] < 70
+}
