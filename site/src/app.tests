@@ -480,3 +480,39 @@ test "a drag that goes on after Pause leaves no hidden stripe" {
   expect color_at(tab, vec2(6, 14)).r > 220
   expect List.filled_by(20, k => color_at(tab, vec2(12 + F32(k), 14)).r).sorted()[5] < 70
 }
+
+type Wait = pause | look_back | wheel | lost_gpu
+
+// Holds a hand on the floor, makes the lake wait, and reads the lake some seconds after that.
+fn readings_after(way: Wait, tool: Str, moves_meanwhile: Bool) -> List<Text> {
+  tab = open_lake()
+  tab.click(tool)
+  hurry_for(tab, 3s)
+  point_at(tab, vec2(6, 14))
+  tab.pointer_down()
+  wait(100ms)
+  match way {
+    :pause => tab.press("p")
+    :look_back => tab.press("b")
+    :wheel => tab.scroll_by(css("canvas"), 0.0, -100.0)
+    :lost_gpu => tab.lose_gpu(missing_for: 1s)
+  }
+
+  wait(200ms)
+  if moves_meanwhile { point_at(tab, vec2(36, 8)) }
+  tab.pointer_up()
+  wait(200ms)
+  tab.press("escape")
+  wait(4s)
+  found = readings(tab)
+  tab.close()
+  found
+}
+
+test "however the lake is made to wait, a hand that moves meanwhile changes nothing" {
+  set_time_limit(20m)
+  (way, tool) = (each(Wait.all), each("Heat", "Rain"))
+  still = readings_after(way, tool, false)
+  expect readings_after(way, tool, true) == still
+  expect (still[0].to_int() else 0) > 50
+}
