@@ -45,6 +45,7 @@ Distances are in paces. A cell is about one pace across.
 - The lake wraps round both ways, out of sight, which is why the two colors balance exactly.
 - Left quite alone, a lake would be down to two pairs within the hour. So while it has fewer than 30 mistakes, a few drops of rain fall every half minute.
 - The cliff only shows meddling that crossed the dashes. It doesn't follow your hand, since what's laid down should stay put.
+- Touching the floor wakes a lake that's waiting. A hand that was already down when it stopped leaves no mark until it goes on.
 - The cut stays on its line of the lake when the window changes. While a window is too wide to show that line, the cut runs along the nearest edge of the floor.
 - The page uses Stet's look, icons, tooltips and shortcuts. It leaves out extra/gestures and extra/zoomable, which merge fingers into one pan or pinch, because here each finger paints by itself and nothing zooms.
 

@@ -49,10 +49,10 @@ fn play(edit world: World, canvas: HTMLCanvasElement, start: F64) {
     graphics.resize_to_display(canvas)
     layout = Layout(F32(canvas.width) / F32(max(canvas.height, 1)))
     watching.fit_to(layout)
-    meddling.apply_strokes(edit world, layout)
+    if watching.rate == 0.0 { meddling.forget_strokes() }
     ticks_due += seconds * watching.rate * F64(ticks_a_second)
     while ticks_due >= 1.0 {
-      meddling.apply_hands(edit world, layout)
+      meddling.apply(edit world, layout)
       world.tick()
       ticks_due -= 1.0
     }
@@ -104,6 +104,7 @@ view Page(edit seed: u32 = 1) at "/" {
     loop {
       now = await Window.next_frame()
       if @has_gpu == true { await play(edit world, canvas, now) }
+      meddling.forget_strokes()
     }
   }
 

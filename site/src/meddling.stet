@@ -17,7 +17,7 @@ pub var tried = Set<Tool>()
 // Each pointer that's down on the floor, by its id.
 var hands = Map<Int, Hand>()
 
-// Strokes wait here for the next frame, so that even the quickest leaves its mark.
+// Strokes wait here for the next tick, so that even the quickest leaves its mark.
 var strokes: List<Stroke> = []
 
 pub fn choose(chosen: Tool) { @tool = chosen }
@@ -50,13 +50,14 @@ fn point_of(event: PointerEvent) -> Vec2 {
   uv.max(vec2(0, cliff_share)).min(vec2(1, 1))
 }
 
-pub fn apply_strokes(edit world: World, layout: Layout) {
-  if @strokes.is_empty() { return }
-  for stroke in replace(edit @strokes, []) { stroke.apply(edit world, layout) }
-}
+// A hand leaves no mark on a lake that's waiting, since the viewer wouldn't see it land.
+pub fn forget_strokes() { @strokes.clear() }
 
-// A hand that's held still goes on heating or raining. This is called once a tick.
-pub fn apply_hands(edit world: World, layout: Layout) {
+// This is called just before each tick, so the floor never changes unless its time does.
+pub fn apply(edit world: World, layout: Layout) {
+  for stroke in replace(edit @strokes, []) { stroke.apply(edit world, layout) }
+
+  // A hand that's held still goes on heating or raining.
   for _, hand in @hands {
     Stroke { tool: hand.tool, from: hand.at, to: hand.at, drops: 1 }.apply(edit world, layout)
   }
