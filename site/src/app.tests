@@ -516,3 +516,30 @@ test "however the lake is made to wait, a hand that moves meanwhile changes noth
   expect readings_after(way, tool, true) == still
   expect (still[0].to_int() else 0) > 50
 }
+
+// The controls need no GPU, and a tab that has none opens much sooner.
+fn open_controls(width: Int, height: Int) -> BrowserTab {
+  tab = open_blank_tab()
+  tab.resize(width, height)
+  tab.visit("/")
+  tab
+}
+
+test "a drag that starts near the floor's right edge heats it, and leaves the cut alone" {
+  tab = open_controls(800, 500)
+  tab.point_at(css("html"), 780.0, 450.0)
+  tab.pointer_down()
+  tab.point_at(css("html"), 600.0, 400.0)
+  tab.pointer_up()
+  expect tab.value("Where the rock is cut") == "420"
+  expect tab.is_visible("Now sprinkle some rain.")
+}
+
+test "on a phone, taking hold of the knob low down doesn't pour a new lake" {
+  tab = open_controls(360, 700)
+  tab.type("Where the rock is cut", "912")
+  tab.point_at(css("html"), 334.0, 659.0)
+  tab.pointer_down()
+  tab.pointer_up()
+  expect tab.address() == "/"
+}
