@@ -1,5 +1,5 @@
 import shading { Vec2, vec2 }
-import test_tabs { BrowserTab, TestColor, css, open_blank_tab, wait }
+import test_tabs { BoundingBox, BrowserTab, TestColor, css, open_blank_tab, wait }
 import ./air_art
 import ./cliff_art
 import ./cut { Column }
@@ -542,4 +542,30 @@ test "on a phone, taking hold of the knob low down doesn't pour a new lake" {
   tab.pointer_down()
   tab.pointer_up()
   expect tab.address() == "/"
+}
+
+test "wherever the knob is it can be dragged, and all that isn't a control takes the pointer" {
+  set_time_limit(5m)
+  ((width, height), place) = (each((800, 500), (360, 700), (700, 320)), each(0, 420, 912))
+  tab = open_controls(width, height)
+  tab.type("Where the rock is cut", "{place}")
+  (right, floor_height) = (F64(width), F64(height) * 0.66)
+  (x, y) = (right - 20.0, F64(height) * 0.34 + floor_height * F64(place) / 1000.0)
+  knob = BoundingBox { x: x - 15.0, y: y - 15.0, width: 30.0, height: 30.0 }
+  shown = [knob, tab.bounding_box(css(".toolbar")), tab.bounding_box(css(".trouble"))]
+  for across in [3.0, 20.0, right / 4.0, right / 2.0, right - 20.0, right - 3.0] {
+    for row in 0..12 {
+      spot = BoundingBox { x: across, y: F64(height * row / 12 + 9), width: 1.0, height: 1.0 }
+
+      // This panics if the pointer would hit anything else.
+      if not shown.any(box => box.overlaps(spot)) { tab.point_at(css("canvas"), spot.x, spot.y) }
+    }
+  }
+
+  tab.point_at(css("html"), x, y)
+  tab.pointer_down()
+  tab.point_at(css("html"), x, F64(height) * 0.34 + floor_height * 0.7)
+  tab.pointer_up()
+  expect 690 < (tab.value("Where the rock is cut").to_int() else 0) < 710
+  expect tab.address() == "/" and tab.is_visible("Drag heat across the floor. Try your initial.")
 }
