@@ -70,10 +70,12 @@ h1 { margin: 0; font: italic 500 1.5rem/1.15 Georgia, serif; color: #ffe3b8; }
 .rain { --lit: #7cc8ff; }
 .come-back { position: fixed; top: var(--cliff); left: 50%; translate: -50% -50%; border-radius: 2rem; }
 
-/* The slider overhangs the floor by half its knob, so that the knob's middle is on the dashes. */
+/* The slider overhangs the floor by half its knob, so that the knob's middle is on the dashes.
+   Only the knob takes the pointer, and it passes over the toolbar. */
 input.cut {
   --knob: 1.75rem;
   position: fixed;
+  z-index: 1;
   top: calc(var(--cliff) - var(--knob) / 2);
   right: 0.4rem;
   width: var(--knob);
@@ -84,6 +86,7 @@ input.cut {
   appearance: none;
   background: none;
   cursor: ns-resize;
+  pointer-events: none;
 }
 
 .cut::-webkit-slider-runnable-track { width: var(--knob); height: auto; background: none; box-shadow: none; }
@@ -98,6 +101,7 @@ input.cut {
   border-radius: 50%;
   background: radial-gradient(var(--ink) 22%, var(--glass) 28%);
   box-shadow: none;
+  pointer-events: auto;
 }
 
 .cut::-moz-range-thumb {
@@ -108,6 +112,7 @@ input.cut {
   border-radius: 50%;
   background: radial-gradient(var(--ink) 22%, var(--glass) 28%);
   box-shadow: none;
+  pointer-events: auto;
 }
 
 .trouble { position: fixed; inset: 45% 0 auto; text-align: center; }

@@ -569,3 +569,14 @@ test "wherever the knob is it can be dragged, and all that isn't a control takes
   expect 690 < (tab.value("Where the rock is cut").to_int() else 0) < 710
   expect tab.address() == "/" and tab.is_visible("Drag heat across the floor. Try your initial.")
 }
+
+test "a finger can slide the knob" {
+  tab = open_blank_tab()
+  tab.add_touch_screen()
+  tab.resize(360, 700)
+  tab.visit("/")
+  tab.finger_down(css("html"), 340.0, 432.0)
+  for y in [460.0, 500.0, 561.0] { tab.finger_move(css("html"), 340.0, y) }
+  tab.finger_up()
+  expect 690 < (tab.value("Where the rock is cut").to_int() else 0) < 710
+}
