@@ -580,3 +580,11 @@ test "a finger can slide the knob" {
   tab.finger_up()
   expect 690 < (tab.value("Where the rock is cut").to_int() else 0) < 710
 }
+
+test "holding P down pauses the lake" {
+  tab = open_controls(800, 500)
+  tab.key_down("p")
+  tab.key_repeat("p")
+  tab.key_up("p")
+  expect tab.attribute("Pause", "aria-pressed") == "true"
+}
