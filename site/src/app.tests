@@ -588,3 +588,23 @@ test "holding P down pauses the lake" {
   tab.key_up("p")
   expect tab.attribute("Pause", "aria-pressed") == "true"
 }
+
+test "a key that's held down gives its order once" {
+  (tab, order) = (open_controls(800, 500), each(Order.all))
+  tab.key_down(order.keys)
+  once = (tab.address(), tab.screen())
+  for _ in 0..3 {
+    tab.key_repeat(order.keys)
+    expect (tab.address(), tab.screen()) == once
+  }
+}
+
+test "holding B down goes on climbing" {
+  set_time_limit(10m)
+  tab = open_lake()
+  hurry_for(tab, 4s)
+  tab.key_down("b")
+  tab.key_repeat("b")
+  wait(100ms)
+  expect readings(tab)[0] == "10"
+}
