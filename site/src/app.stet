@@ -120,11 +120,14 @@ view Page(edit seed: u32 = 1) at "/" {
     }
   }
 
+  // Holding a key down only goes on climbing. Any other order would flicker, or be given too often.
+  fn press_key(event: KeyEvent) {
+    order = @keys.press(event, controls.commands()) else return
+    if not event.repeat or order == :look_back { obey(order) }
+  }
+
   <title>"Lava Tidies Itself"</title>
-  <main
-    class="dark"
-    on.keydown={if @keys.press(event, controls.commands()) is some(order) { obey(order) }}
-  >
+  <main class="dark" on.keydown={press_key(event)}>
     <canvas
       role="img"
       aria-label="The cracked floor of a cooling lava lake, under a cliff of the columns that it has left."
