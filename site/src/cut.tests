@@ -35,3 +35,10 @@ test "at the surface, most joints haven't opened" {
   row = columns(Layer.of(Front(1)), 12)
   expect row.count(column => column.left.is_open) * 4 < row.size
 }
+
+// This cell's heart is at y = 23.8, and it reaches round the lake to y = 2.9.
+test "a long cell that reaches into view from across the lake's edge has a column" {
+  var front = Front(4349)
+  for _ in 0..240 { front.tick() }
+  expect columns(Layer.of(front), 2.2).any(column => column.left.x < 8.35 < column.right.x)
+}
