@@ -31,6 +31,21 @@ test "the columns are the cells under the line, side by side, and their facets c
   }
 }
 
+// It goes right up to the lake's edges, so that it rests on no guess at how long a cell can be.
+test "along any line, each point of the lake is in exactly one column" {
+  set_time_limit(2m)
+  var front = Front(each(1, 96))
+  for _ in 0..each(0, 300) { front.tick() }
+  layer = Layer.of(front)
+  for line in 0..48 {
+    row = columns(layer, F32(line) / 2 + 0.0137)
+    for step in 0..176 {
+      x = F32(step) / 4 + 0.0071
+      expect row.count(column => column.left.x <= x < column.right.x) == 1
+    }
+  }
+}
+
 test "at the surface, most joints haven't opened" {
   row = columns(Layer.of(Front(1)), 12)
   expect row.count(column => column.left.is_open) * 4 < row.size
