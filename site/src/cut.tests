@@ -19,7 +19,8 @@ test "the columns are the cells under the line, side by side, and their facets c
   for line in 8..88 {
     y = F32(line) / 4
     row = columns(layer, y).sorted_by(column => (column.left.x, column.right.x))
-    expect (row.sum(column => column.right.x - column.left.x) - 44).abs() < 0.01
+    on_lake = row.sum(column => column.right.x.clamp(0, 44) - column.left.x.clamp(0, 44))
+    expect (on_lake - 44).abs() < 0.01
     for k, column in row {
       width = column.right.x - column.left.x
       middle = Place.at(vec2(F64(column.left.x + width / 2), F64(y)))

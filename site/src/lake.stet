@@ -8,8 +8,8 @@ pub const width = 44
 pub const height = 24
 pub const grains_per_pace = 1024
 
-const grains_across = width * grains_per_pace
-const grains_down = height * grains_per_pace
+pub const grains_across = width * grains_per_pace
+pub const grains_down = height * grains_per_pace
 
 // A distance and a direction in paces, with y running down the screen.
 pub type Span = vectors.Vec2<F64>

@@ -4,7 +4,7 @@
 import shading { Vec2, vec2 }
 import ./floor { Floor }
 import ./front { Front }
-import ./lake
+import ./lake { grains_across, grains_down }
 
 // One cell, in paces. `glow` is as in a Front.
 pub data Tile { cell: Int, heart: Vec2, glow: F32, sides: List<Side> }
@@ -127,26 +127,34 @@ fn unpack_signed(packed: i8) -> F32 { F32(packed) / 60 }
 
 fn unpack_grains(grains: Int) -> F32 { F32(lake.to_paces(grains)) }
 
-// The tiles that have any part between two lines across the lake.
+// The tiles that have any part between two lines across the lake. It wraps round, so a tile that
+// hangs over one of its edges comes again at the opposite one.
 pub fn Layer.tiles_between(self, top: F32, bottom: F32) -> List<Tile> {
   var found = List<Tile>()
-  for k, y in @tiles.ys {
+  for k in 0..@tiles.cells.size {
+    (first, end) = (Int(@tiles.firsts[k]), Int(@tiles.firsts[k + 1]))
     var highest = 0, lowest = 0
-    for side in Int(@tiles.firsts[k])..Int(@tiles.firsts[k + 1]) {
+    for side in first..end {
       highest = min(highest, Int(@sides.ys[side]))
       lowest = max(lowest, Int(@sides.ys[side]))
     }
 
-    if unpack_grains(y + highest) <= bottom and unpack_grains(y + lowest) >= top {
-      found.push(@tile(k))
+    for laps_down in -1..=1 {
+      y = Int(@tiles.ys[k]) + laps_down * grains_down
+      if unpack_grains(y + highest) > bottom or unpack_grains(y + lowest) < top { continue }
+      for laps_across in -1..=1 {
+        x = Int(@tiles.xs[k]) + laps_across * grains_across
+        if @sides.xs[first..end].any(offset => 0 <= x + offset <= grains_across) {
+          found.push(@tile(k, vec2(unpack_grains(x), unpack_grains(y))))
+        }
+      }
     }
   }
 
   found
 }
 
-fn Layer.tile(self, k: Int) -> Tile {
-  heart = vec2(unpack_grains(@tiles.xs[k]), unpack_grains(@tiles.ys[k]))
+fn Layer.tile(self, k: Int, heart: Vec2) -> Tile {
   first = Int(@tiles.firsts[k])
   count = @tiles.firsts[k + 1] - first
   sides = List.filled_by(count, n => Side {

@@ -8,8 +8,13 @@ fn front_after(ticks: Int) -> Front {
   front
 }
 
+// Leaves out the second sight of a tile that hangs over the lake's edge.
+fn each_tile(layer: Layer) -> List<Tile> {
+  layer.tiles_between(0, 24).filter(tile => 0 <= tile.heart.x < 44 and 0 <= tile.heart.y < 24)
+}
+
 fn open_length(layer: Layer) -> F32 {
-  sides = layer.tiles_between(-9, 99).flat_map(tile => tile.sides)
+  sides = each_tile(layer).flat_map(tile => tile.sides)
   sides.sum(side => (side.to - side.from).length() * (side.open_to - side.open_from))
 }
 
@@ -29,7 +34,7 @@ fn is_still_cracking(front: Front, cell: Int) -> Bool {
 test "a layer has every cell, with each corner exactly where it was" {
   is_scribbled = each(false, true)
   front = if is_scribbled { scribbled_front() } else { front_after(360) }
-  tiles = Layer.of(front).tiles_between(-9, 99)
+  tiles = each_tile(Layer.of(front))
   expect tiles.map(tile => tile.cell) == front.floor.network.cells()
   for tile in tiles {
     ring = front.floor.network.ring(tile.cell)
@@ -78,7 +83,7 @@ test "the first cracks grow a little in each tick" {
 test "a growing crack is open from the end that it left, as far as its tip" {
   front = front_after(90)
   var growing = 0
-  for tile in Layer.of(front).tiles_between(-9, 99) {
+  for tile in each_tile(Layer.of(front)) {
     for k, arm in front.floor.network.ring(tile.cell) {
       side = tile.sides[k]
       gap = growth.gap_of(front.floor, arm, 3.0) else {
