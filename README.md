@@ -13,7 +13,7 @@ A lake of lava skins over and cracks. You follow the cooling downward, and each 
 | Pause, hurry or pour a new lake | Use the buttons, or P, F and N. The address has the seed, as in `?seed=7`. |
 
 ## Questions for the owner
-- **May old rock wear away?** The brief says that the side view never changes. To bound memory, only 900 layers are kept: three minutes, or one in a hurry. After that the first cracks and the oldest kinks are gone, and the sky is drawn over what's left. Keeping more would cost about 1 MB a second.
+- **May old rock wear away?** The brief says that the side view never changes. To bound memory, only 900 layers are kept: three minutes, or one in a hurry. After that the first cracks and the oldest kinks are gone, and the sky is drawn over what's left. Each further minute would cost about 24 MB.
 - **May a melted crack vanish at once?** It goes in one tick when its middle is molten, even if an end sticks out of the lava. The alternative is for it to fade, or to close from its middle.
 - **Should the cliff show all meddling?** It only shows what crossed the dashes, until the knob is slid there. Following the hand would change the columns that are on show.
 - **Should a keyboard be able to heat and rain?** Only a pointer can. Keys also climb only 25 layers at a time, and come down only all the way. The alternative is a torch that the arrow keys move.
