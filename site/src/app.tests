@@ -608,3 +608,17 @@ test "holding B down goes on climbing" {
   wait(100ms)
   expect readings(tab)[0] == "10"
 }
+
+// The layer's number comes first, and the rest of it may take a few frames.
+fn climb(tab: BrowserTab, presses: Int) {
+  for _ in 0..presses { tab.press("b") }
+  wait(500ms)
+}
+
+test "the surface is still there after 66 seconds in a hurry" {
+  set_time_limit(20m)
+  tab = open_lake("/?seed=7")
+  hurry_for(tab, 66s)
+  climb(tab, 40)
+  expect readings(tab) == ["0", "0", "0", "0"]
+}
