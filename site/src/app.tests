@@ -622,3 +622,68 @@ test "the surface is still there after 66 seconds in a hurry" {
   climb(tab, 40)
   expect readings(tab) == ["0", "0", "0", "0"]
 }
+
+fn drag_on_floor(tab: BrowserTab, from: Vec2, to: Vec2) {
+  point_at(tab, from)
+  tab.pointer_down()
+  wait(200ms)
+  point_at(tab, to)
+  tab.pointer_up()
+}
+
+fn layer_on_show(tab: BrowserTab) -> Int {
+  readings(tab)[0].replace(",", "").to_int() else panic("no layer")
+}
+
+// Hurries and then ambles, to pause at exactly this layer.
+fn cool_to(tab: BrowserTab, number: Int) {
+  hurry_for(tab, 1s * ((number - layer_on_show(tab)) / 15))
+  tab.press("p")
+  while layer_on_show(tab) < number { wait(100ms) }
+  tab.press("p")
+}
+
+data Sight { readings: List<Text>, colors: List<TestColor> }
+
+// The readings, and a sample of the sky, the cliff and the floor.
+fn sight(tab: BrowserTab) -> Sight {
+  draw(tab)
+  colors = List.filled_by(60, k => color_at(tab, vec2(3 + F32(k * 23 % 38), F32(k) * 0.41 - 4)))
+  Sight { readings: readings(tab), colors }
+}
+
+// Climbs from layer 225 to the surface, and looks along two cuts on the way.
+fn sights_from_225(tab: BrowserTab) -> List<Sight> {
+  [1, 1, 1, 1, 1, 4].flat_map(presses => {
+    climb(tab, presses)
+    ["420", "136"].map(place => {
+      tab.type("Where the rock is cut", place)
+      sight(tab)
+    })
+  })
+}
+
+test "a layer looks the same along any cut, however much has been laid and done since" {
+  set_time_limit(30m)
+  tab = open_lake("/?seed=7")
+  tab.resize(400, 250)
+  cool_to(tab, 100)
+  drag_on_floor(tab, vec2(12, 6), vec2(14, 15))
+  cool_to(tab, 150)
+  tab.click("Rain")
+  drag_on_floor(tab, vec2(29, 6), vec2(31, 6))
+  cool_to(tab, 225)
+  when_new = sights_from_225(tab)
+  expect when_new.map(one => one.readings[0]).has("200")
+
+  tab.click("Back to now")
+  for (tool, number) in [("Heat", 1100), ("Rain", 2000)] {
+    tab.click(tool)
+    drag_on_floor(tab, vec2(8, 8), vec2(35, 14))
+    cool_to(tab, number)
+  }
+
+  climb(tab, (2000 - 225) / 25)
+  when_old = sights_from_225(tab)
+  for k, one in when_old { expect one == when_new[k] }
+}
