@@ -16,13 +16,18 @@ pub data Side { from: Vec2, to: Vec2, open_from: F32, open_to: F32, warmth: F32 
 // is that of its start, measured from the tile's heart.
 type Tiles { cells: List<u16>, xs: List<u16>, ys: List<u16>, glows: List<i8>, firsts: List<u16> }
 
+// Nearly every side is wholly open, so `growing` lists the rest, in order, and only those have an
+// `open_from` and an `open_to`.
 type Sides {
   xs: List<i16>,
   ys: List<i16>,
-  open_from: List<u8>,
-  open_to: List<u8>,
   warmths: List<u8>,
+  growing: List<u16> = [],
+  open_from: List<u8> = [],
+  open_to: List<u8> = [],
 }
+
+fn Sides.growing_before(self, side: Int) -> Int { @growing.partition_point(other => other < side) }
 
 // How many cells have fewer than six sides, six, and more. One counts once it's cracked all round.
 pub data Tally { gold: Int = 0, hexagons: Int = 0, crimson: Int = 0 }
@@ -49,8 +54,7 @@ fn tally_of(tiles: Tiles, sides: Sides) -> Tally {
   var tally = Tally {}
   for k in 0..tiles.cells.size {
     (first, end) = (Int(tiles.firsts[k]), Int(tiles.firsts[k + 1]))
-    if sides.open_from[first..end].any(share => share > 0) { continue }
-    if sides.open_to[first..end].any(share => share < 255) { continue }
+    if sides.growing_before(first) < sides.growing_before(end) { continue }
     match end - first {
       0..=5 => tally.gold += 1
       6 => tally.hexagons += 1
@@ -82,8 +86,6 @@ fn pack_sides(floor: Floor, cells: [Int], now: F64) -> Sides {
   var sides = Sides {
     xs: List.filled(count, 0),
     ys: List.filled(count, 0),
-    open_from: List.filled(count, 0),
-    open_to: List.filled(count, 0),
     warmths: List.filled(count, 0),
   }
 
@@ -92,12 +94,16 @@ fn pack_sides(floor: Floor, cells: [Int], now: F64) -> Sides {
     var side = floor.network.first_side(cell)
     for _ in 0..floor.network.sides(cell) {
       offset = floor.hearts[cell].to(floor.start(side))
-      (open_from, open_to) = open_part(floor, side, now)
       sides.xs[k] = i16(lake.to_grains(offset.x, 32767))
       sides.ys[k] = i16(lake.to_grains(offset.y, 32767))
-      sides.open_from[k] = pack_share(open_from)
-      sides.open_to[k] = pack_share(open_to)
       sides.warmths[k] = pack_share(warmth(floor, side, now))
+      (open_from, open_to) = open_part(floor, side, now)
+      if pack_share(open_from) > 0 or pack_share(open_to) < 255 {
+        sides.growing.push(u16(k))
+        sides.open_from.push(pack_share(open_from))
+        sides.open_to.push(pack_share(open_to))
+      }
+
       side = floor.network.next(side)
       k += 1
     }
@@ -157,13 +163,19 @@ pub fn Layer.tiles_between(self, top: F32, bottom: F32) -> List<Tile> {
 fn Layer.tile(self, k: Int, heart: Vec2) -> Tile {
   first = Int(@tiles.firsts[k])
   count = @tiles.firsts[k + 1] - first
-  sides = List.filled_by(count, n => Side {
+  var sides = List.filled_by(count, n => Side {
     from: heart + @offset(first + n),
     to: heart + @offset(first + (n + 1) % count),
-    open_from: unpack_share(@sides.open_from[first + n]),
-    open_to: unpack_share(@sides.open_to[first + n]),
+    open_from: 0,
+    open_to: 1,
     warmth: unpack_share(@sides.warmths[first + n]),
   })
+
+  for listed in @sides.growing_before(first)..@sides.growing_before(first + count) {
+    edit side = sides[Int(@sides.growing[listed]) - first]
+    side.open_from = unpack_share(@sides.open_from[listed])
+    side.open_to = unpack_share(@sides.open_to[listed])
+  }
 
   Tile { cell: @tiles.cells[k], heart, glow: unpack_signed(@tiles.glows[k]), sides }
 }
