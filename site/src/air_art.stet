@@ -5,7 +5,7 @@ import shading { Quad, Rgba, Vec2, floor, fract, random, rgb, saturate, smoothst
 import ./layout { lake_size }
 import ./look { Scene, clouds, incandescence }
 import ./maps { Maps }
-import ./world { Drop, seconds_of_steam }
+import ./present { Drop, seconds_of_steam }
 
 // A drop, whose life runs from 0 when it lands to 1 when its steam has gone.
 data Puff { at: Vec2, life: F32 }

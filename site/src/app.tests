@@ -5,6 +5,7 @@ import ./cliff_art
 import ./cut { Column }
 import ./layer { Layer }
 import ./layout { layers_per_pace }
+import ./present { Stroke }
 import ./rock { Rock }
 
 with test_tabs
@@ -92,7 +93,7 @@ fn readings(tab: BrowserTab) -> List<Text> { tab.texts(css(".readings dd")) }
 
 // What the page should say of a world whose cracks have all opened.
 fn readings_of(world: World) -> List<Text> {
-  census = world.front.floor.network.census
+  census = world.present.front.floor.network.census
   [world.rock.deepest(), census.gold(), census.hexagons(), census.crimson()].map(
     n => n.with_commas()
   )
@@ -226,7 +227,7 @@ test "the floor shows the front, and the cliff shows its past along the dashes, 
   wait(40s)
   tab.click("Pause")
   draw(tab)
-  expect_floor(tab, Layer.of(twin.front))
+  expect_floor(tab, Layer.of(twin.present.front))
   expect_cliff(tab, twin.rock.layer(130), 70, first_line)
 
   dashes = [8.25, 20.25, 32.25].map(x => vec2(F32(x), Layout(1.6).line_at(0.18)))
@@ -282,7 +283,7 @@ test "a paused lake is drawn afresh when its window turns from wide to tall, and
   tab.resize(400, 600)
   draw(tab)
   expect readings(tab) == readings_of(twin)
-  expect_floor(tab, Layer.of(twin.front))
+  expect_floor(tab, Layer.of(twin.present.front))
   expect_cliff_near(tab, twin.rock, 220, 270)
 
   // Only a tall window's cliff goes back this far.
@@ -340,7 +341,7 @@ test "once the rock has begun to wear, both views are still true, and the cliff 
   hurry_for(tab, 70s)
   draw(tab)
   expect readings(tab) == readings_of(twin) and readings(tab)[0] == "1,050"
-  expect_floor(tab, Layer.of(twin.front))
+  expect_floor(tab, Layer.of(twin.present.front))
   expect_cliff_near(tab, twin.rock, 960, 1050)
 
   for _ in 0..33 { tab.press("b") }
@@ -378,13 +379,13 @@ test "a new lake is drawn from the seed in its address, with nothing left of the
   expect seed != 1 and not tab.is_visible("This is the floor as it was.")
   wait(3200ms)
   draw(tab)
-  expect_first_cracks(tab, Layer.of(world_after(seed, 102).front))
+  expect_first_cracks(tab, Layer.of(world_after(seed, 102).present.front))
 
   hurry_for(tab, 12s)
   draw(tab)
   twin = world_after(seed, 1182)
   expect readings(tab) == readings_of(twin)
-  expect_floor(tab, Layer.of(twin.front))
+  expect_floor(tab, Layer.of(twin.present.front))
   expect_cliff_near(tab, twin.rock, 125, 197)
 }
 
@@ -403,7 +404,7 @@ test "a crack is drawn once it has opened, and not before" {
   (tab, twin) = (open_lake(), world_after(1, 102))
   wait(3200ms)
   draw(tab)
-  expect_first_cracks(tab, Layer.of(twin.front))
+  expect_first_cracks(tab, Layer.of(twin.present.front))
 }
 
 test "two fingers melt a stripe each, which throws sparks and scars the columns" {
@@ -439,8 +440,8 @@ test "the right button rains, with a splash, and leaves a blue stain that the wh
   draw(tab)
 
   var twin = World(1)
-  twin.sprinkle(spot.to_f64(), spot.to_f64(), 9)
-  rings = twin.drops.map(drop => color_at(tab, drop.at.to_f32() + vec2(0.46, 0)).b)
+  twin.touch(Stroke { tool: :rain, from: spot, to: spot, drops: 9 })
+  rings = twin.present.drops.map(drop => color_at(tab, drop.at.to_f32() + vec2(0.46, 0)).b)
   expect rings.sorted()[4] > 120
 
   wait(4800ms)

@@ -1,12 +1,10 @@
 // What the viewer's hands are doing to the floor.
 import shading { Vec2, vec2 }
 import ./layout { Layout, cliff_share }
+import ./present { Stroke, Tool }
 import ./world { World }
 
-pub type Tool = heat | rain
-
-// Points run from (0, 0) to (1, 1) across the window. `drops` only matters to rain.
-type Stroke { tool: Tool, from: Vec2, to: Vec2, drops: Int }
+// Until a stroke lands, its points run from (0, 0) to (1, 1) across the window, as a hand's do.
 type Hand { tool: Tool, at: Vec2 }
 
 const drops_in_a_tap = 9
@@ -55,18 +53,14 @@ pub fn forget_strokes() { @strokes.clear() }
 
 // This is called just before each tick, so the floor never changes unless its time does.
 pub fn apply(edit world: World, layout: Layout) {
-  for stroke in replace(edit @strokes, []) { stroke.apply(edit world, layout) }
+  for stroke in replace(edit @strokes, []) { world.touch(landed(stroke, layout)) }
 
   // A hand that's held still goes on heating or raining.
   for _, hand in @hands {
-    Stroke { tool: hand.tool, from: hand.at, to: hand.at, drops: 1 }.apply(edit world, layout)
+    world.touch(landed(Stroke { tool: hand.tool, from: hand.at, to: hand.at, drops: 1 }, layout))
   }
 }
 
-fn Stroke.apply(self, edit world: World, layout: Layout) {
-  (from, to) = (layout.to_lake(@from).to_f64(), layout.to_lake(@to).to_f64())
-  match @tool {
-    :heat => world.heat(from, to)
-    :rain => world.sprinkle(from, to, @drops)
-  }
+fn landed(stroke: Stroke, layout: Layout) -> Stroke {
+  Stroke { ..stroke, from: layout.to_lake(stroke.from), to: layout.to_lake(stroke.to) }
 }

@@ -28,7 +28,7 @@ pub type Painter { strata: Strata, shapes: Shapes, sparks: gpu.Buffer<u32> }
 pub fn Painter.new(world: World) -> Painter {
   Painter {
     strata: Strata(),
-    shapes: Shapes.of(Layer.of(world.front), Layout(1)),
+    shapes: Shapes.of(Layer.of(world.present.front), Layout(1)),
     sparks: air_art.spark_numbers(),
   }
 }
@@ -50,7 +50,7 @@ pub fn Painter.paint(edit self, canvas: HTMLCanvasElement, world: World, viewpoi
     })
 
     air_art.draw_sparks(edit pass, @sparks, maps, scene)
-    if viewpoint.past is none { air_art.draw_rain(edit pass, world.drops, scene) }
+    if viewpoint.past is none { air_art.draw_rain(edit pass, world.present.drops, scene) }
   })
 
   develop(frame, picture, layout)
@@ -60,13 +60,13 @@ fn Painter.prepare_floor(edit self, world: World, viewpoint: Viewpoint) {
   time = if viewpoint.past is some(number) {
     world.rock.layer(number).time
   } else {
-    world.front.now()
+    world.present.front.now()
   }
 
   if @shapes.time == time and @shapes.layout == viewpoint.layout { return }
   @shapes = match viewpoint.past {
     some(number) => Shapes.of(world.rock.layer(number), viewpoint.layout)
-    none => Shapes.of(Layer.of(world.front), viewpoint.layout)
+    none => Shapes.of(Layer.of(world.present.front), viewpoint.layout)
   }
 }
 

@@ -1,19 +1,22 @@
+import random { Rng }
+import vectors { vec2 }
 import ./floor { Floor }
 import ./helpers { square_share, tiles_the_lake }
+import ./lake { Span }
 import ./wandering
 
 // Heats or rains somewhere on the lake, about once a second.
 fn World.meddle(edit self, edit rng: Rng) {
-  from = vec2(rng.float() * 44.0, rng.float() * 24.0)
-  to = from + vec2(rng.normal(), rng.normal())
-  if rng.chance(0.015) { @heat(from, to) }
-  if rng.chance(0.015) { @sprinkle(from, to, 9) }
+  from = vec2(rng.float() * 44.0, rng.float() * 24.0).to_f32()
+  to = from + vec2(rng.normal(), rng.normal()).to_f32()
+  if rng.chance(0.015) { @touch(Stroke { tool: :heat, from, to }) }
+  if rng.chance(0.015) { @touch(Stroke { tool: :rain, from, to, drops: 9 }) }
 }
 
 test "under meddling, each layer stays the floor as it was at that depth, until it wears away" {
   set_time_limit(5m)
   var world = World(1), rng = random.new(1)
-  var seen: List<Layer> = [Layer.of(world.front)]
+  var seen: List<Layer> = [Layer.of(world.present.front)]
   for (deepest, worn_away) in [(50, 0), (899, 0), (900, 1), (925, 26)] {
     while seen.size <= deepest {
       for _ in 0..6 {
@@ -21,7 +24,7 @@ test "under meddling, each layer stays the floor as it was at that depth, until 
         world.tick()
       }
 
-      seen.push(Layer.of(world.front))
+      seen.push(Layer.of(world.present.front))
     }
 
     expect (world.rock.deepest(), world.rock.worn_away) == (deepest, worn_away)
@@ -32,11 +35,11 @@ test "under meddling, each layer stays the floor as it was at that depth, until 
 
 test "rain falls round the stroke, and its steam clears" {
   var world = World(1)
-  world.sprinkle(vec2(10.0, 12.0), vec2(20.0, 12.0), 2)
-  expect world.drops.size == 42
-  expect world.drops.all(drop => 8.7 < drop.at.x < 21.3 and 10.7 < drop.at.y < 13.3)
+  world.touch(Stroke { tool: :rain, from: vec2(10, 12), to: vec2(20, 12), drops: 2 })
+  expect world.present.drops.size == 42
+  expect world.present.drops.all(drop => 8.7 < drop.at.x < 21.3 and 10.7 < drop.at.y < 13.3)
   for _ in 0..91 { world.tick() }
-  expect world.drops.is_empty()
+  expect world.present.drops.is_empty()
 }
 
 fn World.run(edit self, ticks: Int) {
@@ -56,17 +59,17 @@ fn misfits(floor: Floor) -> List<Int> {
 test "left alone, Ts become Ys, slivers go, hexagons spread, and the rest wander in pairs" {
   set_time_limit(5m)
   var world = World(each(1, 2))
-  expect slivers(world.front.floor) > 20
+  expect slivers(world.present.front.floor) > 20
 
   world.run(40 * 30)
-  expect square_share(world.front.floor) < 0.01
-  expect slivers(world.front.floor) <= 2
-  expect percent_hexagons(world.front.floor) > 75
+  expect square_share(world.present.front.floor) < 0.01
+  expect slivers(world.present.front.floor) <= 2
+  expect percent_hexagons(world.present.front.floor) > 75
 
   world.run(110 * 30)
-  earlier = misfits(world.front.floor)
+  earlier = misfits(world.present.front.floor)
   world.run(30 * 30)
-  floor = world.front.floor
+  floor = world.present.front.floor
   later = misfits(floor)
   expect 87 < percent_hexagons(floor) < 100
   expect later.count(cell => wandering.is_stray(floor.network, cell)) * 5 < later.size
@@ -82,23 +85,24 @@ fn misfits_near(floor: Floor, at: Span) -> Int {
 test "a shower passes only once a lake is short of mistakes, and leaves new ones where it falls" {
   set_time_limit(10m)
   var world = World(3), showers = 0
-  while showers < 2 and world.front.now() < 900.0 {
-    while world.front.ticks % 900 != 899 {
+  while showers < 2 and world.present.front.now() < 900.0 {
+    while world.ticks() % 900 != 899 {
       world.tick()
-      expect world.drops.is_empty()
+      expect world.present.drops.is_empty()
     }
 
-    before = copy world.front.floor
+    before = copy world.present.front.floor
     world.tick()
-    expect world.drops.size == if misfits(before).size < 30 { 6 } else { 0 }
-    drop = world.drops.first() else continue
+    expect world.present.drops.size == if misfits(before).size < 30 { 6 } else { 0 }
+    drop = world.present.drops.first() else continue
 
     world.run(3 * 30)
-    expect misfits_near(world.front.floor, drop.at) >= misfits_near(before, drop.at) + 10
-    expect 30 < misfits(world.front.floor).size < 80
+    expect misfits_near(world.present.front.floor, drop.at) >= misfits_near(before, drop.at) + 10
+    expect 30 < misfits(world.present.front.floor).size < 80
     showers += 1
   }
 
   expect showers == 2
-  expect percent_hexagons(world.front.floor) > 90 and tiles_the_lake(world.front.floor)
+  expect percent_hexagons(world.present.front.floor) > 90
+    and tiles_the_lake(world.present.front.floor)
 }
