@@ -39,6 +39,45 @@ pub fn Floor.of(take network: Network, take places: List<Place>, take marks: Lis
   floor
 }
 
+// ## Packing
+
+// Swaps happen at few enough times that each arm's `swaps` is a position in `swap_times`.
+pub type Packed {
+  network: network.Packed,
+  places: List<u32>,
+  hearts: List<u32>,
+  opened_at: List<F64>,
+  swap_times: List<F64>,
+  swaps: List<u16>,
+}
+
+pub fn Floor.pack(self) -> Packed {
+  var swap_times = @marks.map(mark => mark.swapped_at).sorted()
+  swap_times.dedup()
+  swap_times.shrink_to_fit()
+  swaps = @marks.map(mark => u16(swap_times.partition_point(time => time < mark.swapped_at)))
+  Packed {
+    network: @network.pack(),
+    places: @places.map(place => place.pack()),
+    hearts: @hearts.map(heart => heart.pack()),
+    opened_at: @marks.map(mark => mark.opened_at),
+    swap_times,
+    swaps,
+  }
+}
+
+pub fn Packed.unpack(self) -> Floor {
+  Floor {
+    network: @network.unpack(),
+    places: @places.map(Place.unpack),
+    hearts: @hearts.map(Place.unpack),
+    marks: List.filled_by(
+      @swaps.size,
+      arm => Mark { opened_at: @opened_at[arm], swapped_at: @swap_times[@swaps[arm]] },
+    ),
+  }
+}
+
 // ## Looking
 
 pub fn Floor.start(self, arm: Int) -> Place { @places[@network.start(arm)] }

@@ -34,6 +34,16 @@ pub fn Front.new(seed: Int) -> Front {
   Front { glows: List.filled(floor.network.cell_limit(), 0.0), floor, rng }
 }
 
+pub type Packed { floor: floor.Packed, weather: Weather, glows: List<F64>, ticks: Int, rng: Rng }
+
+pub fn Front.pack(self) -> Packed {
+  Packed { floor: @floor.pack(), weather: @weather, glows: @glows, ticks: @ticks, rng: @rng }
+}
+
+pub fn Packed.unpack(self) -> Front {
+  Front { floor: @floor.unpack(), weather: @weather, glows: @glows, ticks: @ticks, rng: @rng }
+}
+
 pub fn Front.now(self) -> F64 { F64(@ticks) / F64(ticks_a_second) }
 
 pub spec fn Front.differs_only_in_weather(self, other: Front) -> Bool {

@@ -25,6 +25,12 @@ pub fn Place.at(paces: Span) -> Place { Place { x: 0, y: 0 }.plus(paces) }
 
 pub fn Place.in_paces(self) -> Span { vec2(to_paces(@x), to_paces(@y)) }
 
+pub fn Place.pack(self) -> u32 { u32(@y * grains_across + @x) }
+
+pub fn Place.unpack(packed: u32) -> Place {
+  Place { x: Int(packed) % grains_across, y: Int(packed) / grains_across }
+}
+
 pub fn Place.plus(self, span: Span) -> Place {
   Place {
     x: (@x + to_grains(span.x, 2 * grains_across)).floor_mod(grains_across),

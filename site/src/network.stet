@@ -105,7 +105,7 @@ fn number_cells(edit arms: List<Arm>) -> List<Int> {
 }
 
 fn checked(take arms: List<Arm>, take arm_at: List<Int>, take side_of: List<Int>) -> Network? {
-  if arms.size % 2 != 0 or not arms.all(arm => 0 <= arm.cell < side_of.size) { return none }
+  if arms.size % 2 != 0 or not arms.all(arm => vacant <= arm.cell < side_of.size) { return none }
   for arm in 0..arms.size {
     if not is_joined(arms, arm) or not is_listed(arms, arm_at, arm) { return none }
     if not parts_two_cells(arms, arm) { return none }
@@ -121,6 +121,38 @@ fn join(edit arms: List<Arm>, edit arm_at: List<Int>, junction: Int, met: Trio, 
   arms[met.1] = Arm { turn: met.2, junction, cell: cells.1 }
   arms[met.2] = Arm { turn: met.0, junction, cell: cells.2 }
   arm_at[junction] = met.0
+}
+
+// ## Packing
+
+// A network in two bytes to a number. The census can be counted again.
+pub type Packed {
+  turns: List<i16>,
+  junctions: List<i16>,
+  cells: List<i16>,
+  arm_at: List<i16>,
+  side_of: List<i16>,
+}
+
+pub fn Network.pack(self) -> Packed {
+  Packed {
+    turns: @arms.map(arm => i16(arm.turn)),
+    junctions: @arms.map(arm => i16(arm.junction)),
+    cells: @arms.map(arm => i16(arm.cell)),
+    arm_at: @arm_at.map(arm => i16(arm)),
+    side_of: @side_of.map(side => i16(side)),
+  }
+}
+
+pub fn Packed.unpack(self) -> Network {
+  arms = List.filled_by(@turns.size, k => Arm {
+    turn: @turns[k],
+    junction: @junctions[k],
+    cell: @cells[k],
+  })
+
+  checked(arms, @arm_at.map(arm => Int(arm)), @side_of.map(side => Int(side)))
+    else panic("only a sound network is packed")
 }
 
 // ## Looking

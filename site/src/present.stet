@@ -28,6 +28,17 @@ pub fn Present.new(seed: Int) -> Present {
   Present { front: Front(seed), rng: random.stream(seed, 1) }
 }
 
+// A Present in about a quarter of the memory, with nothing lost or rounded.
+pub type Snapshot { front: front.Packed, drops: List<Drop>, rng: Rng }
+
+pub fn Present.snapshot(self) -> Snapshot {
+  Snapshot { front: @front.pack(), drops: @drops, rng: @rng }
+}
+
+pub fn Snapshot.restore(self) -> Present {
+  Present { front: @front.unpack(), drops: @drops, rng: @rng }
+}
+
 pub fn Present.tick(edit self) {
   claim @front.ticks == old @front.ticks + 1
   claim @front.floor.is_within(64, old @front.floor)
