@@ -6,6 +6,8 @@ import ./floor { Floor }
 import ./front { Front }
 import ./lake { grains_across, grains_down }
 
+pub const ticks_per_layer = 6
+
 // One cell, in paces. `glow` is as in a Front.
 pub data Tile { cell: Int, heart: Vec2, glow: F32, sides: List<Side> }
 

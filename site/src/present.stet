@@ -19,6 +19,9 @@ pub type Tool = heat | rain
 // What a hand did, in paces. Rain scatters at least `drops`, and more along a longer stroke.
 pub data Stroke { tool: Tool, from: Vec2<F32>, to: Vec2<F32>, drops: u8 = 0 }
 
+// Nothing else ever happens to a lake.
+pub type Step = tick | touch(Stroke)
+
 pub data Drop { at: Span, fell_at: F64 }
 
 // `drops` has those that are still steaming.
@@ -37,6 +40,13 @@ pub fn Present.snapshot(self) -> Snapshot {
 
 pub fn Snapshot.restore(self) -> Present {
   Present { front: @front.unpack(), drops: @drops, rng: @rng }
+}
+
+pub fn Present.take_step(edit self, step: Step) {
+  match step {
+    :tick => @tick()
+    :touch(stroke) => @touch(stroke)
+  }
 }
 
 pub fn Present.tick(edit self) {

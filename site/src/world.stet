@@ -1,11 +1,15 @@
 // The lake: its present, and the rock that its cooling front leaves behind.
-import ./layer { Layer }
+import ./bed { Bed, layers_per_bed }
+import ./layer { Layer, ticks_per_layer }
 import ./present { Present, Stroke }
 import ./rock { Rock }
 
-pub const ticks_per_layer = 6
-
-pub type World { pub readonly present: Present, pub readonly rock: Rock }
+// `rock` has the latest layers at hand, and `beds` can make any layer again.
+pub type World {
+  pub readonly present: Present,
+  pub readonly rock: Rock,
+  pub readonly beds: List<Bed>,
+}
   // There's a layer for every sixth tick, with none skipped or laid twice.
   claim @present.front.ticks >= 0 and @rock.deepest() == @present.front.ticks / 6
   claim every number in @rock.worn_away..=@rock.deepest() {
@@ -18,7 +22,7 @@ pub fn World.new(seed: Int) -> World {
   claim never uses Clock
 
   present = Present(seed)
-  World { rock: Rock(Layer.of(present.front)), present }
+  World { rock: Rock(Layer.of(present.front)), beds: [Bed(present)], present }
 }
 
 pub fn World.ticks(self) -> Int { @present.front.ticks }
@@ -38,7 +42,13 @@ pub fn World.tick(edit self) {
   }
 
   @present.tick()
-  if @present.front.ticks % ticks_per_layer == 0 { @rock.lay(Layer.of(@present.front)) }
+  @beds[@beds.size - 1].note(:tick)
+  if @present.front.ticks % ticks_per_layer != 0 { return }
+  @rock.lay(Layer.of(@present.front))
+  if @rock.deepest() % layers_per_bed == 0 {
+    @beds[@beds.size - 1].close()
+    @beds.push(Bed(@present))
+  }
 }
 
 // How far down the front is, in layers.
@@ -48,4 +58,5 @@ pub fn World.touch(edit self, stroke: Stroke) {
   claim identical(@rock, old @rock) and @present.front.differs_only_in_weather(old @present.front)
 
   @present.touch(stroke)
+  @beds[@beds.size - 1].note(:touch(stroke))
 }

@@ -13,7 +13,7 @@ fn World.meddle(edit self, edit rng: Rng) {
   if rng.chance(0.015) { @touch(Stroke { tool: :rain, from, to, drops: 9 }) }
 }
 
-test "under meddling, each layer stays the floor as it was at that depth, until it wears away" {
+test "under meddling, each layer stays the floor as it was at that depth, at hand or made again" {
   set_time_limit(5m)
   var world = World(1), rng = random.new(1)
   var seen: List<Layer> = [Layer.of(world.present.front)]
@@ -30,6 +30,30 @@ test "under meddling, each layer stays the floor as it was at that depth, until 
     expect (world.rock.deepest(), world.rock.worn_away) == (deepest, worn_away)
     expect world.depth() == F64(deepest)
     for number in worn_away..=deepest { expect world.rock.layer(number) == seen[number] }
+  }
+
+  for (highest, deepest) in [(0, 249), (250, 250), (499, 499), (610, 749), (750, 925)] {
+    expect replayed(world, highest, deepest) == seen[highest..=deepest]
+  }
+}
+
+fn replayed(world: World, highest: Int, deepest: Int) -> List<Layer> {
+  bed.replay(world.beds[highest / 250], highest, deepest)
+}
+
+test "a shower's layers are made again as they were laid, 1,000 layers later" {
+  set_time_limit(10m)
+  var world = World(13)
+  while world.present.drops.is_empty() { world.tick() }
+  fell_at = world.rock.deepest()
+  world.run(30 * 6)
+  laid = List.filled_by(31, k => copy world.rock.layer(fell_at + k))
+  expect laid[30].tally.gold > laid[0].tally.gold + 5
+
+  world.run(1000 * 6)
+  expect world.rock.worn_away > fell_at + 30
+  for k in [0, 1, 30] {
+    expect replayed(world, fell_at + k, fell_at + k) == [laid[k]]
   }
 }
 

@@ -1,0 +1,31 @@
+// A bed is a run of layers that can be made again: the present as it was when the first was laid,
+// and all that happened to it from then on.
+import ./journal { Journal }
+import ./layer { Layer, ticks_per_layer }
+import ./present { Present, Snapshot, Step }
+
+// Thinner beds would be quicker to replay, but their snapshots would take more memory.
+pub const layers_per_bed = 250
+
+pub type Bed { start: Snapshot, journal: Journal }
+
+pub fn Bed.new(present: Present) -> Bed { Bed { start: present.snapshot(), journal: Journal() } }
+
+pub fn Bed.note(edit self, step: Step) { @journal.note(step) }
+
+pub fn Bed.close(edit self) { @journal.shrink() }
+
+// Makes some of a bed's layers again. The page runs this as Wasm, which is six times as fast.
+export fn replay(bed: Bed, highest: Int, deepest: Int) -> List<Layer> {
+  var present = bed.start.restore(), layers = List<Layer>(), entry = 0
+  for number in highest..=deepest {
+    while present.front.ticks != number * ticks_per_layer {
+      if bed.journal.step(entry) is some(step) { present.take_step(step) }
+      entry += 1
+    }
+
+    layers.push(Layer.of(present.front))
+  }
+
+  layers
+}
