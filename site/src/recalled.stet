@@ -1,0 +1,77 @@
+// The old layers that have been made again for a viewer. Only those near the one on show are kept.
+import ./bed { layers_per_bed }
+import ./layer { Layer }
+import ./rock { Rock }
+
+// That's the tallest cliff, and a little more at each end so that a short climb needn't wait.
+pub const reach_up = 194
+const reach_down = 25
+
+// The layers from `highest` to `deepest`.
+pub data Run { highest: Int, deepest: Int }
+
+pub fn Run.has(self, number: Int) -> Bool { @highest <= number <= @deepest }
+
+// The layers near the one on show that the rock no longer has at hand.
+fn old_layers_near(shown: Int, rock: Rock) -> Run {
+  Run { highest: max(shown - reach_up, 0), deepest: min(shown + reach_down, rock.worn_away - 1) }
+}
+
+pub type Recalled { layers: Map<Int, Layer> = Map() }
+
+pub fn Recalled.new() -> Recalled { Recalled {} }
+
+pub fn Recalled.keep(edit self, highest: Int, take layers: List<Layer>) {
+  for k, layer in take layers { @layers[highest + k] = layer }
+}
+
+pub fn Recalled.keep_only_near(edit self, shown: Int, rock: Rock) {
+  near = old_layers_near(shown, rock)
+  @layers.retain((number, _) => near.has(number))
+}
+
+// It's none for an old layer that has yet to be made again.
+pub fn Recalled.layer(self, number: Int, rock: Rock) -> read Layer? {
+  if number >= rock.worn_away { return rock.layer(number) }
+  @layers.get(number)
+}
+
+fn Recalled.lacks(self, number: Int, rock: Rock) -> Bool { @layer(number, rock) is none }
+
+// The layer that's needed soonest: the one on show, then its cliff upward, then those below.
+pub fn Recalled.most_wanted(self, shown: Int, rock: Rock) -> Int? {
+  near = old_layers_near(shown, rock)
+  for number in reverse near.highest..=min(shown, near.deepest) {
+    if @lacks(number, rock) { return number }
+  }
+
+  for number in shown + 1..=near.deepest {
+    if @lacks(number, rock) { return number }
+  }
+
+  none
+}
+
+// What to make along with a wanted layer: its neighbors that are wanted too, as far as its bed
+// goes.
+pub fn Recalled.gap_round(self, wanted: Int, shown: Int, rock: Rock) -> Run {
+  near = old_layers_near(shown, rock)
+  top = wanted - wanted % layers_per_bed
+  var gap = Run { highest: wanted, deepest: wanted }
+  while gap.highest > max(near.highest, top) and @lacks(gap.highest - 1, rock) { gap.highest -= 1 }
+  while gap.deepest < min(near.deepest, top + layers_per_bed - 1)
+      and @lacks(gap.deepest + 1, rock) {
+    gap.deepest += 1
+  }
+
+  gap
+}
+
+// The lowest unbroken part of a run that can be shown. It may have no layers.
+pub fn Recalled.ready_part(self, run: Run, rock: Rock) -> Run {
+  var deepest = run.deepest
+  while deepest >= run.highest and @lacks(deepest, rock) { deepest -= 1 }
+  var highest = deepest + 1
+  while highest > run.highest and not @lacks(highest - 1, rock) { highest -= 1 }
+  Run { highest, deepest }
+}
