@@ -116,3 +116,16 @@ input.cut {
 }
 
 .trouble { position: fixed; inset: 45% 0 auto; text-align: center; }
+
+.notice {
+  position: fixed;
+  inset: calc(var(--cliff) + 2rem) 0 auto;
+  width: fit-content;
+  margin: 0 auto;
+  border-radius: 2rem;
+  background: var(--glass);
+  text-align: center;
+  pointer-events: none;
+}
+
+.notice:not(:empty) { padding: 0.4rem 1rem; }

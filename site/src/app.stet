@@ -2,15 +2,19 @@
 import browser
 import gpu
 import graphics
+import site
 import widgets/shortcuts
 import widgets/tooltips { Tooltips }
-import ./controls { CutHandle, Hint, Order, Readings, Toolbar }
+import ./controls { CutHandle, Hint, Notice, Order, Readings, Toolbar }
 import ./front { ticks_a_second }
 import ./layout { Layout, cliff_share }
 import ./meddling
 import ./painter { Painter, Viewpoint }
+import ./recalling
 import ./watching
 import ./world { World }
+
+const config = site.Config { wasm: ["site/src/bed"] }
 
 // A slow or hidden tab lets the lake fall behind, and doesn't try to catch up.
 const longest_frame_seconds = 0.1
@@ -57,8 +61,8 @@ fn play(edit world: World, canvas: HTMLCanvasElement, start: F64) {
       ticks_due -= 1.0
     }
 
-    watching.take_readings(world.rock)
-    painter.paint(canvas, world, viewpoint(layout))
+    watching.take_readings(world)
+    painter.paint(canvas, world, recalling.recalled, viewpoint(layout))
   }
 }
 
@@ -144,6 +148,7 @@ view Page(edit seed: u32 = 1) at "/" {
       <hgroup><h1>"Lava Tidies Itself"</h1><Hint/></hgroup>
       <Readings/>
     </header>
+    <Notice/>
     <CutHandle/>
     <Toolbar on.order={obey(value)}/>
     if @has_gpu == false {

@@ -334,7 +334,22 @@ test "in any window the cliff is cut where the viewer left it, or as near as the
   }
 }
 
-test "once the rock has begun to wear, both views are still true, and the cliff ends at what's left" {
+// The page has yet to hear from any worker that this frame starts.
+fn draw_one_frame(tab: BrowserTab) {
+  tab.set_gpu_drawing(true)
+  wait(100ms)
+  tab.set_gpu_drawing(false)
+}
+
+fn notice(tab: BrowserTab) -> Text { tab.texts(css(".notice")).join("") }
+
+// Nothing else in the picture is a pure gray.
+fn is_mist(tab: BrowserTab, at: Vec2) -> Bool {
+  color = color_at(tab, at)
+  color.r > 50 and (color.r - color.g).abs() <= 2 and (color.r - color.b).abs() <= 2
+}
+
+test "beyond 900 layers both views are still true, and the cliff goes on up through the old ones" {
   set_time_limit(30m)
   (tab, twin) = (open_lake(), world_after(1, 6300))
   tab.resize(400, 600)
@@ -344,18 +359,23 @@ test "once the rock has begun to wear, both views are still true, and the cliff 
   expect_floor(tab, Layer.of(twin.present.front))
   expect_cliff_near(tab, twin.rock, 960, 1050)
 
+  // Layer 151 is the oldest that's at hand, so the top of this cliff takes a frame longer.
   for _ in 0..33 { tab.press("b") }
-  draw(tab)
-  expect readings(tab)[0] == "225"
+  draw_one_frame(tab)
+  expect readings(tab) == readings_of(world_after(1, 225 * 6))
+  expect notice(tab) == "Bringing back the rock above…"
   expect_cliff_near(tab, twin.rock, 155, 225)
-  oldest = wide_columns(layout_of(tab), twin.rock.layer(151), first_line)
-  sky = up_the_cliff(tab, 140)
-  expect oldest.size > 5 and not oldest.any(column => shows_joint(tab, column, sky))
+  expect is_mist(tab, vec2(22, up_the_cliff(tab, 140)))
 
-  for _ in 0..5 { tab.press("b") }
+  early = world_after(1, 150 * 6)
   draw(tab)
-  expect readings(tab) == readings_of(world_after(1, 151 * 6))
-  expect_floor(tab, twin.rock.layer(151))
+  expect notice(tab) == "" and not is_mist(tab, vec2(22, up_the_cliff(tab, 140)))
+  expect_cliff_near(tab, early.rock, 85, 225)
+
+  for _ in 0..3 { tab.press("b") }
+  draw(tab)
+  expect readings(tab) == readings_of(early)
+  expect_floor(tab, early.rock.layer(150))
 
   tab.press("escape")
   wait(1s)

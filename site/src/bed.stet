@@ -7,7 +7,8 @@ import ./present { Present, Snapshot, Step }
 // Thinner beds would be quicker to replay, but their snapshots would take more memory.
 pub const layers_per_bed = 250
 
-pub type Bed { start: Snapshot, journal: Journal }
+// Whatever goes to Wasm or comes back has to be plain data, so a bed and a layer hide no parts.
+pub data Bed { start: Snapshot, journal: Journal }
 
 pub fn Bed.new(present: Present) -> Bed { Bed { start: present.snapshot(), journal: Journal() } }
 

@@ -1,13 +1,11 @@
 // The shader for the cliff of columns, and for the sky above it.
-import shading {
-  Rgb, Rgba, Vec2, clamp, exp, floor, fract, mix, noise, rgb, saturate, smoothstep, vec2,
-}
+import shading { Rgb, Rgba, Vec2, exp, floor, fract, mix, noise, rgb, saturate, smoothstep, vec2 }
 import ./layout { layers_per_pace }
 import ./look { Scene, clouds, incandescence }
 import ./strata { Sheets }
 
 // Depths in layers. The cliff has `foot` at the bottom, and the sheets have the layers from
-// `highest` to `deepest`.
+// `highest` to `deepest`. The rest aren't ready yet.
 pub data Depths { foot: F32, highest: F32, deepest: F32 }
 
 // The band of melt under the newest layer is this thick, in paces.
@@ -16,7 +14,7 @@ pub const seam: F32 = 0.1
 pub fn light_at(at: Vec2, sheets: Sheets, depths: Depths, scene: Scene) -> Rgb {
   height = scene.layout.foot - at.y
   depth = depths.foot - (height - seam) * layers_per_pace
-  on_sheets = vec2(at.x, clamp(depth, depths.highest, depths.deepest))
+  on_sheets = vec2(at.x, max(min(depth, depths.deepest), depths.highest))
   uv = (on_sheets - sheets.camera.top_left) / sheets.camera.size
   face = rock_face(
     sheets.form.sample(uv),
@@ -26,8 +24,14 @@ pub fn light_at(at: Vec2, sheets: Sheets, depths: Depths, scene: Scene) -> Rgb {
     scene,
   )
 
-  below_top = (depth - depths.highest) / layers_per_pace
-  capped = face + rgb(0.05, 0.06, 0.1) * smoothstep(0.12, 0, below_top)
+  is_ready = depths.highest <= max(min(depth, depths.foot), 0) < depths.deepest + 1
+  below_top = depth / layers_per_pace
+  capped = if is_ready {
+    face + rgb(0.05, 0.06, 0.1) * smoothstep(0.12, 0, below_top)
+  } else {
+    look.mist(at)
+  }
+
   solid = if below_top > scene.blur {
     capped
   } else {

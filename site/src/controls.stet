@@ -66,10 +66,22 @@ view Button(order: Order, children: view(), ...button) {
 pub view Readings() {
   <dl class="readings">
     <div><dt>"layer"</dt><dd>{watching.layer_number.with_commas()}</dd></div>
-    <div class="gold"><dt>"fewer sides"</dt><dd>{watching.tally.gold.with_commas()}</dd></div>
-    <div class="quiet"><dt>"six sides"</dt><dd>{watching.tally.hexagons.with_commas()}</dd></div>
-    <div class="crimson"><dt>"more sides"</dt><dd>{watching.tally.crimson.with_commas()}</dd></div>
+    <div class="gold"><dt>"fewer sides"</dt><dd>{figure(watching.tally?.gold)}</dd></div>
+    <div class="quiet"><dt>"six sides"</dt><dd>{figure(watching.tally?.hexagons)}</dd></div>
+    <div class="crimson"><dt>"more sides"</dt><dd>{figure(watching.tally?.crimson)}</dd></div>
   </dl>
+}
+
+fn figure(count: Int?) -> Text { count?.with_commas() else "–" }
+
+pub view Notice() {
+  <p class="notice" role="status">
+    if watching.tally is none {
+      "Bringing back layer {watching.layer_number.with_commas()}…"
+    } else if not watching.is_cliff_ready {
+      "Bringing back the rock above…"
+    }
+  </p>
 }
 
 pub view CutHandle() {

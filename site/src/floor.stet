@@ -42,7 +42,7 @@ pub fn Floor.of(take network: Network, take places: List<Place>, take marks: Lis
 // ## Packing
 
 // Swaps happen at few enough times that each arm's `swaps` is a position in `swap_times`.
-pub type Packed {
+pub data Packed {
   network: network.Packed,
   places: List<u32>,
   hearts: List<u32>,
@@ -71,10 +71,10 @@ pub fn Packed.unpack(self) -> Floor {
     network: @network.unpack(),
     places: @places.map(Place.unpack),
     hearts: @hearts.map(Place.unpack),
-    marks: List.filled_by(
-      @swaps.size,
-      arm => Mark { opened_at: @opened_at[arm], swapped_at: @swap_times[@swaps[arm]] },
-    ),
+    marks: List.filled_by(@swaps.size, arm => Mark {
+      opened_at: @opened_at[arm],
+      swapped_at: @swap_times[@swaps[arm]],
+    }),
   }
 }
 

@@ -34,14 +34,38 @@ pub fn Front.new(seed: Int) -> Front {
   Front { glows: List.filled(floor.network.cell_limit(), 0.0), floor, rng }
 }
 
-pub type Packed { floor: floor.Packed, weather: Weather, glows: List<F64>, ticks: Int, rng: Rng }
+pub type PackedRng = (u64, u64, u64, u64)
+
+pub fn unpack_rng(packed: PackedRng) -> Rng {
+  Rng.from_stand_in(packed) else panic("only a working generator is packed")
+}
+
+pub data Packed {
+  floor: floor.Packed,
+  spots: List<F64>,
+  glows: List<F64>,
+  ticks: Int,
+  rng: PackedRng,
+}
 
 pub fn Front.pack(self) -> Packed {
-  Packed { floor: @floor.pack(), weather: @weather, glows: @glows, ticks: @ticks, rng: @rng }
+  Packed {
+    floor: @floor.pack(),
+    spots: @weather.spots,
+    glows: @glows,
+    ticks: @ticks,
+    rng: @rng.stand_in(),
+  }
 }
 
 pub fn Packed.unpack(self) -> Front {
-  Front { floor: @floor.unpack(), weather: @weather, glows: @glows, ticks: @ticks, rng: @rng }
+  Front {
+    floor: @floor.unpack(),
+    weather: Weather.of(@spots),
+    glows: @glows,
+    ticks: @ticks,
+    rng: unpack_rng(@rng),
+  }
 }
 
 pub fn Front.now(self) -> F64 { F64(@ticks) / F64(ticks_a_second) }

@@ -6,7 +6,7 @@ import ./present { Step, Stroke }
 // entry has just one point, and a stroke that starts elsewhere comes after a leap.
 type Kind = tick | leap | heat | rain
 
-pub type Journal {
+pub data Journal {
   kinds: List<u8> = [],
   drops: List<u8> = [],
   xs: List<F32> = [],

@@ -16,11 +16,17 @@ pub data Side { from: Vec2, to: Vec2, open_from: F32, open_to: F32, warmth: F32 
 
 // Tile k has the sides from `firsts[k]` up to `firsts[k + 1]`. Places are in grains, and a side's
 // is that of its start, measured from the tile's heart.
-type Tiles { cells: List<u16>, xs: List<u16>, ys: List<u16>, glows: List<i8>, firsts: List<u16> }
+pub data Tiles {
+  cells: List<u16>,
+  xs: List<u16>,
+  ys: List<u16>,
+  glows: List<i8>,
+  firsts: List<u16>,
+}
 
 // Nearly every side is wholly open, so `growing` lists the rest, in order, and only those have an
 // `open_from` and an `open_to`.
-type Sides {
+pub data Sides {
   xs: List<i16>,
   ys: List<i16>,
   warmths: List<u8>,
@@ -34,13 +40,7 @@ fn Sides.growing_before(self, side: Int) -> Int { @growing.partition_point(other
 // How many cells have fewer than six sides, six, and more. One counts once it's cracked all round.
 pub data Tally { gold: Int = 0, hexagons: Int = 0, crimson: Int = 0 }
 
-pub type Layer {
-  pub readonly time: F64,
-  pub readonly tally: Tally,
-  tiles: Tiles,
-  sides: Sides,
-  temperatures: List<i8>,
-}
+pub data Layer { time: F64, tally: Tally, tiles: Tiles, sides: Sides, temperatures: List<i8> }
 
 const seconds_of_warmth = 30.0
 const seconds_of_flash = 3.0

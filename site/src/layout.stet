@@ -32,6 +32,13 @@ pub fn Layout.to_lake(self, uv: Vec2) -> Vec2 { @camera.top_left + uv * @camera.
 pub fn Layout.to_window(self, at: Vec2) -> Vec2 { (at - @camera.top_left) / @camera.size }
 
 pub fn Layout.cliff_height(self) -> F32 { @foot - @camera.top_left.y }
+
+// How many layers above the one at its foot the cliff is drawn from. That's four more than it
+// shows.
+pub fn Layout.layers_in_cliff(self) -> Int {
+  (@cliff_height() * layers_per_pace + 4).to_int_clamped(0, 1000)
+}
+
 pub fn Layout.bottom(self) -> F32 { @camera.top_left.y + @camera.size.y }
 
 // The y of a line that's this share of the way down the floor.

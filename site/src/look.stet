@@ -34,6 +34,9 @@ pub fn clouds(at: Vec2) -> F32 {
     + noise(at.rotate(vec2(1.9, 4.1))) * 0.15
 }
 
+// Stands in for rock that's still being brought back. It mustn't look like stone or like the sky.
+pub fn mist(at: Vec2) -> Rgb { rgb(0.1, 0.1, 0.1) * (0.8 + clouds(at * 0.3) * 0.5) }
+
 // Open lava, with rafts of crust adrift on it. There are fewer where it's hotter.
 pub fn lava(at: Vec2, heat: F32, time: F32) -> Rgb {
   swirl = vec2(noise(at * 0.7 + vec2(time * 0.25, 3)), noise(at * 0.7 - vec2(9, time * 0.2)))

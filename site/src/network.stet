@@ -126,7 +126,7 @@ fn join(edit arms: List<Arm>, edit arm_at: List<Int>, junction: Int, met: Trio, 
 // ## Packing
 
 // A network in two bytes to a number. The census can be counted again.
-pub type Packed {
+pub data Packed {
   turns: List<i16>,
   junctions: List<i16>,
   cells: List<i16>,

@@ -7,9 +7,10 @@ import ./air_art
 import ./cliff_art { Depths }
 import ./floor_art
 import ./layer { Layer }
-import ./layout { Layout, layers_per_pace }
+import ./layout { Layout }
 import ./look { Scene }
 import ./maps { Maps, Shapes }
+import ./recalled { Recalled, Run }
 import ./strata { Section, Strata }
 import ./world { World }
 
@@ -33,10 +34,16 @@ pub fn Painter.new(world: World) -> Painter {
   }
 }
 
-pub fn Painter.paint(edit self, canvas: HTMLCanvasElement, world: World, viewpoint: Viewpoint) {
+pub fn Painter.paint(
+  edit self,
+  canvas: HTMLCanvasElement,
+  world: World,
+  recalled: Recalled,
+  viewpoint: Viewpoint,
+) {
   (layout, line) = (viewpoint.layout, viewpoint.line)
-  @prepare_floor(world, viewpoint)
-  depths = @prepare_cliff(world, viewpoint)
+  has_floor = @prepare_floor(world, recalled, viewpoint)
+  depths = @prepare_cliff(world, recalled, viewpoint)
 
   var frame = Frame.new(canvas)
   (maps, sheets) = (@shapes.draw(edit frame), @strata.draw(edit frame, layout))
@@ -46,37 +53,49 @@ pub fn Painter.paint(edit self, canvas: HTMLCanvasElement, world: World, viewpoi
     pass.fill(pixel => {
       at = pixel.position_2d()
       if at.y < layout.foot { return cliff_art.light_at(at, sheets, depths, scene) }
-      floor_art.light_at(at, maps, scene) + floor_art.cut_line(at, line, scene)
+      floor = if has_floor { floor_art.light_at(at, maps, scene) } else { look.mist(at) }
+      floor + floor_art.cut_line(at, line, scene)
     })
 
-    air_art.draw_sparks(edit pass, @sparks, maps, scene)
+    if has_floor { air_art.draw_sparks(edit pass, @sparks, maps, scene) }
     if viewpoint.past is none { air_art.draw_rain(edit pass, world.present.drops, scene) }
   })
 
   develop(frame, picture, layout)
 }
 
-fn Painter.prepare_floor(edit self, world: World, viewpoint: Viewpoint) {
-  time = if viewpoint.past is some(number) {
-    world.rock.layer(number).time
-  } else {
-    world.present.front.now()
+// Returns false if the layer isn't ready. The shapes are then another layer's.
+fn Painter.prepare_floor(
+  edit self,
+  world: World,
+  recalled: Recalled,
+  viewpoint: Viewpoint,
+) -> Bool {
+  (front, layout) = (world.present.front, viewpoint.layout)
+  if viewpoint.past is some(number) {
+    layer = recalled.layer(number, world.rock) else return false
+    if not @has_shapes(layer.time, layout) { @shapes = Shapes.of(layer, layout) }
+  } else if not @has_shapes(front.now(), layout) {
+    @shapes = Shapes.of(Layer.of(front), layout)
   }
 
-  if @shapes.time == time and @shapes.layout == viewpoint.layout { return }
-  @shapes = match viewpoint.past {
-    some(number) => Shapes.of(world.rock.layer(number), viewpoint.layout)
-    none => Shapes.of(Layer.of(world.present.front), viewpoint.layout)
-  }
+  true
 }
 
-fn Painter.prepare_cliff(edit self, world: World, viewpoint: Viewpoint) -> Depths {
-  deepest = viewpoint.past else world.rock.deepest()
-  foot = if viewpoint.past is none { world.depth() } else { F64(deepest) }
-  in_view =
-    (viewpoint.layout.cliff_height() * layers_per_pace + 4).to_int_clamped(0, strata.rows - 1)
-  highest = max(world.rock.worn_away, deepest - in_view)
-  @strata.show(world.rock, Section { y: viewpoint.line, highest, deepest })
+fn Painter.has_shapes(self, time: F64, layout: Layout) -> Bool {
+  @shapes.time == time and @shapes.layout == layout
+}
+
+fn Painter.prepare_cliff(
+  edit self,
+  world: World,
+  recalled: Recalled,
+  viewpoint: Viewpoint,
+) -> Depths {
+  shown = viewpoint.past else world.rock.deepest()
+  foot = if viewpoint.past is none { world.depth() } else { F64(shown) }
+  Run { highest, deepest } = recalled.ready_part(Run.in_cliff(shown, viewpoint.layout), world.rock)
+  @strata.show(world.rock, recalled, Section { y: viewpoint.line, highest, deepest })
   Depths { foot: F32(foot), highest: F32(highest), deepest: F32(deepest) }
 }
 

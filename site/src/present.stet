@@ -32,14 +32,14 @@ pub fn Present.new(seed: Int) -> Present {
 }
 
 // A Present in about a quarter of the memory, with nothing lost or rounded.
-pub type Snapshot { front: front.Packed, drops: List<Drop>, rng: Rng }
+pub data Snapshot { front: front.Packed, drops: List<Drop>, rng: front.PackedRng }
 
 pub fn Present.snapshot(self) -> Snapshot {
-  Snapshot { front: @front.pack(), drops: @drops, rng: @rng }
+  Snapshot { front: @front.pack(), drops: @drops, rng: @rng.stand_in() }
 }
 
 pub fn Snapshot.restore(self) -> Present {
-  Present { front: @front.unpack(), drops: @drops, rng: @rng }
+  Present { front: @front.unpack(), drops: @drops, rng: front.unpack_rng(@rng) }
 }
 
 pub fn Present.take_step(edit self, step: Step) {

@@ -1,6 +1,7 @@
 // The old layers that have been made again for a viewer. Only those near the one on show are kept.
 import ./bed { layers_per_bed }
 import ./layer { Layer }
+import ./layout { Layout }
 import ./rock { Rock }
 
 // That's the tallest cliff, and a little more at each end so that a short climb needn't wait.
@@ -9,6 +10,10 @@ const reach_down = 25
 
 // The layers from `highest` to `deepest`.
 pub data Run { highest: Int, deepest: Int }
+
+pub fn Run.in_cliff(shown: Int, layout: Layout) -> Run {
+  Run { highest: max(shown - layout.layers_in_cliff(), 0), deepest: shown }
+}
 
 pub fn Run.has(self, number: Int) -> Bool { @highest <= number <= @deepest }
 

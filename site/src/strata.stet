@@ -8,6 +8,7 @@ import ./lake { Place }
 import ./layer { Layer }
 import ./layout { Layout }
 import ./look
+import ./recalled { Recalled }
 import ./rock { Rock }
 import ./weather
 
@@ -47,7 +48,7 @@ pub fn Strata.new() -> Strata {
 }
 
 // Changes to another section, and only cuts the layers that the last one didn't have.
-pub fn Strata.show(edit self, rock: Rock, section: Section) {
+pub fn Strata.show(edit self, rock: Rock, recalled: Recalled, section: Section) {
   if section == @section { return }
   is_same_line = section.y == @section.y
   @strips.retain(
@@ -55,8 +56,9 @@ pub fn Strata.show(edit self, rock: Rock, section: Section) {
   )
   for number in section.highest..=section.deepest {
     if is_same_line and @section.highest <= number <= @section.deepest { continue }
-    for column in cut.columns(rock.layer(number), section.y) {
-      @strips.append(strips_of(column, rock.layer(number), section.y, F32(number)))
+    layer = recalled.layer(number, rock) else panic("a section has only layers that are ready")
+    for column in cut.columns(layer, section.y) {
+      @strips.append(strips_of(column, layer, section.y, F32(number)))
     }
   }
 
@@ -123,5 +125,4 @@ fn Strip.fire_at(self, share: F32) -> Rgba {
   rgba(@glow, @warmth, mix(@temperatures.x, @temperatures.y, share), 0)
 }
 
-// The painter asks for four layers more than are in view.
-expect Layout(each(0.05, 0.5, 1.6, 9.0)).cliff_height() * layout.layers_per_pace + 4 < F32(rows)
+expect Layout(each(0.05, 0.5, 1.6, 9.0)).layers_in_cliff() < min(rows, recalled.reach_up)

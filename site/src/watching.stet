@@ -1,7 +1,9 @@
 // How the viewer is watching the lake, and what the page has to say about it.
 import ./layer { Tally }
 import ./layout { Layout, layers_per_pace }
-import ./rock { Rock }
+import ./recalled { Run }
+import ./recalling
+import ./world { World }
 
 pub table Pace | rate: F64 {
   paused       | 0.0
@@ -31,9 +33,10 @@ pub live rate = if @is_looking_back { 0.0 } else { @pace.rate }
 var grip: (Int, F64)? = none
 pub var has_climbed = false
 
-// The number of the layer that's shown, and how many cells of each color it has.
+// The number of the layer that's shown, and how many cells of each color it has, once that's known.
 pub var layer_number = 0
-pub var tally = Tally {}
+pub var tally: Tally? = Tally {}
+pub var is_cliff_ready = true
 
 // Changes to this pace, or back from it.
 pub fn toggle(wanted: Pace) {
@@ -76,9 +79,13 @@ fn layers_in(pixels: F64, event: PointerEvent) -> F64 {
 }
 
 // This is called on each frame, before the world is painted.
-pub fn take_readings(rock: Rock) {
-  reach = rock.deepest() - rock.worn_away
-  @climbed = min(@climbed, F64(reach))
-  @layer_number = rock.deepest() - @climbed.to_int_clamped(0, reach)
-  @tally = rock.layer(@layer_number).tally
+pub fn take_readings(world: World) {
+  deepest = world.rock.deepest()
+  @climbed = min(@climbed, F64(deepest))
+  @layer_number = deepest - @climbed.to_int_clamped(0, deepest)
+
+  recalling.follow(world, @layer_number)
+  @tally = recalling.recalled.layer(@layer_number, world.rock)?.tally
+  cliff = Run.in_cliff(@layer_number, @layout)
+  @is_cliff_ready = recalling.recalled.ready_part(cliff, world.rock) == cliff
 }

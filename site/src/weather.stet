@@ -19,6 +19,8 @@ pub type Weather { pub readonly spots: List<F64> }
 
 pub fn Weather.new() -> Weather { Weather { spots: List.filled(columns * rows, 0.0) } }
 
+pub fn Weather.of(take spots: List<F64>) -> Weather { Weather { spots } }
+
 pub fn Weather.at(self, place: Place) -> F64 { @spots[spot_under(place)] }
 
 pub fn spot_under(place: Place) -> Int {

@@ -1,0 +1,33 @@
+// Has old layers made again as the viewer comes near them. A worker does that from a copy of their
+// bed, so the page goes on answering, and the lake can't be disturbed.
+import worker
+import ./bed { Bed, layers_per_bed }
+import ./recalled { Recalled, Run }
+import ./world { World }
+
+pub var recalled = Recalled()
+var under_way = Run { highest: 0, deepest: 0 }
+
+// This is called on each frame, before any old layer is read. A new lake has none near, so that
+// also clears away the last lake's.
+pub fn follow(world: World, shown: Int) {
+  @recalled.keep_only_near(shown, world.rock)
+  wanted = @recalled.most_wanted(shown, world.rock) else {
+    recall.stop()
+    return
+  }
+
+  if recall.running and @under_way.has(wanted) { return }
+  @under_way = @recalled.gap_round(wanted, shown, world.rock)
+  recall(world.beds[wanted / layers_per_bed], @under_way)
+}
+
+action recall(source: Bed, run: Run) {
+  restart if running
+
+  match await worker.run(() => bed.replay(source, run.highest, run.deepest)) {
+    some(layers) => @recalled.keep(run.highest, layers)
+    // The worker's script couldn't be fetched. The next frame after this will try again.
+    none => await sleep(2s)
+  }
+}
