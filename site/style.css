@@ -68,7 +68,9 @@ h1 { margin: 0; font: italic 500 1.5rem/1.15 Georgia, serif; color: #ffe3b8; }
 .toolbar button[aria-pressed="true"] { background: var(--lit, var(--dim)); color: #10131d; }
 .heat { --lit: #ffa033; }
 .rain { --lit: #7cc8ff; }
-.come-back { position: fixed; top: var(--cliff); left: 50%; translate: -50% -50%; border-radius: 2rem; }
+
+.ways-out { position: fixed; top: var(--cliff); left: 50%; translate: -50% -50%; display: flex; gap: 0.4rem; }
+.ways-out button { border-radius: 2rem; white-space: nowrap; }
 
 /* The slider overhangs the floor by half its knob, so that the knob's middle is on the dashes.
    Only the knob takes the pointer, and it passes over the toolbar. */

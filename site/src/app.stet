@@ -117,6 +117,7 @@ view Page(edit seed: u32 = 1) at "/" {
       :heat => meddling.choose(:heat)
       :rain => meddling.choose(:rain)
       :look_back => watching.climb(25.0)
+      :surface => watching.climb(F64(world.bottom))
       :come_back => watching.resume()
       :pause => watching.toggle(:paused)
       :hurry => watching.toggle(:hurried)

@@ -334,10 +334,10 @@ test "in any window the cliff is cut where the viewer left it, or as near as the
   }
 }
 
-// The page has yet to hear from any worker that this frame starts.
-fn draw_one_frame(tab: BrowserTab) {
+// A press draws frames but lets no time pass, so no worker has answered yet.
+fn press_and_draw(tab: BrowserTab, key: Str) {
   tab.set_gpu_drawing(true)
-  wait(100ms)
+  tab.press(key)
   tab.set_gpu_drawing(false)
 }
 
@@ -359,9 +359,9 @@ test "beyond 900 layers both views are still true, and the cliff goes on up thro
   expect_floor(tab, Layer.of(twin.present.front))
   expect_cliff_near(tab, twin.rock, 960, 1050)
 
-  // Layer 151 is the oldest that's at hand, so the top of this cliff takes a frame longer.
-  for _ in 0..33 { tab.press("b") }
-  draw_one_frame(tab)
+  // Layer 151 is the oldest that's at hand, so the top of this cliff has to be waited for.
+  for _ in 0..32 { tab.press("b") }
+  press_and_draw(tab, "b")
   expect readings(tab) == readings_of(world_after(1, 225 * 6))
   expect notice(tab) == "Bringing back the rock above…"
   expect_cliff_near(tab, twin.rock, 155, 225)
@@ -642,6 +642,40 @@ test "the surface is still there after 66 seconds in a hurry" {
   hurry_for(tab, 66s)
   climb(tab, 40)
   expect readings(tab) == ["0", "0", "0", "0"]
+
+  tab.click("Back to now")
+  expect not tab.is_visible("To the surface")
+  press_and_draw(tab, "t")
+  expect readings(tab) == ["0", "–", "–", "–"] and notice(tab) == "Bringing back layer 0…"
+  expect [8, 14, 20].all(y => is_mist(tab, vec2(9, F32(y))))
+  draw(tab)
+  expect readings(tab) == ["0", "0", "0", "0"] and notice(tab) == ""
+  sky = color_at(tab, vec2(22, -4))
+  expect sky.b > sky.r and sky.b > 25 and color_at(tab, vec2(9, 14)).r > 100
+
+  // The wheel moves a layer for each 5 pixels.
+  point_at(tab, vec2(9, 0))
+  tab.scroll_by(css("canvas"), 0.0, 5.0 * 90.5)
+  wait(300ms)
+  draw(tab)
+  expect readings(tab) == ["91", "249", "585", "281"]
+  above = wide_columns(layout_of(tab), world_after(7, 91 * 6).rock.layer(45), first_line)
+  expect above.count(column => shows_joint(tab, column, up_the_cliff(tab, 46))) > 20
+  tab.scroll_by(css("canvas"), 0.0, 5.0 * 10.0)
+  wait(300ms)
+  expect readings(tab) == ["101", "203", "655", "213"]
+
+  tab.click("To the surface")
+  wait(300ms)
+  expect readings(tab)[0] == "0"
+}
+
+test "T holds the surface, even before a second layer has been laid" {
+  set_time_limit(10m)
+  tab = open_lake()
+  tab.press("t")
+  wait(1s)
+  expect readings(tab)[0] == "0" and tab.is_visible("This is the floor as it was.")
 }
 
 fn drag_on_floor(tab: BrowserTab, from: Vec2, to: Vec2) {
@@ -707,4 +741,44 @@ test "a layer looks the same along any cut, however much has been laid and done 
   climb(tab, (2000 - 225) / 25)
   when_old = sights_from_225(tab)
   for k, one in when_old { expect one == when_new[k] }
+}
+
+// Meddles early and late. In between, it may wander through the old rock.
+fn sight_at_1500(does_wander: Bool) -> Sight {
+  tab = open_lake("/?seed=5")
+  tab.resize(400, 250)
+  cool_to(tab, 30)
+  drag_on_floor(tab, vec2(12, 6), vec2(14, 15))
+  cool_to(tab, 1200)
+  if does_wander {
+    tab.press("t")
+    wait(500ms)
+    tab.type("Where the rock is cut", "136")
+    wait(500ms)
+    expect readings(tab) == ["0", "0", "0", "0"]
+    tab.type("Where the rock is cut", "420")
+
+    // Escape comes while the worker is still making layer 0, which mustn't turn up afterwards.
+    tab.press("escape")
+    tab.press("t")
+    expect notice(tab) == "Bringing back layer 0…"
+  }
+
+  tab.press("escape")
+  for tenth in 1..=10 {
+    wait(100ms)
+    expect (layer_on_show(tab), notice(tab)) == (1200 + tenth / 2, "")
+  }
+
+  tab.click("Rain")
+  drag_on_floor(tab, vec2(29, 6), vec2(20, 12))
+  cool_to(tab, 1500)
+  seen = sight(tab)
+  tab.close()
+  seen
+}
+
+test "a visit to the surface, finished or not, changes nothing that the lake does next" {
+  set_time_limit(40m)
+  expect sight_at_1500(true) == sight_at_1500(false)
 }

@@ -4,14 +4,15 @@ import widgets/shortcuts { Command, Keys }
 import ./meddling
 import ./watching
 
-pub table Order | label: Str    | keys: Str | tip: Str {
-  heat          | "Heat"        | "h"       | "Drag to melt a stripe"
-  rain          | "Rain"        | "r"       | "Sprinkle to shatter a patch"
-  look_back     | "Look back"   | "b"       | "Climb back up the rock"
-  come_back     | "Back to now" | "escape"  | "Go down to the cooling front"
-  pause         | "Pause"       | "p"       | "Pause"
-  hurry         | "Hurry"       | "f"       | "Cool three times as fast"
-  new_lake      | "New lake"    | "n"       | "Pour a new lake"
+pub table Order | label: Str       | keys: Str | tip: Str {
+  heat          | "Heat"           | "h"       | "Drag to melt a stripe"
+  rain          | "Rain"           | "r"       | "Sprinkle to shatter a patch"
+  look_back     | "Look back"      | "b"       | "Climb back up the rock"
+  surface       | "To the surface" | "t"       | "Climb to the first layer"
+  come_back     | "Back to now"    | "escape"  | "Go down to the cooling front"
+  pause         | "Pause"          | "p"       | "Pause"
+  hurry         | "Hurry"          | "f"       | "Cool three times as fast"
+  new_lake      | "New lake"       | "n"       | "Pour a new lake"
 }
 
 pub fn commands() -> List<Command<Order>> {
@@ -20,9 +21,12 @@ pub fn commands() -> List<Command<Order>> {
 
 pub view Toolbar(on.order: Order) {
   if watching.is_looking_back {
-    <Button order={:come_back} class="primary come-back" on.click={on.order(:come_back)}>
-      "Back to now"
-    </Button>
+    <div class="ways-out">
+      <Button order={:surface} on.click={on.order(:surface)}>"To the surface"</Button>
+      <Button order={:come_back} class="primary" on.click={on.order(:come_back)}>
+        "Back to now"
+      </Button>
+    </div>
   }
   <div class="toolbar" role="group" aria-label="Controls">
     <Button

@@ -81,7 +81,9 @@ fn layers_in(pixels: F64, event: PointerEvent) -> F64 {
 // This is called on each frame, before the world is painted.
 pub fn take_readings(world: World) {
   deepest = world.rock.deepest()
-  @climbed = min(@climbed, F64(deepest))
+
+  // The surface can be visited even while it's the only layer.
+  @climbed = min(@climbed, F64(max(deepest, 1)))
   @layer_number = deepest - @climbed.to_int_clamped(0, deepest)
 
   recalling.follow(world, @layer_number)

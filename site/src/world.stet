@@ -4,6 +4,9 @@ import ./layer { Layer, ticks_per_layer }
 import ./present { Present, Stroke }
 import ./rock { Rock }
 
+// The number of the last layer, which is laid after an hour at the steady pace.
+pub const bottom = 18_000
+
 // `rock` has the latest layers at hand, and `beds` can make any layer again.
 pub type World {
   pub readonly present: Present,
