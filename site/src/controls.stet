@@ -84,6 +84,8 @@ pub view Notice() {
       "Bringing back layer {watching.layer_number.with_commas()}…"
     } else if not watching.is_cliff_ready {
       "Bringing back the rock above…"
+    } else if watching.has_cooled and not watching.is_looking_back {
+      "The lake has cooled right through."
     }
   </p>
 }
@@ -105,6 +107,8 @@ pub view Hint() {
   <p class="hint">
     if watching.is_looking_back {
       "This is the floor as it was."
+    } else if watching.has_cooled {
+      "Pull the cliff down to climb, or pour a new lake."
     } else if not meddling.tried.has(:heat) {
       "Drag heat across the floor. Try your initial."
     } else if not meddling.tried.has(:rain) {

@@ -58,7 +58,11 @@ pub fn Painter.paint(
     })
 
     if has_floor { air_art.draw_sparks(edit pass, @sparks, maps, scene) }
-    if viewpoint.past is none { air_art.draw_rain(edit pass, world.present.drops, scene) }
+
+    // At the bottom time stands still, and steam would hang there for good.
+    if viewpoint.past is none and not world.has_cooled() {
+      air_art.draw_rain(edit pass, world.present.drops, scene)
+    }
   })
 
   develop(frame, picture, layout)

@@ -37,6 +37,7 @@ pub var has_climbed = false
 pub var layer_number = 0
 pub var tally: Tally? = Tally {}
 pub var is_cliff_ready = true
+pub var has_cooled = false
 
 // Changes to this pace, or back from it.
 pub fn toggle(wanted: Pace) {
@@ -81,6 +82,7 @@ fn layers_in(pixels: F64, event: PointerEvent) -> F64 {
 // This is called on each frame, before the world is painted.
 pub fn take_readings(world: World) {
   deepest = world.rock.deepest()
+  @has_cooled = world.has_cooled()
 
   // The surface can be visited even while it's the only layer.
   @climbed = min(@climbed, F64(max(deepest, 1)))

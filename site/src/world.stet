@@ -14,7 +14,7 @@ pub type World {
   pub readonly beds: List<Bed>,
 }
   // There's a layer for every sixth tick, with none skipped or laid twice.
-  claim @present.front.ticks >= 0 and @rock.deepest() == @present.front.ticks / 6
+  claim 0 <= @present.front.ticks <= 108_000 and @rock.deepest() == @present.front.ticks / 6
   claim every number in @rock.worn_away..=@rock.deepest() {
     identical(@rock.layer(number).time, F64(6 * number) / 30.0)
   }
@@ -30,12 +30,15 @@ pub fn World.new(seed: Int) -> World {
 
 pub fn World.ticks(self) -> Int { @present.front.ticks }
 
+pub fn World.has_cooled(self) -> Bool { @rock.deepest() == bottom }
+
 pub fn World.tick(edit self) {
-  claim @ticks() == old @ticks() + 1
+  claim @ticks() == min(old @ticks() + 1, 108_000)
+  claim if old @rock.deepest() == 18_000 { identical(self, old self) }
   claim @present.front.floor.is_within(64, old @present.front.floor)
 
   // A new layer is the front as this tick leaves it. The latest 900 are kept, just as they were.
-  claim if @ticks() % 6 == 0 {
+  claim if @ticks() % 6 == 0 and @ticks() > old @ticks() {
     identical(@rock.layer(@ticks() / 6), Layer.of(@present.front))
   }
 
@@ -44,6 +47,7 @@ pub fn World.tick(edit self) {
     identical(@rock.layer(number), (old @rock).layer(number))
   }
 
+  if @has_cooled() { return }
   @present.tick()
   @beds[@beds.size - 1].note(:tick)
   if @present.front.ticks % ticks_per_layer != 0 { return }
@@ -59,7 +63,9 @@ pub fn World.depth(self) -> F64 { F64(@ticks()) / F64(ticks_per_layer) }
 
 pub fn World.touch(edit self, stroke: Stroke) {
   claim identical(@rock, old @rock) and @present.front.differs_only_in_weather(old @present.front)
+  claim if old @rock.deepest() == 18_000 { identical(self, old self) }
 
+  if @has_cooled() { return }
   @present.touch(stroke)
   @beds[@beds.size - 1].note(:touch(stroke))
 }

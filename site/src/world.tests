@@ -130,3 +130,25 @@ test "a shower passes only once a lake is short of mistakes, and leaves new ones
   expect percent_hexagons(world.present.front.floor) > 90
     and tiles_the_lake(world.present.front.floor)
 }
+
+test "the lake stops at layer 18,000 and takes no more marks, and the whole hour can be made again" {
+  set_time_limit(30m)
+  var world = World(7), rng = random.new(7), seen = Map<Int, Layer>()
+  for number in 0..18_000 {
+    if number % 997 == 0 { seen[number] = Layer.of(world.present.front) }
+    if number % 100 == 0 {
+      for _ in 0..30 { world.meddle(edit rng) }
+    }
+
+    expect not world.has_cooled()
+    world.run(6)
+  }
+
+  last = Layer.of(world.present.front)
+  world.touch(Stroke { tool: :heat, from: vec2(5, 5), to: vec2(40, 20) })
+  world.touch(Stroke { tool: :rain, from: vec2(5, 20), to: vec2(40, 5) })
+  world.run(60 * 30)
+  expect world.has_cooled() and world.depth() == 18_000.0
+  expect Layer.of(world.present.front) == last and world.rock.layer(18_000) == last
+  for number, layer in seen { expect replayed(world, number, number) == [layer] }
+}
