@@ -16,17 +16,19 @@ pub fn Bed.note(edit self, step: Step) { @journal.note(step) }
 
 pub fn Bed.close(edit self) { @journal.shrink() }
 
-// Makes some of a bed's layers again. The page runs this as Wasm, which is six times as fast.
-export fn replay(bed: Bed, highest: Int, deepest: Int) -> List<Layer> {
-  var present = bed.start.restore(), layers = List<Layer>(), entry = 0
-  for number in highest..=deepest {
-    while present.front.ticks != number * ticks_per_layer {
-      if bed.journal.step(entry) is some(step) { present.take_step(step) }
-      entry += 1
-    }
+// Goes down through a bed. The page runs this as Wasm, which is six times as fast. It hands over
+// one layer at a time, because Wasm's memory grows to the most that it has ever held.
+pub unique type Replay { present: Present, journal: Journal, entry: Int = 0 }
 
-    layers.push(Layer.of(present.front))
+export fn Replay.new(bed: Bed) -> Replay {
+  Replay { present: bed.start.restore(), journal: bed.journal }
+}
+
+export fn Replay.go_to(edit self, number: Int) -> Layer {
+  while @present.front.ticks != number * ticks_per_layer {
+    if @journal.step(@entry) is some(step) { @present.take_step(step) }
+    @entry += 1
   }
 
-  layers
+  Layer.of(@present.front)
 }

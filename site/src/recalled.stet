@@ -1,5 +1,5 @@
 // The old layers that have been made again for a viewer. Only those near the one on show are kept.
-import ./bed { layers_per_bed }
+import ./bed { Bed, Replay, layers_per_bed }
 import ./layer { Layer }
 import ./layout { Layout }
 import ./rock { Rock }
@@ -16,6 +16,13 @@ pub fn Run.in_cliff(shown: Int, layout: Layout) -> Run {
 }
 
 pub fn Run.has(self, number: Int) -> Bool { @highest <= number <= @deepest }
+
+// Makes this run again, from the bed that it lies in.
+pub fn Run.replay(self, source: Bed) -> List<Layer> {
+  var replay = Replay(source), layers = List<Layer>()
+  for number in @highest..=@deepest { layers.push(replay.go_to(number)) }
+  layers
+}
 
 // The layers near the one on show that the rock no longer has at hand.
 fn old_layers_near(shown: Int, rock: Rock) -> Run {

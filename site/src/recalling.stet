@@ -25,7 +25,7 @@ pub fn follow(world: World, shown: Int) {
 action recall(source: Bed, run: Run) {
   restart if running
 
-  match await worker.run(() => bed.replay(source, run.highest, run.deepest)) {
+  match await worker.run(() => run.replay(source)) {
     some(layers) => @recalled.keep(run.highest, layers)
     // The worker's script couldn't be fetched. The next frame after this will try again.
     none => await sleep(2s)

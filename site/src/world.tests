@@ -3,6 +3,7 @@ import vectors { vec2 }
 import ./floor { Floor }
 import ./helpers { square_share, tiles_the_lake }
 import ./lake { Span }
+import ./recalled { Run }
 import ./wandering
 
 // Heats or rains somewhere on the lake, about once a second.
@@ -38,7 +39,7 @@ test "under meddling, each layer stays the floor as it was at that depth, at han
 }
 
 fn replayed(world: World, highest: Int, deepest: Int) -> List<Layer> {
-  bed.replay(world.beds[highest / 250], highest, deepest)
+  Run { highest, deepest }.replay(world.beds[highest / 250])
 }
 
 test "a shower's layers are made again as they were laid, 1,000 layers later" {
