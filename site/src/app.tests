@@ -782,3 +782,29 @@ test "a visit to the surface, finished or not, changes nothing that the lake doe
   set_time_limit(40m)
   expect sight_at_1500(true) == sight_at_1500(false)
 }
+
+// Holds rain on the floor in a hurry, and sweeps it about for 1.5 layers at a time.
+fn scribble_rain(tab: BrowserTab, moves: Int) {
+  for k in 0..moves {
+    point_at(tab, vec2(22 + 19 * (F32(k) * 0.45).sin(), 12 + 8 * (F32(k) * 0.123).sin()))
+    wait(100ms)
+  }
+}
+
+// At most 1,120 layers are held at once, which leaves 38 MB for the beds. slow/hour.sh adds it all
+// up.
+test "a layer of the most cells takes under 100 KB of the browser's memory" {
+  set_time_limit(20m)
+  tab = open_lake()
+  tab.resize(400, 250)
+  tab.press("r")
+  tab.press("f")
+  point_at(tab, vec2(22, 12))
+  tab.pointer_down()
+  scribble_rain(tab, 100)
+  before = tab.memory()
+  scribble_rain(tab, 60)
+  counts = readings(tab)[1..].map(count => count.replace(",", "").to_int() else 0)
+  expect layer_on_show(tab) == 240 and counts.sum() > 2300
+  expect tab.memory() - before < 90 * 100_000
+}

@@ -14,15 +14,9 @@ pub data Tile { cell: Int, heart: Vec2, glow: F32, sides: List<Side> }
 // The crack is open between two shares of the way along. Its warmth fades from 1 to 0 with age.
 pub data Side { from: Vec2, to: Vec2, open_from: F32, open_to: F32, warmth: F32 }
 
-// Tile k has the sides from `firsts[k]` up to `firsts[k + 1]`. Places are in grains, and a side's
-// is that of its start, measured from the tile's heart.
-pub data Tiles {
-  cells: List<u16>,
-  xs: List<u16>,
-  ys: List<u16>,
-  glows: List<i8>,
-  firsts: List<u16>,
-}
+// Cell k has the sides from `firsts[k]` up to `firsts[k + 1]`, which is none if it has gone. Places
+// are in grains, and a side's is that of its start, measured from the tile's heart.
+pub data Tiles { xs: List<u16>, ys: List<u16>, glows: List<i8>, firsts: List<u16> }
 
 // Nearly every side is wholly open, so `growing` lists the rest, in order, and only those have an
 // `open_from` and an `open_to`.
@@ -46,17 +40,16 @@ const seconds_of_warmth = 30.0
 const seconds_of_flash = 3.0
 
 pub fn Layer.of(front: Front) -> Layer {
-  cells = front.floor.network.cells()
-  (tiles, sides) = (pack_tiles(front, cells), pack_sides(front.floor, cells, front.now()))
+  (tiles, sides) = (pack_tiles(front), pack_sides(front.floor, front.now()))
   temperatures = front.weather.spots.map(pack_signed)
   Layer { time: front.now(), tally: tally_of(tiles, sides), tiles, sides, temperatures }
 }
 
 fn tally_of(tiles: Tiles, sides: Sides) -> Tally {
   var tally = Tally {}
-  for k in 0..tiles.cells.size {
+  for k in 0..tiles.xs.size {
     (first, end) = (Int(tiles.firsts[k]), Int(tiles.firsts[k + 1]))
-    if sides.growing_before(first) < sides.growing_before(end) { continue }
+    if first == end or sides.growing_before(first) < sides.growing_before(end) { continue }
     match end - first {
       0..=5 => tally.gold += 1
       6 => tally.hexagons += 1
@@ -67,22 +60,24 @@ fn tally_of(tiles: Tiles, sides: Sides) -> Tally {
   tally
 }
 
-fn pack_tiles(front: Front, cells: [Int]) -> Tiles {
-  var firsts = List.filled(cells.size + 1, u16(0))
-  for k, cell in cells {
-    firsts[k + 1] = firsts[k] + u16(front.floor.network.sides(cell))
+fn pack_tiles(front: Front) -> Tiles {
+  count = front.floor.network.cell_limit()
+  var firsts = List.filled(count + 1, u16(0))
+  for cell in 0..count {
+    firsts[cell + 1] = firsts[cell] + u16(front.floor.network.sides(cell))
   }
 
   Tiles {
-    cells: cells.map(cell => u16(cell)),
-    xs: cells.map(cell => u16(front.floor.hearts[cell].x)),
-    ys: cells.map(cell => u16(front.floor.hearts[cell].y)),
-    glows: cells.map(cell => pack_signed(front.glows[cell])),
+    xs: List.filled_by(count, cell => u16(front.floor.hearts[cell].x)),
+    ys: List.filled_by(count, cell => u16(front.floor.hearts[cell].y)),
+    glows: List.filled_by(count, cell => pack_signed(front.glows[cell])),
     firsts,
   }
 }
 
-fn pack_sides(floor: Floor, cells: [Int], now: F64) -> Sides {
+fn pack_sides(floor: Floor, now: F64) -> Sides {
+  cells = floor.network.cells()
+
   // The census proves that there are six sides to a cell on average.
   count = 6 * cells.size
   var sides = Sides {
@@ -139,7 +134,7 @@ fn unpack_grains(grains: Int) -> F32 { F32(lake.to_paces(grains)) }
 // hangs over one of its edges comes again at the opposite one.
 pub fn Layer.tiles_between(self, top: F32, bottom: F32) -> List<Tile> {
   var found = List<Tile>()
-  for k in 0..@tiles.cells.size {
+  for k in 0..@tiles.xs.size {
     (first, end) = (Int(@tiles.firsts[k]), Int(@tiles.firsts[k + 1]))
     var highest = 0, lowest = 0
     for side in first..end {
@@ -179,7 +174,7 @@ fn Layer.tile(self, k: Int, heart: Vec2) -> Tile {
     side.open_to = unpack_share(@sides.open_to[listed])
   }
 
-  Tile { cell: @tiles.cells[k], heart, glow: unpack_signed(@tiles.glows[k]), sides }
+  Tile { cell: k, heart, glow: unpack_signed(@tiles.glows[k]), sides }
 }
 
 fn Layer.offset(self, side: Int) -> Vec2 {
