@@ -1,0 +1,42 @@
+// What slow/hour.sh runs: a whole hour of the worst scribbling, and a visit to its old rock.
+import vectors { Vec2, vec2 }
+import /site/src/bed { layers_per_bed }
+import /site/src/present { Stroke }
+import /site/src/recalled { Recalled }
+import /site/src/world { World }
+
+pub type Hour { world: World, recalled: Recalled }
+
+export fn Hour.new() -> Hour { Hour { world: World(7), recalled: Recalled() } }
+
+// The hand sweeps the whole floor, and is reported this many times in a tick.
+export fn Hour.rain_until(edit self, layer: Int, reports: Int) -> Int {
+  while @world.rock.deepest() < layer {
+    now = F64(@world.ticks())
+    for k in 0..reports {
+      (from, to) = (now + F64(k) / F64(reports), now + F64(k + 1) / F64(reports))
+      @world.touch(Stroke { tool: :rain, from: hand_at(from), to: hand_at(to) })
+    }
+
+    if reports > 0 {
+      @world.touch(Stroke { tool: :rain, from: hand_at(now + 1), to: hand_at(now + 1), drops: 1 })
+    }
+
+    @world.tick()
+  }
+
+  @world.present.front.floor.network.census.cells()
+}
+
+fn hand_at(tick: F64) -> Vec2<F32> {
+  vec2(22 + 20 * (tick * 0.05).sin(), 12 + 10 * (tick * 0.0137).sin()).to_f32()
+}
+
+// Makes the next run of layers that a viewer at `shown` wants, and returns how many it has.
+export fn Hour.recall(edit self, shown: Int) -> Int {
+  @recalled.keep_only_near(shown, @world.rock)
+  wanted = @recalled.most_wanted(shown, @world.rock) else return 0
+  run = @recalled.gap_round(wanted, shown, @world.rock)
+  @recalled.keep(run.highest, run.replay(@world.beds[wanted / layers_per_bed]))
+  run.deepest - run.highest + 1
+}
