@@ -1,5 +1,5 @@
 import shading { Vec2, vec2 }
-import test_tabs { BoundingBox, BrowserTab, TestColor, css, open_blank_tab, wait }
+import test_tabs { BoundingBox, BrowserTab, TestColor, css, open_blank_tab, role, wait }
 import ./air_art
 import ./cliff_art
 import ./cut { Column }
@@ -807,4 +807,33 @@ test "a layer of the most cells takes under 100 KB of the browser's memory" {
   counts = readings(tab)[1..].map(count => count.replace(",", "").to_int() else 0)
   expect layer_on_show(tab) == 240 and counts.sum() > 2300
   expect tab.memory() - before < 90 * 100_000
+}
+
+test "N asks before it discards a lake that's been heated, and doesn't for one that hasn't" {
+  set_time_limit(10m)
+  tab = open_lake("/?seed=7")
+  wait(1s)
+  drag_on_floor(tab, vec2(12, 6), vec2(14, 15))
+  tab.click("Hurry")
+  tab.key_down("n")
+  for _ in 0..3 { tab.key_repeat("n") }
+  tab.key_up("n")
+  wait(1s)
+  expect tab.address() == "/?seed=7" and layer_on_show(tab) == 6
+  expect tab.is_visible("Pour a new lake") and tab.is_visible("Keep this one")
+
+  tab.press("escape")
+  wait(1s)
+  expect tab.address() == "/?seed=7" and layer_on_show(tab) == 21
+
+  tab.press("n")
+  tab.press("tab")
+  expect tab.is_focused(role(:button, "Pour a new lake"))
+  tab.press("enter")
+  second = tab.address()
+  expect second != "/?seed=7" and layer_on_show(tab) == 0
+
+  wait(1s)
+  tab.press("n")
+  expect tab.address() != second and not tab.is_visible("Keep this one")
 }
