@@ -837,3 +837,101 @@ test "N asks before it discards a lake that's been heated, and doesn't for one t
   tab.press("n")
   expect tab.address() != second and not tab.is_visible("Keep this one")
 }
+
+type Touch = tap | right_click | finger | held_hand
+type Slip = key | key_twice | click | double_click | held_enter
+
+fn touch_floor(tab: BrowserTab, touch: Touch) {
+  point_at(tab, vec2(9, 14))
+  match touch {
+    :tap => tab.click(css("canvas"))
+    :right_click => tab.right_click(css("canvas"))
+    :finger => tab.tap(css("canvas"))
+    :held_hand => tab.pointer_down()
+  }
+}
+
+fn slip_on_new_lake(tab: BrowserTab, slip: Slip) {
+  match slip {
+    :key => tab.press("n")
+    :key_twice => for key in ["n", "n", "enter", "n"] { tab.press(key) }
+    :click => tab.click("New lake")
+    :double_click => tab.double_click("New lake")
+    :held_enter => {
+      tab.focus("New lake")
+      tab.key_down("enter")
+      for _ in 0..4 { tab.key_repeat("enter") }
+      tab.key_up("enter")
+    }
+  }
+}
+
+test "no slip discards a touched lake, however lately it was touched" {
+  set_time_limit(10m)
+  (touch, slip) = each(
+    (Touch.held_hand, Slip.key),
+    (:right_click, :key_twice),
+    (:finger, :click),
+    (:tap, :double_click),
+    (:tap, :held_enter),
+  )
+
+  tab = open_lake("/?seed=7")
+  touch_floor(tab, touch)
+
+  // The first slip comes before the touch has had a tick in which to land.
+  for _ in 0..2 {
+    slip_on_new_lake(tab, slip)
+    expect tab.address() == "/?seed=7"
+    if touch == :held_hand and layer_on_show(tab) == 0 { tab.pointer_up() }
+    tab.click("Keep this one")
+    wait(10s)
+  }
+
+  tab.click("New lake")
+  tab.click(role(:button, "Pour a new lake"))
+  expect tab.address() != "/?seed=7"
+}
+
+type Watching = steady | hurried | paused | looking_back
+
+// Rains, and perhaps is asked about a new lake while the hand goes on moving. It gives what shows
+// just after that, and some seconds later.
+fn sights_after_rain(way: Watching, is_asked: Bool) -> (Text, Sight) {
+  tab = open_lake()
+  tab.resize(400, 250)
+  hurry_for(tab, 3s)
+  tab.press("r")
+  point_at(tab, vec2(6, 10))
+  tab.pointer_down()
+  wait(200ms)
+  point_at(tab, vec2(16, 10))
+  match way {
+    :steady => {}
+    :hurried => tab.press("f")
+    :paused => tab.press("p")
+    :looking_back => tab.press("b")
+  }
+
+  if is_asked {
+    tab.press("n")
+    point_at(tab, vec2(36, 8))
+    for key in ["t", "b", "p", "f", "h"] { tab.press(key) }
+    wait(2s)
+  }
+
+  tab.pointer_up()
+  if is_asked { tab.press("escape") }
+  at_once = tab.screen()
+  tab.press("escape")
+  wait(4s)
+  found = (at_once, sight(tab))
+  tab.close()
+  found
+}
+
+test "keeping a lake leaves it, its pace and the layer on show as if nothing had been asked" {
+  set_time_limit(20m)
+  way = each(Watching.all)
+  expect sights_after_rain(way, true) == sights_after_rain(way, false)
+}
