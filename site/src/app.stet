@@ -3,6 +3,7 @@ import browser
 import gpu
 import graphics
 import site
+import widgets/dialog { ConfirmDialog }
 import widgets/shortcuts
 import widgets/tooltips { Tooltips }
 import ./controls { CutHandle, Hint, Notice, Order, Readings, Toolbar }
@@ -53,10 +54,9 @@ fn play(edit world: World, canvas: HTMLCanvasElement, start: F64) {
     graphics.resize_to_display(canvas)
     layout = Layout(F32(canvas.width) / F32(max(canvas.height, 1)))
     watching.fit_to(layout)
-    if watching.rate == 0.0 { meddling.forget_strokes() }
     ticks_due += seconds * watching.rate * F64(ticks_a_second)
     while ticks_due >= 1.0 {
-      meddling.apply(edit world, layout)
+      meddling.apply(edit world)
       world.tick()
       ticks_due -= 1.0
     }
@@ -105,11 +105,33 @@ view Page(edit seed: u32 = 1) at "/" {
 
     var world = World(@seed)
     watching.resume()
+    meddling.start_on_new_lake()
     loop {
       now = await Window.next_frame()
       if @has_gpu == true { await play(edit world, canvas, now) }
       meddling.forget_strokes()
     }
+  }
+
+  action offer_new_lake() {
+    skip if running
+
+    if meddling.has_touched_lake() {
+      // The canvas may never hear of a hand that's lifted behind the question.
+      meddling.lift_all()
+      watching.set_asking(true)
+      is_sure = await dialog.confirm(
+        "Pour a new lake?",
+        detail: "This one, and all that you've done to it, will be gone for good.",
+        accept: "Pour a new lake",
+        decline: "Keep this one",
+        is_destructive: true,
+      )
+      watching.set_asking(false)
+      if not is_sure { return }
+    }
+
+    @seed = u32((Int(@seed) + 1 + Random.below(9999)) % 10_000)
   }
 
   fn obey(order: Order) {
@@ -121,12 +143,13 @@ view Page(edit seed: u32 = 1) at "/" {
       :come_back => watching.resume()
       :pause => watching.toggle(:paused)
       :hurry => watching.toggle(:hurried)
-      :new_lake => @seed = u32((Int(@seed) + 1 + Random.below(9999)) % 10_000)
+      :new_lake => offer_new_lake()
     }
   }
 
   // Holding a key down only goes on climbing. Any other order would flicker, or be given too often.
   fn press_key(event: KeyEvent) {
+    if watching.is_asking { return }
     order = @keys.press(event, controls.commands()) else return
     if not event.repeat or order == :look_back { obey(order) }
   }
@@ -155,6 +178,7 @@ view Page(edit seed: u32 = 1) at "/" {
     if @has_gpu == false {
       <p class="trouble" role="alert">"This page needs WebGPU."</p>
     }
+    <ConfirmDialog/>
     <Tooltips/>
   </main>
 }

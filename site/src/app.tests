@@ -395,6 +395,7 @@ test "a new lake is drawn from the seed in its address, with nothing left of the
   wait(100ms)
 
   tab.click("New lake")
+  tab.click(role(:button, "Pour a new lake"))
   seed = tab.address().cut('=').1?.to_int() else panic("no seed")
   expect seed != 1 and not tab.is_visible("This is the floor as it was.")
   wait(3200ms)
@@ -915,7 +916,7 @@ fn sights_after_rain(way: Watching, is_asked: Bool) -> (Text, Sight) {
 
   if is_asked {
     tab.press("n")
-    point_at(tab, vec2(36, 8))
+    tab.point_at(css("dialog"), 300.0, 60.0)
     for key in ["t", "b", "p", "f", "h"] { tab.press(key) }
     wait(2s)
   }

@@ -1,10 +1,11 @@
 // What the viewer's hands are doing to the floor.
 import shading { Vec2, vec2 }
-import ./layout { Layout, cliff_share }
+import ./layout { cliff_share }
 import ./present { Stroke, Tool }
+import ./watching
 import ./world { World }
 
-// Until a stroke lands, its points run from (0, 0) to (1, 1) across the window, as a hand's do.
+// `at` runs from (0, 0) to (1, 1) across the window.
 type Hand { tool: Tool, at: Vec2 }
 
 const drops_in_a_tap = 9
@@ -17,6 +18,7 @@ var hands = Map<Int, Hand>()
 
 // Strokes wait here for the next tick, so that even the quickest leaves its mark.
 var strokes: List<Stroke> = []
+var has_marked = false
 
 pub fn choose(chosen: Tool) { @tool = chosen }
 
@@ -30,17 +32,17 @@ pub fn press(event: PointerEvent) {
 
   @hands[event.id] = hand
   @tried.add(hand.tool)
-  @strokes.push(Stroke { tool: hand.tool, from: hand.at, to: hand.at, drops: drops_in_a_tap })
+  add_stroke(hand, hand.at, drops_in_a_tap)
 }
 
 pub fn drag(event: PointerEvent) {
   hand = @hands.get(event.id) else return
-  stroke = Stroke { tool: hand.tool, from: hand.at, to: point_of(event), drops: 0 }
-  @hands[event.id] = Hand { tool: stroke.tool, at: stroke.to }
-  @strokes.push(stroke)
+  add_stroke(hand, point_of(event), 0)
+  @hands[event.id] = Hand { tool: hand.tool, at: point_of(event) }
 }
 
 pub fn lift(event: PointerEvent) { _ = @hands.swap_remove(event.id) }
+pub fn lift_all() { @hands.clear() }
 
 // A hand that leaves the floor is kept to its edge.
 fn point_of(event: PointerEvent) -> Vec2 {
@@ -48,19 +50,35 @@ fn point_of(event: PointerEvent) -> Vec2 {
   uv.max(vec2(0, cliff_share)).min(vec2(1, 1))
 }
 
-// A hand leaves no mark on a lake that's waiting, since the viewer wouldn't see it land.
 pub fn forget_strokes() { @strokes.clear() }
 
-// This is called just before each tick, so the floor never changes unless its time does.
-pub fn apply(edit world: World, layout: Layout) {
-  for stroke in replace(edit @strokes, []) { world.touch(landed(stroke, layout)) }
+// The lake's own showers don't come through here, so they don't count.
+pub fn has_touched_lake() -> Bool { @has_marked or not @strokes.is_empty() }
 
+pub fn start_on_new_lake() {
+  forget_strokes()
+  @has_marked = false
+}
+
+// This is called just before each tick, so the floor never changes unless its time does.
+pub fn apply(edit world: World) {
   // A hand that's held still goes on heating or raining.
-  for _, hand in @hands {
-    world.touch(landed(Stroke { tool: hand.tool, from: hand.at, to: hand.at, drops: 1 }, layout))
+  for _, hand in @hands { add_stroke(hand, hand.at, 1) }
+
+  for stroke in replace(edit @strokes, []) {
+    world.touch(stroke)
+    @has_marked = true
   }
 }
 
-fn landed(stroke: Stroke, layout: Layout) -> Stroke {
-  Stroke { ..stroke, from: layout.to_lake(stroke.from), to: layout.to_lake(stroke.to) }
+// A hand leaves no mark on a lake that's waiting, since the viewer wouldn't see it land.
+fn add_stroke(hand: Hand, to: Vec2, drops: u8) {
+  if watching.rate == 0.0 { return }
+  layout = watching.layout
+  @strokes.push(Stroke {
+    tool: hand.tool,
+    from: layout.to_lake(hand.at),
+    to: layout.to_lake(to),
+    drops,
+  })
 }

@@ -15,7 +15,7 @@ pub table Pace | rate: F64 {
 pub type CutPlace = Int where 0 <= it <= 1000
 
 pub var pace = Pace.steady
-var layout = Layout(1.6)
+pub var layout = Layout(1.6)
 
 // The y at which the viewer has cut the rock. It's in paces, so that a resize can't move it.
 var chosen_line: F32 = 10.68
@@ -27,7 +27,10 @@ pub live cut_place: CutPlace = (@layout.share_at(@line) * 1000).round().to_int_c
 // How many layers above the deepest the viewer has climbed. The lake waits while they look.
 var climbed = 0.0
 pub live is_looking_back = @climbed >= 1.0
-pub live rate = if @is_looking_back { 0.0 } else { @pace.rate }
+
+// Whether the page is asking about a new lake.
+pub var is_asking = false
+pub live rate = if @is_looking_back or @is_asking or @has_cooled { 0.0 } else { @pace.rate }
 
 // The pointer that has hold of the cliff, and its last y.
 var grip: (Int, F64)? = none
@@ -47,6 +50,11 @@ pub fn toggle(wanted: Pace) {
 pub fn resume() {
   @climbed = 0.0
   if @pace == :paused { @pace = :steady }
+}
+
+pub fn set_asking(is_open: Bool) {
+  @is_asking = is_open
+  @grip = none
 }
 
 pub fn fit_to(window: Layout) { @layout = window }
