@@ -477,12 +477,11 @@ test "the right button rains, with a splash, and leaves a blue stain that the wh
 }
 
 test "the controls fit a phone" {
-  tab = open_blank_tab()
-  tab.resize(360, 700)
-  tab.visit("/")
+  (width, height) = each((360, 700), (320, 568))
+  tab = open_controls(width, height)
   for part in [css(".toolbar"), css(".readings")] {
     box = tab.bounding_box(part)
-    expect box.x >= 0.0 and box.x + box.width <= 360.0
+    expect box.x >= 0.0 and box.x + box.width <= F64(width)
   }
 }
 
