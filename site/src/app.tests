@@ -935,3 +935,52 @@ test "keeping a lake leaves it, its pace and the layer on show as if nothing had
   way = each(Watching.all)
   expect sights_after_rain(way, true) == sights_after_rain(way, false)
 }
+
+fn expect_inside(tab: BrowserTab, selector: Str, count: Int) {
+  (window, boxes) = (window_of(tab).to_f64(), tab.bounding_boxes(css(selector)))
+  expect boxes.size == count
+  for box in boxes {
+    expect box.x >= 0.0 and box.x + box.width <= window.x
+    expect box.y >= 0.0 and box.y + box.height <= window.y
+  }
+}
+
+test "from 320 pixels wide, every control lies wholly inside the window and can be pressed" {
+  set_time_limit(10m)
+  tab = open_lake()
+  hurry_for(tab, 2s)
+  for (width, height) in [(320, 568), (335, 600), (375, 667), (568, 320), (1280, 720)] {
+    tab.resize(width, height)
+    tab.tap(css("canvas"))
+    for label in ["Rain", "Heat", "Hurry", "Pause", "Look back", "To the surface"] {
+      tab.click(label)
+    }
+
+    expect_inside(tab, "button, input, .toolbar, .readings", 11)
+
+    tab.click("New lake")
+    expect_inside(tab, "dialog, dialog button", 3)
+    tab.click("Keep this one")
+    tab.click("Back to now")
+  }
+
+  tab.resize(320, 568)
+  tab.click("New lake")
+  tab.click(role(:button, "Pour a new lake"))
+  expect tab.address() != "/"
+}
+
+test "at either end of its travel, the knob is whole and can be dragged" {
+  ((width, height), place) = (each((320, 568), (800, 500)), each(0, 1000))
+  tab = open_controls(width, height)
+  tab.type("Where the rock is cut", "{place}")
+
+  // The knob is 28 pixels across, and this is its top.
+  (x, top) =
+    (F64(width) - 20.0, if place == 0 { F64(height) * 0.34 - 12.0 } else { F64(height) - 26.0 })
+  tab.point_at(css("html"), x, top)
+  tab.pointer_down()
+  tab.point_at(css("html"), x, F64(height) * 0.67)
+  tab.pointer_up()
+  expect 450 < (tab.value("Where the rock is cut").to_int() else 0) < 550
+}
