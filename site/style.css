@@ -55,7 +55,7 @@ h1 { margin: 0; font: italic 500 1.5rem/1.15 Georgia, serif; color: #ffe3b8; }
 
 .toolbar button {
   min-height: 2.5rem;
-  padding: 0 0.8rem;
+  padding: 0 min(0.8rem, 3.2vw);
   border: 0;
   border-radius: 2rem;
   background: none;
@@ -72,16 +72,18 @@ h1 { margin: 0; font: italic 500 1.5rem/1.15 Georgia, serif; color: #ffe3b8; }
 .ways-out { position: fixed; top: var(--cliff); left: 50%; translate: -50% -50%; display: flex; gap: 0.4rem; }
 .ways-out button { border-radius: 2rem; white-space: nowrap; }
 
-/* The slider overhangs the floor by half its knob, so that the knob's middle is on the dashes.
+/* The track overhangs the floor by half its knob, so that the knob's middle is on the dashes, until
+   it's lifted to stay in the window. --place is how far down the floor they are, in thousandths.
    Only the knob takes the pointer, and it passes over the toolbar. */
 input.cut {
   --knob: 1.75rem;
+  --lift: max(0px, var(--knob) / 2 - (1 - var(--place) / 1000) * 66dvh);
   position: fixed;
   z-index: 1;
   top: calc(var(--cliff) - var(--knob) / 2);
   right: 0.4rem;
   width: var(--knob);
-  height: calc(100% - var(--cliff) + var(--knob));
+  height: calc(100% - var(--cliff) + var(--knob) / 2);
   margin: 0;
   padding: 0;
   writing-mode: vertical-lr;
@@ -91,7 +93,14 @@ input.cut {
   pointer-events: none;
 }
 
-.cut::-webkit-slider-runnable-track { width: var(--knob); height: auto; background: none; box-shadow: none; }
+.cut::-webkit-slider-runnable-track {
+  width: var(--knob);
+  height: auto;
+  margin-bottom: calc(var(--knob) / -2);
+  background: none;
+  box-shadow: none;
+}
+
 .cut::-moz-range-track { background: none; }
 
 .cut::-webkit-slider-thumb {
@@ -99,6 +108,7 @@ input.cut {
   width: var(--knob);
   height: var(--knob);
   margin: 0;
+  translate: 0 calc(-1 * var(--lift));
   border: 2px solid var(--dim);
   border-radius: 50%;
   background: radial-gradient(var(--ink) 22%, var(--glass) 28%);

@@ -99,6 +99,7 @@ pub view CutHandle() {
     max="1000"
     step="2"
     value={watching.cut_place}
+    style.--place={watching.cut_place}
     on.input={watching.move_cut(value)}
   />
 }
