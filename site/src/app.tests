@@ -1,5 +1,7 @@
 import shading { Vec2, vec2 }
-import test_tabs { BoundingBox, BrowserTab, TestColor, css, open_blank_tab, role, wait }
+import test_tabs {
+  BoundingBox, BrowserTab, TestColor, browser_only, css, open_blank_tab, role, wait,
+}
 import ./air_art
 import ./cliff_art
 import ./cut { Column }
@@ -983,4 +985,33 @@ test "at either end of its travel, the knob is whole and can be dragged" {
   tab.point_at(css("html"), x, F64(height) * 0.67)
   tab.pointer_up()
   expect 450 < (tab.value("Where the rock is cut").to_int() else 0) < 550
+}
+
+// This takes too long for the gate, so slow/bottom.sh runs it. Seed 13 gets showers on the way.
+test "at layer 18,000 the page says that the lake has cooled right through, and it stays there" {
+  browser_only()
+  set_time_limit(2h)
+  tab = open_lake("/?seed=13")
+  tab.resize(400, 250)
+  tab.press("f")
+  wait(1199s)
+  expect readings(tab)[0] == "17,985" and notice(tab) == ""
+  wait(2s)
+  at_bottom = sight(tab)
+  expect at_bottom.readings[0] == "18,000" and notice(tab) == "The lake has cooled right through."
+
+  drag_on_floor(tab, vec2(8, 8), vec2(35, 14))
+  wait(1m)
+  expect sight(tab) == at_bottom
+  tab.type("Where the rock is cut", "136")
+  expect sight(tab) != at_bottom
+
+  tab.press("t")
+  wait(500ms)
+  expect readings(tab) == ["0", "0", "0", "0"]
+
+  // Neither the showers nor the drag has touched it.
+  tab.press("n")
+  wait(1s)
+  expect tab.address() != "/?seed=13" and 14 <= layer_on_show(tab) <= 15 and notice(tab) == ""
 }
