@@ -25,6 +25,8 @@ export fn Replay.new(bed: Bed) -> Replay {
 }
 
 export fn Replay.go_to(edit self, number: Int) -> Layer {
+  claim identical(result.time, F64(6 * number) / 30.0)
+
   while @present.front.ticks != number * ticks_per_layer {
     if @journal.step(@entry) is some(step) { @present.take_step(step) }
     @entry += 1

@@ -17,7 +17,19 @@ pub fn Journal.new() -> Journal { Journal {} }
 
 pub fn Journal.size(self) -> Int { @kinds.size }
 
+// Every entry of the earlier journal is still here.
+pub spec fn Journal.only_adds_to(self, earlier: Journal) -> Bool {
+  earlier.kinds.is_prefix_of(@kinds)
+    and earlier.drops.is_prefix_of(@drops)
+    and @xs.size >= earlier.xs.size
+    and @ys.size >= earlier.ys.size
+    and identical(@xs[..earlier.xs.size], earlier.xs[..])
+    and identical(@ys[..earlier.ys.size], earlier.ys[..])
+}
+
 pub fn Journal.note(edit self, step: Step) {
+  claim @only_adds_to(old self)
+
   last = @point_before(@size())
   match step {
     :tick => @add(:tick, last, 0)

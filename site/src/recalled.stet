@@ -30,11 +30,17 @@ fn old_layers_near(shown: Int, rock: Rock) -> Run {
 }
 
 pub type Recalled { layers: Map<Int, Layer> = Map() }
+  // No layer is passed off as another.
+  claim every number, layer in @layers { identical(layer.time, F64(6 * number) / 30.0) }
 
 pub fn Recalled.new() -> Recalled { Recalled {} }
 
 pub fn Recalled.keep(edit self, highest: Int, take layers: List<Layer>) {
-  for k, layer in take layers { @layers[highest + k] = layer }
+  for k, layer in take layers {
+    number = highest + k
+    if layer.time.bits() != (F64(6 * number) / 30.0).bits() { panic("that's another layer") }
+    @layers[number] = layer
+  }
 }
 
 pub fn Recalled.keep_only_near(edit self, shown: Int, rock: Rock) {
@@ -44,6 +50,14 @@ pub fn Recalled.keep_only_near(edit self, shown: Int, rock: Rock) {
 
 // It's none for an old layer that has yet to be made again.
 pub fn Recalled.layer(self, number: Int, rock: Rock) -> read Layer? {
+  claim if number >= rock.worn_away {
+    result is some(found) and identical(found, rock.layer(number))
+  }
+
+  claim if number < rock.worn_away and result is some(found) {
+    identical(found.time, F64(6 * number) / 30.0)
+  }
+
   if number >= rock.worn_away { return rock.layer(number) }
   @layers.get(number)
 }

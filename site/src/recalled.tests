@@ -15,7 +15,12 @@ fn visit(edit recalled: Recalled, shown: Int, rock: Rock) -> List<Run> {
   recalled.keep_only_near(shown, rock)
   while recalled.most_wanted(shown, rock) is some(wanted) {
     gap = recalled.gap_round(wanted, shown, rock)
-    recalled.keep(gap.highest, List.filled(gap.deepest - gap.highest + 1, rock.layer(1700)))
+    layers = List.filled_by(gap.deepest - gap.highest + 1, k => Layer {
+      ..rock.layer(1700),
+      time: F64(gap.highest + k) / 5.0,
+    })
+
+    recalled.keep(gap.highest, layers)
     made.push(gap)
   }
 

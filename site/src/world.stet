@@ -18,9 +18,21 @@ pub type World {
   claim every number in @rock.worn_away..=@rock.deepest() {
     identical(@rock.layer(number).time, F64(6 * number) / 30.0)
   }
+  // Every layer has a bed.
+  claim @beds.size == @rock.deepest() / 250 + 1
+
+// What an earlier world's beds had is still there, and only the last can have gained anything.
+spec fn World.only_adds_to_beds(self, earlier: World) -> Bool {
+  last = earlier.beds.size - 1
+  @beds.size > last
+    and identical(@beds[..last], earlier.beds[..last])
+    and identical(@beds[last].start, earlier.beds[last].start)
+    and @beds[last].journal.only_adds_to(earlier.beds[last].journal)
+}
 
 pub fn World.new(seed: Int) -> World {
   claim identical(result.rock.layer(0), Layer.of(result.present.front))
+  claim identical(result.beds[0], Bed(result.present))
   claim never uses Random
   claim never uses Clock
 
@@ -47,6 +59,9 @@ pub fn World.tick(edit self) {
     identical(@rock.layer(number), (old @rock).layer(number))
   }
 
+  claim @only_adds_to_beds(old self)
+  claim if @beds.size > old @beds.size { identical(@beds[@beds.size - 1], Bed(@present)) }
+
   if @has_cooled() { return }
   @present.tick()
   @beds[@beds.size - 1].note(:tick)
@@ -64,6 +79,7 @@ pub fn World.depth(self) -> F64 { F64(@ticks()) / F64(ticks_per_layer) }
 pub fn World.touch(edit self, stroke: Stroke) {
   claim identical(@rock, old @rock) and @present.front.differs_only_in_weather(old @present.front)
   claim if old @rock.deepest() == 18_000 { identical(self, old self) }
+  claim @only_adds_to_beds(old self)
 
   if @has_cooled() { return }
   @present.touch(stroke)
