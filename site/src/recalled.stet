@@ -26,7 +26,7 @@ pub fn Run.replay(self, source: Bed) -> List<Layer> {
 
 // The layers near the one on show that the rock no longer has at hand.
 fn old_layers_near(shown: Int, rock: Rock) -> Run {
-  Run { highest: max(shown - reach_up, 0), deepest: min(shown + reach_down, rock.worn_away - 1) }
+  Run { highest: max(shown - reach_up, 0), deepest: min(shown + reach_down, rock.highest - 1) }
 }
 
 pub type Recalled { layers: Map<Int, Layer> = Map() }
@@ -50,15 +50,15 @@ pub fn Recalled.keep_only_near(edit self, shown: Int, rock: Rock) {
 
 // It's none for an old layer that has yet to be made again.
 pub fn Recalled.layer(self, number: Int, rock: Rock) -> read Layer? {
-  claim if number >= rock.worn_away {
+  claim if number >= rock.highest {
     result is some(found) and identical(found, rock.layer(number))
   }
 
-  claim if number < rock.worn_away and result is some(found) {
+  claim if number < rock.highest and result is some(found) {
     identical(found.time, F64(6 * number) / 30.0)
   }
 
-  if number >= rock.worn_away { return rock.layer(number) }
+  if number >= rock.highest { return rock.layer(number) }
   @layers.get(number)
 }
 

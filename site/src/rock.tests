@@ -1,6 +1,6 @@
 import ./front { Front }
 
-test "layers keep their numbers when the highest are worn away" {
+test "layers keep their numbers when the highest are let go" {
   var front = Front(1)
   first = Layer.of(front)
   front.tick()
@@ -11,6 +11,6 @@ test "layers keep their numbers when the highest are worn away" {
     rock.lay(if number == 7 { copy second } else { copy first })
   }
 
-  expect (rock.worn_away, rock.deepest()) == (5, 904)
+  expect (rock.highest, rock.deepest()) == (5, 904)
   expect rock.layer(7) == second and rock.layer(6) == first and rock.layer(8) == first
 }

@@ -15,7 +15,7 @@ pub type World {
 }
   // There's a layer for every sixth tick, with none skipped or laid twice.
   claim 0 <= @present.front.ticks <= 108_000 and @rock.deepest() == @present.front.ticks / 6
-  claim every number in @rock.worn_away..=@rock.deepest() {
+  claim every number in @rock.highest..=@rock.deepest() {
     identical(@rock.layer(number).time, F64(6 * number) / 30.0)
   }
   // Every layer has a bed.
@@ -54,8 +54,8 @@ pub fn World.tick(edit self) {
     identical(@rock.layer(@ticks() / 6), Layer.of(@present.front))
   }
 
-  claim @rock.worn_away == max(@ticks() / 6 - 899, 0)
-  claim every number in @rock.worn_away..=old @rock.deepest() {
+  claim @rock.highest == max(@ticks() / 6 - 899, 0)
+  claim every number in @rock.highest..=old @rock.deepest() {
     identical(@rock.layer(number), (old @rock).layer(number))
   }
 

@@ -18,7 +18,7 @@ test "under meddling, each layer stays the floor as it was at that depth, at han
   set_time_limit(5m)
   var world = World(1), rng = random.new(1)
   var seen: List<Layer> = [Layer.of(world.present.front)]
-  for (deepest, worn_away) in [(50, 0), (899, 0), (900, 1), (925, 26)] {
+  for (deepest, highest) in [(50, 0), (899, 0), (900, 1), (925, 26)] {
     while seen.size <= deepest {
       for _ in 0..6 {
         world.meddle(edit rng)
@@ -28,9 +28,9 @@ test "under meddling, each layer stays the floor as it was at that depth, at han
       seen.push(Layer.of(world.present.front))
     }
 
-    expect (world.rock.deepest(), world.rock.worn_away) == (deepest, worn_away)
+    expect (world.rock.deepest(), world.rock.highest) == (deepest, highest)
     expect world.depth() == F64(deepest)
-    for number in worn_away..=deepest { expect world.rock.layer(number) == seen[number] }
+    for number in highest..=deepest { expect world.rock.layer(number) == seen[number] }
   }
 
   for (highest, deepest) in [(0, 249), (250, 250), (499, 499), (610, 749), (750, 925)] {
@@ -52,7 +52,7 @@ test "a shower's layers are made again as they were laid, 1,000 layers later" {
   expect laid[30].tally.gold > laid[0].tally.gold + 5
 
   world.run(1000 * 6)
-  expect world.rock.worn_away > fell_at + 30
+  expect world.rock.highest > fell_at + 30
   for k in [0, 1, 30] {
     expect replayed(world, fell_at + k, fell_at + k) == [laid[k]]
   }
