@@ -793,9 +793,9 @@ fn scribble_rain(tab: BrowserTab, moves: Int) {
   }
 }
 
-// At most 1,120 layers are held at once, which leaves 38 MB for the beds. slow/hour.sh adds it all
+// At most 1,120 layers are held at once, which leaves 43 MB for the beds. slow/hour.sh adds it all
 // up.
-test "a layer of the most cells takes under 100 KB of the browser's memory" {
+test "a layer of the most cells takes under 95 KB of the browser's memory" {
   set_time_limit(20m)
   tab = open_lake()
   tab.resize(400, 250)
@@ -808,7 +808,7 @@ test "a layer of the most cells takes under 100 KB of the browser's memory" {
   scribble_rain(tab, 60)
   counts = readings(tab)[1..].map(count => count.replace(",", "").to_int() else 0)
   expect layer_on_show(tab) == 240 and counts.sum() > 2300
-  expect tab.memory() - before < 90 * 100_000
+  expect tab.memory() - before < 90 * 95_000
 }
 
 test "N asks before it discards a lake that's been heated, and doesn't for one that hasn't" {

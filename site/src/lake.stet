@@ -67,7 +67,8 @@ pub proof fn a_tick_is_under_a_tenth_of_a_pace(from: Place, to: Place) {
   }
 }
 
-fn gap(from: X, to: X, round_trip: Int) -> Int {
+// The shortest way from one place to another along an axis, in grains.
+pub fn gap(from: X, to: X, round_trip: Int) -> Int {
   direct = to - from
   if 2 * direct > round_trip { return direct - round_trip }
   if 2 * direct < -round_trip { direct + round_trip } else { direct }

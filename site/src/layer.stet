@@ -15,14 +15,15 @@ pub data Tile { cell: Int, heart: Vec2, glow: F32, sides: List<Side> }
 pub data Side { from: Vec2, to: Vec2, open_from: F32, open_to: F32, warmth: F32 }
 
 // Cell k has the sides from `firsts[k]` up to `firsts[k + 1]`, which is none if it has gone. Places
-// are in grains, and a side's is that of its start, measured from the tile's heart.
+// are in grains.
 pub data Tiles { xs: List<u16>, ys: List<u16>, glows: List<i8>, firsts: List<u16> }
 
-// Nearly every side is wholly open, so `growing` lists the rest, in order, and only those have an
-// `open_from` and an `open_to`.
+pub data Junctions { xs: List<u16>, ys: List<u16> }
+
+// `starts` has the junction at which each side starts. Nearly every side is wholly open, so
+// `growing` lists the rest, in order, and only those have an `open_from` and an `open_to`.
 pub data Sides {
-  xs: List<i16>,
-  ys: List<i16>,
+  starts: List<u16>,
   warmths: List<u8>,
   growing: List<u16> = [],
   open_from: List<u8> = [],
@@ -34,15 +35,27 @@ fn Sides.growing_before(self, side: Int) -> Int { @growing.partition_point(other
 // How many cells have fewer than six sides, six, and more. One counts once it's cracked all round.
 pub data Tally { gold: Int = 0, hexagons: Int = 0, crimson: Int = 0 }
 
-pub data Layer { time: F64, tally: Tally, tiles: Tiles, sides: Sides, temperatures: List<i8> }
+pub data Layer {
+  time: F64,
+  tally: Tally,
+  tiles: Tiles,
+  junctions: Junctions,
+  sides: Sides,
+  temperatures: List<i8>,
+}
 
 const seconds_of_warmth = 30.0
 const seconds_of_flash = 3.0
 
 pub fn Layer.of(front: Front) -> Layer {
   (tiles, sides) = (pack_tiles(front), pack_sides(front.floor, front.now()))
+  junctions = Junctions {
+    xs: front.floor.places.map(place => u16(place.x)),
+    ys: front.floor.places.map(place => u16(place.y)),
+  }
+
   temperatures = front.weather.spots.map(pack_signed)
-  Layer { time: front.now(), tally: tally_of(tiles, sides), tiles, sides, temperatures }
+  Layer { time: front.now(), tally: tally_of(tiles, sides), tiles, junctions, sides, temperatures }
 }
 
 fn tally_of(tiles: Tiles, sides: Sides) -> Tally {
@@ -80,19 +93,13 @@ fn pack_sides(floor: Floor, now: F64) -> Sides {
 
   // The census proves that there are six sides to a cell on average.
   count = 6 * cells.size
-  var sides = Sides {
-    xs: List.filled(count, 0),
-    ys: List.filled(count, 0),
-    warmths: List.filled(count, 0),
-  }
+  var sides = Sides { starts: List.filled(count, 0), warmths: List.filled(count, 0) }
 
   var k = 0
   for cell in cells {
     var side = floor.network.first_side(cell)
     for _ in 0..floor.network.sides(cell) {
-      offset = floor.hearts[cell].to(floor.start(side))
-      sides.xs[k] = i16(lake.to_grains(offset.x, 32767))
-      sides.ys[k] = i16(lake.to_grains(offset.y, 32767))
+      sides.starts[k] = u16(floor.network.start(side))
       sides.warmths[k] = pack_share(warmth(floor, side, now))
       (open_from, open_to) = open_part(floor, side, now)
       if pack_share(open_from) > 0 or pack_share(open_to) < 255 {
@@ -134,20 +141,26 @@ fn unpack_grains(grains: Int) -> F32 { F32(lake.to_paces(grains)) }
 // hangs over one of its edges comes again at the opposite one.
 pub fn Layer.tiles_between(self, top: F32, bottom: F32) -> List<Tile> {
   var found = List<Tile>()
+  (starts, xs, ys) = (@sides.starts, @junctions.xs, @junctions.ys)
   for k in 0..@tiles.xs.size {
     (first, end) = (Int(@tiles.firsts[k]), Int(@tiles.firsts[k + 1]))
+    (heart_x, heart_y) = (lake.X(@tiles.xs[k]), lake.Y(@tiles.ys[k]))
     var highest = 0, lowest = 0
     for side in first..end {
-      highest = min(highest, Int(@sides.ys[side]))
-      lowest = max(lowest, Int(@sides.ys[side]))
+      down = lake.gap(heart_y, ys[starts[side]], grains_down)
+      highest = min(highest, down)
+      lowest = max(lowest, down)
     }
 
     for laps_down in -1..=1 {
-      y = Int(@tiles.ys[k]) + laps_down * grains_down
+      y = heart_y + laps_down * grains_down
       if unpack_grains(y + highest) > bottom or unpack_grains(y + lowest) < top { continue }
       for laps_across in -1..=1 {
-        x = Int(@tiles.xs[k]) + laps_across * grains_across
-        if @sides.xs[first..end].any(offset => 0 <= x + offset <= grains_across) {
+        x = heart_x + laps_across * grains_across
+        is_on_lake = starts[first..end].any(
+          start => 0 <= x + lake.gap(heart_x, xs[start], grains_across) <= grains_across
+        )
+        if is_on_lake {
           found.push(@tile(k, vec2(unpack_grains(x), unpack_grains(y))))
         }
       }
@@ -158,17 +171,22 @@ pub fn Layer.tiles_between(self, top: F32, bottom: F32) -> List<Tile> {
 }
 
 fn Layer.tile(self, k: Int, heart: Vec2) -> Tile {
-  first = Int(@tiles.firsts[k])
-  count = @tiles.firsts[k + 1] - first
-  var sides = List.filled_by(count, n => Side {
-    from: heart + @offset(first + n),
-    to: heart + @offset(first + (n + 1) % count),
-    open_from: 0,
-    open_to: 1,
-    warmth: unpack_share(@sides.warmths[first + n]),
-  })
+  (first, end) = (Int(@tiles.firsts[k]), Int(@tiles.firsts[k + 1]))
+  var sides = List<Side>(), from = heart + @offset(k, first)
+  for side in first..end {
+    to = heart + @offset(k, if side + 1 == end { first } else { side + 1 })
+    sides.push(Side {
+      from,
+      to,
+      open_from: 0,
+      open_to: 1,
+      warmth: unpack_share(@sides.warmths[side]),
+    })
 
-  for listed in @sides.growing_before(first)..@sides.growing_before(first + count) {
+    from = to
+  }
+
+  for listed in @sides.growing_before(first)..@sides.growing_before(end) {
     edit side = sides[Int(@sides.growing[listed]) - first]
     side.open_from = unpack_share(@sides.open_from[listed])
     side.open_to = unpack_share(@sides.open_to[listed])
@@ -177,8 +195,13 @@ fn Layer.tile(self, k: Int, heart: Vec2) -> Tile {
   Tile { cell: k, heart, glow: unpack_signed(@tiles.glows[k]), sides }
 }
 
-fn Layer.offset(self, side: Int) -> Vec2 {
-  vec2(unpack_grains(@sides.xs[side]), unpack_grains(@sides.ys[side]))
+// The way from a tile's heart to the start of one of its sides.
+fn Layer.offset(self, k: Int, side: Int) -> Vec2 {
+  start = @sides.starts[side]
+  vec2(
+    unpack_grains(lake.gap(@tiles.xs[k], @junctions.xs[start], grains_across)),
+    unpack_grains(lake.gap(@tiles.ys[k], @junctions.ys[start], grains_down)),
+  )
 }
 
 // The spots are numbered as a Weather's are.
