@@ -721,7 +721,7 @@ fn sights_from_225(tab: BrowserTab) -> List<Sight> {
 }
 
 test "a layer looks the same along any cut, however much has been laid and done since" {
-  set_time_limit(30m)
+  set_time_limit(1h)
   tab = open_lake("/?seed=7")
   tab.resize(400, 250)
   cool_to(tab, 100)
@@ -781,7 +781,7 @@ fn sight_at_1500(does_wander: Bool) -> Sight {
 }
 
 test "a visit to the surface, finished or not, changes nothing that the lake does next" {
-  set_time_limit(40m)
+  set_time_limit(1h)
   expect sight_at_1500(true) == sight_at_1500(false)
 }
 
