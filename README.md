@@ -9,16 +9,23 @@ A lake of lava skins over and cracks. You follow the cooling downward, and each 
 | Melt a stripe | Choose Heat (H), and drag on the floor. Try your initial. |
 | Shatter a patch | Choose Rain (R). The right button or Shift gives whichever isn't chosen. |
 | Cut the rock elsewhere | Slide the knob on the dashes. Each layer has the whole floor, so your kinks are there too. |
-| See the floor as it was | Pull the cliff down, turn the wheel or press B. The lake waits, and Escape returns. |
-| Pause, hurry or pour a new lake | Use the buttons, or P, F and N. The address has the seed, as in `?seed=7`. |
+| See the floor as it was | Pull the cliff down, turn the wheel or press B. T goes to the surface. The lake waits, and Escape returns. |
+| Pause, hurry or pour a new lake | Use the buttons, or P, F and N. Once you've heated or rained, New lake asks first. The address has the seed, as in `?seed=7`. |
 
-## Questions for the owner
-- **May old rock wear away?** The brief says that the side view never changes. To bound memory, only 900 layers are kept: three minutes, or one in a hurry. After that the first cracks and the oldest kinks are gone, and the sky is drawn over what's left. Each further minute would cost about 24 MB.
-- **May a melted crack vanish at once?** It goes in one tick when its middle is molten, even if an end sticks out of the lava. The alternative is for it to fade, or to close from its middle.
-- **Should the cliff show all meddling?** It only shows what crossed the dashes, until the knob is slid there. Following the hand would change the columns that are on show.
-- **Should a keyboard be able to heat and rain?** Only a pointer can. Keys also climb only 25 layers at a time, and come down only all the way. The alternative is a torch that the arrow keys move.
-- **Should New lake ask first?** One press of N discards the lake for good, and the browser's Back doesn't return to its seed.
-- **May it rain by itself?** Left quite alone, a lake would be down to two pairs within the hour. So while it has fewer than 30 mistakes, a few drops fall every half minute.
+## The rock
+
+All of it is kept, from the surface at layer 0 to the bottom at layer 18,000, which is an hour at the steady pace. There the lake stops, and takes no more marks.
+
+The latest 900 layers are at hand. Every 250 layers also make a *bed*: a snapshot of the lake, and a journal of each tick and stroke after it. A worker replays an older layer from its bed, as Wasm. Meanwhile the page says so, and shows mist and dashes in place of what isn't ready. Up to 220 such layers are kept, round the one on show.
+
+| Measured by slow/hour.sh, in node, on one core of a server | Left alone | Rained on throughout |
+|-|-|-|
+| The wait for an old floor, at the far end of its bed | 0.3 s | 2.7 s |
+| The longest wait that was seen for a floor and all its cliff | 0.8 s | 5.4 s |
+| The hour's rock | | 128 MB |
+| The same while looking back | | 149 MB |
+
+That rain holds the lake at its most cells, and its hand is reported 240 times a second. Each report takes 10 bytes, or 20 if several fingers take turns, so the journals come to 11 MB of the total, where a screen of 60 frames a second would give 3. In Chromium the whole page starts at 11 MB. After 1,215 layers of such rain it has 102, and 127 while looking back.
 
 ## Its rules
 
@@ -30,7 +37,10 @@ Distances are in paces. A cell is about one pace across.
 - The floor is never a perfect honeycomb: there's always a cell of each color, though it may be out of view. This is checked on every move, and one that would remove the last mistake is refused.
 - No junction goes a tenth of a pace in a whole tick, and heat and rain move none between ticks (world.stet, lake.stet). A drift moves one at most 1/64 of a pace along either axis, and a swap of neighbors 3/64. A split or a healing moves none (floor.stet).
 - Each crack that a tick adds runs between two that are wholly open (front.stet). A healing is refused while any other crack at its ends has yet to finish growing (floor.stet).
-- Every sixth tick lays exactly one layer, which is packed from the floor as that tick leaves it. Nothing changes a layer once it's laid: not a later layer, a tick, heat or rain. Exactly the latest 900 are kept, which is three minutes' worth, and older ones wear away (rock.stet, world.stet).
+- Every sixth tick lays exactly one layer, which is packed from the floor as that tick leaves it. Nothing changes a layer once it's laid: not a later layer, a tick, heat or rain. Exactly the latest 900 are at hand, which is three minutes' worth, and a viewer who asks for one of those gets that very layer (rock.stet, world.stet, recalled.stet).
+- There's a bed for every 250 layers, whose snapshot is taken as its first layer is laid. No tick, heat or rain changes a snapshot, or anything that a journal already has (world.stet).
+- An older layer that a viewer gets has the time of the one that they asked for. This is checked on every layer that's brought back (recalled.stet).
+- Time stops at layer 18,000 and not before. After that no tick, heat or rain changes anything (world.stet).
 - A lake is made from its seed without reading the clock or the browser's random numbers (world.stet).
 
 **Where the proofs stop.** Each of these is only tested:
@@ -38,6 +48,7 @@ Distances are in paces. A cell is about one pace across.
 - That a split or a healing leaves the other cracks joined to the right junctions. The proofs follow each junction's place.
 - When each part of a new crack opens, all the first cracks' times, and that a healing is told the right time.
 - Packing a floor into a layer, unpacking it, and everything that the page does with it.
+- That an older layer comes back exactly as it was laid. The tests compare replayed layers with the originals: under random meddling, round a shower, and all through a whole hour. Others restore snapshots, and read back generated journals. On the page, the readings and the picture at six depths along two cuts are the same at layer 2,000 as when they were new.
 
 **Only tested,** by `stet test`:
 - Under random meddling, each cell is one ring of sides, and the cells cover the lake exactly once.
@@ -47,15 +58,26 @@ Distances are in paces. A cell is about one pace across.
 - Heat merges cells into pools that crack again, and rain shatters them, up to 2,400 cells in all.
 - The same seed gives the same first cracks, another gives others, and none of them snaps open.
 - A layer unpacks to the floor's cells, growing cracks and weather, and the cliff's columns are its cells along the cut, right up to the lake's edges.
-- The picture and the readings show all this. app.tests runs a twin of the world, and looks for its cells, cracks, columns, lava, steam and sparks on a software GPU. It also reads the floor and the cliff after a resize to a tall window, after the rock has begun to wear, and after New lake. Nothing has been run on a real GPU.
+- The picture and the readings show all this. app.tests runs a twin of the world, and looks for its cells, cracks, columns, lava, steam and sparks on a software GPU. It also reads the floor and the cliff after a resize to a tall window, beyond 900 layers, and after New lake. Nothing has been run on a real GPU.
 - A resize doesn't move the cut, a waiting lake takes no marks, the knob takes only its own presses, and a held key gives its order once, though B goes on climbing.
+- A visit to the surface, finished or not, changes nothing that the lake does next. Nor does being asked about a new lake.
+- No slip discards a touched lake, and an untouched one is replaced at once.
+- From 320 pixels wide, every control lies inside the window. That's only been tried in Chromium.
+
+The scripts in slow/ take too long for the gate. bottom.sh takes the page through its showers to layer 18,000, and hour.sh measures the table above.
 
 ## Choices where the brief was silent
 - The lake wraps round both ways, out of sight, which is why the two colors balance exactly.
 - A seed is a whole number from 0 to 4,294,967,295. Anything else in the address gives lake 1.
 - Touching the floor wakes a lake that's waiting. A hand that was already down when it stopped leaves no mark until it goes on.
+- A melted crack may vanish in one tick, even if an end sticks out of the lava.
+- The cliff shows only what crossed the cut, and the cut doesn't follow the hand.
+- Heat and rain need a pointer, and B climbs 25 layers.
+- A lake that's short of mistakes gets showers: a few drops every half minute, while it has fewer than 30.
+- The question about a new lake starts on "Keep this one". It lets go of any hand that's down, and no other key works until it's answered, not even T. A drag that left no mark, as at the bottom, isn't a touch.
+- If the worker's script can't be fetched, the page goes on saying that it's bringing the layer back, and tries again every two seconds.
 - The cut stays on its line of the lake when the window changes. While a window is too wide to show that line, the cut runs along the nearest edge of the floor.
-- The page uses Stet's look, icons, tooltips and shortcuts. It leaves out extra/gestures and extra/zoomable, which merge fingers into one pan or pinch, because here each finger paints by itself and nothing zooms.
+- The page uses Stet's look, icons, tooltips, shortcuts and dialog. It leaves out extra/gestures and extra/zoomable, which merge fingers into one pan or pinch, because here each finger paints by itself and nothing zooms.
 
 ## The code
 
@@ -65,7 +87,7 @@ It's all in site/src. Within a row, each file builds on those before it.
 |-|-|
 | What touches what | census, network, bricks, surgery |
 | Where it lies | lake, floor, cracking, skin |
-| How it changes | wandering, easing, weather, front |
-| What's remembered | layer, rock, cut, world |
+| How it changes | wandering, easing, weather, front, present |
+| What's remembered | layer, rock, cut, journal, bed, world, recalled |
 | The picture | layout, look, maps, strata, floor_art, cliff_art, air_art, painter |
-| The page | meddling, watching, controls, app |
+| The page | recalling, watching, meddling, controls, app |
