@@ -9,8 +9,19 @@ A lake of lava skins over and cracks. You follow the cooling downward, and each 
 | Melt a stripe | Choose Heat (H), and drag on the floor. Try your initial. |
 | Shatter a patch | Choose Rain (R). The right button or Shift gives whichever isn't chosen. |
 | Cut the rock elsewhere | Slide the knob on the dashes. Each layer has the whole floor, so your kinks are there too. |
-| See the floor as it was | Pull the cliff down, turn the wheel or press B. T goes to the surface. The lake waits, and Escape returns. |
+| See the floor as it was | Press or drag the gauge at the left, pull the cliff down or turn the wheel. B climbs 25 layers, D comes down 25, and an arrow key on the gauge moves one. T goes to the surface. The lake waits, and Escape returns. |
+| Find your meddling | The gauge marks heat in orange and rain in blue. Earlier mark (E) and Later mark (L) go to a mark's first layer, and cut the rock where it began. |
+| Watch it again | While looking back, press Watch again (W). Pause and Hurry work on it. W again, or a move to another depth, stops it. Once it catches up, the lake goes on. |
 | Pause, hurry or pour a new lake | Use the buttons, or P, F and N. Once you've heated or rained, New lake asks first. The address has the seed, as in `?seed=7`. |
+
+## The gauge and its marks
+
+The gauge stands for all the rock, with layer 0 at its top and the newest at its foot. Its chart is the share of counted cells that have six sides, and its handle is at the layer on show.
+
+A layer is *touched* if your heat or rain landed after the layer before it was laid. Showers don't count, nor does a drag that the lake didn't take. Touched layers with fewer than 15 untouched ones between them make one *mark*. These must always hold:
+- Every touched layer is in exactly one mark, and every mark begins and ends on one.
+- Once 15 untouched layers follow a mark, it never changes.
+- Watching again shows exactly what happened, in order, and neither it nor the gauge ever changes the lake.
 
 ## The rock
 
