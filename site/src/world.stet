@@ -1,6 +1,7 @@
 // The lake: its present, and the rock that its cooling front leaves behind.
 import ./bed { Bed, layers_per_bed }
 import ./layer { Layer, ticks_per_layer }
+import ./marks { Marks }
 import ./present { Present, Stroke }
 import ./rock { Rock }
 
@@ -12,6 +13,7 @@ pub type World {
   pub readonly present: Present,
   pub readonly rock: Rock,
   pub readonly beds: List<Bed>,
+  pub readonly marks: Marks = Marks(),
 }
   // There's a layer for every sixth tick, with none skipped or laid twice.
   claim 0 <= @present.front.ticks <= 108_000 and @rock.deepest() == @present.front.ticks / 6
@@ -20,6 +22,7 @@ pub type World {
   }
   // Every layer has a bed.
   claim @beds.size == @rock.deepest() / 250 + 1
+  claim @marks.deepest == @rock.deepest()
 
 // What an earlier world's beds had is still there, and only the last can have gained anything.
 spec fn World.only_adds_to_beds(self, earlier: World) -> Bool {
@@ -33,6 +36,7 @@ spec fn World.only_adds_to_beds(self, earlier: World) -> Bool {
 pub fn World.new(seed: Int) -> World {
   claim identical(result.rock.layer(0), Layer.of(result.present.front))
   claim identical(result.beds[0], Bed(result.present))
+  claim result.marks.all.is_empty() and result.marks.landed is none
   claim never uses Random
   claim never uses Clock
 
@@ -62,11 +66,21 @@ pub fn World.tick(edit self) {
   claim @only_adds_to_beds(old self)
   claim if @beds.size > old @beds.size { identical(@beds[@beds.size - 1], Bed(@present)) }
 
+  // A new layer is touched if a stroke has landed since the last, whatever showers have fallen.
+  claim if @rock.deepest() > old @rock.deepest() {
+    @marks.touched == old @marks.touched + [old @marks.landed is not none] and @marks.landed is none
+  } else {
+    identical(@marks, old @marks)
+  }
+
+  claim @marks.keeps_finished(old @marks)
+
   if @has_cooled() { return }
   @present.tick()
   @beds[@beds.size - 1].note(:tick)
   if @present.front.ticks % ticks_per_layer != 0 { return }
   @rock.lay(Layer.of(@present.front))
+  @marks.lay()
   if @rock.deepest() % layers_per_bed == 0 {
     @beds[@beds.size - 1].close()
     @beds.push(Bed(@present))
@@ -80,8 +94,11 @@ pub fn World.touch(edit self, stroke: Stroke) {
   claim identical(@rock, old @rock) and @present.front.differs_only_in_weather(old @present.front)
   claim if old @rock.deepest() == 18_000 { identical(self, old self) }
   claim @only_adds_to_beds(old self)
+  claim identical(@marks.all, old @marks.all) and @marks.touched == old @marks.touched
+  claim if old @rock.deepest() < 18_000 { @marks.landed is not none }
 
   if @has_cooled() { return }
   @present.touch(stroke)
+  @marks.note(stroke)
   @beds[@beds.size - 1].note(:touch(stroke))
 }

@@ -52,10 +52,20 @@ test "a shower's layers are made again as they were laid, 1,000 layers later" {
   expect laid[30].tally.gold > laid[0].tally.gold + 5
 
   world.run(1000 * 6)
+  expect world.marks.all.is_empty()
   expect world.rock.highest > fell_at + 30
   for k in [0, 1, 30] {
     expect replayed(world, fell_at + k, fell_at + k) == [laid[k]]
   }
+}
+
+test "a stroke marks the next layer to be laid, at whichever tick it lands" {
+  var world = World(1)
+  world.run(each(12..18))
+  world.touch(Stroke { tool: :heat, from: vec2(10, 12), to: vec2(20, 15) })
+  expect world.marks.all.is_empty()
+  world.run(12)
+  expect world.marks.all.map(mark => (mark.first, mark.last, mark.touch.line)) == [(3, 3, 12)]
 }
 
 test "rain falls round the stroke, and its steam clears" {
@@ -145,11 +155,11 @@ test "the lake stops at layer 18,000 and takes no more marks, and the whole hour
     world.run(6)
   }
 
-  last = Layer.of(world.present.front)
+  (last, marks) = (Layer.of(world.present.front), copy world.marks.all)
   world.touch(Stroke { tool: :heat, from: vec2(5, 5), to: vec2(40, 20) })
   world.touch(Stroke { tool: :rain, from: vec2(5, 20), to: vec2(40, 5) })
   world.run(60 * 30)
-  expect world.has_cooled() and world.depth() == 18_000.0
+  expect world.has_cooled() and world.depth() == 18_000.0 and world.marks.all == marks
   expect Layer.of(world.present.front) == last and world.rock.layer(18_000) == last
   for number, layer in seen { expect replayed(world, number, number) == [layer] }
 }

@@ -1,0 +1,53 @@
+import vectors { vec2 }
+import ./present { Tool }
+
+fn tap(tool: Tool, y: F32) -> Stroke { Stroke { tool, from: vec2(9, y), to: vec2(12, y + 3) } }
+
+// Each tap lands while the deepest layer is the one that it names.
+fn marks_after(taps: [(Int, Stroke)], deepest: Int) -> Marks {
+  var marks = Marks()
+  for number in 0..deepest {
+    for (reading, stroke) in taps {
+      if reading == number { marks.note(stroke) }
+    }
+
+    marks.lay()
+  }
+
+  marks
+}
+
+test "14 untouched layers lie within a mark, and 15 lie between two" {
+  taps = [(100, tap(:heat, 5)), (115, tap(:rain, 6)), (131, tap(:heat, 7))]
+  expect marks_after(taps, 300).all == [
+    Mark { first: 101, last: 116, touch: Touch { has_heat: true, has_rain: true, line: 5 } },
+    Mark { first: 132, last: 132, touch: Touch { has_heat: true, has_rain: false, line: 7 } },
+  ]
+}
+
+type Gap = Int where 0 <= it <= 20
+
+test "the marks are those that a plain reading of the rule gives" (moves: List<(Gap, Tool)>) {
+  var taps = List<(Int, Stroke)>(), reading = 0
+  for k, (gap, tool) in moves {
+    reading += gap
+    taps.push((reading, tap(tool, F32(k))))
+  }
+
+  touched = taps.map(one => one.0 + 1)
+  firsts = touched.filter(n => not touched.any(other => other < n and n - other - 1 < 15))
+  lasts = touched.filter(n => not touched.any(other => other > n and other - n - 1 < 15))
+  expected = Set.of(firsts).keys().map(first => {
+    last = lasts.first_where(n => n >= first) else panic("no end")
+    strokes = taps.filter(one => first <= one.0 + 1 <= last).map(one => one.1)
+    touch = Touch {
+      has_heat: strokes.any(stroke => stroke.tool == :heat),
+      has_rain: strokes.any(stroke => stroke.tool == :rain),
+      line: strokes[0].from.y,
+    }
+
+    Mark { first, last, touch }
+  })
+
+  expect marks_after(taps, reading + 1).all == expected
+}
