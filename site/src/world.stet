@@ -1,5 +1,6 @@
 // The lake: its present, and the rock that its cooling front leaves behind.
 import ./bed { Bed, layers_per_bed }
+import ./chart { Chart }
 import ./layer { Layer, ticks_per_layer }
 import ./marks { Marks }
 import ./present { Present, Stroke }
@@ -13,6 +14,7 @@ pub type World {
   pub readonly present: Present,
   pub readonly rock: Rock,
   pub readonly beds: List<Bed>,
+  pub readonly chart: Chart,
   pub readonly marks: Marks = Marks(),
 }
   // There's a layer for every sixth tick, with none skipped or laid twice.
@@ -22,7 +24,8 @@ pub type World {
   }
   // Every layer has a bed.
   claim @beds.size == @rock.deepest() / 250 + 1
-  claim @marks.deepest == @rock.deepest()
+  // The chart and the marks stand for all the rock.
+  claim @chart.percents.size == @rock.deepest() + 1 and @marks.deepest == @rock.deepest()
 
 // What an earlier world's beds had is still there, and only the last can have gained anything.
 spec fn World.only_adds_to_beds(self, earlier: World) -> Bool {
@@ -41,7 +44,8 @@ pub fn World.new(seed: Int) -> World {
   claim never uses Clock
 
   present = Present(seed)
-  World { rock: Rock(Layer.of(present.front)), beds: [Bed(present)], present }
+  surface = Layer.of(present.front)
+  World { chart: Chart(surface.tally), rock: Rock(surface), beds: [Bed(present)], present }
 }
 
 pub fn World.ticks(self) -> Int { @present.front.ticks }
@@ -74,12 +78,14 @@ pub fn World.tick(edit self) {
   }
 
   claim @marks.keeps_finished(old @marks)
+  claim (old @chart.percents).is_prefix_of(@chart.percents)
 
   if @has_cooled() { return }
   @present.tick()
   @beds[@beds.size - 1].note(:tick)
   if @present.front.ticks % ticks_per_layer != 0 { return }
   @rock.lay(Layer.of(@present.front))
+  @chart.lay(@rock.layer(@rock.deepest()).tally)
   @marks.lay()
   if @rock.deepest() % layers_per_bed == 0 {
     @beds[@beds.size - 1].close()
@@ -94,6 +100,7 @@ pub fn World.touch(edit self, stroke: Stroke) {
   claim identical(@rock, old @rock) and @present.front.differs_only_in_weather(old @present.front)
   claim if old @rock.deepest() == 18_000 { identical(self, old self) }
   claim @only_adds_to_beds(old self)
+  claim identical(@chart, old @chart)
   claim identical(@marks.all, old @marks.all) and @marks.touched == old @marks.touched
   claim if old @rock.deepest() < 18_000 { @marks.landed is not none }
 

@@ -68,6 +68,12 @@ test "a stroke marks the next layer to be laid, at whichever tick it lands" {
   expect world.marks.all.map(mark => (mark.first, mark.last, mark.touch.line)) == [(3, 3, 12)]
 }
 
+test "lake 7's chart is at 0 for layer 0, at 52% for layer 91 and at 61% for layer 101" {
+  var world = World(7)
+  world.run(101 * 6)
+  expect [0, 91, 101].map(number => world.chart.percents[number]) == [0, 52, 61]
+}
+
 test "rain falls round the stroke, and its steam clears" {
   var world = World(1)
   world.touch(Stroke { tool: :rain, from: vec2(10, 12), to: vec2(20, 12), drops: 2 })
