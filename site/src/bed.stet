@@ -16,6 +16,20 @@ pub fn Bed.note(edit self, step: Step) { @journal.note(step) }
 
 pub fn Bed.close(edit self) { @journal.shrink() }
 
+// Takes the present through the strokes from this entry on, and the tick that follows them.
+pub fn play_tick(journal: Journal, edit entry: Int, edit present: Present) {
+  claim present.front.ticks == old present.front.ticks + 1
+
+  ticks = present.front.ticks
+  while present.front.ticks == ticks {
+    if journal.step(entry) is some(step) { present.take_step(step) }
+    entry += 1
+  }
+}
+
+// The present partway through a bed, and the entry of its journal that comes next.
+pub data Bookmark { present: Snapshot, entry: Int }
+
 // Goes down through a bed. The page runs this as Wasm, which is six times as fast. It hands over
 // one layer at a time, because Wasm's memory grows to the most that it has ever held.
 pub unique type Replay { present: Present, journal: Journal, entry: Int = 0 }
@@ -28,9 +42,12 @@ export fn Replay.go_to(edit self, number: Int) -> Layer {
   claim identical(result.time, F64(6 * number) / 30.0)
 
   while @present.front.ticks != number * ticks_per_layer {
-    if @journal.step(@entry) is some(step) { @present.take_step(step) }
-    @entry += 1
+    play_tick(@journal, edit @entry, edit @present)
   }
 
   Layer.of(@present.front)
+}
+
+export fn Replay.bookmark(self) -> Bookmark {
+  Bookmark { present: @present.snapshot(), entry: @entry }
 }

@@ -97,7 +97,7 @@ fn Painter.prepare_cliff(
   viewpoint: Viewpoint,
 ) -> Depths {
   shown = viewpoint.past else world.rock.deepest()
-  foot = if viewpoint.past is none { world.depth() } else { F64(shown) }
+  foot = if viewpoint.past is none { world.present.depth() } else { F64(shown) }
   Run { highest, deepest } = recalled.ready_part(Run.in_cliff(shown, viewpoint.layout), world.rock)
   @strata.show(world.rock, recalled, Section { y: viewpoint.line, highest, deepest })
   Depths { foot: F32(foot), highest: F32(highest), deepest: F32(deepest) }

@@ -4,6 +4,7 @@ import random { Rng }
 import vectors { Vec2, vec2 }
 import ./front { Front, ticks_a_second }
 import ./lake { Span }
+import ./layer { ticks_per_layer }
 
 pub const shower_radius = 1.2
 pub const seconds_of_steam = 3.0
@@ -30,6 +31,12 @@ pub type Present { pub readonly front: Front, pub readonly drops: List<Drop> = [
 pub fn Present.new(seed: Int) -> Present {
   Present { front: Front(seed), rng: random.stream(seed, 1) }
 }
+
+// The number of the last layer that it has laid.
+pub fn Present.deepest(self) -> Int { @front.ticks / ticks_per_layer }
+
+// How far down the front is, in layers.
+pub fn Present.depth(self) -> F64 { F64(@front.ticks) / F64(ticks_per_layer) }
 
 // A Present in about a quarter of the memory, with nothing lost or rounded.
 pub data Snapshot { front: front.Packed, drops: List<Drop>, rng: front.PackedRng }

@@ -93,9 +93,6 @@ pub fn World.tick(edit self) {
   }
 }
 
-// How far down the front is, in layers.
-pub fn World.depth(self) -> F64 { F64(@ticks()) / F64(ticks_per_layer) }
-
 pub fn World.touch(edit self, stroke: Stroke) {
   claim identical(@rock, old @rock) and @present.front.differs_only_in_weather(old @present.front)
   claim if old @rock.deepest() == 18_000 { identical(self, old self) }

@@ -29,7 +29,7 @@ test "under meddling, each layer stays the floor as it was at that depth, at han
     }
 
     expect (world.rock.deepest(), world.rock.highest) == (deepest, highest)
-    expect world.depth() == F64(deepest)
+    expect world.present.depth() == F64(deepest)
     for number in highest..=deepest { expect world.rock.layer(number) == seen[number] }
   }
 
@@ -165,7 +165,7 @@ test "the lake stops at layer 18,000 and takes no more marks, and the whole hour
   world.touch(Stroke { tool: :heat, from: vec2(5, 5), to: vec2(40, 20) })
   world.touch(Stroke { tool: :rain, from: vec2(5, 20), to: vec2(40, 5) })
   world.run(60 * 30)
-  expect world.has_cooled() and world.depth() == 18_000.0 and world.marks.all == marks
+  expect world.has_cooled() and world.present.depth() == 18_000.0 and world.marks.all == marks
   expect Layer.of(world.present.front) == last and world.rock.layer(18_000) == last
   for number, layer in seen { expect replayed(world, number, number) == [layer] }
 }
