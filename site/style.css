@@ -127,6 +127,53 @@ input.cut {
   pointer-events: auto;
 }
 
+/* The marks have a lane for heat and one for rain, so that neither hides the other. The chart is to
+   their right. --deepest, --first, --last and --shown are the numbers of layers. */
+.gauge {
+  --lane: 5px;
+  position: fixed;
+  inset: 4.9rem auto 4.9rem 0.2rem;
+  width: 1.9rem;
+  cursor: ns-resize;
+  touch-action: none;
+}
+
+@media (min-width: 700px) {
+  .gauge { --lane: 6px; width: 2.6rem; }
+}
+
+/* The rim overhangs both ends, so that it's easy to press the first layer or the newest. */
+.gauge::before {
+  content: "";
+  position: absolute;
+  inset: -0.5rem 0;
+  border: 1px solid var(--edge);
+  border-radius: 0.5rem;
+  background: rgb(9 12 22 / 0.92);
+}
+
+.gauge > * { position: absolute; pointer-events: none; }
+.gauge svg { right: 2px; width: calc(100% - 2 * var(--lane) - 5px); height: 100%; background: rgb(170 195 255 / 0.08); fill: #5f6f96; }
+
+.gauge .handle {
+  inset: calc(100% * var(--shown) / var(--deepest) - 1.5px) 0 auto;
+  height: 3px;
+  border-radius: 2px;
+  background: white;
+  box-shadow: 0 0 0 1px black;
+}
+
+.gauge .mark {
+  top: calc(100% * var(--first) / var(--deepest) - 2px);
+  left: 2px;
+  width: calc(2 * var(--lane));
+  height: calc(100% * (var(--last) - var(--first)) / var(--deepest) + 4px);
+  background: linear-gradient(to right, var(--left, transparent) 50%, var(--right, transparent) 50%);
+}
+
+.mark.heat { --left: #ff8a1f; }
+.mark.rain { --right: #45b0ff; }
+
 .trouble { position: fixed; inset: 45% 0 auto; text-align: center; }
 
 .notice {

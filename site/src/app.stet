@@ -8,6 +8,7 @@ import widgets/shortcuts
 import widgets/tooltips { Tooltips }
 import ./controls { CutHandle, Hint, Notice, Order, Readings, Toolbar }
 import ./front { ticks_a_second }
+import ./gauge { Gauge }
 import ./layout { Layout, cliff_share }
 import ./meddling
 import ./painter { Painter, Viewpoint }
@@ -104,7 +105,7 @@ view Page(edit seed: u32 = 1) at "/" {
     restart on @seed
 
     var world = World(@seed)
-    watching.resume()
+    watching.start_on_new_lake(world)
     meddling.start_on_new_lake()
     loop {
       now = await Window.next_frame()
@@ -139,6 +140,7 @@ view Page(edit seed: u32 = 1) at "/" {
       :heat => meddling.choose(:heat)
       :rain => meddling.choose(:rain)
       :look_back => watching.climb(25.0)
+      :come_down => watching.climb(-25.0)
       :surface => watching.climb(F64(world.bottom))
       :come_back => watching.resume()
       :pause => watching.toggle(:paused)
@@ -147,11 +149,12 @@ view Page(edit seed: u32 = 1) at "/" {
     }
   }
 
-  // Holding a key down only goes on climbing. Any other order would flicker, or be given too often.
+  // Holding a key down only goes on climbing or coming down. Any other order would flicker, or be
+  // given too often.
   fn press_key(event: KeyEvent) {
     if watching.is_asking { return }
     order = @keys.press(event, controls.commands()) else return
-    if not event.repeat or order == :look_back { obey(order) }
+    if not event.repeat or order is :look_back | :come_down { obey(order) }
   }
 
   <title>"Lava Tidies Itself"</title>
@@ -173,6 +176,7 @@ view Page(edit seed: u32 = 1) at "/" {
       <Readings/>
     </header>
     <Notice/>
+    <Gauge/>
     <CutHandle/>
     <Toolbar on.order={obey(value)}/>
     if @has_gpu == false {

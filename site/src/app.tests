@@ -245,7 +245,7 @@ test "climbing the cliff shows the floor as it was, whatever has been done since
   (tab, twin) = (open_lake(), world_after(1, 1080))
   wait(38s)
   expect tab.is_visible("Drag heat across the floor. Try your initial.")
-  point_at(tab, vec2(3, 16))
+  point_at(tab, vec2(4.5, 16))
   tab.pointer_down()
   point_at(tab, vec2(40, 10))
   tab.pointer_up()
@@ -388,7 +388,7 @@ test "a new lake is drawn from the seed in its address, with nothing left of the
   set_time_limit(20m)
   tab = open_lake()
   hurry_for(tab, 3s)
-  point_at(tab, vec2(3, 16))
+  point_at(tab, vec2(4.5, 16))
   tab.pointer_down()
   point_at(tab, vec2(40, 10))
   tab.pointer_up()
@@ -435,7 +435,7 @@ test "two fingers melt a stripe each, which throws sparks and scars the columns"
   tab = open_lake()
   wait(6s)
   canvas = css("canvas")
-  tab.finger_down(canvas, 20.0, 180.0, finger: 1)
+  tab.finger_down(canvas, 70.0, 180.0, finger: 1)
   tab.finger_down(canvas, 100.0, 250.0, finger: 2)
   tab.finger_move(canvas, 740.0, 180.0, finger: 1)
   tab.finger_move(canvas, 100.0, 400.0, finger: 2)
@@ -567,6 +567,12 @@ test "on a phone, taking hold of the knob low down doesn't pour a new lake" {
   expect tab.address() == "/"
 }
 
+// The gauge takes presses a little beyond each of its ends.
+fn gauge_rim(tab: BrowserTab) -> BoundingBox {
+  box = tab.bounding_box("Depth")
+  BoundingBox { ..box, y: box.y - 8.0, height: box.height + 16.0 }
+}
+
 test "wherever the knob is it can be dragged, and all that isn't a control takes the pointer" {
   set_time_limit(5m)
   ((width, height), place) = (each((800, 500), (360, 700), (700, 320)), each(0, 420, 912))
@@ -575,8 +581,13 @@ test "wherever the knob is it can be dragged, and all that isn't a control takes
   (right, floor_height) = (F64(width), F64(height) * 0.66)
   (x, y) = (right - 20.0, F64(height) * 0.34 + floor_height * F64(place) / 1000.0)
   knob = BoundingBox { x: x - 15.0, y: y - 15.0, width: 30.0, height: 30.0 }
-  shown = [knob, tab.bounding_box(css(".toolbar")), tab.bounding_box(css(".trouble"))]
-  for across in [3.0, 20.0, right / 4.0, right / 2.0, right - 20.0, right - 3.0] {
+  shown = [
+    knob,
+    gauge_rim(tab),
+    tab.bounding_box(css(".toolbar")),
+    tab.bounding_box(css(".trouble")),
+  ]
+  for across in [1.0, 3.0, 20.0, 48.0, right / 4.0, right / 2.0, right - 20.0, right - 3.0] {
     for row in 0..12 {
       spot = BoundingBox { x: across, y: F64(height * row / 12 + 9), width: 1.0, height: 1.0 }
 
@@ -622,7 +633,7 @@ test "a key that's held down gives its order once" {
   }
 }
 
-test "holding B down goes on climbing" {
+test "holding B down goes on climbing, and holding D goes on coming down" {
   set_time_limit(10m)
   tab = open_lake()
   hurry_for(tab, 4s)
@@ -630,6 +641,16 @@ test "holding B down goes on climbing" {
   tab.key_repeat("b")
   wait(100ms)
   expect readings(tab)[0] == "10"
+
+  tab.key_up("b")
+  tab.press("t")
+  tab.key_down("d")
+  tab.key_repeat("d")
+  wait(100ms)
+  expect readings(tab)[0] == "50"
+  tab.key_repeat("d")
+  wait(100ms)
+  expect readings(tab)[0] == "60" and not tab.is_visible("Back to now")
 }
 
 // The layer's number comes first, and the rest of it may take a few frames.
@@ -985,6 +1006,130 @@ test "at either end of its travel, the knob is whole and can be dragged" {
   tab.point_at(css("html"), x, F64(height) * 0.67)
   tab.pointer_up()
   expect 450 < (tab.value("Where the rock is cut").to_int() else 0) < 550
+}
+
+// `share` runs from 0 at the gauge's top to 1 at its foot, and may go beyond either.
+fn point_at_gauge(tab: BrowserTab, share: F64) {
+  box = tab.bounding_box("Depth")
+  tab.point_at(css("html"), box.x + box.width / 2.0, box.y + box.height * share)
+}
+
+fn press_gauge(tab: BrowserTab, share: F64) {
+  point_at_gauge(tab, share)
+  tab.pointer_down()
+  tab.pointer_up()
+  wait(100ms)
+}
+
+// The layers that the top and the foot of something on the gauge stand for.
+fn depths_of(tab: BrowserTab, part: BoundingBox, deepest: Int) -> (F64, F64) {
+  gauge = tab.bounding_box("Depth")
+  layers_per_pixel = F64(deepest) / gauge.height
+  ((part.y - gauge.y) * layers_per_pixel, (part.y + part.height - gauge.y) * layers_per_pixel)
+}
+
+fn handle_depth(tab: BrowserTab, deepest: Int) -> F64 {
+  (top, foot) = depths_of(tab, tab.bounding_box(css(".handle")), deepest)
+  (top + foot) / 2.0
+}
+
+fn chart(tab: BrowserTab) -> Text { tab.attribute(css(".gauge polygon"), "points") else "" }
+
+test "the gauge charts all the rock, and a press or a key on it goes to any layer" {
+  set_time_limit(20m)
+  tab = open_lake("/?seed=7")
+  cool_to(tab, 1000)
+  expect tab.count(css(".mark")) == 0 and handle_depth(tab, 1000).round() == 1000.0
+  expect chart(tab).starts_with("0,0 0,0 ") and chart(tab).ends_with(",1000 0,1000")
+  expect chart(tab).contains(" 52,91 ") and chart(tab).contains(" 61,101 ")
+  expect tab.attribute(css(".gauge svg"), "viewBox") == "0 0 100 1000"
+
+  press_gauge(tab, 0.5)
+  expect F64((layer_on_show(tab) - 500).abs()) <= 1000.0 / tab.bounding_box("Depth").height
+  expect tab.is_focused("Depth")
+
+  for key in ["t", "d", "d", "d", "d"] { tab.press(key) }
+  wait(500ms)
+  expect layer_on_show(tab) == 100 and handle_depth(tab, 1000).round() == 100.0
+  tab.press("down")
+  wait(500ms)
+  expect readings(tab) == ["101", "203", "655", "213"]
+  expect tab.attribute("Depth", "aria-valuetext") == "Layer 101, 61% six-sided"
+  for (key, number) in [("right", 102), ("up", 101), ("left", 100)] {
+    tab.press(key)
+    wait(100ms)
+    expect layer_on_show(tab) == number
+  }
+}
+
+test "dragging the gauge never heats or rains, and its foot is now again" {
+  set_time_limit(10m)
+  (tab, is_finger) = (open_lake("/?seed=7"), each(false, true))
+  wait(8s)
+  box = tab.bounding_box("Depth")
+  if is_finger {
+    tab.finger_down("Depth", 9.0, box.height / 4.0)
+  } else {
+    point_at_gauge(tab, 0.25)
+    tab.pointer_down()
+  }
+
+  // The pointer strays over the floor, and beyond both ends.
+  for (share, number) in [(0.25, 10), (0.75, 30), (-0.1, 0), (1.1, 45)] {
+    if is_finger {
+      tab.finger_move("Depth", 300.0, box.height * share)
+    } else {
+      tab.point_at("Depth", 300.0, box.height * share)
+    }
+
+    wait(1s)
+    expect layer_on_show(tab) == number
+  }
+
+  if is_finger { tab.finger_up() } else { tab.pointer_up() }
+  point_at_gauge(tab, 0.5)
+  wait(7s)
+  expect readings(tab) == readings_of(world_after(7, 480)) and tab.count(css(".mark")) == 0
+}
+
+fn tap_floor(tab: BrowserTab, tool: Str, at: Vec2) {
+  tab.click(tool)
+  point_at(tab, at)
+  tab.pointer_down()
+  tab.pointer_up()
+}
+
+// Heats while the reading is 100, rains at 115 and heats at 131. It ends paused at layer 300.
+fn open_lake_with_two_marks() -> BrowserTab {
+  tab = open_lake()
+  for (reading, tool, y) in [(100, "Heat", 6), (115, "Rain", 12), (131, "Heat", 17)] {
+    cool_to(tab, reading)
+    tap_floor(tab, tool, vec2(12, F32(y)))
+  }
+
+  tab.press("p")
+  cool_to(tab, 300)
+  tab
+}
+
+test "the gauge shows each mark from its first layer to its last, and a new lake has none" {
+  set_time_limit(10m)
+  tab = open_lake_with_two_marks()
+  expect tab.count(css(".mark")) == 2 and tab.count(css(".mark.rain")) == 1
+
+  // A mark is drawn two pixels beyond each end.
+  margin = 2.0 * 300.0 / tab.bounding_box("Depth").height
+  ends = tab.bounding_boxes(css(".mark.heat")).map(box => depths_of(tab, box, 300))
+  expect ends.map(((top, foot)) => ((top + margin).round(), (foot - margin).round()))
+    == [(101.0, 116.0), (132.0, 132.0)]
+
+  // A stroke that has yet to land goes with the old lake.
+  tap_floor(tab, "Rain", vec2(12, 12))
+  tab.click("New lake")
+  tab.click(role(:button, "Pour a new lake"))
+  expect tab.count(css(".mark")) == 0 and chart(tab) == "0,0 0,0 0,0"
+  wait(2s)
+  expect tab.count(css(".mark")) == 0 and layer_on_show(tab) == 10
 }
 
 // This takes too long for the gate, so slow/bottom.sh runs it. Seed 13 gets showers on the way.

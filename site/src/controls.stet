@@ -8,6 +8,7 @@ pub table Order | label: Str       | keys: Str | tip: Str {
   heat          | "Heat"           | "h"       | "Drag to melt a stripe"
   rain          | "Rain"           | "r"       | "Sprinkle to shatter a patch"
   look_back     | "Look back"      | "b"       | "Climb back up the rock"
+  come_down     | "Come down"      | "d"       | "Come back down the rock"
   surface       | "To the surface" | "t"       | "Climb to the first layer"
   come_back     | "Back to now"    | "escape"  | "Go down to the cooling front"
   pause         | "Pause"          | "p"       | "Pause"

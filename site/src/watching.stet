@@ -1,6 +1,7 @@
 // How the viewer is watching the lake, and what the page has to say about it.
 import ./layer { Tally }
 import ./layout { Layout, layers_per_pace }
+import ./marks { Mark }
 import ./recalled { Run }
 import ./recalling
 import ./world { World }
@@ -24,6 +25,11 @@ var chosen_line: F32 = 10.68
 pub live line = @chosen_line.clamp(@layout.foot, @layout.bottom())
 pub live cut_place: CutPlace = (@layout.share_at(@line) * 1000).round().to_int_clamped(0, 1000)
 
+// All the rock, as the gauge shows it.
+pub var deepest = 0
+pub var chart_outline = ""
+pub var marks: List<Mark> = []
+
 // How many layers above the deepest the viewer has climbed. The lake waits while they look.
 var climbed = 0.0
 pub live is_looking_back = @climbed >= 1.0
@@ -36,8 +42,12 @@ pub live rate = if @is_looking_back or @is_asking or @has_cooled { 0.0 } else { 
 var grip: (Int, F64)? = none
 pub var has_climbed = false
 
+// The pointer that has hold of the gauge.
+var gauge_grip: Int? = none
+
 // The number of the layer that's shown, and how many cells of each color it has, once that's known.
 pub var layer_number = 0
+pub var percent_hexagons = 0
 pub var tally: Tally? = Tally {}
 pub var is_cliff_ready = true
 pub var has_cooled = false
@@ -55,15 +65,35 @@ pub fn resume() {
 pub fn set_asking(is_open: Bool) {
   @is_asking = is_open
   @grip = none
+  @gauge_grip = none
 }
 
 pub fn fit_to(window: Layout) { @layout = window }
 
 pub fn move_cut(to: CutPlace) { @chosen_line = @layout.line_at(F32(to) / 1000) }
 
-pub fn climb(layers: F64) {
-  @climbed = max(@climbed + layers, 0.0)
+pub fn climb(layers: F64) { climb_to(@climbed + layers) }
+
+fn go_to(number: Int) { climb_to(F64(@deepest - number)) }
+
+fn climb_to(height: F64) {
+  // The surface can be visited even while it's the only layer.
+  @climbed = height.clamp(0.0, F64(max(@deepest, 1)))
   if @climbed >= 1.0 { @has_climbed = true }
+}
+
+pub fn grab_gauge(event: PointerEvent) {
+  @gauge_grip = event.id
+  slide_gauge(event)
+}
+
+pub fn slide_gauge(event: PointerEvent) {
+  if @gauge_grip != event.id { return }
+  go_to((event.y / max(event.height, 1.0) * F64(@deepest)).round().to_int_clamped(0, @deepest))
+}
+
+pub fn release_gauge(event: PointerEvent) {
+  if @gauge_grip == event.id { @gauge_grip = none }
 }
 
 pub fn grab_cliff(event: PointerEvent) { @grip = (event.id, event.y) }
@@ -87,14 +117,24 @@ fn layers_in(pixels: F64, event: PointerEvent) -> F64 {
   pixels / height * F64(Layout(F32(event.width / height)).camera.size.y * layers_per_pace)
 }
 
+pub fn start_on_new_lake(world: World) {
+  resume()
+  survey(world)
+  take_readings(world)
+}
+
+fn survey(world: World) {
+  @deepest = world.rock.deepest()
+  @chart_outline = world.chart.outline()
+  @marks = world.marks.all
+}
+
 // This is called on each frame, before the world is painted.
 pub fn take_readings(world: World) {
-  deepest = world.rock.deepest()
+  if @deepest != world.rock.deepest() { survey(world) }
   @has_cooled = world.has_cooled()
-
-  // The surface can be visited even while it's the only layer.
-  @climbed = min(@climbed, F64(max(deepest, 1)))
-  @layer_number = deepest - @climbed.to_int_clamped(0, deepest)
+  @layer_number = @deepest - @climbed.to_int_clamped(0, @deepest)
+  @percent_hexagons = world.chart.percents[@layer_number]
 
   recalling.follow(world, @layer_number)
   @tally = recalling.recalled.layer(@layer_number, world.rock)?.tally

@@ -1,0 +1,49 @@
+// The depth gauge, which stands for all the rock from layer 0 to the newest.
+import ./watching
+
+// It isn't an <input>, because on some phones only the thumb of one takes a finger.
+pub view Gauge() {
+  // A lake of one layer is drawn as if it had two.
+  live span = max(watching.deepest, 1)
+
+  <div
+    class="gauge"
+    role="slider"
+    tabindex="0"
+    aria-label="Depth"
+    aria-orientation="vertical"
+    aria-valuemin="0"
+    aria-valuemax={watching.deepest}
+    aria-valuenow={watching.layer_number}
+    aria-valuetext="Layer {watching.layer_number.with_commas()}, {watching.percent_hexagons}% six-sided"
+    style.--deepest={@span}
+    on.pointerdown={watching.grab_gauge(event)}
+    on.pointermove={watching.slide_gauge(event)}
+    on.pointerup={watching.release_gauge(event)}
+    on.pointercancel={watching.release_gauge(event)}
+    on.contextmenu={event.prevent_default()}
+    on.keydown={
+      if event.alt or event.ctrl or event.meta { return }
+      match event.key {
+        "ArrowUp" | "ArrowLeft" => watching.climb(1.0)
+        "ArrowDown" | "ArrowRight" => watching.climb(-1.0)
+        else => return
+      }
+      event.prevent_default()
+    }
+  >
+    <svg viewBox="0 0 100 {@span}" preserveAspectRatio="none" aria-hidden="true">
+      <polygon points={watching.chart_outline}/>
+    </svg>
+    <div class="handle" style.--shown={watching.layer_number}></div>
+    for mark in watching.marks key mark.first {
+      <div
+        class="mark"
+        class.heat={mark.touch.has_heat}
+        class.rain={mark.touch.has_rain}
+        style.--first={mark.first}
+        style.--last={mark.last}
+      ></div>
+    }
+  </div>
+}
