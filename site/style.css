@@ -5,6 +5,7 @@
 :root {
   /* layout.stet has the same share, as cliff_share. */
   --cliff: 34%;
+  --foot: max(0.9rem, env(safe-area-inset-bottom));
   --glass: rgb(9 12 22 / 0.82);
   --edge: rgb(170 195 255 / 0.2);
   --ink: #e9edf8;
@@ -40,11 +41,16 @@ h1 { margin: 0; font: italic 500 1.5rem/1.15 Georgia, serif; color: #ffe3b8; }
 .quiet { color: #a3bdf0; }
 .crimson { color: #ff6074; }
 
-.toolbar {
-  position: fixed;
-  bottom: max(0.9rem, env(safe-area-inset-bottom));
-  left: 50%;
-  translate: -50%;
+.toolbar, .past { position: fixed; left: 50%; translate: -50%; }
+.toolbar { bottom: var(--foot); }
+
+/* Only the bar takes the pointer, and not the name of the mark above it. */
+.past { bottom: calc(var(--foot) + 3.5rem); display: grid; justify-items: center; gap: 0.3rem; width: max-content; pointer-events: none; }
+.past .bar { pointer-events: auto; }
+.mark-name { margin: 0; border-radius: 1rem; background: var(--glass); font-size: 0.85rem; text-align: center; }
+.mark-name:not(:empty) { padding: 0.25rem 0.7rem; }
+
+.bar {
   display: flex;
   gap: 0.15rem;
   padding: 0.3rem;
@@ -53,7 +59,7 @@ h1 { margin: 0; font: italic 500 1.5rem/1.15 Georgia, serif; color: #ffe3b8; }
   background: var(--glass);
 }
 
-.toolbar button {
+.bar button {
   min-height: 2.5rem;
   padding: 0 min(0.8rem, 3.2vw);
   border: 0;
@@ -64,8 +70,8 @@ h1 { margin: 0; font: italic 500 1.5rem/1.15 Georgia, serif; color: #ffe3b8; }
   white-space: nowrap;
 }
 
-.toolbar button:hover { background: var(--edge); }
-.toolbar button[aria-pressed="true"] { background: var(--lit, var(--dim)); color: #10131d; }
+.bar button:enabled:hover { background: var(--edge); }
+.bar button:enabled[aria-pressed="true"] { background: var(--lit, var(--dim)); color: #10131d; }
 .heat { --lit: #ffa033; }
 .rain { --lit: #7cc8ff; }
 
@@ -132,7 +138,7 @@ input.cut {
 .gauge {
   --lane: 5px;
   position: fixed;
-  inset: 4.9rem auto 4.9rem 0.2rem;
+  inset: 4.9rem auto calc(var(--foot) + 4rem) 0.2rem;
   width: 1.9rem;
   cursor: ns-resize;
   touch-action: none;

@@ -142,6 +142,8 @@ view Page(edit seed: u32 = 1) at "/" {
       :look_back => watching.climb(25.0)
       :come_down => watching.climb(-25.0)
       :surface => watching.climb(F64(world.bottom))
+      :earlier_mark => watching.visit(watching.earlier_mark)
+      :later_mark => watching.visit(watching.later_mark)
       :come_back => watching.resume()
       :pause => watching.toggle(:paused)
       :hurry => watching.toggle(:hurried)

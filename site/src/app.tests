@@ -979,7 +979,7 @@ test "from 320 pixels wide, every control lies wholly inside the window and can 
       tab.click(label)
     }
 
-    expect_inside(tab, "button, input, .toolbar, .readings", 11)
+    expect_inside(tab, "button, input, .toolbar, .readings", 13)
 
     tab.click("New lake")
     expect_inside(tab, "dialog, dialog button", 3)
@@ -1043,6 +1043,10 @@ test "the gauge charts all the rock, and a press or a key on it goes to any laye
   expect chart(tab).starts_with("0,0 0,0 ") and chart(tab).ends_with(",1000 0,1000")
   expect chart(tab).contains(" 52,91 ") and chart(tab).contains(" 61,101 ")
   expect tab.attribute(css(".gauge svg"), "viewBox") == "0 0 100 1000"
+  at_now = tab.screen()
+  tab.press("e")
+  wait(100ms)
+  expect tab.screen() == at_now
 
   press_gauge(tab, 0.5)
   expect F64((layer_on_show(tab) - 500).abs()) <= 1000.0 / tab.bounding_box("Depth").height
@@ -1130,6 +1134,60 @@ test "the gauge shows each mark from its first layer to its last, and a new lake
   expect tab.count(css(".mark")) == 0 and chart(tab) == "0,0 0,0 0,0"
   wait(2s)
   expect tab.count(css(".mark")) == 0 and layer_on_show(tab) == 10
+}
+
+// Presses a key, and gives the layer on show and the name of its mark.
+fn place_after(tab: BrowserTab, key: Str) -> (Int, Text) {
+  tab.press(key)
+  wait(100ms)
+  (layer_on_show(tab), tab.texts(css(".mark-name")).join(""))
+}
+
+test "E and L go to the first layer of the nearest mark, and cut the rock where it began" {
+  set_time_limit(10m)
+  tab = open_lake_with_two_marks()
+  first = "Mark 1 of 2: heat and rain, layers 101 to 116"
+  second = "Mark 2 of 2: heat, layers 132 to 132"
+  expect place_after(tab, "l") == (300, "") and not tab.is_visible("Earlier mark")
+  expect place_after(tab, "e") == (132, second) and (knob_line(tab) - 17).abs() < 0.05
+  expect tab.is_enabled("Earlier mark") and tab.is_disabled("Later mark")
+  expect place_after(tab, "l") == (132, second)
+  expect place_after(tab, "e") == (101, first) and (knob_line(tab) - 6).abs() < 0.05
+  expect tab.is_disabled("Earlier mark") and tab.is_enabled("Later mark")
+
+  tab.type("Where the rock is cut", "500")
+  expect place_after(tab, "e") == (101, first) and tab.value("Where the rock is cut") == "500"
+  for (key, goal) in [("e", (101, first)), ("l", (132, second))] {
+    press_gauge(tab, 109.0 / 300.0)
+    expect place_after(tab, "down") == (110, first)
+    expect place_after(tab, key) == goal
+  }
+
+  press_gauge(tab, 119.0 / 300.0)
+  expect place_after(tab, "down") == (120, "")
+
+  // The keys still work once the button that has the focus is disabled.
+  tab.click("Later mark")
+  expect place_after(tab, "l") == (132, second)
+  tab.click("Earlier mark")
+  expect place_after(tab, "e") == (101, first)
+  expect place_after(tab, "l") == (132, second)
+}
+
+test "a drag that the lake didn't take is no part of a mark" {
+  set_time_limit(10m)
+  tab = open_lake()
+  wait(2s)
+  point_at(tab, vec2(12, 6))
+  tab.pointer_down()
+  wait(200ms)
+  tab.press("p")
+  point_at(tab, vec2(30, 16))
+  wait(1s)
+  tab.pointer_up()
+  tab.press("p")
+  wait(4s)
+  expect place_after(tab, "e") == (11, "Mark 1 of 1: heat, layers 11 to 11")
 }
 
 // This takes too long for the gate, so slow/bottom.sh runs it. Seed 13 gets showers on the way.

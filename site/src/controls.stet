@@ -1,6 +1,7 @@
 // The words and buttons that lie over the picture.
 import icons { Icon }
 import widgets/shortcuts { Command, Keys }
+import ./marks
 import ./meddling
 import ./watching
 
@@ -10,6 +11,8 @@ pub table Order | label: Str       | keys: Str | tip: Str {
   look_back     | "Look back"      | "b"       | "Climb back up the rock"
   come_down     | "Come down"      | "d"       | "Come back down the rock"
   surface       | "To the surface" | "t"       | "Climb to the first layer"
+  earlier_mark  | "Earlier mark"   | "e"       | "Climb to the mark above"
+  later_mark    | "Later mark"     | "l"       | "Go down to the mark below"
   come_back     | "Back to now"    | "escape"  | "Go down to the cooling front"
   pause         | "Pause"          | "p"       | "Pause"
   hurry         | "Hurry"          | "f"       | "Cool three times as fast"
@@ -28,8 +31,9 @@ pub view Toolbar(on.order: Order) {
         "Back to now"
       </Button>
     </div>
+    <PastControls on.order={on.order(value)}/>
   }
-  <div class="toolbar" role="group" aria-label="Controls">
+  <div class="toolbar bar" role="group" aria-label="Controls">
     <Button
       order={:heat}
       class="heat"
@@ -54,6 +58,28 @@ pub view Toolbar(on.order: Order) {
       <Icon name={icons.fast_forward}/>
     </Button>
     <Button order={:new_lake} on.click={on.order(:new_lake)}><Icon name={icons.dices}/></Button>
+  </div>
+}
+
+view PastControls(on.order: Order) {
+  <div class="past">
+    <p class="mark-name" role="status">{marks.name_at(watching.all_marks, watching.layer_number) else ""}</p>
+    <div class="bar" role="group" aria-label="The past">
+      <Button
+        order={:earlier_mark}
+        disabled={watching.earlier_mark is none}
+        on.click={on.order(:earlier_mark)}
+      >
+        <Icon name={icons.arrow_up_to_line}/><span>"Earlier mark"</span>
+      </Button>
+      <Button
+        order={:later_mark}
+        disabled={watching.later_mark is none}
+        on.click={on.order(:later_mark)}
+      >
+        <Icon name={icons.arrow_down_to_line}/><span>"Later mark"</span>
+      </Button>
+    </div>
   </div>
 }
 
@@ -116,7 +142,9 @@ pub view Hint() {
     } else if not meddling.tried.has(:rain) {
       "Now sprinkle some rain."
     } else if not watching.has_climbed {
-      "Pull the cliff down to climb into the past."
+      "Pull the cliff down, or press the gauge, to climb into the past."
+    } else if not watching.has_visited_mark and watching.earlier_mark is not none {
+      "The gauge marks your meddling. Earlier mark (E) finds it."
     } else {
       "Slide the dashes by their knob to cut elsewhere."
     }

@@ -36,7 +36,7 @@ pub view Gauge() {
       <polygon points={watching.chart_outline}/>
     </svg>
     <div class="handle" style.--shown={watching.layer_number}></div>
-    for mark in watching.marks key mark.first {
+    for mark in watching.all_marks key mark.first {
       <div
         class="mark"
         class.heat={mark.touch.has_heat}

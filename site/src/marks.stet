@@ -23,8 +23,6 @@ fn Touch.and_then(self, later: Touch) -> Touch {
 // The layers from `first` to `last`.
 pub data Mark { first: Int, last: Int, touch: Touch }
 
-pub fn Mark.has(self, number: Int) -> Bool { @first <= number <= @last }
-
 // `all` has the marks from the surface down, and `landed` is what the next layer will get. Only the
 // claims need `touched`, which says of each layer whether it was.
 pub type Marks {
@@ -45,8 +43,8 @@ pub type Marks {
       any mark in @all { mark.first <= number <= mark.last }
     }
   }
-  claim every later in 0..@all.size {
-    every earlier in 0..later { @all[later].first - @all[earlier].last - 1 >= 15 }
+  claim every below in 0..@all.size {
+    every above in 0..below { @all[below].first - @all[above].last - 1 >= 15 }
   }
   // No mark has 15 untouched layers in a row.
   claim every mark in @all {
@@ -86,4 +84,44 @@ pub fn Marks.lay(edit self) {
   } else {
     @all.push(Mark { first: @deepest, last: @deepest, touch })
   }
+}
+
+// The nearest mark that begins above a layer.
+pub fn nearest_above(marks: [Mark], number: Int) -> Mark? {
+  claim (result is none) == every mark in marks { mark.first >= number }
+  claim if result is some(found) {
+    found.first < number
+      and (any mark in marks { identical(mark, found) })
+      and every mark in marks { not found.first < mark.first < number }
+  }
+
+  marks.filter(mark => mark.first < number).max_by(mark => mark.first)
+}
+
+// The nearest mark that begins below a layer.
+pub fn nearest_below(marks: [Mark], number: Int) -> Mark? {
+  claim (result is none) == every mark in marks { mark.first <= number }
+  claim if result is some(found) {
+    found.first > number
+      and (any mark in marks { identical(mark, found) })
+      and every mark in marks { not number < mark.first < found.first }
+  }
+
+  marks.filter(mark => mark.first > number).min_by(mark => mark.first)
+}
+
+// What the page calls the mark that a layer is in.
+pub fn name_at(marks: [Mark], number: Int) -> Text? {
+  place = try marks.find_where(mark => mark.first <= number <= mark.last)
+  Mark { first, last, touch } = marks[place]
+  which = "{(place + 1).with_commas()} of {marks.size.with_commas()}"
+  tools = if not touch.has_rain {
+    "heat"
+  } else if touch.has_heat {
+    "heat and rain"
+  } else {
+    "rain"
+  }
+
+  "Mark {which}: {tools}, layers {first.with_commas()} to {last.with_commas()}"
 }

@@ -25,6 +25,13 @@ test "14 untouched layers lie within a mark, and 15 lie between two" {
   ]
 }
 
+test "a mark is named from its first layer to its last" {
+  marks = marks_after([(4, tap(:rain, 5)), (1200, tap(:heat, 5)), (1206, tap(:heat, 5))], 1300).all
+  expect name_at(marks, 5) == "Mark 1 of 2: rain, layers 5 to 5"
+  expect name_at(marks, each(1201, 1204, 1207)) == "Mark 2 of 2: heat, layers 1,201 to 1,207"
+  expect [0, 4, 6, 1200, 1208].all(number => name_at(marks, number) is none)
+}
+
 type Gap = Int where 0 <= it <= 20
 
 test "the marks are those that a plain reading of the rule gives" (moves: List<(Gap, Tool)>) {

@@ -28,11 +28,16 @@ pub live cut_place: CutPlace = (@layout.share_at(@line) * 1000).round().to_int_c
 // All the rock, as the gauge shows it.
 pub var deepest = 0
 pub var chart_outline = ""
-pub var marks: List<Mark> = []
+pub var all_marks: List<Mark> = []
 
 // How many layers above the deepest the viewer has climbed. The lake waits while they look.
 var climbed = 0.0
 pub live is_looking_back = @climbed >= 1.0
+
+// The layer that they've climbed to, which the next frame will show.
+live chosen_layer = @deepest - @climbed.to_int_clamped(0, @deepest)
+pub live earlier_mark = marks.nearest_above(@all_marks, @chosen_layer)
+pub live later_mark = marks.nearest_below(@all_marks, @chosen_layer)
 
 // Whether the page is asking about a new lake.
 pub var is_asking = false
@@ -41,6 +46,7 @@ pub live rate = if @is_looking_back or @is_asking or @has_cooled { 0.0 } else { 
 // The pointer that has hold of the cliff, and its last y.
 var grip: (Int, F64)? = none
 pub var has_climbed = false
+pub var has_visited_mark = false
 
 // The pointer that has hold of the gauge.
 var gauge_grip: Int? = none
@@ -80,6 +86,13 @@ fn climb_to(height: F64) {
   // The surface can be visited even while it's the only layer.
   @climbed = height.clamp(0.0, F64(max(@deepest, 1)))
   if @climbed >= 1.0 { @has_climbed = true }
+}
+
+pub fn visit(wanted: Mark?) {
+  mark = wanted else return
+  @chosen_line = mark.touch.line
+  go_to(mark.first)
+  @has_visited_mark = true
 }
 
 pub fn grab_gauge(event: PointerEvent) {
@@ -126,14 +139,14 @@ pub fn start_on_new_lake(world: World) {
 fn survey(world: World) {
   @deepest = world.rock.deepest()
   @chart_outline = world.chart.outline()
-  @marks = world.marks.all
+  @all_marks = world.marks.all
 }
 
 // This is called on each frame, before the world is painted.
 pub fn take_readings(world: World) {
   if @deepest != world.rock.deepest() { survey(world) }
   @has_cooled = world.has_cooled()
-  @layer_number = @deepest - @climbed.to_int_clamped(0, @deepest)
+  @layer_number = @chosen_layer
   @percent_hexagons = world.chart.percents[@layer_number]
 
   recalling.follow(world, @layer_number)
