@@ -13,6 +13,8 @@ import ./layout { Layout, cliff_share }
 import ./meddling
 import ./painter { Painter, Viewpoint }
 import ./recalling
+import ./rerun { Rerun }
+import ./rewatching
 import ./watching
 import ./world { World }
 
@@ -41,7 +43,7 @@ task find_gpu {
 }
 
 // Runs the world until the GPU is lost. Only the painter goes with it.
-fn play(edit world: World, canvas: HTMLCanvasElement, start: F64) {
+fn play(edit world: World, edit rerun: Rerun?, canvas: HTMLCanvasElement, start: F64) {
   lost_before = @gpus_lost
 
   // Starting partway through a tick keeps rounding from moving ticks between frames.
@@ -55,15 +57,38 @@ fn play(edit world: World, canvas: HTMLCanvasElement, start: F64) {
     graphics.resize_to_display(canvas)
     layout = Layout(F32(canvas.width) / F32(max(canvas.height, 1)))
     watching.fit_to(layout)
-    ticks_due += seconds * watching.rate * F64(ticks_a_second)
+    rewatching.follow(edit rerun, world, watching.chosen_layer)
+    rate = if rerun is none { watching.rate } else { watching.rerun_rate }
+    ticks_due += seconds * rate * F64(ticks_a_second)
     while ticks_due >= 1.0 {
-      meddling.apply(edit world)
-      world.tick()
+      tick(edit world, edit rerun)
       ticks_due -= 1.0
     }
 
     watching.take_readings(world)
-    painter.paint(canvas, world, recalling.recalled, viewpoint(layout))
+    present = if rerun is some(past) { past.present } else { world.present }
+    painter.paint(canvas, world.rock, present, recalling.recalled, viewpoint(layout))
+  }
+}
+
+// Time passes in the rerun if there is one, and otherwise in the lake.
+fn tick(edit world: World, edit rerun: Rerun?) {
+  claim if old rerun is not none { identical(world, old world) }
+
+  edit past = rerun else {
+    meddling.apply(edit world)
+    world.tick()
+    return
+  }
+
+  if not past.has_caught_up(world) and past.tick(world) is some(layer) {
+    recalling.keep(past.present.deepest(), layer)
+    watching.come_down_with_rerun()
+  }
+
+  if past.has_caught_up(world) {
+    rerun = none
+    watching.resume()
   }
 }
 
@@ -71,7 +96,11 @@ fn viewpoint(layout: Layout) -> Viewpoint {
   Viewpoint {
     layout,
     line: watching.line,
-    past: if watching.is_looking_back { watching.layer_number } else { none },
+    still: if watching.is_looking_back and not rewatching.is_playing {
+      watching.layer_number
+    } else {
+      none
+    },
   }
 }
 
@@ -104,12 +133,12 @@ view Page(edit seed: u32 = 1) at "/" {
     run while @screen is some(canvas)
     restart on @seed
 
-    var world = World(@seed)
+    var world = World(@seed), rerun: Rerun? = none
     watching.start_on_new_lake(world)
     meddling.start_on_new_lake()
     loop {
       now = await Window.next_frame()
-      if @has_gpu == true { await play(edit world, canvas, now) }
+      if @has_gpu == true { await play(edit world, edit rerun, canvas, now) }
       meddling.forget_strokes()
     }
   }
@@ -144,6 +173,7 @@ view Page(edit seed: u32 = 1) at "/" {
       :surface => watching.climb(F64(world.bottom))
       :earlier_mark => watching.visit(watching.earlier_mark)
       :later_mark => watching.visit(watching.later_mark)
+      :watch_again => watching.toggle_rerun()
       :come_back => watching.resume()
       :pause => watching.toggle(:paused)
       :hurry => watching.toggle(:hurried)

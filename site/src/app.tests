@@ -979,7 +979,7 @@ test "from 320 pixels wide, every control lies wholly inside the window and can 
       tab.click(label)
     }
 
-    expect_inside(tab, "button, input, .toolbar, .readings", 13)
+    expect_inside(tab, "button, input, .toolbar, .readings", 14)
 
     tab.click("New lake")
     expect_inside(tab, "dialog, dialog button", 3)
@@ -1188,6 +1188,72 @@ test "a drag that the lake didn't take is no part of a mark" {
   tab.press("p")
   wait(4s)
   expect place_after(tab, "e") == (11, "Mark 1 of 1: heat, layers 11 to 11")
+}
+
+fn is_watching_again(tab: BrowserTab) -> Bool {
+  tab.is_visible("Watch again") and tab.attribute("Watch again", "aria-pressed") == "true"
+}
+
+// Its first frame has three ticks, so it's then half a layer down.
+fn watch_again(tab: BrowserTab) {
+  tab.press("w")
+  expect notice(tab) == "Getting ready to watch again…"
+  while notice(tab) != "" { wait(100ms) }
+}
+
+// Lets a few seconds pass, and gives the layer that's then on show.
+fn layer_after(tab: BrowserTab, time: Duration) -> Int {
+  wait(time)
+  layer_on_show(tab)
+}
+
+test "watching again goes at the lake's pace, until it's stopped or the viewer moves" {
+  set_time_limit(20m)
+  tab = open_lake("/?seed=7")
+  cool_to(tab, 400)
+  tab.press("w")
+  expect layer_after(tab, 1s) == 400 and tab.attribute("Pause", "aria-pressed") == "true"
+
+  climb(tab, 12)
+  watch_again(tab)
+  expect is_watching_again(tab) and layer_after(tab, 10s) == 150
+  expect readings(tab) == readings_of(world_after(7, 900))
+  expect handle_depth(tab, 400).round() == 150.0
+  tab.click("Hurry")
+  expect layer_after(tab, 10s) == 300
+  tab.click("Pause")
+  expect layer_after(tab, 2s) == 300 and is_watching_again(tab)
+  tab.click("Pause")
+  tab.press("w")
+  expect layer_after(tab, 2s) == 300 and not is_watching_again(tab)
+  tab.press("w")
+  tab.press("b")
+  expect layer_after(tab, 2s) == 275 and not is_watching_again(tab)
+
+  // Each of these comes once it has gone five layers down.
+  for (key, number) in [("b", 255), ("d", 285), ("t", 0)] {
+    watch_again(tab)
+    wait(1s)
+    tab.press(key)
+    expect layer_after(tab, 2s) == number and not is_watching_again(tab)
+  }
+
+  watch_again(tab)
+  press_gauge(tab, 0.5)
+  expect layer_after(tab, 2s) == 200 and not is_watching_again(tab)
+  watch_again(tab)
+  tab.scroll_by(css("canvas"), 0.0, -52.0)
+  expect layer_after(tab, 2s) == 190 and not is_watching_again(tab)
+
+  // The knob isn't a move, and nor is the loss of the GPU.
+  watch_again(tab)
+  tab.type("Where the rock is cut", "136")
+  expect layer_after(tab, 2s) == 200
+  tab.lose_gpu(missing_for: 1s)
+  expect 200 < layer_after(tab, 5s) <= 215 and is_watching_again(tab)
+
+  tab.press("escape")
+  expect layer_after(tab, 2s) == 410 and not tab.is_visible("Back to now")
 }
 
 // This takes too long for the gate, so slow/bottom.sh runs it. Seed 13 gets showers on the way.

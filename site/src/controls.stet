@@ -3,6 +3,7 @@ import icons { Icon }
 import widgets/shortcuts { Command, Keys }
 import ./marks
 import ./meddling
+import ./rewatching
 import ./watching
 
 pub table Order | label: Str       | keys: Str | tip: Str {
@@ -13,6 +14,7 @@ pub table Order | label: Str       | keys: Str | tip: Str {
   surface       | "To the surface" | "t"       | "Climb to the first layer"
   earlier_mark  | "Earlier mark"   | "e"       | "Climb to the mark above"
   later_mark    | "Later mark"     | "l"       | "Go down to the mark below"
+  watch_again   | "Watch again"    | "w"       | "Play the past from here"
   come_back     | "Back to now"    | "escape"  | "Go down to the cooling front"
   pause         | "Pause"          | "p"       | "Pause"
   hurry         | "Hurry"          | "f"       | "Cool three times as fast"
@@ -63,7 +65,9 @@ pub view Toolbar(on.order: Order) {
 
 view PastControls(on.order: Order) {
   <div class="past">
-    <p class="mark-name" role="status">{marks.name_at(watching.all_marks, watching.layer_number) else ""}</p>
+    <p class="mark-name" role="status">
+      {marks.name_at(watching.all_marks, watching.layer_number) else ""}
+    </p>
     <div class="bar" role="group" aria-label="The past">
       <Button
         order={:earlier_mark}
@@ -71,6 +75,13 @@ view PastControls(on.order: Order) {
         on.click={on.order(:earlier_mark)}
       >
         <Icon name={icons.arrow_up_to_line}/><span>"Earlier mark"</span>
+      </Button>
+      <Button
+        order={:watch_again}
+        aria-pressed={rewatching.is_on}
+        on.click={on.order(:watch_again)}
+      >
+        <Icon name={icons.play}/>"Watch again"
       </Button>
       <Button
         order={:later_mark}
@@ -107,7 +118,9 @@ fn figure(count: Int?) -> Text { count?.with_commas() else "–" }
 
 pub view Notice() {
   <p class="notice" role="status">
-    if watching.tally is none {
+    if rewatching.is_on and not rewatching.is_playing {
+      "Getting ready to watch again…"
+    } else if watching.tally is none {
       "Bringing back layer {watching.layer_number.with_commas()}…"
     } else if not watching.is_cliff_ready {
       "Bringing back the rock above…"
@@ -133,8 +146,10 @@ pub view CutHandle() {
 
 pub view Hint() {
   <p class="hint">
-    if watching.is_looking_back {
-      "This is the floor as it was."
+    if rewatching.is_on {
+      "This is what happened. Touch the floor to return to now."
+    } else if watching.is_looking_back {
+      <span>"This is the floor as it was."</span>" Watch again to see it move."
     } else if watching.has_cooled {
       "Pull the cliff down to climb, or pour a new lake."
     } else if not meddling.tried.has(:heat) {

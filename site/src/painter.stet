@@ -10,7 +10,9 @@ import ./layer { Layer }
 import ./layout { Layout }
 import ./look { Scene }
 import ./maps { Maps, Shapes }
+import ./present { Present }
 import ./recalled { Recalled, Run }
+import ./rock { Rock }
 import ./strata { Section, Strata }
 import ./world { World }
 
@@ -19,9 +21,9 @@ const glare_samples = 24
 // Turning by this much each time spreads samples evenly round a point.
 const golden_angle: F32 = 2.4
 
-// What the viewer has chosen to see. `line` is the y along which the rock is cut, and `past` is the
-// layer that they've climbed to, unless they're at the front.
-pub data Viewpoint { layout: Layout, line: F32, past: Int? }
+// What the viewer has chosen to see. `line` is the y along which the rock is cut, and `still` is
+// the layer that they've climbed to, unless they're following a front.
+pub data Viewpoint { layout: Layout, line: F32, still: Int? }
 
 // Keeps what's already on the GPU for one world.
 pub type Painter { strata: Strata, shapes: Shapes, sparks: gpu.Buffer<u32> }
@@ -34,16 +36,18 @@ pub fn Painter.new(world: World) -> Painter {
   }
 }
 
+// `present` is the world's, or a rerun's.
 pub fn Painter.paint(
   edit self,
   canvas: HTMLCanvasElement,
-  world: World,
+  rock: Rock,
+  present: Present,
   recalled: Recalled,
   viewpoint: Viewpoint,
 ) {
   (layout, line) = (viewpoint.layout, viewpoint.line)
-  has_floor = @prepare_floor(world, recalled, viewpoint)
-  depths = @prepare_cliff(world, recalled, viewpoint)
+  has_floor = @prepare_floor(rock, present, recalled, viewpoint)
+  depths = @prepare_cliff(rock, present, recalled, viewpoint)
 
   var frame = Frame.new(canvas)
   (maps, sheets) = (@shapes.draw(edit frame), @strata.draw(edit frame, layout))
@@ -60,8 +64,8 @@ pub fn Painter.paint(
     if has_floor { air_art.draw_sparks(edit pass, @sparks, maps, scene) }
 
     // At the bottom time stands still, and steam would hang there for good.
-    if viewpoint.past is none and not world.has_cooled() {
-      air_art.draw_rain(edit pass, world.present.drops, scene)
+    if viewpoint.still is none and present.deepest() < world.bottom {
+      air_art.draw_rain(edit pass, present.drops, scene)
     }
   })
 
@@ -71,13 +75,14 @@ pub fn Painter.paint(
 // Returns false if the layer isn't ready. The shapes are then another layer's.
 fn Painter.prepare_floor(
   edit self,
-  world: World,
+  rock: Rock,
+  present: Present,
   recalled: Recalled,
   viewpoint: Viewpoint,
 ) -> Bool {
-  (front, layout) = (world.present.front, viewpoint.layout)
-  if viewpoint.past is some(number) {
-    layer = recalled.layer(number, world.rock) else return false
+  (front, layout) = (present.front, viewpoint.layout)
+  if viewpoint.still is some(number) {
+    layer = recalled.layer(number, rock) else return false
     if not @has_shapes(layer.time, layout) { @shapes = Shapes.of(layer, layout) }
   } else if not @has_shapes(front.now(), layout) {
     @shapes = Shapes.of(Layer.of(front), layout)
@@ -92,14 +97,15 @@ fn Painter.has_shapes(self, time: F64, layout: Layout) -> Bool {
 
 fn Painter.prepare_cliff(
   edit self,
-  world: World,
+  rock: Rock,
+  present: Present,
   recalled: Recalled,
   viewpoint: Viewpoint,
 ) -> Depths {
-  shown = viewpoint.past else world.rock.deepest()
-  foot = if viewpoint.past is none { world.present.depth() } else { F64(shown) }
-  Run { highest, deepest } = recalled.ready_part(Run.in_cliff(shown, viewpoint.layout), world.rock)
-  @strata.show(world.rock, recalled, Section { y: viewpoint.line, highest, deepest })
+  shown = viewpoint.still else present.deepest()
+  foot = if viewpoint.still is none { present.depth() } else { F64(shown) }
+  Run { highest, deepest } = recalled.ready_part(Run.in_cliff(shown, viewpoint.layout), rock)
+  @strata.show(rock, recalled, Section { y: viewpoint.line, highest, deepest })
   Depths { foot: F32(foot), highest: F32(highest), deepest: F32(deepest) }
 }
 

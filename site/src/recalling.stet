@@ -2,6 +2,7 @@
 // bed, so the page goes on answering, and the lake can't be disturbed.
 import worker
 import ./bed { Bed, layers_per_bed }
+import ./layer { Layer }
 import ./recalled { Recalled, Run }
 import ./world { World }
 
@@ -10,17 +11,21 @@ var under_way = Run { highest: 0, deepest: 0 }
 
 // This is called on each frame, before any old layer is read. A new lake has none near, so that
 // also clears away the last lake's.
-pub fn follow(world: World, shown: Int) {
+pub fn follow(world: World, shown: Int, is_rerunning: Bool) {
   @recalled.keep_only_near(shown, world.rock)
   wanted = @recalled.most_wanted(shown, world.rock) else {
     recall.stop()
     return
   }
 
+  // A rerun lays the layers below by itself.
+  if is_rerunning and wanted > shown { return }
   if recall.running and @under_way.has(wanted) { return }
   @under_way = @recalled.gap_round(wanted, shown, world.rock)
   recall(world.beds[wanted / layers_per_bed], @under_way)
 }
+
+pub fn keep(number: Int, take layer: Layer) { @recalled.keep(number, [layer]) }
 
 action recall(source: Bed, run: Run) {
   restart if running

@@ -4,6 +4,7 @@ import ./layout { Layout, layers_per_pace }
 import ./marks { Mark }
 import ./recalled { Run }
 import ./recalling
+import ./rewatching
 import ./world { World }
 
 pub table Pace | rate: F64 {
@@ -32,16 +33,19 @@ pub var all_marks: List<Mark> = []
 
 // How many layers above the deepest the viewer has climbed. The lake waits while they look.
 var climbed = 0.0
-pub live is_looking_back = @climbed >= 1.0
+pub live is_looking_back = @climbed >= 1.0 or rewatching.is_on
 
 // The layer that they've climbed to, which the next frame will show.
-live chosen_layer = @deepest - @climbed.to_int_clamped(0, @deepest)
+pub live chosen_layer = @deepest - @climbed.to_int_clamped(0, @deepest)
 pub live earlier_mark = marks.nearest_above(@all_marks, @chosen_layer)
 pub live later_mark = marks.nearest_below(@all_marks, @chosen_layer)
 
 // Whether the page is asking about a new lake.
 pub var is_asking = false
 pub live rate = if @is_looking_back or @is_asking or @has_cooled { 0.0 } else { @pace.rate }
+
+// A rerun goes at the same pace, once the rock above it is ready.
+pub live rerun_rate = if @is_asking or not @is_cliff_ready { 0.0 } else { @pace.rate }
 
 // The pointer that has hold of the cliff, and its last y.
 var grip: (Int, F64)? = none
@@ -64,9 +68,25 @@ pub fn toggle(wanted: Pace) {
 }
 
 pub fn resume() {
-  @climbed = 0.0
+  climb_to(0.0)
+  lift_pause()
+}
+
+fn lift_pause() {
   if @pace == :paused { @pace = :steady }
 }
+
+pub fn toggle_rerun() {
+  if rewatching.is_on {
+    rewatching.stop()
+  } else if @is_looking_back {
+    rewatching.start()
+    lift_pause()
+  }
+}
+
+// This is the one move that doesn't stop a rerun.
+pub fn come_down_with_rerun() { @climbed -= 1.0 }
 
 pub fn set_asking(is_open: Bool) {
   @is_asking = is_open
@@ -83,8 +103,11 @@ pub fn climb(layers: F64) { climb_to(@climbed + layers) }
 fn go_to(number: Int) { climb_to(F64(@deepest - number)) }
 
 fn climb_to(height: F64) {
+  before = @chosen_layer
+
   // The surface can be visited even while it's the only layer.
   @climbed = height.clamp(0.0, F64(max(@deepest, 1)))
+  if @chosen_layer != before or @climbed < 1.0 { rewatching.stop() }
   if @climbed >= 1.0 { @has_climbed = true }
 }
 
@@ -149,7 +172,7 @@ pub fn take_readings(world: World) {
   @layer_number = @chosen_layer
   @percent_hexagons = world.chart.percents[@layer_number]
 
-  recalling.follow(world, @layer_number)
+  recalling.follow(world, @layer_number, rewatching.is_on)
   @tally = recalling.recalled.layer(@layer_number, world.rock)?.tally
   cliff = Run.in_cliff(@layer_number, @layout)
   @is_cliff_ready = recalling.recalled.ready_part(cliff, world.rock) == cliff
