@@ -1,6 +1,6 @@
 import shading { Vec2, vec2 }
 import test_tabs {
-  BoundingBox, BrowserTab, TestColor, browser_only, css, open_blank_tab, role, wait,
+  BoundingBox, BrowserTab, TestColor, becomes_true, browser_only, css, open_blank_tab, role, wait,
 }
 import ./air_art
 import ./cliff_art
@@ -767,7 +767,7 @@ test "a layer looks the same along any cut, however much has been laid and done 
 }
 
 // Meddles early and late. In between, it may wander through the old rock.
-fn sight_at_1500(does_wander: Bool) -> Sight {
+fn lake_at_1500(does_wander: Bool) -> (Sight, Text, List<Text>) {
   tab = open_lake("/?seed=5")
   tab.resize(400, 250)
   cool_to(tab, 30)
@@ -793,17 +793,41 @@ fn sight_at_1500(does_wander: Bool) -> Sight {
     expect (layer_on_show(tab), notice(tab)) == (1200 + tenth / 2, "")
   }
 
+  if does_wander { find_and_watch_again(tab) }
+  while layer_on_show(tab) < 1210 { wait(100ms) }
+  expect not tab.is_visible("Back to now")
+
   tab.click("Rain")
   drag_on_floor(tab, vec2(29, 6), vec2(20, 12))
   cool_to(tab, 1500)
-  seen = sight(tab)
+  found = (sight(tab), chart(tab), ["e", "e"].map(key => place_after(tab, key).1))
   tab.close()
-  seen
+  found
 }
 
-test "a visit to the surface, finished or not, changes nothing that the lake does next" {
+// Drags the gauge from end to end and back, visits the mark, and starts a rerun at layer 1,150.
+fn find_and_watch_again(tab: BrowserTab) {
+  tab.press("p")
+  point_at_gauge(tab, 1.0)
+  tab.pointer_down()
+  for share in [0.6, 0.0, 0.3, 1.0] {
+    point_at_gauge(tab, share)
+    wait(100ms)
+  }
+
+  tab.pointer_up()
+  expect place_after(tab, "e") == (31, "Mark 1 of 1: heat, layers 31 to 32")
+  tab.type("Where the rock is cut", "420")
+  press_gauge(tab, 1.0)
+  climb(tab, 2)
+  for _ in 0..5 { tab.press("up") }
+  watch_again(tab)
+  expect layer_on_show(tab) == 1150
+}
+
+test "no visit, finished or not, and no rerun changes anything that the lake does next" {
   set_time_limit(1h)
-  expect sight_at_1500(true) == sight_at_1500(false)
+  expect lake_at_1500(true) == lake_at_1500(false)
 }
 
 // Holds rain on the floor in a hurry, and sweeps it about for 1.5 layers at a time.
@@ -1254,6 +1278,182 @@ test "watching again goes at the lake's pace, until it's stopped or the viewer m
 
   tab.press("escape")
   expect layer_after(tab, 2s) == 410 and not tab.is_visible("Back to now")
+}
+
+// A sample of the floor, and of the cliff just above it. Drawing takes the next two frames.
+fn sight_of_stripe(tab: BrowserTab) -> Sight {
+  draw(tab)
+  along = List.filled_by(25, k => vec2(10 + F32(k), 17))
+  up = List.filled_by(15, k => vec2(10 + F32(k % 3), up_the_cliff(tab, F32(2 + k))))
+  Sight { readings: readings(tab), colors: (along + up).map(at => color_at(tab, at)) }
+}
+
+fn lava_count(seen: Sight) -> Int { seen.colors[..25].count(color => color.r > 220) }
+
+// The readings at each of the next frames.
+fn readings_for(tab: BrowserTab, frames: Int) -> List<List<Text>> {
+  List.filled_by(frames, _ => {
+    wait(100ms)
+    readings(tab)
+  })
+}
+
+test "watching again shows an old stripe being drawn, frame by frame, and each layer's readings" {
+  set_time_limit(1h)
+  tab = open_lake("/?seed=7")
+  cool_to(tab, 200)
+
+  // The cut is where E will put it, so that the pictures can be compared.
+  place = (layout_of(tab).share_at(17) * 500).round().to_int_clamped(0, 500) * 2
+  tab.type("Where the rock is cut", "{place}")
+  line = knob_line(tab)
+  point_at(tab, vec2(10, line))
+  tab.pointer_down()
+
+  // These are all halfway between two layers.
+  wait(100ms)
+  var when_live = List<Sight>()
+  for k in 1..=5 {
+    point_at(tab, vec2(10 + 4 * F32(k), line))
+    when_live.push(sight_of_stripe(tab))
+  }
+
+  tab.pointer_up()
+  tab.press("f")
+  live_readings = readings_for(tab, 210)
+  tab.press("p")
+  tab.type("Where the rock is cut", "420")
+  cool_to(tab, 2000)
+
+  expect place_after(tab, "e") == (201, "Mark 1 of 1: heat, layers 201 to 206")
+  expect (knob_line(tab) - 17).abs() < 0.05
+  tab.press("w")
+  tab.press("p")
+  wait(1s)
+  tab.press("p")
+  wait(100ms)
+  tab.press("p")
+  expect sight_of_stripe(tab) == when_live[0]
+  tab.press("p")
+  for seen in when_live[1..] { expect sight_of_stripe(tab) == seen }
+  expect lava_count(when_live[0]) < 10 and lava_count(when_live[4]) >= 20
+
+  tab.press("f")
+  expect readings_for(tab, 210) == live_readings and layer_on_show(tab) > 500
+  expect notice(tab) == ""
+}
+
+test "the floor moves between one layer and the next of a rerun" {
+  set_time_limit(10m)
+  tab = open_lake()
+  wait(5s)
+  tab.press("t")
+  for _ in 0..15 { tab.press_in("Depth", "down") }
+  still = sight(tab)
+  watch_again(tab)
+  tab.press("p")
+  moved = sight(tab)
+  expect moved.readings == still.readings and moved.colors != still.colors
+
+  tab.press("w")
+  expect sight(tab) == still
+}
+
+test "a rerun waits for the answer about a new lake, and goes with the old one" {
+  set_time_limit(10m)
+  tab = open_lake("/?seed=7")
+  tap_floor(tab, "Heat", vec2(12, 6))
+  cool_to(tab, 60)
+  tab.press("e")
+
+  // The first question comes before the rerun has started.
+  tab.press("w")
+  for number in [1, 11] {
+    tab.press("n")
+    expect layer_after(tab, 2s) == number
+    tab.click("Keep this one")
+    expect layer_after(tab, 2s) == number + 10 and is_watching_again(tab)
+  }
+
+  tab.press("n")
+  tab.click(role(:button, "Pour a new lake"))
+  seed = tab.address().cut('=').1?.to_int() else panic("no seed")
+  expect layer_after(tab, 14s) == 70 and readings(tab) == readings_of(world_after(seed, 420))
+  expect not tab.is_visible("Watch again")
+}
+
+test "a rerun of a lake that has only its surface catches up at once" {
+  set_time_limit(10m)
+  tab = open_lake()
+  wait(each(0ms, 100ms))
+  tab.press("t")
+  tab.press("w")
+  expect layer_after(tab, 2s) >= 9 and not tab.is_visible("Back to now")
+}
+
+test "a tap during a rerun lands now, and the past is as it was" {
+  set_time_limit(20m)
+  tab = open_lake("/?seed=7")
+  tab.resize(400, 250)
+  cool_to(tab, 100)
+  point_at(tab, vec2(12, 10))
+  tab.pointer_down()
+  wait(1s)
+  tab.pointer_up()
+  tab.press("p")
+  cool_to(tab, 600)
+  chart_before = chart(tab).strip_suffix(" 0,600") else panic("not 600 deep")
+
+  climb(tab, 20)
+  for _ in 0..10 { tab.press_in("Depth", "up") }
+  watch_again(tab)
+  expect layer_after(tab, 1s) == 95
+  tap_floor(tab, "Heat", vec2(36, 5))
+  expect layer_after(tab, 1s) == 605 and not tab.is_visible("Back to now")
+  expect chart(tab).starts_with(chart_before)
+  expect place_after(tab, "e") == (601, "Mark 2 of 2: heat, layers 601 to 601")
+  expect place_after(tab, "e") == (101, "Mark 1 of 2: heat, layers 101 to 105")
+
+  var twin = world_after(7, 600)
+  for _ in 0..30 {
+    twin.touch(Stroke { tool: :heat, from: vec2(12, 10), to: vec2(12, 10) })
+    twin.tick()
+  }
+
+  while twin.ticks() < 3600 { twin.tick() }
+  tab.press("l")
+  tab.focus("Depth")
+  expect place_after(tab, "up") == (600, "") and readings(tab) == readings_of(twin)
+}
+
+// Seed 13's first shower falls in layer 1,800, round (26.5, 13.5).
+test "a shower leaves no mark, and falls again with its steam" {
+  set_time_limit(1h)
+  tab = open_lake("/?seed=13")
+  tab.resize(400, 250)
+  cool_to(tab, 1803)
+  spots = List.filled_by(25, k => vec2(25.5 + F32(k % 5) / 2, 11.5 + F32(k / 5) / 2))
+  draw(tab)
+  steaming = spots.map(at => color_at(tab, at))
+  cool_to(tab, 1823)
+  expect tab.count(css(".mark")) == 0
+
+  climb(tab, 1)
+  tab.press("w")
+  expect becomes_true(2s, () => layer_on_show(tab) == 1803)
+  tab.press("p")
+  draw(tab)
+  expect layer_on_show(tab) == 1803 and spots.map(at => color_at(tab, at)) == steaming
+
+  // A still has no steam, so this shows that it was among those colors.
+  tab.press("w")
+  draw(tab)
+  expect spots.sum(at => color_at(tab, at).b) + 100 < steaming.sum(color => color.b)
+
+  watch_again(tab)
+  tab.press("n")
+  expect tab.address() != "/?seed=13" and layer_on_show(tab) == 0 and chart(tab) == "0,0 0,0 0,0"
+  expect layer_after(tab, 1s) <= 5 and not tab.is_visible("Watch again") and notice(tab) == ""
 }
 
 // This takes too long for the gate, so slow/bottom.sh runs it. Seed 13 gets showers on the way.
