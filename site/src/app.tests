@@ -453,6 +453,29 @@ test "two fingers melt a stripe each, which throws sparks and scars the columns"
   expect sparks.map(at => color_at(tab, at).g).sum() > beside + 100
 }
 
+test "heat's scar is a bright orange, which no crimson or gold column comes near" {
+  set_time_limit(10m)
+  (tab, twin) = (open_lake(), world_after(1, 1200))
+  hurry_for(tab, 13s)
+  tab.press("p")
+  wait(1s)
+  tap_floor(tab, "Heat", vec2(22, first_line))
+  wait(8s)
+  draw(tab)
+
+  // The tap's layer is 40 up. The scar is palest there, and still orange 15 layers later.
+  for height in [38, 32, 25] {
+    scar = color_at(tab, vec2(22, up_the_cliff(tab, F32(height))))
+    expect scar.r > 200 and scar.r > scar.g > 100 and scar.g > scar.b
+  }
+
+  for number in 170..195 by 4 {
+    for column in wide_columns(layout_of(tab), twin.rock.layer(number), first_line) {
+      expect color_at(tab, middle_of(column, up_the_cliff(tab, F32(241 - number)))).r < 180
+    }
+  }
+}
+
 test "the right button rains, with a splash, and leaves a blue stain that the wheel can climb past" {
   set_time_limit(10m)
   tab = open_lake()

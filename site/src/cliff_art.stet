@@ -58,12 +58,18 @@ fn rock_face(form: Rgba, fire: Rgba, on_rock: Vec2, height: F32, scene: Scene) -
 
   bulge = smoothstep(0, 0.3, distance)
   stain = look.ember(fire.r, 0.75 + 0.2 * bulge - facing * 0.2) * mix(0.13, 0.05, fire.g)
-  scar = incandescence(max(fire.b, 0) * 0.4) + rgb(0.03, 0.16, 0.3) * max(-fire.b, 0)
+  burn = smoothstep(0.03, 0.3, fire.b)
+  scar = scorch(fire.b) * burn + rgb(0.03, 0.16, 0.3) * max(-fire.b, 0)
   joint = smoothstep(0.045 + scene.blur * 0.5, 0.012, distance)
-  ((stone * (1 - 0.8 * saturate(fire.r.abs() + fire.b)) + stain + scar) * texture).mix(
+  ((stone * (1 - 0.8 * saturate(fire.r.abs() + fire.b)) + stain * (1 - burn) + scar) * texture).mix(
     incandescence(0.62 * exp(-height * 0.9)),
     joint,
   )
+}
+
+// Heat's scar is a bright orange, and nearly white where it was hottest. No cell has either color.
+fn scorch(heat: F32) -> Rgb {
+  rgb(1.1, 0.24, 0.025).mix(rgb(2.2, 1.1, 0.5), saturate(heat).powi(3))
 }
 
 // Dusk over the rim of the crater. `at.y` is the height above the rock.
