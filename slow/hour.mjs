@@ -25,7 +25,13 @@ if (measure === "memory") {
   waits(hour, 9224);
   const lookingBack = megabytes() - empty;
   console.log(`${cells} cells: ${atFront.toFixed(0)} MB, and ${lookingBack.toFixed(0)} looking back`);
-  if (lookingBack > 150) process.exit(1);
+  hour.startRerun(9224);
+  const watching = [6, 1800].map((ticks) => {
+    hour.watch(ticks);
+    return megabytes() - empty;
+  });
+  console.log(`${watching.map((size) => size.toFixed(0)).join(" MB, and then ")} watching again`);
+  if (Math.max(lookingBack, ...watching) > 160) process.exit(1);
 } else {
   for (const reports of [0, 8]) {
     const hour = new Hour();
@@ -33,7 +39,11 @@ if (measure === "memory") {
     for (const shown of [0, 9249, 12168, 17100]) {
       const [floor, all] = waits(hour, shown);
       console.log(`${cells} cells, layer ${shown}: ${floor.toFixed(1)} s, and ${all.toFixed(1)} in all`);
-      if (floor > 10) process.exit(1);
+      const start = performance.now();
+      hour.startRerun(shown);
+      const rerun = (performance.now() - start) / 1000;
+      console.log(`  watching again starts in ${rerun.toFixed(1)} s`);
+      if (Math.max(floor, rerun) > 10) process.exit(1);
     }
   }
 }

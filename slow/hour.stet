@@ -3,9 +3,10 @@ import vectors { Vec2, vec2 }
 import /site/src/bed { layers_per_bed }
 import /site/src/present { Stroke }
 import /site/src/recalled { Recalled }
+import /site/src/rerun { Rerun }
 import /site/src/world { World }
 
-pub type Hour { world: World, recalled: Recalled }
+pub type Hour { world: World, recalled: Recalled, rerun: Rerun? = none }
 
 export fn Hour.new() -> Hour { Hour { world: World(7), recalled: Recalled() } }
 
@@ -39,4 +40,18 @@ export fn Hour.recall(edit self, shown: Int) -> Int {
   run = @recalled.gap_round(wanted, shown, @world.rock)
   @recalled.keep(run.highest, run.replay(@world.beds[wanted / layers_per_bed]))
   run.deepest - run.highest + 1
+}
+
+export fn Hour.start_rerun(edit self, shown: Int) {
+  @rerun = Rerun(rerun.bookmark(@world.beds[shown / layers_per_bed], shown))
+}
+
+// Watches this many ticks again, and keeps the old layers that they lay, as the page does.
+export fn Hour.watch(edit self, ticks: Int) {
+  edit rerun = @rerun else panic("no rerun has started")
+  for _ in 0..ticks {
+    layer = rerun.tick(@world) else continue
+    @recalled.keep(rerun.present.deepest(), [layer])
+    @recalled.keep_only_near(rerun.present.deepest(), @world.rock)
+  }
 }
