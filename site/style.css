@@ -6,6 +6,9 @@
   /* layout.stet has the same share, as cliff_share. */
   --cliff: 34%;
   --foot: max(0.9rem, env(safe-area-inset-bottom));
+  /* The width that's left between the gauge and the knob. */
+  --between: calc(100vw - 4.6rem);
+  --button: 2.5rem;
   --glass: rgb(9 12 22 / 0.82);
   --edge: rgb(170 195 255 / 0.2);
   --ink: #e9edf8;
@@ -21,7 +24,6 @@ header {
   position: fixed;
   inset: 0 0 auto;
   display: flex;
-  flex-wrap: wrap;
   justify-content: space-between;
   gap: 0.3rem 2rem;
   padding: 0.7rem 1.2rem 1.6rem;
@@ -33,7 +35,7 @@ header {
 h1 { margin: 0; font: italic 500 1.5rem/1.15 Georgia, serif; color: #ffe3b8; }
 .hint { margin: 0; font-size: 0.85rem; color: var(--dim); }
 
-.readings { display: flex; gap: 1.3rem; margin: 0; }
+.readings { display: flex; gap: 1.3rem; margin: 0; white-space: nowrap; }
 .readings div { display: flex; flex-direction: column-reverse; justify-content: flex-end; text-align: right; }
 .readings dd { margin: 0; font-size: 1.2rem; line-height: 1.3; font-variant-numeric: tabular-nums; }
 .readings dt { margin: 0; font-size: 0.72rem; font-weight: 400; color: var(--dim); }
@@ -45,9 +47,18 @@ h1 { margin: 0; font: italic 500 1.5rem/1.15 Georgia, serif; color: #ffe3b8; }
 .toolbar { bottom: var(--foot); }
 
 /* Only the bar takes the pointer, and not the name of the mark above it. */
-.past { bottom: calc(var(--foot) + 3.5rem); display: grid; justify-items: center; gap: 0.3rem; width: max-content; pointer-events: none; }
+.past {
+  bottom: calc(var(--foot) + var(--button) + 1rem);
+  display: grid;
+  justify-items: center;
+  gap: 0.3rem;
+  width: max-content;
+  max-width: var(--between);
+  pointer-events: none;
+}
+
 .past .bar { pointer-events: auto; }
-.mark-name { margin: 0; border-radius: 1rem; background: var(--glass); font-size: 0.85rem; text-align: center; }
+.mark-name { margin: 0; border-radius: 1rem; background: var(--glass); font-size: 0.85rem; text-align: center; text-wrap: balance; }
 .mark-name:not(:empty) { padding: 0.25rem 0.7rem; }
 
 .bar {
@@ -60,8 +71,8 @@ h1 { margin: 0; font: italic 500 1.5rem/1.15 Georgia, serif; color: #ffe3b8; }
 }
 
 .bar button {
-  min-height: 2.5rem;
-  padding: 0 min(0.8rem, 3.2vw);
+  min-height: var(--button);
+  padding: 0 min(0.8rem, 2.4vw);
   border: 0;
   border-radius: 2rem;
   background: none;
@@ -80,7 +91,7 @@ h1 { margin: 0; font: italic 500 1.5rem/1.15 Georgia, serif; color: #ffe3b8; }
 
 /* The track overhangs the floor by half its knob, so that the knob's middle is on the dashes, until
    it's lifted to stay in the window. --place is how far down the floor they are, in thousandths.
-   Only the knob takes the pointer, and it passes over the toolbar. */
+   Only the knob takes the pointer. */
 input.cut {
   --knob: 1.75rem;
   --lift: max(0px, var(--knob) / 2 - (1 - var(--place) / 1000) * 66dvh);
@@ -138,7 +149,7 @@ input.cut {
 .gauge {
   --lane: 5px;
   position: fixed;
-  inset: 4.9rem auto calc(var(--foot) + 4rem) 0.2rem;
+  inset: 5.4rem auto calc(var(--foot) + var(--button) + 1.5rem) 0.2rem;
   width: 1.9rem;
   cursor: ns-resize;
   touch-action: none;
@@ -186,6 +197,7 @@ input.cut {
   position: fixed;
   inset: calc(var(--cliff) + 2rem) 0 auto;
   width: fit-content;
+  max-width: var(--between);
   margin: 0 auto;
   border-radius: 2rem;
   background: var(--glass);
@@ -194,3 +206,31 @@ input.cut {
 }
 
 .notice:not(:empty) { padding: 0.4rem 1rem; }
+
+/* The title and the readings share a row, so that the header keeps to the cliff's top third. */
+@media (max-width: 760px) {
+  header { display: grid; grid-template-columns: 1fr auto; align-items: center; gap: 0 0.4rem; padding: 0.2rem 0.5rem; background: rgb(5 7 14 / 0.7); }
+  header hgroup { display: contents; }
+  h1 { font-size: clamp(0.8rem, 4.1vw, 1.4rem); }
+  .hint { grid-area: 2 / 1 / auto / -1; font-size: clamp(0.72rem, 3vw, 0.85rem); line-height: 1.2; }
+  .readings { gap: 2.2vw; }
+  .readings dd { font-size: clamp(0.85rem, 4vw, 1.1rem); line-height: 1.15; }
+  .readings dt { font-size: clamp(0.62rem, 2.6vw, 0.72rem); line-height: 1.15; }
+  .gauge { top: 4.8rem; }
+}
+
+@media (max-width: 480px) {
+  .toolbar button, .ways-out button { font-size: 0.875rem; }
+  .past button { padding: 0 1.8vw; font-size: 0.78rem; line-height: 1.1; white-space: normal; }
+  .past svg { display: none; }
+  .notice, .mark-name { font-size: 0.8rem; }
+}
+
+/* The toolbar moves left, out of the knob's way. */
+@media (max-width: 400px) {
+  .toolbar { left: calc(50% - 1.05rem); gap: 0; }
+}
+
+@media (max-height: 420px) {
+  :root { --button: 2rem; --foot: max(0.4rem, env(safe-area-inset-bottom)); }
+}

@@ -313,10 +313,11 @@ test "a wider window leaves the columns as they were" {
   expect_cliff(tab, twin.rock.layer(130), 65, Layout(1.6).line_at(0.18))
 }
 
-fn knob_line(tab: BrowserTab) -> F32 {
-  place = tab.value("Where the rock is cut").to_int() else panic("the knob has no place")
-  layout_of(tab).line_at(F32(place) / 1000)
+fn knob_place(tab: BrowserTab) -> Int {
+  tab.value("Where the rock is cut").to_int() else panic("the knob has no place")
 }
+
+fn knob_line(tab: BrowserTab) -> F32 { layout_of(tab).line_at(F32(knob_place(tab)) / 1000) }
 
 test "in any window the cliff is cut where the viewer left it, or as near as the window shows" {
   set_time_limit(20m)
@@ -1040,6 +1041,73 @@ test "from 320 pixels wide, every control lies wholly inside the window and can 
   expect tab.address() != "/"
 }
 
+fn open_phone(address: Str) -> BrowserTab {
+  tab = open_blank_tab()
+  tab.add_touch_screen()
+  tab.add_gpu()
+  tab.resize(320, 568)
+  tab.set_frame_rate(10)
+  tab.visit(address)
+  tab.set_gpu_drawing(false)
+  tab
+}
+
+// Nothing lies on anything else. The knob's box is the whole of its travel.
+fn expect_apart(tab: BrowserTab) {
+  parts = ".ways-out button, .bar, input.cut, .notice:not(:empty), .mark-name:not(:empty)"
+  boxes = tab.bounding_boxes(css("{parts}, h1, .hint, .readings")) + [gauge_rim(tab)]
+  for k, box in boxes { expect boxes[..k].filter(other => other.overlaps(box)) == [] }
+  expect not tab.overflows_horizontally(css("header, .bar"))
+}
+
+fn expect_header_in_top_third(tab: BrowserTab) {
+  for box in tab.bounding_boxes(css("header, h1, .hint, .readings")) {
+    expect box.y + box.height <= 568.0 * 0.34 / 3.0
+  }
+}
+
+test "no control lies on another or on the knob, and a phone's header keeps to the cliff's top third" {
+  set_time_limit(10m)
+  tab = if each(true, false) { open_phone("/") } else { open_lake() }
+  tab.resize(320, 568)
+
+  // Each step brings another hint.
+  for key in ["h", "r", "b", "escape", "e", "escape", "e", "w"] {
+    expect_header_in_top_third(tab)
+    expect_apart(tab)
+    tab.press(key)
+    if key is "h" | "r" { drag_on_floor(tab, vec2(20, 8), vec2(24, 9)) }
+    if key != "w" { wait(1s) }
+  }
+
+  expect_header_in_top_third(tab)
+  expect tab.is_visible(css(".notice:not(:empty)"))
+    and tab.is_visible(css(".mark-name:not(:empty)"))
+  for (width, height) in [(320, 568), (401, 700), (481, 700), (568, 320), (761, 500), (1280, 720)] {
+    tab.resize(width, height)
+    expect_apart(tab)
+    expect_inside(tab, "button, input, .gauge, .bar, .readings", 16)
+  }
+}
+
+test "the hints lead from heat and rain to the gauge, its marks and watching again" {
+  set_time_limit(10m)
+  tab = open_lake()
+  for tool in ["Heat", "Rain"] { tap_floor(tab, tool, vec2(12, 6)) }
+  wait(2s)
+  expect tab.is_visible("Press the gauge, or pull the cliff down, to look back.")
+  for (key, hint) in [
+    ("b", "This is the floor as it was. Watch again to see it move."),
+    ("w", "This is what happened. Touch the floor to return to now."),
+    ("escape", "The gauge marks your meddling. Earlier mark (E) finds it."),
+    ("e", "This is the floor as it was. Watch again to see it move."),
+    ("escape", "Slide the dashes by their knob to cut elsewhere."),
+  ] {
+    tab.press(key)
+    expect tab.texts(css(".hint")) == [hint]
+  }
+}
+
 test "at either end of its travel, the knob is whole and can be dragged" {
   ((width, height), place) = (each((320, 568), (800, 500)), each(0, 1000))
   tab = open_controls(width, height)
@@ -1506,4 +1574,62 @@ test "at layer 18,000 the page says that the lake has cooled right through, and 
   tab.press("n")
   wait(1s)
   expect tab.address() != "/?seed=13" and 14 <= layer_on_show(tab) <= 15 and notice(tab) == ""
+}
+
+// slow/bottom.sh runs this too.
+test "on a phone, a finger can find a mark in a lake that has cooled right through, and watch it end" {
+  browser_only()
+  set_time_limit(2h)
+  tab = open_phone("/?seed=7")
+  tab.press("f")
+  wait(600s)
+  tab.finger_down(css("canvas"), 160.0, 300.0)
+  tab.finger_up()
+  wait(601s)
+  expect layer_on_show(tab) == 18_000
+  expect_header_in_top_third(tab)
+  expect_apart(tab)
+  mark = tab.bounding_box(css(".mark.heat"))
+  expect mark.height >= 4.0 and mark.width >= 10.0
+  draw(tab)
+  tab.screenshot("bottom")
+
+  gauge = tab.bounding_box("Depth")
+  tab.finger_down("Depth", 15.0, gauge.height - 1.0)
+  for (y, number) in [(-6.0, 0), (gauge.height / 2.0, 9000), (gauge.height + 6.0, 18_000)] {
+    tab.finger_move("Depth", 15.0, y)
+    expect (layer_after(tab, 100ms) - number).abs() <= if number == 9000 { 44 } else { 0 }
+  }
+
+  tab.finger_up()
+  tab.tap("Look back")
+  tab.finger_down(css("html"), 300.0, 568.0 * (0.34 + 0.66 * F64(knob_place(tab)) / 1000.0))
+
+  // The window's last pixel starts at 997 thousandths of the way down.
+  for (y, place) in [(170.0, 0), (567.0, 997)] {
+    tab.finger_move(css("html"), 300.0, y)
+    expect (knob_place(tab) - place).abs() <= 1
+  }
+
+  tab.finger_up()
+  tab.tap("Earlier mark")
+  wait(500ms)
+  expect tab.is_visible("Mark 1 of 1: heat, layers 9,001 to 9,001")
+  expect_header_in_top_third(tab)
+  expect_apart(tab)
+  tab.tap("To the surface")
+  expect layer_after(tab, 100ms) == 0
+  tab.tap("Later mark")
+  expect layer_after(tab, 100ms) == 9001
+  for label in ["Rain", "Heat", "Pause", "Hurry", "Watch again"] {
+    tab.tap(label)
+    expect tab.attribute(label, "aria-pressed") == "true"
+  }
+
+  for label in ["New lake", "Keep this one", "Hurry", "Back to now"] { tab.tap(label) }
+  for _ in 0..10 { tab.press_in("Depth", "up") }
+  watch_again(tab)
+  expect layer_after(tab, 1s) == 17_995 and notice(tab) == ""
+  expect layer_after(tab, 1s) == 18_000 and notice(tab) == "The lake has cooled right through."
+  expect layer_after(tab, 1s) == 18_000 and not tab.is_visible("Back to now")
 }

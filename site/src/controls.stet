@@ -74,7 +74,7 @@ view PastControls(on.order: Order) {
         disabled={watching.earlier_mark is none}
         on.click={on.order(:earlier_mark)}
       >
-        <Icon name={icons.arrow_up_to_line}/><span>"Earlier mark"</span>
+        <Icon name={icons.arrow_up_to_line}/>"Earlier mark"
       </Button>
       <Button
         order={:watch_again}
@@ -88,7 +88,7 @@ view PastControls(on.order: Order) {
         disabled={watching.later_mark is none}
         on.click={on.order(:later_mark)}
       >
-        <Icon name={icons.arrow_down_to_line}/><span>"Later mark"</span>
+        <Icon name={icons.arrow_down_to_line}/>"Later mark"
       </Button>
     </div>
   </div>
@@ -151,13 +151,13 @@ pub view Hint() {
     } else if watching.is_looking_back {
       <span>"This is the floor as it was."</span>" Watch again to see it move."
     } else if watching.has_cooled {
-      "Pull the cliff down to climb, or pour a new lake."
+      "Press the gauge to look back, or pour a new lake."
     } else if not meddling.tried.has(:heat) {
       "Drag heat across the floor. Try your initial."
     } else if not meddling.tried.has(:rain) {
       "Now sprinkle some rain."
     } else if not watching.has_climbed {
-      "Pull the cliff down, or press the gauge, to climb into the past."
+      "Press the gauge, or pull the cliff down, to look back."
     } else if not watching.has_visited_mark and watching.earlier_mark is not none {
       "The gauge marks your meddling. Earlier mark (E) finds it."
     } else {
