@@ -1097,10 +1097,10 @@ test "the hints lead from heat and rain to the gauge, its marks and watching aga
   wait(2s)
   expect tab.is_visible("Press the gauge, or pull the cliff down, to look back.")
   for (key, hint) in [
-    ("b", "This is the floor as it was. Watch again to see it move."),
+    ("b", "This is the floor as it was. Watch again (W), or come down (D)."),
     ("w", "This is what happened. Touch the floor to return to now."),
     ("escape", "The gauge marks your meddling. Earlier mark (E) finds it."),
-    ("e", "This is the floor as it was. Watch again to see it move."),
+    ("e", "This is the floor as it was. Watch again (W), or come down (D)."),
     ("escape", "Slide the dashes by their knob to cut elsewhere."),
   ] {
     tab.press(key)

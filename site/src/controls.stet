@@ -149,7 +149,7 @@ pub view Hint() {
     if rewatching.is_on {
       "This is what happened. Touch the floor to return to now."
     } else if watching.is_looking_back {
-      <span>"This is the floor as it was."</span>" Watch again to see it move."
+      <span>"This is the floor as it was."</span>" Watch again (W), or come down (D)."
     } else if watching.has_cooled {
       "Press the gauge to look back, or pour a new lake."
     } else if not meddling.tried.has(:heat) {

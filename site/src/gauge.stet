@@ -16,6 +16,7 @@ pub view Gauge() {
     aria-valuemax={watching.deepest}
     aria-valuenow={watching.layer_number}
     aria-valuetext="Layer {watching.layer_number.with_commas()}, {watching.percent_hexagons}% six-sided"
+    data-tip="Your marks, and the share of six-sided cells at each depth"
     style.--deepest={@span}
     on.pointerdown={watching.grab_gauge(event)}
     on.pointermove={watching.slide_gauge(event)}
