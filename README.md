@@ -29,12 +29,16 @@ All of it is kept, from the surface at layer 0 to the bottom at layer 18,000, wh
 
 The latest 900 layers are at hand. Every 250 layers also make a *bed*: a snapshot of the lake, and a journal of each tick and stroke after it. A worker replays an older layer from its bed, as Wasm. Meanwhile the page says so, and shows mist and dashes in place of what isn't ready. Up to 220 such layers are kept, round the one on show.
 
+To watch again, a worker replays a bed as far as the layer on show. The page then goes on through the journals a tick at a time, in a second lake of its own, which costs what the first does. The code calls that a *rerun*.
+
 | Measured by slow/hour.sh, in node, on one core of a server | Left alone | Rained on throughout |
 |-|-|-|
 | The wait for an old floor, at the far end of its bed | 0.3 s | 2.7 s |
 | The longest wait that was seen for a floor and all its cliff | 0.8 s | 5.4 s |
+| The longest wait that was seen for a rerun's first moment | 0.2 s | 2.6 s |
 | The hour's rock | | 128 MB |
 | The same while looking back | | 149 MB |
+| The same while watching again, of the 160 MB that are allowed | | 152 MB |
 
 That rain holds the lake at its most cells, and its hand is reported 240 times a second. Each report takes 10 bytes, or 20 if several fingers take turns, so the journals come to 11 MB of the total, where a screen of 60 frames a second would give 3. In Chromium the whole page starts at 11 MB. After 1,215 layers of such rain it has 102, and 127 while looking back.
 
@@ -52,6 +56,11 @@ Distances are in paces. A cell is about one pace across.
 - There's a bed for every 250 layers, whose snapshot is taken as its first layer is laid. No tick, heat or rain changes a snapshot, or anything that a journal already has (world.stet).
 - An older layer that a viewer gets has the time of the one that they asked for. This is checked on every layer that's brought back (recalled.stet).
 - Time stops at layer 18,000 and not before. After that no tick, heat or rain changes anything (world.stet).
+- Every touched layer is in exactly one mark, and every mark begins and ends on one. Two marks have at least 15 untouched layers between them, and no mark has 15 in a row. Once 15 follow a mark, it never changes (marks.stet, world.stet).
+- A layer counts as touched just when the world has taken a stroke since the layer before it, so a shower touches none (world.stet).
+- The search for an earlier or a later mark finds the nearest that begins above or below a layer, and finds none only if there is none (marks.stet).
+- The chart has an entry for every layer, and no tick, heat or rain changes one (world.stet).
+- A tick of a rerun takes it exactly one tick on, never past the lake's own time, and leaves the lake as it was (rerun.stet, app.stet).
 - A lake is made from its seed without reading the clock or the browser's random numbers (world.stet).
 
 **Where the proofs stop.** Each of these is only tested:
@@ -60,6 +69,8 @@ Distances are in paces. A cell is about one pace across.
 - When each part of a new crack opens, all the first cracks' times, and that a healing is told the right time.
 - Packing a floor into a layer, unpacking it, and everything that the page does with it.
 - That an older layer comes back exactly as it was laid. The tests compare replayed layers with the originals: under random meddling, round a shower, and all through a whole hour. Others restore snapshots, and read back generated journals. On the page, the readings and the picture at six depths along two cuts are the same at layer 2,000 as when they were new.
+- That a rerun shows exactly what happened. The tests compare its whole state with a twin's at every tick, under random meddling and across beds. On the page they compare pictures of a stripe and of a shower's steam, and the readings of over 300 layers, with those that were seen live.
+- Which of a hand's moves reach the world as strokes, a mark's tools and the spot where it began, and the chart's percentages. Marks are compared with a plain reading of the rule, on generated taps.
 
 **Only tested,** by `stet test`:
 - Under random meddling, each cell is one ring of sides, and the cells cover the lake exactly once.
@@ -70,25 +81,32 @@ Distances are in paces. A cell is about one pace across.
 - The same seed gives the same first cracks, another gives others, and none of them snaps open.
 - A layer unpacks to the floor's cells, growing cracks and weather, and the cliff's columns are its cells along the cut, right up to the lake's edges.
 - The picture and the readings show all this. app.tests runs a twin of the world, and looks for its cells, cracks, columns, lava, steam and sparks on a software GPU. It also reads the floor and the cliff after a resize to a tall window, beyond 900 layers, and after New lake. Nothing has been run on a real GPU.
-- A resize doesn't move the cut, a waiting lake takes no marks, the knob takes only its own presses, and a held key gives its order once, though B goes on climbing.
-- A visit to the surface, finished or not, changes nothing that the lake does next. Nor does being asked about a new lake.
+- A resize doesn't move the cut, a waiting lake takes no marks, the knob takes only its own presses, and a held key gives its order once, though B and D go on.
+- A visit to the surface, finished or not, changes nothing that the lake does next. Nor does dragging the gauge, visiting a mark, watching again or being asked about a new lake.
+- The gauge draws the chart, the marks and its handle at the right depths, and goes where it's pressed. E and L move the cut, and the page names the mark on show.
+- A rerun keeps the lake's pace, waits for the question, and stops on W or at a move to another depth. A tap during one lands now.
+- Heat's scar is a bright orange, which no column's color comes near.
 - No slip discards a touched lake, and an untouched one is replaced at once.
-- From 320 pixels wide, every control lies inside the window. That's only been tried in Chromium.
+- From 320 pixels wide, every control lies inside the window, and none lies on another or on the knob. At 320 by 568 the header keeps to the cliff's top third. That's only been tried in Chromium.
 
-The scripts in slow/ take too long for the gate. bottom.sh takes the page through its showers to layer 18,000, and hour.sh measures the table above.
+The scripts in slow/ take too long for the gate. bottom.sh takes the page to layer 18,000, once through its showers and once on a phone, and hour.sh measures the table above.
 
 ## Choices where the brief was silent
 - The lake wraps round both ways, out of sight, which is why the two colors balance exactly.
 - A seed is a whole number from 0 to 4,294,967,295. Anything else in the address gives lake 1.
 - Touching the floor wakes a lake that's waiting. A hand that was already down when it stopped leaves no mark until it goes on.
 - A melted crack may vanish in one tick, even if an end sticks out of the lava.
-- The cliff shows only what crossed the cut, and the cut doesn't follow the hand.
+- The cliff shows only what crossed the cut, and the cut doesn't follow the hand. Only the knob, E and L move it.
 - Heat and rain need a pointer, and B climbs 25 layers.
+- A stroke joins a mark when its layer is laid, so the gauge never shows one below the newest layer.
+- On the gauge, Up and Left climb a layer, and Down and Right come down one. Beyond 1,024 layers its chart is drawn from evenly spaced ones, and a mark is always at least four pixels tall.
+- Coming down to the newest layer by the gauge, D or L leaves a pause on, as the wheel does. Escape lifts it.
+- A rerun goes on to the very tick at which the lake is waiting, which may be a sixth of a second past the newest layer. It doesn't move until the cliff above it is ready.
 - A lake that's short of mistakes gets showers: a few drops every half minute, while it has fewer than 30.
 - The question about a new lake starts on "Keep this one". It lets go of any hand that's down, and no other key works until it's answered, not even T. A drag that left no mark, as at the bottom, isn't a touch.
-- If the worker's script can't be fetched, the page goes on saying that it's bringing the layer back, and tries again every two seconds.
+- If the worker's script can't be fetched, the page goes on saying that it's bringing the layer back, or getting ready to watch again, and tries again every two seconds.
 - The cut stays on its line of the lake when the window changes. While a window is too wide to show that line, the cut runs along the nearest edge of the floor.
-- The page uses Stet's look, icons, tooltips, shortcuts and dialog. It leaves out extra/gestures and extra/zoomable, which merge fingers into one pan or pinch, because here each finger paints by itself and nothing zooms.
+- The page uses Stet's look, icons, tooltips, shortcuts and dialog. It leaves out extra/gestures and extra/zoomable, which merge fingers into one pan or pinch, because here each finger paints by itself and nothing zooms. The gauge isn't widgets/range_slider, which has two thumbs, or an `<input>`, whose track takes no finger on some phones.
 
 ## The code
 
@@ -99,6 +117,6 @@ It's all in site/src. Within a row, each file builds on those before it.
 | What touches what | census, network, bricks, surgery |
 | Where it lies | lake, floor, cracking, skin |
 | How it changes | wandering, easing, weather, front, present |
-| What's remembered | layer, rock, cut, journal, bed, world, recalled |
+| What's remembered | layer, rock, cut, journal, bed, marks, chart, world, recalled, rerun |
 | The picture | layout, look, maps, strata, floor_art, cliff_art, air_art, painter |
-| The page | recalling, watching, meddling, controls, app |
+| The page | recalling, rewatching, watching, meddling, gauge, controls, app |
