@@ -1591,8 +1591,6 @@ test "on a phone, a finger can find a mark in a lake that has cooled right throu
   expect_apart(tab)
   mark = tab.bounding_box(css(".mark.heat"))
   expect mark.height >= 4.0 and mark.width >= 10.0
-  draw(tab)
-  tab.screenshot("bottom")
 
   gauge = tab.bounding_box("Depth")
   tab.finger_down("Depth", 15.0, gauge.height - 1.0)
