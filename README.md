@@ -8,11 +8,20 @@ A lake of lava skins over and cracks. You follow the cooling downward, and each 
 |-|-|
 | Melt a stripe | Choose Heat (H), and drag on the floor. Try your initial. |
 | Shatter a patch | Choose Rain (R). The right button or Shift gives whichever isn't chosen. |
+| See how tidy the lake gets by itself | Turn the Showers switch (S) off. |
 | Cut the rock elsewhere | Slide the knob on the dashes. Each layer has the whole floor, so your kinks are there too. |
 | See the floor as it was | Press or drag the gauge at the left, pull the cliff down or turn the wheel. B climbs 25 layers, D comes down 25, and an arrow key on the gauge moves one. T goes to the surface. The lake waits, and Escape returns. |
 | Find your meddling | The gauge marks heat in orange and rain in blue. Earlier mark (E) and Later mark (L) go to a mark's first layer, and cut the rock where it began. |
 | Watch it again | While looking back, press Watch again (W). Pause and Hurry work on it. W again, or a move to another depth, stops it. Once it catches up, the lake goes on. |
 | Pause, hurry or pour a new lake | Use the buttons, or P, F and N. Once you've heated or rained, New lake asks first. The address has the seed, as in `?seed=7`. |
+
+## Showers
+
+A lake that's short of mistakes gets showers: a few drops at every 150th layer, which is every half minute, while it has fewer than 30. The Showers switch is on when the page loads, and stays as you left it through New lake.
+
+Turning it off changes nothing else. Your own rain still falls, and drops that have fallen still steam and shatter the floor. Once it's on again, the showers that were missed aren't made up. Flipping it leaves the pace and the layer on show as they are, makes no mark, and doesn't make New lake ask. These must always hold:
+- While the switch is off, no new shower falls on the lake.
+- With the switch left on, a seed gives the same lake as it did before there was a switch.
 
 ## The gauge and its marks
 
@@ -102,7 +111,7 @@ The scripts in slow/ take too long for the gate. bottom.sh takes the page to lay
 - On the gauge, Up and Left climb a layer, and Down and Right come down one. Beyond 1,024 layers its chart is drawn from evenly spaced ones, and a mark is always at least four pixels tall.
 - Coming down to the newest layer by the gauge, D or L leaves a pause on, as the wheel does. Escape lifts it.
 - A rerun goes on to the very tick at which the lake is waiting, which may be a sixth of a second past the newest layer. It doesn't move until the cliff above it is ready.
-- A lake that's short of mistakes gets showers: a few drops every half minute, while it has fewer than 30.
+- The Showers switch is always the live lake's, even while you look back. The past keeps the showers that it had, so watching again shows one that fell though the switch is now off, and none where one was missed.
 - The question about a new lake starts on "Keep this one". It lets go of any hand that's down, and no other key works until it's answered, not even T. A drag that left no mark, as at the bottom, isn't a touch.
 - If the worker's script can't be fetched, the page goes on saying that it's bringing the layer back, or getting ready to watch again, and tries again every two seconds.
 - The cut stays on its line of the lake when the window changes. While a window is too wide to show that line, the cut runs along the nearest edge of the floor.
