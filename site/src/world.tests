@@ -148,6 +148,35 @@ test "a shower passes only once a lake is short of mistakes, and leaves new ones
     and tiles_the_lake(world.present.front.floor)
 }
 
+// Goes on to this layer, and gives the layers in which a shower fell.
+fn World.cool_to(edit self, number: Int) -> List<Int> {
+  var showers = List<Int>()
+  while @rock.deepest() < number {
+    steaming = @present.drops.size
+    @tick()
+    if @present.drops.size > steaming { showers.push(@rock.deepest()) }
+  }
+
+  showers
+}
+
+// Fewer sides, six sides and more sides.
+fn World.reading(self) -> (Int, Int, Int) {
+  tally = @rock.layer(@rock.deepest()).tally
+  (tally.gold, tally.hexagons, tally.crimson)
+}
+
+// These figures were taken before the showers could be turned off, and mustn't change.
+test "left alone, lake 13 has the showers and the cells that it always had" {
+  set_time_limit(10m)
+  var world = World(13)
+  expect world.cool_to(1799) == [] and world.reading() == (14, 1023, 14)
+  expect world.cool_to(1800) == [1800] and world.reading() == (14, 1017, 18)
+  expect world.cool_to(3000) == [2100, 2250, 2400, 2700, 2850, 3000]
+  expect world.reading() == (13, 998, 15)
+  expect world.present.front.floor.hearts.sum(heart => heart.x * 3 + heart.y) == 92_028_825
+}
+
 test "the lake stops at layer 18,000 and takes no more marks, and the whole hour can be made again" {
   set_time_limit(30m)
   var world = World(7), rng = random.new(7), seen = Map<Int, Layer>()
