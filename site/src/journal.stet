@@ -3,8 +3,9 @@ import vectors { Vec2, vec2 }
 import ./present { Step, Stroke }
 
 // A hand can make a million strokes in an hour, and most start where the last one ended. So each
-// entry has just one point, and a stroke that starts elsewhere comes after a leap.
-type Kind = tick | leap | heat | rain
+// entry has just one point, and a stroke that starts elsewhere comes after a leap. A dry tick is
+// one with the showers off.
+type Kind = tick | dry_tick | leap | heat | rain
 
 pub data Journal {
   kinds: List<u8> = [],
@@ -32,7 +33,7 @@ pub fn Journal.note(edit self, step: Step) {
 
   last = @point_before(@size())
   match step {
-    :tick => @add(:tick, last, 0)
+    :tick(has_showers) => @add(if has_showers { :tick } else { :dry_tick }, last, 0)
     :touch(stroke) => {
       if stroke.from != last { @add(:leap, stroke.from, 0) }
       @add(if stroke.tool == :heat { :heat } else { :rain }, stroke.to, stroke.drops)
@@ -55,7 +56,8 @@ fn Journal.point_before(self, entry: Int) -> Vec2<F32> {
 pub fn Journal.step(self, entry: Int) -> Step? {
   (from, to, drops) = (@point_before(entry), @point_before(entry + 1), @drops[entry])
   match Kind.all[@kinds[entry]] {
-    :tick => :tick
+    :tick => :tick(has_showers: true)
+    :dry_tick => :tick(has_showers: false)
     :leap => none
     :heat => :touch(Stroke { tool: :heat, from, to, drops })
     :rain => :touch(Stroke { tool: :rain, from, to, drops })

@@ -11,13 +11,15 @@ fn point_at(corner: Corner) -> Vec2<F32> {
   }
 }
 
-test "a journal gives back each step, in order" (strokes: List<(Tool, Corner, Corner, u8)?>) {
+type Event = tick(has_showers: Bool) | stroke(Tool, Corner, Corner, u8)
+
+test "a journal gives back each step, in order" (events: List<Event>) {
   var journal = Journal(), noted = List<Step>()
-  for stroke in strokes {
-    step: Step = match stroke {
-      some((tool, from, to, drops)) =>
+  for event in events {
+    step: Step = match event {
+      :stroke(tool, from, to, drops) =>
         :touch(Stroke { tool, from: point_at(from), to: point_at(to), drops })
-      none => :tick
+      :tick(has_showers) => :tick(has_showers)
     }
 
     journal.note(step)
@@ -32,7 +34,7 @@ test "a scribble takes one entry for each stroke, after the first" {
   var journal = Journal()
   for k in 1..=100 {
     journal.note(:touch(Stroke { tool: :rain, from: vec2(F32(k), 5), to: vec2(F32(k + 1), 5) }))
-    journal.note(:tick)
+    journal.note(:tick(has_showers: k % 2 == 0))
   }
 
   expect journal.size() == 201

@@ -1,4 +1,4 @@
-// The lake as it is now. With the strokes that are still to come, it decides all that happens next.
+// The lake as it is now. With the steps that are still to come, it decides all that happens next.
 import math { tau }
 import random { Rng }
 import vectors { Vec2, vec2 }
@@ -20,8 +20,9 @@ pub type Tool = heat | rain
 // What a hand did, in paces. Rain scatters at least `drops`, and more along a longer stroke.
 pub data Stroke { tool: Tool, from: Vec2<F32>, to: Vec2<F32>, drops: u8 = 0 }
 
-// Nothing else ever happens to a lake.
-pub type Step = tick | touch(Stroke)
+// Nothing else ever happens to a lake. Each tick says whether the showers were on, so the past can
+// be made again however they've been switched since.
+pub type Step = tick(has_showers: Bool) | touch(Stroke)
 
 pub data Drop { at: Span, fell_at: F64 }
 
@@ -51,16 +52,16 @@ pub fn Snapshot.restore(self) -> Present {
 
 pub fn Present.take_step(edit self, step: Step) {
   match step {
-    :tick => @tick()
+    :tick(has_showers) => @tick(has_showers)
     :touch(stroke) => @touch(stroke)
   }
 }
 
-pub fn Present.tick(edit self) {
+pub fn Present.tick(edit self, has_showers: Bool) {
   claim @front.ticks == old @front.ticks + 1
   claim @front.floor.is_within(64, old @front.floor)
 
-  if (@front.ticks + 1) % ticks_between_showers == 0 { @pass_shower() }
+  if has_showers and (@front.ticks + 1) % ticks_between_showers == 0 { @pass_shower() }
   @front.tick()
   now = @front.now()
   @drops.retain(drop => now - drop.fell_at < seconds_of_steam)

@@ -57,3 +57,25 @@ test "a shower leaves no mark, and falls again on the same spot" {
   // One that starts just after the shower has its steam.
   expect rerun_from(world, fell_at + 2).present.drops == drops
 }
+
+// Lake 13 is short of mistakes at layers 1,800, 1,950 and 2,100. Only the second has the showers
+// on.
+test "a rerun has the showers that fell and no others, however often they were switched" {
+  set_time_limit(10m)
+  var world = World(13), rng = random.new(13), steaming = List<Int>()
+  while world.ticks() < 2110 * 6 {
+    next = world.ticks() + 1
+    world.tick(has_showers: if next % 900 == 0 { next == 1950 * 6 } else { rng.chance(0.5) })
+    steaming.push(world.present.drops.size)
+  }
+
+  expect [1800, 1950, 2100].map(number => steaming[number * 6 - 1]) == [0, 6, 0]
+  var rerun = rerun_from(world, 1790)
+  while not rerun.has_caught_up(world) {
+    laid = rerun.tick(world)
+    expect rerun.present.drops.size == steaming[rerun.present.front.ticks - 1]
+    if laid is some(layer) { expect layer == world.rock.layer(rerun.present.deepest()) }
+  }
+
+  expect rerun.present.snapshot() == world.present.snapshot()
+}

@@ -52,7 +52,7 @@ pub fn World.ticks(self) -> Int { @present.front.ticks }
 
 pub fn World.has_cooled(self) -> Bool { @rock.deepest() == bottom }
 
-pub fn World.tick(edit self) {
+pub fn World.tick(edit self, has_showers: Bool = true) {
   claim @ticks() == min(old @ticks() + 1, 108_000)
   claim if old @rock.deepest() == 18_000 { identical(self, old self) }
   claim @present.front.floor.is_within(64, old @present.front.floor)
@@ -81,8 +81,8 @@ pub fn World.tick(edit self) {
   claim (old @chart.percents).is_prefix_of(@chart.percents)
 
   if @has_cooled() { return }
-  @present.tick()
-  @beds[@beds.size - 1].note(:tick)
+  @present.tick(has_showers)
+  @beds[@beds.size - 1].note(:tick(has_showers))
   if @present.front.ticks % ticks_per_layer != 0 { return }
   @rock.lay(Layer.of(@present.front))
   @chart.lay(@rock.layer(@rock.deepest()).tally)

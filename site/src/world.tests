@@ -149,11 +149,11 @@ test "a shower passes only once a lake is short of mistakes, and leaves new ones
 }
 
 // Goes on to this layer, and gives the layers in which a shower fell.
-fn World.cool_to(edit self, number: Int) -> List<Int> {
+fn World.cool_to(edit self, number: Int, has_showers: Bool = true) -> List<Int> {
   var showers = List<Int>()
   while @rock.deepest() < number {
     steaming = @present.drops.size
-    @tick()
+    @tick(has_showers)
     if @present.drops.size > steaming { showers.push(@rock.deepest()) }
   }
 
@@ -175,6 +175,63 @@ test "left alone, lake 13 has the showers and the cells that it always had" {
   expect world.cool_to(3000) == [2100, 2250, 2400, 2700, 2850, 3000]
   expect world.reading() == (13, 998, 15)
   expect world.present.front.floor.hearts.sum(heart => heart.x * 3 + heart.y) == 92_028_825
+}
+
+test "with the showers off none falls, and lake 13 goes on getting tidier" {
+  set_time_limit(10m)
+  var world = World(13)
+  for (number, reading) in [(1800, (14, 1023, 14)), (2200, (12, 1027, 12)), (3000, (7, 1037, 7))] {
+    expect world.cool_to(number, has_showers: false) == [] and world.reading() == reading
+  }
+}
+
+test "a shower falls only if the showers are on at its very tick, and its drops outlast them" {
+  set_time_limit(10m)
+  var world = World(13)
+  _ = world.cool_to(1799)
+  world.run(5)
+
+  var missed = copy world
+  missed.tick(has_showers: false)
+  expect missed.present.drops.is_empty() and missed.reading() == (14, 1023, 14)
+  expect missed.cool_to(1949) == []
+
+  _ = world.cool_to(1802)
+  var left_on = copy world
+  while world.rock.deepest() < 1900 {
+    world.tick(has_showers: false)
+    left_on.tick()
+    expect world.present.drops == left_on.present.drops
+  }
+
+  expect world.present.snapshot() == left_on.present.snapshot()
+  expect world.reading() == (15, 1018, 15)
+  expect world.cool_to(2099, has_showers: false) == [] and world.reading() == (11, 1026, 11)
+  expect world.cool_to(2101, has_showers: false) == []
+}
+
+test "missed showers aren't made up, and the rock is made again with just those that fell" {
+  set_time_limit(10m)
+  var world = World(13)
+  expect world.cool_to(2000, has_showers: false) == []
+  expect world.cool_to(2099) == [] and world.reading() == (13, 1025, 13)
+  expect world.cool_to(2110) == [2100]
+  expect world.cool_to(2420, has_showers: false) == [] and world.marks.all.is_empty()
+  for number in [1800, 1999, 2100, 2249, 2250, 2420] {
+    expect replayed(world, number, number) == [copy world.rock.layer(number)]
+  }
+}
+
+test "the viewer's own rain is the same with the showers off" {
+  var world = World(1), twin = World(1)
+  rain = Stroke { tool: :rain, from: vec2(10, 12), to: vec2(20, 12), drops: 2 }
+  world.tick(has_showers: false)
+  twin.tick()
+  world.touch(rain)
+  twin.touch(rain)
+  _ = world.cool_to(10, has_showers: false)
+  _ = twin.cool_to(10)
+  expect world.present.drops.size == 42 and world.present.snapshot() == twin.present.snapshot()
 }
 
 test "the lake stops at layer 18,000 and takes no more marks, and the whole hour can be made again" {
