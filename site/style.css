@@ -86,6 +86,20 @@ h1 { margin: 0; font: italic 500 1.5rem/1.15 Georgia, serif; color: #ffe3b8; }
 .heat { --lit: #ffa033; }
 .rain { --lit: #7cc8ff; }
 
+.showers {
+  display: flex;
+  align-items: center;
+  justify-content: center;
+  gap: 0.4rem;
+  margin: 0;
+  padding: 0 min(0.8rem, 1.6vw);
+  color: var(--ink);
+  cursor: pointer;
+}
+
+.showers input { margin: 0; }
+.showers input:checked { background-color: #45b0ff; }
+
 .ways-out { position: fixed; top: var(--cliff); left: 50%; translate: -50% -50%; display: flex; gap: 0.4rem; }
 .ways-out button { border-radius: 2rem; white-space: nowrap; }
 
@@ -217,6 +231,11 @@ input.cut {
   .readings dd { font-size: clamp(0.85rem, 4vw, 1.1rem); line-height: 1.15; }
   .readings dt { font-size: clamp(0.62rem, 2.6vw, 0.72rem); line-height: 1.15; }
   .gauge { top: 4.8rem; }
+}
+
+/* A word goes under its switch or its icon, so that the toolbar stays one row. */
+@media (max-width: 640px) {
+  .toolbar :is(.heat, .rain, .showers) { flex-direction: column; gap: 0.1rem; font-size: 0.72rem; line-height: 1; }
 }
 
 @media (max-width: 480px) {

@@ -15,6 +15,7 @@ import ./painter { Painter, Viewpoint }
 import ./recalling
 import ./rerun { Rerun }
 import ./rewatching
+import ./showers
 import ./watching
 import ./world { World }
 
@@ -77,7 +78,7 @@ fn tick(edit world: World, edit rerun: Rerun?) {
 
   edit past = rerun else {
     meddling.apply(edit world)
-    world.tick()
+    world.tick(has_showers: showers.are_on)
     return
   }
 
@@ -168,6 +169,7 @@ view Page(edit seed: u32 = 1) at "/" {
     match order {
       :heat => meddling.choose(:heat)
       :rain => meddling.choose(:rain)
+      :showers => showers.flip()
       :look_back => watching.climb(25.0)
       :come_down => watching.climb(-25.0)
       :surface => watching.climb(F64(world.bottom))

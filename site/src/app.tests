@@ -987,7 +987,7 @@ fn sights_after_rain(way: Watching, is_asked: Bool) -> (Text, Sight) {
   if is_asked {
     tab.press("n")
     tab.point_at(css("dialog"), 300.0, 60.0)
-    for key in ["t", "b", "p", "f", "h"] { tab.press(key) }
+    for key in ["t", "b", "p", "f", "h", "s"] { tab.press(key) }
     wait(2s)
   }
 
@@ -1023,11 +1023,11 @@ test "from 320 pixels wide, every control lies wholly inside the window and can 
   for (width, height) in [(320, 568), (335, 600), (375, 667), (568, 320), (1280, 720)] {
     tab.resize(width, height)
     tab.tap(css("canvas"))
-    for label in ["Rain", "Heat", "Hurry", "Pause", "Look back", "To the surface"] {
+    for label in ["Rain", "Heat", "Showers", "Hurry", "Pause", "Look back", "To the surface"] {
       tab.click(label)
     }
 
-    expect_inside(tab, "button, input, .toolbar, .readings", 14)
+    expect_inside(tab, "button, input, .toolbar, .readings", 15)
 
     tab.click("New lake")
     expect_inside(tab, "dialog, dialog button", 3)
@@ -1058,6 +1058,10 @@ fn expect_apart(tab: BrowserTab) {
   boxes = tab.bounding_boxes(css("{parts}, h1, .hint, .readings")) + [gauge_rim(tab)]
   for k, box in boxes { expect boxes[..k].filter(other => other.overlaps(box)) == [] }
   expect not tab.overflows_horizontally(css("header, .bar"))
+  in_bars = tab.bounding_boxes(css(".bar > *"))
+  for k, box in in_bars {
+    expect in_bars[..k].filter(other => other.overlaps(box)) == []
+  }
 }
 
 fn expect_header_in_top_third(tab: BrowserTab) {
@@ -1083,10 +1087,11 @@ test "no control lies on another or on the knob, and a phone's header keeps to t
   expect_header_in_top_third(tab)
   expect tab.is_visible(css(".notice:not(:empty)"))
     and tab.is_visible(css(".mark-name:not(:empty)"))
-  for (width, height) in [(320, 568), (401, 700), (481, 700), (568, 320), (761, 500), (1280, 720)] {
+  narrow = [(320, 568), (400, 700), (401, 700), (481, 700), (568, 320), (641, 360)]
+  for (width, height) in narrow[..] + [(761, 500), (1280, 720)] {
     tab.resize(width, height)
     expect_apart(tab)
-    expect_inside(tab, "button, input, .gauge, .bar, .readings", 16)
+    expect_inside(tab, "button, input, .gauge, .bar, .readings", 17)
   }
 }
 
@@ -1545,6 +1550,145 @@ test "a shower leaves no mark, and falls again with its steam" {
   tab.press("n")
   expect tab.address() != "/?seed=13" and layer_on_show(tab) == 0 and chart(tab) == "0,0 0,0 0,0"
   expect layer_after(tab, 1s) <= 5 and not tab.is_visible("Watch again") and notice(tab) == ""
+}
+
+fn open_lake_13() -> BrowserTab {
+  tab = open_lake("/?seed=13")
+  tab.resize(400, 250)
+  tab
+}
+
+// Goes on from a pause, and pauses again at this layer.
+fn readings_at(tab: BrowserTab, number: Int) -> List<Text> {
+  cool_to(tab, number)
+  readings(tab)
+}
+
+// Whether a paused lake has steam where lake 13's first shower falls. A crack may be pale too, but
+// only steam veils most of the patch.
+fn has_steam(tab: BrowserTab) -> Bool {
+  draw(tab)
+  spots = List.filled_by(25, k => vec2(25.5 + F32(k % 5) / 2, 11.5 + F32(k / 5) / 2))
+  colors = spots.map(at => color_at(tab, at))
+  colors.map(color => min(color.r, min(color.g, color.b))).sorted()[12] > 45
+}
+
+test "turned off just after a shower, the steam goes on and fades, and the next doesn't come" {
+  set_time_limit(1h)
+  tab = open_lake_13()
+  expect tab.is_checked("Showers")
+  expect readings_at(tab, 1799) == ["1,799", "14", "1,023", "14"]
+  expect readings_at(tab, 1800) == ["1,800", "14", "1,017", "18"]
+  cool_to(tab, 1802)
+  tab.press("s")
+  cool_to(tab, 1803)
+  expect has_steam(tab)
+  cool_to(tab, 1816)
+  expect not has_steam(tab)
+
+  expect readings_at(tab, 1900) == ["1,900", "15", "1,018", "15"]
+  expect readings_at(tab, 2099) == ["2,099", "11", "1,026", "11"]
+  var twin = world_after(13, 1802 * 6)
+  while twin.ticks() < 2105 * 6 { twin.tick(has_showers: false) }
+  expect readings_at(tab, 2105) == readings_of(twin)
+
+  // The past keeps its shower.
+  climb(tab, 12)
+  for _ in 0..7 { tab.press_in("Depth", "up") }
+  watch_again(tab)
+  expect becomes_true(2s, () => layer_on_show(tab) == 1803)
+  tab.press("p")
+  expect has_steam(tab) and not tab.is_checked("Showers")
+}
+
+test "turned off while paused just before a shower, it doesn't fall, then or when watched again" {
+  set_time_limit(1h)
+  tab = open_lake_13()
+  cool_to(tab, 1799)
+  tab.press("s")
+  expect not tab.is_checked("Showers") and tab.attribute("Pause", "aria-pressed") == "true"
+  expect layer_after(tab, 1s) == 1799
+  expect readings_at(tab, 1800) == ["1,800", "14", "1,023", "14"]
+  cool_to(tab, 1803)
+  expect not has_steam(tab)
+
+  cool_to(tab, 1823)
+  tab.press("s")
+  climb(tab, 1)
+  watch_again(tab)
+  expect becomes_true(2s, () => layer_on_show(tab) == 1803)
+  tab.press("p")
+  expect not has_steam(tab) and tab.is_checked("Showers")
+}
+
+test "turned off at once and on at layer 2,000, the first shower falls at layer 2,100" {
+  set_time_limit(1h)
+  tab = open_lake_13()
+  tab.press("s")
+  expect readings_at(tab, 1800) == ["1,800", "14", "1,023", "14"]
+  cool_to(tab, 2000)
+  tab.click("Showers")
+  expect readings_at(tab, 2099) == ["2,099", "13", "1,025", "13"]
+
+  // It's the lake's first, so it falls where the one at layer 1,800 would have.
+  expect not has_steam(tab)
+  cool_to(tab, 2103)
+  expect has_steam(tab) and tab.count(css(".mark")) == 0
+}
+
+test "the switch isn't meddling, outlasts New lake but not a reload, and spares the viewer's rain" {
+  set_time_limit(10m)
+  tab = open_lake_13()
+  tab.key_down("s")
+  for _ in 0..9 {
+    wait(100ms)
+    tab.key_repeat("s")
+  }
+
+  tab.key_up("s")
+  for is_on in [true, false] {
+    tab.press("s")
+    expect tab.is_checked("Showers") == is_on
+  }
+
+  wait(1s)
+  expect tab.count(css(".mark")) == 0
+  tab.press("n")
+  expect tab.address() != "/?seed=13" and not tab.is_checked("Showers")
+
+  seed = tab.address().cut('=').1?.to_int() else panic("no seed")
+  cool_to(tab, 100)
+  expect not has_steam(tab)
+  tap_floor(tab, "Rain", vec2(26.5, 13.5))
+  wait(600ms)
+  tab.press("p")
+  expect has_steam(tab) and tab.count(css(".mark.rain")) == 1
+  cool_to(tab, 110)
+  cells = readings(tab)[1..].sum(count => count.replace(",", "").to_int() else panic("no count"))
+  expect cells > world_after(seed, 660).present.front.floor.network.census.cells() + 10
+  expect not tab.is_checked("Showers")
+
+  tab.reload()
+  expect tab.is_checked("Showers")
+}
+
+test "flipping the switch leaves the pace, the layer on show and a rerun as they are" {
+  set_time_limit(10m)
+  tab = open_lake()
+  tab.resize(500, 400)
+  wait(12s)
+
+  // Each key also shows that the others still work while the switch has the focus.
+  for (key, layers_a_second) in [("h", 5), ("f", 15), ("p", 0), ("b", 0), ("w", 5), ("p", 0)] {
+    tab.press(key)
+    before = layer_after(tab, 1s)
+    tab.click("Showers")
+    expect not tab.is_checked("Showers") and layer_after(tab, 1s) == before + layers_a_second
+    tab.press("s")
+    expect tab.is_checked("Showers") and layer_after(tab, 1s) == before + 2 * layers_a_second
+  }
+
+  expect is_watching_again(tab) and tab.is_focused("Showers") and tab.count(css(".mark")) == 0
 }
 
 // This takes too long for the gate, so slow/bottom.sh runs it. Seed 13 gets showers on the way.

@@ -4,11 +4,13 @@ import widgets/shortcuts { Command, Keys }
 import ./marks
 import ./meddling
 import ./rewatching
+import ./showers
 import ./watching
 
 pub table Order | label: Str       | keys: Str | tip: Str {
   heat          | "Heat"           | "h"       | "Drag to melt a stripe"
   rain          | "Rain"           | "r"       | "Sprinkle to shatter a patch"
+  showers       | "Showers"        | "s"       | "Let showers fall on a tidy lake"
   look_back     | "Look back"      | "b"       | "Climb back up the rock"
   come_down     | "Come down"      | "d"       | "Come back down the rock"
   surface       | "To the surface" | "t"       | "Climb to the first layer"
@@ -52,6 +54,7 @@ pub view Toolbar(on.order: Order) {
     >
       <Icon name={icons.cloud_rain}/>"Rain"
     </Button>
+    <ShowerSwitch on.flip={on.order(:showers)}/>
     <Button order={:look_back} on.click={on.order(:look_back)}><Icon name={icons.rewind}/></Button>
     <Button order={:pause} aria-pressed={watching.pace == :paused} on.click={on.order(:pause)}>
       <Icon name={icons.pause}/>
@@ -61,6 +64,22 @@ pub view Toolbar(on.order: Order) {
     </Button>
     <Button order={:new_lake} on.click={on.order(:new_lake)}><Icon name={icons.dices}/></Button>
   </div>
+}
+
+view ShowerSwitch(on.flip) {
+  order = Order.showers
+
+  <label class="showers" data-tip={order.tip} data-tip-keys={order.keys.upper_ascii()}>
+    // Without `autocomplete`, a browser may put it back as it was before a reload.
+    <input
+      type="checkbox"
+      role="switch"
+      autocomplete="off"
+      checked={showers.are_on}
+      on.change={on.flip()}
+    />
+    {order.label}
+  </label>
 }
 
 view PastControls(on.order: Order) {
