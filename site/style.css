@@ -100,8 +100,9 @@ h1 { margin: 0; font: italic 500 1.5rem/1.15 Georgia, serif; color: #ffe3b8; }
 .showers input { margin: 0; }
 .showers input:checked { background-color: #45b0ff; }
 
-.ways-out { position: fixed; top: var(--cliff); left: 50%; translate: -50% -50%; display: flex; gap: 0.4rem; }
-.ways-out button { border-radius: 2rem; white-space: nowrap; }
+/* These lie wholly on the floor, since a scar first rises at the cliff's foot. The notice is below them. */
+.ways-out { position: fixed; top: calc(var(--cliff) + 0.4rem); left: 50%; translate: -50%; display: flex; gap: 0.4rem; }
+.ways-out button { min-height: var(--button); padding-block: 0; border-radius: 2rem; white-space: nowrap; }
 
 /* The track overhangs the floor by half its knob, so that the knob's middle is on the dashes, until
    it's lifted to stay in the window. --place is how far down the floor they are, in thousandths.
@@ -209,7 +210,7 @@ input.cut {
 
 .notice {
   position: fixed;
-  inset: calc(var(--cliff) + 2rem) 0 auto;
+  inset: calc(var(--cliff) + var(--button) + 0.65rem) 0 auto;
   width: fit-content;
   max-width: var(--between);
   margin: 0 auto;

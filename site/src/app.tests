@@ -1052,12 +1052,15 @@ fn open_phone(address: Str) -> BrowserTab {
   tab
 }
 
-// Nothing lies on anything else. The knob's box is the whole of its travel.
+// Nothing lies on anything else, and no button on the cliff. The knob's box is the whole
+// of its travel.
 fn expect_apart(tab: BrowserTab) {
   parts = ".ways-out button, .bar, input.cut, .notice:not(:empty), .mark-name:not(:empty)"
   boxes = tab.bounding_boxes(css("{parts}, h1, .hint, .readings")) + [gauge_rim(tab)]
   for k, box in boxes { expect boxes[..k].filter(other => other.overlaps(box)) == [] }
   expect not tab.overflows_horizontally(css("header, .bar"))
+  foot = F64(window_of(tab).y) * 0.34
+  expect tab.bounding_boxes(css(".ways-out button, .bar")).all(box => box.y > foot)
   in_bars = tab.bounding_boxes(css(".bar > *"))
   for k, box in in_bars {
     expect in_bars[..k].filter(other => other.overlaps(box)) == []
@@ -1093,6 +1096,56 @@ test "no control lies on another or on the knob, and a phone's header keeps to t
     expect_apart(tab)
     expect_inside(tab, "button, input, .gauge, .bar, .readings", 17)
   }
+}
+
+test "a finger can flip the switch, press each button and slide the knob, and the cliff stays clear" {
+  set_time_limit(10m)
+  (tab, (width, height)) = (open_phone("/"), each((320, 568), (568, 320), (1200, 760)))
+  tab.resize(width, height)
+  for is_on in [false, true] {
+    tab.tap("Showers")
+    expect tab.is_checked("Showers") == is_on
+  }
+
+  // These make two marks.
+  for tool in ["Rain", "Heat"] {
+    tab.tap(tool)
+    expect tab.attribute(tool, "aria-pressed") == "true"
+    tab.tap(css("canvas"))
+    wait(4s)
+  }
+
+  tab.press("b")
+  expect tab.count(css(".ways-out button")) == 2
+  expect_apart(tab)
+
+  // The window's last pixel starts a few thousandths above the floor's edge.
+  (x, floor_height) = (F64(width) - 20.0, F64(height) * 0.66)
+  tab.finger_down(css("html"), x, F64(height) - floor_height * F64(1000 - knob_place(tab)) / 1000.0)
+  tab.finger_move(css("html"), x, F64(height) * 0.3)
+  expect knob_place(tab) == 0
+  tab.finger_move(css("html"), x, F64(height) - 1.0)
+  expect F64(1000 - knob_place(tab)) <= 1000.0 / floor_height + 1.0
+  tab.finger_up()
+
+  for (label, number) in [
+    ("Later mark", 21),
+    ("Earlier mark", 1),
+    ("To the surface", 0),
+    ("Back to now", 40),
+    ("Look back", 15),
+  ] {
+    tab.tap(label)
+    expect layer_after(tab, 100ms) == number
+  }
+
+  for label in ["Watch again", "Hurry", "Pause"] {
+    tab.tap(label)
+    expect tab.attribute(label, "aria-pressed") == "true"
+  }
+
+  for label in ["Showers", "New lake", "Keep this one"] { tab.tap(label) }
+  expect not tab.is_checked("Showers")
 }
 
 test "the hints lead from heat and rain to the gauge, its marks and watching again" {
