@@ -5,6 +5,7 @@ import vectors { Vec2, vec2 }
 import ./front { Front, ticks_a_second }
 import ./lake { Span }
 import ./layer { ticks_per_layer }
+import ./weather { Weather }
 
 pub const shower_radius = 1.2
 pub const seconds_of_steam = 3.0
@@ -60,6 +61,18 @@ pub fn Present.take_step(edit self, step: Step) {
 pub fn Present.tick(edit self, has_showers: Bool) {
   claim @front.ticks == old @front.ticks + 1
   claim @front.floor.is_within(64, old @front.floor)
+
+  // A shower is due every 900th tick if the showers are on and the lake is short of mistakes.
+  spec is_due = has_showers
+    and (old @front.ticks + 1) % 900 == 0
+    and old @front.floor.network.census.misfits() < 30
+  claim Present.sprinkle.calls.size == if is_due { 1 } else { 0 }
+
+  // With them off nothing gets wet, and the only steam is what was already rising.
+  claim if not has_showers { Weather.drip never called }
+  claim if not has_showers {
+    identical(@drops, (old @drops).filter(drop => @front.now() - drop.fell_at < 3.0))
+  }
 
   if has_showers and (@front.ticks + 1) % ticks_between_showers == 0 { @pass_shower() }
   @front.tick()

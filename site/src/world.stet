@@ -5,6 +5,7 @@ import ./layer { Layer, ticks_per_layer }
 import ./marks { Marks }
 import ./present { Present, Stroke }
 import ./rock { Rock }
+import ./weather { Weather }
 
 // The number of the last layer, which is laid after an hour at the steady pace.
 pub const bottom = 18_000
@@ -56,6 +57,10 @@ pub fn World.tick(edit self, has_showers: Bool = true) {
   claim @ticks() == min(old @ticks() + 1, 108_000)
   claim if old @rock.deepest() == 18_000 { identical(self, old self) }
   claim @present.front.floor.is_within(64, old @present.front.floor)
+
+  // With the showers off, no tick lets a drop fall.
+  claim before Present.tick(_, is_on) { is_on == has_showers }
+  claim if not has_showers { Weather.drip never called }
 
   // A new layer is the front as this tick leaves it. The latest 900 are kept, just as they were.
   claim if @ticks() % 6 == 0 and @ticks() > old @ticks() {
