@@ -1821,7 +1821,8 @@ test "on a phone, a finger can find a mark in a lake that has cooled right throu
     expect tab.attribute(label, "aria-pressed") == "true"
   }
 
-  for label in ["New lake", "Keep this one", "Hurry", "Back to now"] { tab.tap(label) }
+  for label in ["Showers", "New lake", "Keep this one", "Hurry", "Back to now"] { tab.tap(label) }
+  expect not tab.is_checked("Showers")
   for _ in 0..10 { tab.press_in("Depth", "up") }
   watch_again(tab)
   expect layer_after(tab, 1s) == 17_995 and notice(tab) == ""

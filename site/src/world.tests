@@ -183,6 +183,8 @@ test "with the showers off none falls, and lake 13 goes on getting tidier" {
   for (number, reading) in [(1800, (14, 1023, 14)), (2200, (12, 1027, 12)), (3000, (7, 1037, 7))] {
     expect world.cool_to(number, has_showers: false) == [] and world.reading() == reading
   }
+
+  expect world.cool_to(9000, has_showers: false) == [] and world.reading() == (2, 1047, 2)
 }
 
 test "a shower falls only if the showers are on at its very tick, and its drops outlast them" {
