@@ -36,7 +36,7 @@ A layer is *touched* if your heat or rain landed after the layer before it was l
 
 All of it is kept, from the surface at layer 0 to the bottom at layer 18,000, which is an hour at the steady pace. There the lake stops, and takes no more marks.
 
-The latest 900 layers are at hand. Every 250 layers also make a *bed*: a snapshot of the lake, and a journal of each tick and stroke after it. A worker replays an older layer from its bed, as Wasm. Meanwhile the page says so, and shows mist and dashes in place of what isn't ready. Up to 220 such layers are kept, round the one on show.
+The latest 900 layers are at hand. Every 250 layers also make a *bed*: a snapshot of the lake, and a journal of each tick and stroke after it, which says whether the tick had the showers on. A worker replays an older layer from its bed, as Wasm. Meanwhile the page says so, and shows mist and dashes in place of what isn't ready. Up to 220 such layers are kept, round the one on show.
 
 To watch again, a worker replays a bed as far as the layer on show. The page then goes on through the journals a tick at a time, in a second lake of its own, which costs what the first does. The code calls that a *rerun*.
 
@@ -68,6 +68,7 @@ Distances are in paces. A cell is about one pace across.
 - Every touched layer is in exactly one mark, and every mark begins and ends on one. Two marks have at least 15 untouched layers between them, and no mark has 15 in a row. Once 15 follow a mark, it never changes (marks.stet, world.stet).
 - A layer counts as touched just when the world has taken a stroke since the layer before it, so a shower touches none (world.stet).
 - The search for an earlier or a later mark finds the nearest that begins above or below a layer, and finds none only if there is none (marks.stet).
+- A tick with the showers off lets no drop fall, and keeps the steam that's already rising for its usual three seconds. With them on, a tick has one shower if it's a 900th and the lake has fewer than 30 mistakes, and otherwise none (present.stet, world.stet).
 - The chart has an entry for every layer, and no tick, heat or rain changes one (world.stet).
 - A tick of a rerun takes it exactly one tick on, never past the lake's own time, and leaves the lake as it was (rerun.stet, app.stet).
 - A lake is made from its seed without reading the clock or the browser's random numbers (world.stet).
@@ -79,6 +80,8 @@ Distances are in paces. A cell is about one pace across.
 - Packing a floor into a layer, unpacking it, and everything that the page does with it.
 - That an older layer comes back exactly as it was laid. The tests compare replayed layers with the originals: under random meddling, round a shower, and all through a whole hour. Others restore snapshots, and read back generated journals. On the page, the readings and the picture at six depths along two cuts are the same at layer 2,000 as when they were new.
 - That a rerun shows exactly what happened. The tests compare its whole state with a twin's at every tick, under random meddling and across beds. On the page they compare pictures of a stripe and of a shower's steam, and the readings of over 300 layers, with those that were seen live.
+- That the page gives each tick the switch as it then stands, and that the journal remembers it. The tests flip it round lake 13's showers, read the floor and look for steam, live and when watching again.
+- That a lake with the switch left on is the same as before. Lake 13's showers, readings and cells are compared with figures from before there was a switch, as far as layer 3,000.
 - Which of a hand's moves reach the world as strokes, a mark's tools and the spot where it began, and the chart's percentages. Marks are compared with a plain reading of the rule, on generated taps.
 
 **Only tested,** by `stet test`:
@@ -86,6 +89,7 @@ Distances are in paces. A cell is about one pace across.
 - A crack starts on one that has already opened, and grows to another a little at a time. No split, swap or healing opens one more than 0.16 of a pace from those that were open anyway. growth.tests checks that on every tick of lakes under heat, rain and floods.
 - Left alone, square junctions become forks and slivers go. After three minutes about nine cells in ten are hexagons, and the rest are mostly in pairs and still moving.
 - A lake that's left until it's short of mistakes gets a shower, and new mistakes where that falls. It gets none before then.
+- With the showers off, lake 13 is down to four mistakes after half an hour. The switch disturbs neither the pace nor a rerun, isn't meddling, and outlasts New lake.
 - Heat merges cells into pools that crack again, and rain shatters them, up to 2,400 cells in all.
 - The same seed gives the same first cracks, another gives others, and none of them snaps open.
 - A layer unpacks to the floor's cells, growing cracks and weather, and the cliff's columns are its cells along the cut, right up to the lake's edges.
@@ -96,7 +100,7 @@ Distances are in paces. A cell is about one pace across.
 - A rerun keeps the lake's pace, waits for the question, and stops on W or at a move to another depth. A tap during one lands now.
 - Heat's scar is a bright orange, which no column's color comes near.
 - No slip discards a touched lake, and an untouched one is replaced at once.
-- From 320 pixels wide, every control lies inside the window, and none lies on another or on the knob. At 320 by 568 the header keeps to the cliff's top third. That's only been tried in Chromium.
+- From 320 pixels wide, every control lies inside the window, and none lies on another or on the knob. "To the surface" and "Back to now" keep off the cliff. At 320 by 568 the header keeps to the cliff's top third. That's only been tried in Chromium.
 
 The scripts in slow/ take too long for the gate. bottom.sh takes the page to layer 18,000, once through its showers and once on a phone, and hour.sh measures the table above.
 
@@ -112,6 +116,7 @@ The scripts in slow/ take too long for the gate. bottom.sh takes the page to lay
 - Coming down to the newest layer by the gauge, D or L leaves a pause on, as the wheel does. Escape lifts it.
 - A rerun goes on to the very tick at which the lake is waiting, which may be a sixth of a second past the newest layer. It doesn't move until the cliff above it is ready.
 - The Showers switch is always the live lake's, even while you look back. The past keeps the showers that it had, so watching again shows one that fell though the switch is now off, and none where one was missed.
+- Up to 640 pixels wide, the words Heat, Rain and Showers go under their icons and the switch, so that the toolbar stays one row.
 - The question about a new lake starts on "Keep this one". It lets go of any hand that's down, and no other key works until it's answered, not even T. A drag that left no mark, as at the bottom, isn't a touch.
 - If the worker's script can't be fetched, the page goes on saying that it's bringing the layer back, or getting ready to watch again, and tries again every two seconds.
 - The cut stays on its line of the lake when the window changes. While a window is too wide to show that line, the cut runs along the nearest edge of the floor.
@@ -128,4 +133,4 @@ It's all in site/src. Within a row, each file builds on those before it.
 | How it changes | wandering, easing, weather, front, present |
 | What's remembered | layer, rock, cut, journal, bed, marks, chart, world, recalled, rerun |
 | The picture | layout, look, maps, strata, floor_art, cliff_art, air_art, painter |
-| The page | recalling, rewatching, watching, meddling, gauge, controls, app |
+| The page | recalling, rewatching, watching, meddling, showers, gauge, controls, app |
