@@ -17,7 +17,7 @@ A lake of lava skins over and cracks. You follow the cooling downward, and each 
 
 ## Showers
 
-A lake that's short of mistakes gets showers: a few drops at every 150th layer, which is every half minute, while it has fewer than 30. The Showers switch is on when the page loads, and stays as you left it through New lake.
+While a lake has fewer than 30 mistakes, it gets showers: a few drops at every 150th layer, which is every half minute. The Showers switch is on when the page loads, and stays as you left it through New lake.
 
 Turning it off changes nothing else. Your own rain still falls, and drops that have fallen still steam and shatter the floor. Once it's on again, the showers that were missed aren't made up. Flipping it leaves the pace and the layer on show as they are, makes no mark, and doesn't make New lake ask. These must always hold:
 - While the switch is off, no new shower falls on the lake.
@@ -68,7 +68,7 @@ Distances are in paces. A cell is about one pace across.
 - Every touched layer is in exactly one mark, and every mark begins and ends on one. Two marks have at least 15 untouched layers between them, and no mark has 15 in a row. Once 15 follow a mark, it never changes (marks.stet, world.stet).
 - A layer counts as touched just when the world has taken a stroke since the layer before it, so a shower touches none (world.stet).
 - The search for an earlier or a later mark finds the nearest that begins above or below a layer, and finds none only if there is none (marks.stet).
-- A tick with the showers off lets no drop fall, and keeps the steam that's already rising for its usual three seconds. With them on, a tick has one shower if it's a 900th and the lake has fewer than 30 mistakes, and otherwise none (present.stet, world.stet).
+- A tick with the showers off lets no drop fall, and keeps the steam that's already rising for its usual three seconds. With them on, every 900th tick starts one shower if the lake has fewer than 30 mistakes, and no other tick starts any (present.stet, world.stet). What a shower then does is only tested.
 - The chart has an entry for every layer, and no tick, heat or rain changes one (world.stet).
 - A tick of a rerun takes it exactly one tick on, never past the lake's own time, and leaves the lake as it was (rerun.stet, app.stet).
 - A lake is made from its seed without reading the clock or the browser's random numbers (world.stet).
