@@ -116,7 +116,7 @@ The scripts in slow/ take too long for the gate. bottom.sh takes the page to lay
 - Coming down to the newest layer by the gauge, D or L leaves a pause on, as the wheel does. Escape lifts it.
 - A rerun goes on to the very tick at which the lake is waiting, which may be a sixth of a second past the newest layer. It doesn't move until the cliff above it is ready.
 - The Showers switch is always the live lake's, even while you look back. The past keeps the showers that it had, so watching again shows one that fell though the switch is now off, and none where one was missed.
-- Up to 640 pixels wide, the words Heat, Rain and Showers go under their icons and the switch, so that the toolbar stays one row.
+- The words Heat, Rain and Showers go under their icons and the switch, so that the toolbar stays one row on a phone, and hides little of the floor.
 - The question about a new lake starts on "Keep this one". It lets go of any hand that's down, and no other key works until it's answered, not even T. A drag that left no mark, as at the bottom, isn't a touch.
 - If the worker's script can't be fetched, the page goes on saying that it's bringing the layer back, or getting ready to watch again, and tries again every two seconds.
 - The cut stays on its line of the lake when the window changes. While a window is too wide to show that line, the cut runs along the nearest edge of the floor.

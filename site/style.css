@@ -86,13 +86,15 @@ h1 { margin: 0; font: italic 500 1.5rem/1.15 Georgia, serif; color: #ffe3b8; }
 .heat { --lit: #ffa033; }
 .rain { --lit: #7cc8ff; }
 
+/* A word goes under its switch or its icon, so that the toolbar fits a phone and hides little floor. */
+.toolbar :is(.heat, .rain, .showers) { flex-direction: column; gap: 0.1rem; font-size: 0.72rem; line-height: 1; }
+
 .showers {
   display: flex;
   align-items: center;
   justify-content: center;
-  gap: 0.4rem;
   margin: 0;
-  padding: 0 min(0.8rem, 1.6vw);
+  padding: 0 min(0.6rem, 1.6vw);
   color: var(--ink);
   cursor: pointer;
 }
@@ -232,11 +234,6 @@ input.cut {
   .readings dd { font-size: clamp(0.85rem, 4vw, 1.1rem); line-height: 1.15; }
   .readings dt { font-size: clamp(0.62rem, 2.6vw, 0.72rem); line-height: 1.15; }
   .gauge { top: 4.8rem; }
-}
-
-/* A word goes under its switch or its icon, so that the toolbar stays one row. */
-@media (max-width: 640px) {
-  .toolbar :is(.heat, .rain, .showers) { flex-direction: column; gap: 0.1rem; font-size: 0.72rem; line-height: 1; }
 }
 
 @media (max-width: 480px) {
