@@ -53,36 +53,46 @@ That rain holds the lake at its most cells, and its hand is reported 240 times a
 
 ## Its rules
 
-Distances are in paces. A cell is about one pace across.
+Distances are in paces, and a cell is about one pace across. Time passes in *ticks*, 30 to a second at the steady pace. A *mistake* is a cell that doesn't have six sides, and a *junction* is where cracks meet. The floor changes by four *moves*: a junction drifts, a short crack swaps to part two other cells, a new crack splits a cell, or a crack heals and merges two.
 
-**Proved,** by `stet prove`:
-- Every crack has two ends, meets exactly two others at each, and has a different cell on each side (network.stet). That includes the cracks that are planned and haven't yet been seen to open.
+**Proved,** by `stet prove`.
+
+The floor:
+- Every crack has two ends, meets exactly two others at each, and has a different cell on each side (network.stet). These rules count the cracks that are planned and haven't yet opened, which the page's readings don't.
 - Every cell has at least three sides, and the sides that the gold cells lack are exactly the extra ones that the crimson cells have (census.stet, network.stet).
-- The floor is never a perfect honeycomb: there's always a cell of each color, though it may be out of view. This is checked on every move, and one that would remove the last mistake is refused.
-- No junction goes a tenth of a pace in a whole tick, and heat and rain move none between ticks (world.stet, lake.stet). A drift moves one at most 1/64 of a pace along either axis, and a swap of neighbors 3/64. A split or a healing moves none (floor.stet).
-- Each crack that a tick adds runs between two that are wholly open (front.stet). A healing is refused while any other crack at its ends has yet to finish growing (floor.stet).
-- Every sixth tick lays exactly one layer, which is packed from the floor as that tick leaves it. Nothing changes a layer once it's laid: not a later layer, a tick, heat or rain. Exactly the latest 900 are at hand, which is three minutes' worth, and a viewer who asks for one of those gets that very layer (rock.stet, world.stet, recalled.stet).
-- There's a bed for every 250 layers, whose snapshot is taken as its first layer is laid. No tick, heat or rain changes a snapshot, or anything that a journal already has (world.stet).
-- An older layer that a viewer gets has the time of the one that they asked for. This is checked on every layer that's brought back (recalled.stet).
-- Time stops at layer 18,000 and not before. After that no tick, heat or rain changes anything (world.stet).
-- Every touched layer is in exactly one mark, and every mark begins and ends on one. Two marks have at least 15 untouched layers between them, and no mark has 15 in a row. Once 15 follow a mark, it never changes (marks.stet, world.stet).
-- A layer counts as touched just when the world has taken a stroke since the layer before it, so a shower touches none (world.stet).
-- The search for an earlier or a later mark finds the nearest that begins above or below a layer, and finds none only if there is none (marks.stet).
-- A tick with the showers off lets no drop fall, and keeps the steam that's already rising for its usual three seconds. With them on, every 900th tick starts one shower if the lake has fewer than 30 mistakes, and no other tick starts any (present.stet, world.stet). What a shower then does is only tested.
-- The chart has an entry for every layer, and no tick, heat or rain changes one (world.stet).
-- A tick of a rerun takes it exactly one tick on, never past the lake's own time, and leaves the lake as it was (rerun.stet, app.stet).
-- A lake is made from its seed without reading the clock or the browser's random numbers (world.stet).
+- The floor is never a perfect honeycomb: there's always a gold cell and a crimson one, though they may be out of view. This is checked on every move, and one that would remove the last mistake is refused (census.stet).
+- No junction goes a tenth of a pace in a tick, and heat and rain move none between ticks (world.stet, lake.stet). A drift moves one at most 1/64 of a pace along either axis, and a swap 3/64. A split or a healing moves none (floor.stet).
+- After the first cracks, each new one runs between two that are wholly open (front.stet). No crack heals while another at its ends is still growing (floor.stet).
+- The first cracks are made without reading the clock or the browser's random numbers (world.stet).
+
+The showers (present.stet, world.stet):
+- A tick with the showers off lets no drop fall, and steam that's already rising lasts its usual three seconds.
+- With them on, one shower starts at every 150th layer if the lake has fewer than 30 mistakes, and none starts at any other time.
+
+The rock (rock.stet, world.stet, recalled.stet, rerun.stet, app.stet):
+- Every sixth tick lays exactly one layer, made from the floor as that tick leaves it.
+- The latest 900 layers, which are three minutes' worth, are at hand. Nothing changes them, and asking for one gives that very layer.
+- There's a bed for every 250 layers, whose snapshot is taken as its first layer is laid. No tick, heat or rain changes a snapshot, or anything that a journal already has.
+- An older layer that's brought back is from the moment that was asked for. This is checked each time.
+- Time stops at layer 18,000 and not before. After that no tick, heat or rain changes anything.
+- Watching again goes one tick at a time, never passes the present, and leaves the lake as it was.
+
+The gauge (marks.stet, world.stet):
+- A layer is touched just when the lake has taken your heat or rain since the layer before it, so a shower touches none.
+- Every touched layer is in exactly one mark, and every mark begins and ends on one. Two marks have at least 15 untouched layers between them, and no mark has 15 in a row. Once 15 follow a mark, it never changes.
+- The search for an earlier or a later mark finds the nearest that begins above or below a layer, and finds none only if there is none.
+- The chart has an entry for every layer, and no tick, heat or rain changes one.
 
 **Where the proofs stop.** Each of these is only tested:
-- That moves are made at all, and that nothing panics. The proofs say what a move does if it's made.
-- That a split or a healing leaves the other cracks joined to the right junctions. The proofs follow each junction's place.
-- When each part of a new crack opens, all the first cracks' times, and that a healing is told the right time.
-- Packing a floor into a layer, unpacking it, and everything that the page does with it.
+- That heat, rain and showers do anything to the cracks, that moves are made at all, and that nothing panics. The proofs only say what a move does if it's made. **One case is known to fail:** on a lake that's down to four mistakes, heat often merges no cells. REVIEWS.md has it.
+- That a split or a healing leaves the other cracks joined to the right junctions. The proofs only follow where each junction is.
+- That cracks open gradually and at the right times, and that a healing uses the lake's true time to tell which are still growing.
+- That a layer is a true copy of the floor, and everything that the page draws or reads from it.
 - That an older layer comes back exactly as it was laid. The tests compare replayed layers with the originals: under random meddling, round a shower, and all through a whole hour. Others restore snapshots, and read back generated journals. On the page, the readings and the picture at six depths along two cuts are the same at layer 2,000 as when they were new.
 - That a rerun shows exactly what happened. The tests compare its whole state with a twin's at every tick, under random meddling and across beds. On the page they compare pictures of a stripe and of a shower's steam, and the readings of over 300 layers, with those that were seen live.
 - That the page gives each tick the switch as it then stands, and that the journal remembers it. The tests flip it round lake 13's showers, read the floor and look for steam, live and when watching again.
 - That a lake with the switch left on is the same as before. Lake 13's showers, readings and cells are compared with figures from before there was a switch, as far as layer 3,000.
-- Which of a hand's moves reach the world as strokes, a mark's tools and the spot where it began, and the chart's percentages. Marks are compared with a plain reading of the rule, on generated taps.
+- Which of a hand's movements reach the lake, a mark's tools and the spot where it began, and the chart's percentages. Marks are compared with a plain reading of the rule, on generated taps.
 
 **Only tested,** by `stet test`:
 - Under random meddling, each cell is one ring of sides, and the cells cover the lake exactly once.
@@ -90,7 +100,7 @@ Distances are in paces. A cell is about one pace across.
 - Left alone, square junctions become forks and slivers go. After three minutes about nine cells in ten are hexagons, and the rest are mostly in pairs and still moving.
 - A lake that's left until it's short of mistakes gets a shower, and new mistakes where that falls. It gets none before then.
 - With the showers off, lake 13 is down to four mistakes after half an hour. The switch disturbs neither the pace nor a rerun, isn't meddling, and outlasts New lake.
-- Heat merges cells into pools that crack again, and rain shatters them, up to 2,400 cells in all.
+- Heat merges cells into pools that crack again, apart from the failing case above. Rain shatters cells, up to 2,400 in all.
 - The same seed gives the same first cracks, another gives others, and none of them snaps open.
 - A layer unpacks to the floor's cells, growing cracks and weather, and the cliff's columns are its cells along the cut, right up to the lake's edges.
 - The picture and the readings show all this. app.tests runs a twin of the world, and looks for its cells, cracks, columns, lava, steam and sparks on a software GPU. It also reads the floor and the cliff after a resize to a tall window, beyond 900 layers, and after New lake. Nothing has been run on a real GPU.
@@ -99,8 +109,8 @@ Distances are in paces. A cell is about one pace across.
 - The gauge draws the chart, the marks and its handle at the right depths, and goes where it's pressed. E and L move the cut, and the page names the mark on show.
 - A rerun keeps the lake's pace, waits for the question, and stops on W or at a move to another depth. A tap during one lands now.
 - Heat's scar is a bright orange, which no column's color comes near.
-- No slip discards a touched lake, and an untouched one is replaced at once.
-- From 320 pixels wide, every control lies inside the window, and none lies on another or on the knob. "To the surface" and "Back to now" keep off the cliff. At 320 by 568 the header keeps to the cliff's top third. That's only been tried in Chromium.
+- No slip on the page's controls discards a touched lake, and an untouched one is replaced at once. Reloading or leaving the page discards it without asking.
+- From 320 pixels wide and 320 tall, every control lies inside the window, and none lies on another or on the knob. "To the surface" and "Back to now" keep off the cliff. At 320 by 568 the header keeps to the cliff's top third. That's only been tried in Chromium.
 
 The scripts in slow/ take too long for the gate. bottom.sh takes the page to layer 18,000, once through its showers and once on a phone, and hour.sh measures the table above.
 
