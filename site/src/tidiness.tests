@@ -1,0 +1,52 @@
+// What a lake does once it's down to its last few mistakes.
+import vectors { Vec2, vec2 }
+import ./present { Present, Stroke }
+
+fn Present.cells(self) -> Int { @front.floor.network.census.cells() }
+fn Present.mistakes(self) -> Int { @front.floor.network.census.misfits() }
+
+// Where a hand is that takes 30 ticks to go through these corners.
+fn hand_at(corners: [Vec2<F32>], tick: Int) -> Vec2<F32> {
+  legs = corners.size - 1
+  leg = min(tick * legs / 30, legs - 1)
+  corners[leg].mix(corners[leg + 1], F32(tick * legs) / 30 - F32(leg))
+}
+
+// Drags heat through these corners in a second, on a copy of the lake. It's true if within 20
+// seconds the lake has at some moment lost this many cells, and at some moment has this many
+// mistakes.
+fn melts(tidy: Present, corners: [Vec2<F32>], cells: Int, mistakes: Int) -> Bool {
+  var present = copy tidy, fewest_cells = tidy.cells(), most_mistakes = 0
+  for tick in 0..20 * 30 {
+    if tick < 30 {
+      present.touch(Stroke {
+        tool: :heat,
+        from: hand_at(corners, tick),
+        to: hand_at(corners, tick + 1),
+      })
+    }
+
+    present.tick(has_showers: false)
+    fewest_cells = min(fewest_cells, present.cells())
+    most_mistakes = max(most_mistakes, present.mistakes())
+    if fewest_cells <= tidy.cells() - cells and most_mistakes >= mistakes { return true }
+  }
+
+  false
+}
+
+test "at layer 9,000 with the showers off, every stripe and every L melts" {
+  set_time_limit(10m)
+  var tidy = Present(each(1, 5, 13))
+  for _ in 0..9000 * 6 { tidy.tick(has_showers: false) }
+
+  stripes = List.filled_by(19, k => [vec2(7, F32(3 + k)), vec2(37, F32(3 + k))])
+  expect stripes.count(stripe => melts(tidy, stripe, 25, 30)) == 19
+
+  letters = List.filled_by(20, k => {
+    (x, y) = (F32(6 + k % 5 * 7), F32(3 + k / 5 * 4))
+    [vec2(x, y), vec2(x, y + 6), vec2(x + 4, y + 6)]
+  })
+
+  expect letters.count(letter => melts(tidy, letter, 8, 0)) == 20
+}
