@@ -35,6 +35,17 @@ pub fn brick_floor() -> Floor {
   Floor.of(wall.network, places, marks) else panic("not a floor")
 }
 
+// A wall of even bricks, which would be a perfect honeycomb but that its first `odd_rows` rows have
+// `extra` more. That leaves at most four mistakes, as on a lake that has tidied itself for an hour.
+pub fn tidy_wall(rows: Int, bricks_in_row: Int, odd_rows: Int, extra: Int) -> bricks.Wall {
+  uprights = List.filled_by(rows, row => {
+    count = bricks_in_row + if row < odd_rows { extra } else { 0 }
+    List.filled_by(count, k => (4 * k + 1 + row % 2 * 2) * lake.grains_across / (4 * count))
+  })
+
+  bricks.wall(uprights) else panic("not a wall")
+}
+
 // No cell is folded, and together they cover the lake exactly once. Grains make the sum exact.
 pub fn tiles_the_lake(floor: Floor) -> Bool {
   total = floor.network.cells().sum(cell => floor.area(cell))

@@ -1,4 +1,4 @@
-import ./helpers { has_whole_rings, small_network }
+import ./helpers { has_whole_rings, small_network, tidy_wall }
 
 fn corners(network: Network, first: Int) -> List<Int> {
   network.ring_from(first).map(side => network.start(side))
@@ -36,5 +36,32 @@ test "no run of splits and merges gets stuck halfway" (steps: List<(Bool, u8, u8
     }
 
     expect has_whole_rings(network)
+  }
+}
+
+// The swaps pass the mistakes along or cancel them, so they meet in many ways.
+test "however few the mistakes, a crack among hexagons can heal, and no merge gets stuck halfway" (
+  has_more: Bool,
+  is_band_wide: Bool,
+  swaps: List<u16>,
+) {
+  var network =
+    tidy_wall(6, 6, if is_band_wide { 2 } else { 1 }, if has_more { 1 } else { -1 }).network
+  for choice in swaps {
+    moves = network.cracks().filter(arm => {
+      var swapped = copy network
+      swapped.swap(arm) and swapped.census.misfits() <= 4
+    })
+
+    expect network.swap(moves[Int(choice) % moves.size])
+  }
+
+  for arm in 0..network.arm_limit() {
+    around = [arm, twin(arm)].flat_map(end => [network.cell(end), network.cell_behind(end)])
+    if around.all(cell => network.sides(cell) == 6) { expect can_merge(network, arm) }
+    if not can_merge(network, arm) { continue }
+    var merged = copy network
+    merge(edit merged, arm)
+    expect has_whole_rings(merged) and merged.census.cells() == network.census.cells() - 1
   }
 }

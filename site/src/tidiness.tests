@@ -1,9 +1,32 @@
 // What a lake does once it's down to its last few mistakes.
+import math
+import random
 import vectors { Vec2, vec2 }
-import ./present { Present, Stroke }
+import ./floor { Floor, Mark }
+import ./front
+import ./helpers { tidy_wall }
+import ./lake { Place }
+import ./present { Present, Snapshot, Stroke }
 
 fn Present.cells(self) -> Int { @front.floor.network.census.cells() }
 fn Present.mistakes(self) -> Int { @front.floor.network.census.misfits() }
+
+// A lake that's as tidy as one ever gets, without the wait. It has had two seconds to ease.
+fn tidy_lake(odd_rows: Int, extra: Int) -> Present {
+  wall = tidy_wall(26, 41, odd_rows, extra)
+  places = wall.joints.map(joint => Place { x: joint.x, y: joint.line * lake.grains_down / 26 })
+  marks = List.filled(wall.network.arm_limit(), Mark { opened_at: -60.0 })
+  floor = Floor.of(wall.network, places, marks) else panic("not a floor")
+  start = Present(1).snapshot()
+  glows = floor.hearts.map(_ => 0.0)
+  var present = Snapshot {
+    ..start,
+    front: front.Packed { ..start.front, floor: floor.pack(), glows },
+  }.restore()
+
+  for _ in 0..60 { present.tick(has_showers: false) }
+  present
+}
 
 // Where a hand is that takes 30 ticks to go through these corners.
 fn hand_at(corners: [Vec2<F32>], tick: Int) -> Vec2<F32> {
@@ -49,4 +72,19 @@ test "at layer 9,000 with the showers off, every stripe and every L melts" {
   })
 
   expect letters.count(letter => melts(tidy, letter, 8, 0)) == 20
+}
+
+test "a stripe melts at any slant, wherever the last mistakes are" {
+  set_time_limit(5m)
+  (odd_rows, extra) = (each(1, 2, 5, 13), each(-1, 1))
+  tidy = tidy_lake(odd_rows, extra)
+  expect tidy.mistakes() <= 4
+
+  var rng = random.new(2 * odd_rows + extra)
+  for _ in 0..8 {
+    (middle, angle) =
+      (vec2(9.0 + rng.float() * 26.0, 9.0 + rng.float() * 6.0), rng.float() * math.tau)
+    half = vec2(angle.cos(), angle.sin()) * 7.5
+    expect melts(tidy, [(middle - half).to_f32(), (middle + half).to_f32()], 12, 15)
+  }
 }
