@@ -15,6 +15,11 @@ A lake of lava skins over and cracks. You follow the cooling downward, and each 
 | Watch it again | While looking back, press Watch again (W). Pause and Hurry work on it. W again, or a move to another depth, stops it. Once it catches up, the lake goes on. |
 | Pause, hurry or pour a new lake | Use the buttons, or P, F and N. Once you've heated or rained, New lake asks first. The address has the seed, as in `?seed=7`. |
 
+## The last mistakes
+
+This must always hold:
+- Heat melts a stripe into pools, however tidy the lake is.
+
 ## Showers
 
 While a lake has fewer than 30 mistakes, it gets showers: a few drops at every 150th layer, which is every half minute. The Showers switch is on when the page loads, and stays as you left it through New lake.
@@ -84,7 +89,7 @@ The gauge (marks.stet, world.stet):
 - The chart has an entry for every layer, and no tick, heat or rain changes one.
 
 **Where the proofs stop.** Each of these is only tested:
-- That heat, rain and showers do anything to the cracks, that moves are made at all, and that nothing panics. The proofs only say what a move does if it's made. **One case is known to fail:** on a lake that's down to four mistakes, heat often merges no cells. REVIEWS.md has it.
+- That heat, rain and showers do anything to the cracks, that moves are made at all, and that nothing panics. The proofs only say what a move does if it's made.
 - That a split or a healing leaves the other cracks joined to the right junctions. The proofs only follow where each junction is.
 - That cracks open gradually and at the right times, and that a healing uses the lake's true time to tell which are still growing.
 - That a layer is a true copy of the floor, and everything that the page draws or reads from it.
@@ -100,7 +105,7 @@ The gauge (marks.stet, world.stet):
 - Left alone, square junctions become forks and slivers go. After three minutes about nine cells in ten are hexagons, and the rest are mostly in pairs and still moving.
 - A lake that's left until it's short of mistakes gets a shower, and new mistakes where that falls. It gets none before then.
 - With the showers off, lake 13 is down to four mistakes after half an hour. The switch disturbs neither the pace nor a rerun, isn't meddling, and outlasts New lake.
-- Heat merges cells into pools that crack again, apart from the failing case above. Rain shatters cells, up to 2,400 in all.
+- Heat merges cells into pools that crack again. That's also tried with stripes and Ls on lakes 1, 5 and 13 after half an hour without showers, and at any slant on lakes that are built with four mistakes at most. Rain shatters cells, up to 2,400 in all.
 - The same seed gives the same first cracks, another gives others, and none of them snaps open.
 - A layer unpacks to the floor's cells, growing cracks and weather, and the cliff's columns are its cells along the cut, right up to the lake's edges.
 - The picture and the readings show all this. app.tests runs a twin of the world, and looks for its cells, cracks, columns, lava, steam and sparks on a software GPU. It also reads the floor and the cliff after a resize to a tall window, beyond 900 layers, and after New lake. Nothing has been run on a real GPU.

@@ -45,17 +45,30 @@ pub fn can_merge(network: Network, arm: Int) -> Bool {
     and network.sides(ahead) > 3
     and network.sides(network.cell(arm)) + network.sides(keeper) > 6
     and network.ring_from(arm).count(side => network.cell_across(side) == keeper) == 1
-    and network.census.misfits() > 4
+    and spares_a_misfit(network, arm)
+}
+
+// A merge mustn't leave a perfect honeycomb, even partway through. At any point it has changed four
+// cells at most, so it only has to be rehearsed once there are that few misfits.
+fn spares_a_misfit(network: Network, arm: Int) -> Bool {
+  if network.census.misfits() > 4 { return true }
+  var rehearsal = copy network
+  slide_and_close(edit rehearsal, arm)
 }
 
 // Removes a crack and the junctions at its ends. The cell on the arm's left takes in the other.
 pub fn merge(edit network: Network, arm: Int) {
   require can_merge(network, arm)
 
-  // Slide the far end of the crack round until it only cuts off one corner.
+  if not slide_and_close(edit network, arm) { panic("a crack couldn't heal") }
+}
+
+// Slides the far end of a crack round until it only cuts off one corner, and closes that triangle.
+// It stops partway if a move is refused.
+fn slide_and_close(edit network: Network, arm: Int) -> Bool {
   while network.sides(network.cell(arm)) > 3 {
-    if not network.swap(network.next(arm)) { panic("a healing crack couldn't slide") }
+    if not network.swap(network.next(arm)) { return false }
   }
 
-  if not network.close_triangle(network.previous(arm)) { panic("a healed crack couldn't close") }
+  network.close_triangle(network.previous(arm))
 }
