@@ -7,6 +7,7 @@ import ./front
 import ./helpers { tidy_wall }
 import ./lake { Place }
 import ./present { Present, Snapshot, Stroke }
+import ./world { World }
 
 fn Present.cells(self) -> Int { @front.floor.network.census.cells() }
 fn Present.mistakes(self) -> Int { @front.floor.network.census.misfits() }
@@ -87,4 +88,56 @@ test "a stripe melts at any slant, wherever the last mistakes are" {
     half = vec2(angle.cos(), angle.sin()) * 7.5
     expect melts(tidy, [(middle - half).to_f32(), (middle + half).to_f32()], 12, 15)
   }
+}
+
+fn mistakes_of(floor: Floor) -> List<Int> {
+  floor.network.cells().filter(cell => floor.network.sides(cell) != 6)
+}
+
+// Follows the mistakes from layer to layer. It shares nothing with the code that moves them.
+type Tracker {
+  layers: Int = 0,
+  cells: List<Int> = [],
+  layers_the_same: Int = 0,
+  began: List<Place> = [],
+  has_travelled: Bool = true,
+}
+
+// The same cells are never the mistakes for a minute. In each five minutes after the first, some
+// mistake gets three paces from where all of them began.
+fn Tracker.expect_wandering(edit self, present: Present) {
+  floor = present.front.floor
+  cells = mistakes_of(floor)
+  @layers += 1
+  @layers_the_same = if cells == @cells { @layers_the_same + 1 } else { 1 }
+  @cells = cells
+  expect @layers_the_same < 300 and present.drops.is_empty()
+
+  places = @cells.map(cell => floor.hearts[cell])
+  if not @has_travelled {
+    @has_travelled = places.any(place => @began.all(start => start.to(place).length() >= 3.0))
+  }
+
+  if @layers % 1500 != 0 { return }
+  expect @has_travelled
+  @began = places
+  @has_travelled = false
+}
+
+pub fn expect_an_hour_of_wandering(seed: Int) {
+  var world = World(seed), tracker = Tracker {}
+  while not world.has_cooled() {
+    for _ in 0..6 { world.tick(has_showers: false) }
+    tracker.expect_wandering(world.present)
+  }
+
+  tally = world.rock.layer(18_000).tally
+  expect tally.gold > 0 and tally.crimson > 0 and tally.gold + tally.crimson <= 12
+  expect world.marks.all.is_empty()
+}
+
+// These are the likeliest to get stuck. slow/lakes.sh tries 32.
+test "with the showers off, the last mistakes wander all the way to the bottom" {
+  set_time_limit(30m)
+  expect_an_hour_of_wandering(each(5, 1, 2, 10))
 }
