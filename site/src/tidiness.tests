@@ -141,3 +141,15 @@ test "with the showers off, the last mistakes wander all the way to the bottom" 
   set_time_limit(30m)
   expect_an_hour_of_wandering(each(5, 1, 2, 10))
 }
+
+// One odd row closes up into a knot of mistakes that may not cancel. More rows keep them apart.
+test "however the last mistakes lie, they go on wandering and stay few" {
+  set_time_limit(10m)
+  var present = tidy_lake(each(1, 2, 3, 13), each(-1, 1)), tracker = Tracker {}
+  for _ in 0..3000 {
+    for _ in 0..6 { present.tick(has_showers: false) }
+    tracker.expect_wandering(present)
+  }
+
+  expect present.mistakes() <= 12
+}
