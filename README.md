@@ -17,8 +17,9 @@ A lake of lava skins over and cracks. You follow the cooling downward, and each 
 
 ## The last mistakes
 
-This must always hold:
+With the showers off, most lakes get down to four mistakes, which may never all cancel. They can settle into a knot, so if the mistakes all stand still for 20 seconds, or if 12 or fewer all stay within four paces for a minute, a *draft* gets up. It tugs at the cracks round them, slowly turning and rising, until one has left. It makes no steam and no mark, though it may tear off a few new mistakes, which cancel in their turn. These must always hold:
 - Heat melts a stripe into pools, however tidy the lake is.
+- On a lake that's left alone, the same cells are never the mistakes for a whole minute at the steady pace.
 
 ## Showers
 
@@ -104,6 +105,7 @@ The gauge (marks.stet, world.stet):
 - A crack starts on one that has already opened, and grows to another a little at a time. No split, swap or healing opens one more than 0.16 of a pace from those that were open anyway. growth.tests checks that on every tick of lakes under heat, rain and floods.
 - Left alone, square junctions become forks and slivers go. After three minutes about nine cells in ten are hexagons, and the rest are mostly in pairs and still moving.
 - A lake that's left until it's short of mistakes gets a shower, and new mistakes where that falls. It gets none before then.
+- With the showers off, the last mistakes go on wandering. The same cells are never the mistakes for 300 layers, and in each five minutes after the first, one gets three paces from where they all began. Lakes 1, 2, 5 and 10 are followed to the bottom, where they have both colors and 12 mistakes at most, and eight that are built tidy are followed for ten minutes.
 - With the showers off, lake 13 is down to four mistakes after half an hour. The switch disturbs neither the pace nor a rerun, isn't meddling, and outlasts New lake.
 - Heat merges cells into pools that crack again. That's also tried with stripes and Ls on lakes 1, 5 and 13 after half an hour without showers, and at any slant on lakes that are built with four mistakes at most. Rain shatters cells, up to 2,400 in all.
 - The same seed gives the same first cracks, another gives others, and none of them snaps open.
@@ -117,7 +119,7 @@ The gauge (marks.stet, world.stet):
 - No slip on the page's controls discards a touched lake, and an untouched one is replaced at once. Reloading or leaving the page discards it without asking.
 - From 320 pixels wide and 320 tall, every control lies inside the window, and none lies on another or on the knob. "To the surface" and "Back to now" keep off the cliff. At 320 by 568 the header keeps to the cliff's top third. That's only been tried in Chromium.
 
-The scripts in slow/ take too long for the gate. bottom.sh takes the page to layer 18,000, once through its showers and once on a phone, and hour.sh measures the table above.
+The scripts in slow/ take too long for the gate. bottom.sh takes the page to layer 18,000, once through its showers and once on a phone. lakes.sh follows the mistakes of lakes 1 to 32 to the bottom, and hour.sh measures the table above.
 
 ## Choices where the brief was silent
 - The lake wraps round both ways, out of sight, which is why the two colors balance exactly.

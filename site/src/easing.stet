@@ -6,7 +6,7 @@ import vectors { vec2 }
 import ./floor { Floor, swap_length }
 import ./lake { Span }
 import ./network { twin }
-import ./wandering
+import ./wandering { Haunt }
 
 // How far a junction goes in a tick, in paces, under the full pull of one crack.
 const mobility = 0.04
@@ -20,10 +20,10 @@ const sliver_area = 0.62
 const speck_area = 0.02
 
 // The ends of the `healing` cracks ignore all that, and make straight for where they can go unseen.
-pub fn ease(edit floor: Floor, areas: [F64], healing: [Int], now: F64) {
+pub fn ease(edit floor: Floor, areas: [F64], healing: [Int], haunt: Haunt, now: F64) {
   claim floor.is_within(64, old floor)
 
-  var pushes = pushes_on(floor, areas.map(pressure), now)
+  var pushes = pushes_on(floor, areas.map(pressure), haunt, now)
   for crack in healing {
     for arm in [crack, twin(crack)] {
       pushes[floor.network.start(arm)] = floor.way_to_straight(arm)
@@ -53,10 +53,10 @@ pub fn ease(edit floor: Floor, areas: [F64], healing: [Int], now: F64) {
   }
 }
 
-fn pushes_on(floor: Floor, pressures: [F64], now: F64) -> List<Span> {
+fn pushes_on(floor: Floor, pressures: [F64], haunt: Haunt, now: F64) -> List<Span> {
   var pushes = List.filled(floor.places.size, vec2(0.0, 0.0))
   var speeds = List.filled(floor.places.size, mobility)
-  for crack, urge in wandering.urges(floor, now) {
+  for crack, urge in wandering.urges(floor, haunt, now) {
     arm = 2 * crack
     if not floor.network.has_arm(arm) { continue }
     (start, end, span) = (floor.network.start(arm), floor.network.end(arm), floor.span(arm))

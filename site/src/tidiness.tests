@@ -153,3 +153,21 @@ test "however the last mistakes lie, they go on wandering and stay few" {
 
   expect present.mistakes() <= 12
 }
+
+// The rock is made again from snapshots, so they have to remember how long a knot has held.
+test "a knot comes undone in just the same way from a snapshot that's taken at any time" {
+  set_time_limit(5m)
+  var present = tidy_lake(1, each(-1, 1)), twin = copy present, had_draft = false
+  for _ in 0..90 {
+    twin = twin.snapshot().restore()
+    for _ in 0..30 {
+      present.tick(has_showers: false)
+      twin.tick(has_showers: false)
+    }
+
+    expect twin.front.floor == present.front.floor
+    had_draft = had_draft or present.front.now() > present.front.haunt.draft_at
+  }
+
+  expect had_draft
+}

@@ -15,10 +15,59 @@ const longing = 0.65      // to move a stray toward a partner
 // After a swap, a crack won't try to swap back for this long. That keeps a pair travelling one way.
 const seconds_of_rest = 9.0
 
+// The last mistakes can settle into knots that those pulls can't undo, or only rock to and fro. So
+// once they have all stood still or lingered this long, a draft gets up, until one of them leaves.
+const seconds_of_stillness = 20.0
+const seconds_of_lingering = 60.0
+const draft_after_a_second = 0.08
+const draft_radians_a_second = 0.15
+
+// While there are this few, they linger until one is this many paces from where all of them were.
+// A lake that has its showers is never so tidy for long.
+const last_few = 12
+const paces_to_leave = 4.0
+
+// The cells that the mistakes have lingered round, and since when. `latest` has the cells that are
+// the mistakes now.
+pub data Haunt {
+  cells: List<Int> = [],
+  since: F64 = 0.0,
+  latest: List<Int> = [],
+  draft_at: F64 = seconds_of_stillness,
+}
+
+pub fn Haunt.follow(edit self, floor: Floor, now: F64) {
+  misfits = misfits_of(floor.network)
+  if misfits == @latest { return }
+  if max(misfits.size, @cells.size) > last_few or misfits.any(cell => @is_far_from(floor, cell)) {
+    self = Haunt { cells: misfits, since: now, draft_at: now + seconds_of_stillness }
+  } else if now < @draft_at {
+    @draft_at = min(now + seconds_of_stillness, @since + seconds_of_lingering)
+  }
+
+  @latest = misfits
+}
+
+fn Haunt.is_far_from(self, floor: Floor, cell: Int) -> Bool {
+  @cells.all(other => floor.hearts[cell].to(floor.hearts[other]).length() >= paces_to_leave)
+}
+
+// It turns, since a knot may only slide one way. It rises ever more slowly, since a strong one
+// tears new mistakes from the old.
+fn Haunt.draft(self, now: F64) -> Span? {
+  if now <= @draft_at { return none }
+  angle = now * draft_radians_a_second
+  vec2(angle.cos(), angle.sin()) * (draft_after_a_second * (now - @draft_at).sqrt())
+}
+
+fn misfits_of(network: Network) -> List<Int> {
+  network.cells().filter(cell => network.sides(cell) != 6)
+}
+
 // The extra pull of each crack.
-pub fn urges(floor: Floor, now: F64) -> List<F64> {
+pub fn urges(floor: Floor, haunt: Haunt, now: F64) -> List<F64> {
   var pulls = List.filled(floor.network.arm_limit() / 2, 0.0)
-  misfits = floor.network.cells().filter(cell => floor.network.sides(cell) != 6)
+  misfits = misfits_of(floor.network)
   for cell in misfits {
     if not is_stray(floor.network, cell) { continue }
     if step_toward(floor, cell, attraction(floor, cell, misfits)) is some(arm) {
@@ -33,6 +82,14 @@ pub fn urges(floor: Floor, now: F64) -> List<F64> {
       max(pulls[crack], urge_to_share(floor.network, arm, now))
     } else {
       0.0
+    }
+  }
+
+  if haunt.draft(now) is some(draft) {
+    for cell in misfits {
+      for arm in steps(floor.network, cell) {
+        pulls[arm / 2] += bearing(floor, cell, arm).dot(draft)
+      }
     }
   }
 
@@ -91,13 +148,19 @@ fn attraction(floor: Floor, cell: Int, misfits: [Int]) -> Span {
   total
 }
 
-// The crack whose swap takes a stray this way, and sheds a new pair. For a crimson cell that's one
-// of its sides, and for a gold one it's a crack that leads away from a corner.
+// The crack whose swap takes a stray this way, and sheds a new pair.
 fn step_toward(floor: Floor, cell: Int, way: Span) -> Int? {
-  ring = floor.network.ring(cell)
-  choices = if ring.size > 6 { ring } else { ring.map(side => floor.network.turn(side)) }
-  choices.max_by(
-    arm => (floor.hearts[cell].to(floor.start(arm)) + floor.span(arm) / 2.0).normalize_or_zero()
-      .dot(way)
-  )
+  steps(floor.network, cell).max_by(arm => bearing(floor, cell, arm).dot(way))
+}
+
+// The cracks whose swaps would move a mistake on. For a crimson cell they're its sides, and for a
+// gold one they lead away from its corners.
+fn steps(network: Network, cell: Int) -> List<Int> {
+  ring = network.ring(cell)
+  if ring.size > 6 { ring } else { ring.map(side => network.turn(side)) }
+}
+
+// The direction from a cell's heart to the middle of a crack.
+fn bearing(floor: Floor, cell: Int, arm: Int) -> Span {
+  (floor.hearts[cell].to(floor.start(arm)) + floor.span(arm) / 2.0).normalize_or_zero()
 }
