@@ -1744,6 +1744,116 @@ test "flipping the switch leaves the pace, the layer on show and a rerun as they
   expect is_watching_again(tab) and tab.is_focused("Showers") and tab.count(css(".mark")) == 0
 }
 
+type Pointer = mouse | finger
+
+// A finger has a phone, and a mouse has a large window.
+fn open_lake_for(pointer: Pointer) -> BrowserTab {
+  tab = if pointer == :finger { open_phone("/?seed=13") } else { open_lake("/?seed=13") }
+  if pointer == :finger { tab.resize(375, 667) } else { tab.resize(1200, 760) }
+  tab
+}
+
+type Pixel = (F64, F64)
+
+fn middle_of_button(tab: BrowserTab, label: Str) -> Pixel {
+  box = tab.bounding_box(role(:button, label))
+  (box.x + box.width / 2.0, box.y + box.height / 2.0)
+}
+
+// What a step has to name to reach a pixel of the window, and where that pixel is within it.
+fn target_at(tab: BrowserTab, at: Pixel) -> (Text, F64, F64) {
+  if not tab.is_visible(css("dialog")) { return (css("html"), at.0, at.1) }
+  box = tab.bounding_box(css("dialog"))
+  (css("dialog"), at.0 - box.x, at.1 - box.y)
+}
+
+// These press whatever is there.
+fn Pointer.put_down(self, tab: BrowserTab, at: Pixel) {
+  (target, x, y) = target_at(tab, at)
+  if self == :finger {
+    tab.finger_down(target, x, y)
+  } else {
+    tab.point_at(target, x, y)
+    tab.pointer_down()
+  }
+}
+
+fn Pointer.lift(self, tab: BrowserTab) {
+  if self == :finger { tab.finger_up() } else { tab.pointer_up() }
+}
+
+fn Pointer.press(self, tab: BrowserTab, at: Pixel) {
+  @put_down(tab, at)
+  @lift(tab)
+}
+
+fn Pointer.press_twice(self, tab: BrowserTab, label: Str) {
+  at = middle_of_button(tab, label)
+  @press(tab, at)
+  wait(200ms)
+  @press(tab, at)
+}
+
+// A stroke shows on the gauge once its layer has been laid.
+fn marks_on_gauge(tab: BrowserTab) -> Int {
+  wait(400ms)
+  tab.count(css(".mark"))
+}
+
+fn expect_now_and_untouched(tab: BrowserTab) {
+  expect marks_on_gauge(tab) == 0 and not tab.is_visible("Back to now")
+  tab.press("n")
+  expect tab.address() != "/?seed=13" and not tab.is_visible("Keep this one")
+}
+
+test "a double click or tap on Back to now leaves the lake untouched" {
+  set_time_limit(10m)
+  pointer = each(Pointer.all)
+  tab = open_lake_for(pointer)
+  wait(10s)
+  tab.press("b")
+  pointer.press_twice(tab, "Back to now")
+  expect_now_and_untouched(tab)
+}
+
+test "a click on Watch again just after the rerun has caught up leaves the lake untouched" {
+  set_time_limit(10m)
+  tab = open_lake_for(:mouse)
+  wait(10s)
+  tab.press("b")
+  at = middle_of_button(tab, "Watch again")
+  watch_again(tab)
+  while tab.is_visible("Watch again") { wait(100ms) }
+  wait(200ms)
+  Pointer.mouse.press(tab, at)
+  expect_now_and_untouched(tab)
+}
+
+test "a double click on either answer about a new lake makes no mark" {
+  set_time_limit(10m)
+  tab = open_lake_for(:mouse)
+  tap_floor(tab, "Heat", vec2(12, 6))
+  wait(8s)
+  tab.press("n")
+  Pointer.mouse.press_twice(tab, "Keep this one")
+  expect marks_on_gauge(tab) == 1 and tab.address() == "/?seed=13"
+  tab.press("n")
+  Pointer.mouse.press_twice(tab, "Pour a new lake")
+  expect marks_on_gauge(tab) == 0 and tab.address() != "/?seed=13"
+}
+
+test "after Back to now, a click elsewhere lands at once, and one in its place a second later" {
+  set_time_limit(10m)
+  (tab, is_elsewhere) = (open_lake_for(:mouse), each(true, false))
+  wait(2s)
+  tab.press("b")
+  at = middle_of_button(tab, "Back to now")
+  Pointer.mouse.press(tab, at)
+  wait(if is_elsewhere { 200ms } else { 1s })
+  Pointer.mouse.press(tab, if is_elsewhere { (200.0, 600.0) } else { at })
+  expect marks_on_gauge(tab) == 1
+}
+
 // This takes too long for the gate, so slow/bottom.sh runs it. Seed 13 gets showers on the way.
 test "at layer 18,000 the page says that the lake has cooled right through, and it stays there" {
   browser_only()
