@@ -1778,6 +1778,11 @@ fn Pointer.put_down(self, tab: BrowserTab, at: Pixel) {
   }
 }
 
+fn Pointer.move_to(self, tab: BrowserTab, at: Pixel) {
+  (target, x, y) = target_at(tab, at)
+  if self == :finger { tab.finger_move(target, x, y) } else { tab.point_at(target, x, y) }
+}
+
 fn Pointer.lift(self, tab: BrowserTab) {
   if self == :finger { tab.finger_up() } else { tab.pointer_up() }
 }
@@ -1852,6 +1857,82 @@ test "after Back to now, a click elsewhere lands at once, and one in its place a
   wait(if is_elsewhere { 200ms } else { 1s })
   Pointer.mouse.press(tab, if is_elsewhere { (200.0, 600.0) } else { at })
   expect marks_on_gauge(tab) == 1
+}
+
+type Exit = escape | come_down | catch_up | touch_floor | decline | decline_in_past | pour
+
+// Makes some buttons go, and gives the boxes that they had. It ends paused.
+fn make_buttons_go(tab: BrowserTab, pointer: Pointer, exit: Exit) -> List<BoundingBox> {
+  if exit != :decline { tab.press("b") }
+  if exit is :decline | :decline_in_past | :pour { tab.press("n") }
+  wait(1s)
+  before = tab.bounding_boxes(css("button"))
+  match exit {
+    :escape | :decline | :decline_in_past => tab.press("escape")
+    :come_down => tab.press("d")
+    :catch_up => {
+      watch_again(tab)
+      while tab.is_visible("Watch again") { wait(100ms) }
+    }
+    :touch_floor => pointer.press(tab, (60.0, F64(window_of(tab).y) / 2.0))
+    :pour => for key in ["tab", "enter"] { tab.press(key) }
+  }
+
+  if tab.attribute("Pause", "aria-pressed") != "true" { tab.press("p") }
+  after = tab.bounding_boxes(css("button"))
+  before.filter(box => not after.has(box))
+}
+
+fn layers_since_last_mark(tab: BrowserTab) -> F64 {
+  (marks, deepest) = (tab.bounding_boxes(css(".mark")), layer_on_show(tab))
+  F64(deepest) - depths_of(tab, marks[marks.size - 1], deepest).1
+}
+
+// On a phone that's on its side, the question's buttons lie over some of the past's.
+test "however a button goes, for half a second no press that starts where it was does anything" {
+  set_time_limit(20m)
+  (pointer, width, height) = each((Pointer.mouse, 800, 500), (:finger, 568, 320))
+  tab = open_lake_for(pointer)
+  tab.resize(width, height)
+  for exit in Exit.all {
+    pointer.press(tab, (60.0, F64(height) / 2.0))
+    wait(1s)
+    gone = make_buttons_go(tab, pointer, exit)
+    expect gone.size >= 2
+    wait(400ms)
+    before = tab.screen()
+    for box in gone {
+      for (across, down) in [(0.03, 0.1), (0.97, 0.1), (0.5, 0.5), (0.03, 0.9), (0.97, 0.9)] {
+        pointer.press(tab, (box.x + box.width * across, box.y + box.height * down))
+      }
+    }
+
+    // The last press outlasts the half second. The lake goes on meanwhile, and could take a stroke.
+    last = gone[gone.size - 1]
+    pointer.put_down(tab, (last.x + last.width / 2.0, last.y + last.height / 2.0))
+    wait(200ms)
+    expect tab.screen() == before
+    tab.press("escape")
+    wait(4s)
+    pointer.move_to(tab, (100.0, F64(height) / 2.0))
+    pointer.lift(tab)
+    expect marks_on_gauge(tab) == 0 or layers_since_last_mark(tab) > 15.0
+  }
+}
+
+test "a button that comes straight back can be pressed at once" {
+  set_time_limit(10m)
+  pointer = each(Pointer.all)
+  tab = open_lake_for(pointer)
+  wait(1s)
+  for _ in 0..2 {
+    tab.press("b")
+    pointer.press(tab, middle_of_button(tab, "Back to now"))
+    expect not tab.is_visible("Back to now")
+    wait(100ms)
+  }
+
+  expect_now_and_untouched(tab)
 }
 
 // This takes too long for the gate, so slow/bottom.sh runs it. Seed 13 gets showers on the way.
