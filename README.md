@@ -38,6 +38,11 @@ A layer is *touched* if your heat or rain landed after the layer before it was l
 - Once 15 untouched layers follow a mark, it never changes.
 - Watching again shows exactly what happened, in order, and neither it nor the gauge ever changes the lake.
 
+## Slips
+
+For half a second after any button goes, a press that starts where it was does nothing, however long it's held or dragged. A press elsewhere lands at once, and so does one on a button that has come back. This must always hold:
+- A press that was meant for a button never marks the floor.
+
 ## The rock
 
 All of it is kept, from the surface at layer 0 to the bottom at layer 18,000, which is an hour at the steady pace. There the lake stops, and takes no more marks.
@@ -116,6 +121,7 @@ The gauge (marks.stet, world.stet):
 - The gauge draws the chart, the marks and its handle at the right depths, and goes where it's pressed. E and L move the cut, and the page names the mark on show.
 - A rerun keeps the lake's pace, waits for the question, and stops on W or at a move to another depth. A tap during one lands now.
 - Heat's scar is a bright orange, which no column's color comes near.
+- For half a second, a press does nothing where a button has gone. That's tried on every button that goes, in seven ways, with a mouse and a finger.
 - No slip on the page's controls discards a touched lake, and an untouched one is replaced at once. Reloading or leaving the page discards it without asking.
 - From 320 pixels wide and 320 tall, every control lies inside the window, and none lies on another or on the knob. "To the surface" and "Back to now" keep off the cliff. At 320 by 568 the header keeps to the cliff's top third. That's only been tried in Chromium.
 
@@ -150,4 +156,4 @@ It's all in site/src. Within a row, each file builds on those before it.
 | How it changes | wandering, easing, weather, front, present |
 | What's remembered | layer, rock, cut, journal, bed, marks, chart, world, recalled, rerun |
 | The picture | layout, look, maps, strata, floor_art, cliff_art, air_art, painter |
-| The page | recalling, rewatching, watching, meddling, showers, gauge, controls, app |
+| The page | recalling, rewatching, watching, meddling, showers, gauge, controls, slips, app |

@@ -16,6 +16,7 @@ import ./recalling
 import ./rerun { Rerun }
 import ./rewatching
 import ./showers
+import ./slips
 import ./watching
 import ./world { World }
 
@@ -42,6 +43,8 @@ task find_gpu {
     await sleep(2s)
   }
 }
+
+task catch_slips { await slips.drop_late_presses() }
 
 // Runs the world until the GPU is lost. Only the painter goes with it.
 fn play(edit world: World, edit rerun: Rerun?, canvas: HTMLCanvasElement, start: F64) {
