@@ -1687,6 +1687,10 @@ test "turned off at once and on at layer 2,000, the first shower falls at layer 
   expect not has_steam(tab)
   cool_to(tab, 2103)
   expect has_steam(tab) and tab.count(css(".mark")) == 0
+
+  // A shower isn't a touch.
+  tab.reload()
+  expect tab.browser_messages() == []
 }
 
 test "the switch isn't meddling, outlasts New lake but not a reload, and spares the viewer's rain" {
@@ -1933,6 +1937,30 @@ test "a button that comes straight back can be pressed at once" {
   }
 
   expect_now_and_untouched(tab)
+}
+
+test "the browser asks before a reload of a touched lake, and adds no question to New lake's" {
+  set_time_limit(10m)
+  tab = open_lake_13()
+  wait(1s)
+  tab.reload()
+  expect tab.browser_messages() == []
+
+  tab.set_gpu_drawing(false)
+  tap_floor(tab, "Rain", vec2(12, 6))
+  wait(1s)
+  tab.reload()
+  expect tab.browser_messages() == ["Leave site?"]
+
+  tab.set_gpu_drawing(false)
+  tap_floor(tab, "Rain", vec2(12, 6))
+  wait(1s)
+  tab.press("n")
+  tab.click(role(:button, "Pour a new lake"))
+  wait(1s)
+  expect tab.address() != "/?seed=13"
+  tab.reload()
+  expect tab.browser_messages() == ["Leave site?"]
 }
 
 // This takes too long for the gate, so slow/bottom.sh runs it. Seed 13 gets showers on the way.
