@@ -1963,6 +1963,57 @@ test "the browser asks before a reload of a touched lake, and adds no question t
   expect tab.browser_messages() == ["Leave site?"]
 }
 
+table History   | is_touched: Bool {
+  only_watched  | false
+  just_tapped   | true
+  watched_again | true
+  kept          | true
+  replaced      | false
+}
+
+fn live_through(tab: BrowserTab, history: History) {
+  tab.visit("/?seed=13")
+  tab.set_gpu_drawing(false)
+  if history != :only_watched { tap_floor(tab, "Heat", vec2(12, 6)) }
+  if history == :just_tapped { return }
+  wait(1s)
+  match history {
+    :kept => for key in ["n", "escape"] { tab.press(key) }
+    :replaced => for key in ["n", "tab", "enter"] { tab.press(key) }
+    else => for key in ["s", "t", "w"] { tab.press(key) }
+  }
+
+  wait(500ms)
+}
+
+// A test's Back never asks, whatever the page does, so it's left out.
+type Departure = reload | close
+
+test "however the page is left, the browser asks just when New lake would" {
+  set_time_limit(10m)
+  (tab, history) = (open_lake(), each(History.all))
+
+  // Tabs share their browser's messages, and a closed one can't be asked for them.
+  twin = open_blank_tab()
+  for departure in Departure.all {
+    live_through(tab, history)
+    asked = twin.browser_messages().size
+    match departure {
+      :reload => tab.reload()
+      :close => tab.close()
+    }
+
+    expect twin.browser_messages()[asked..]
+      == List.filled(if history.is_touched { 1 } else { 0 }, "Leave site?")
+  }
+
+  twin.resize(800, 500)
+  twin.set_frame_rate(10)
+  live_through(twin, history)
+  twin.press("n")
+  expect twin.is_visible("Keep this one") == history.is_touched
+}
+
 // This takes too long for the gate, so slow/bottom.sh runs it. Seed 13 gets showers on the way.
 test "at layer 18,000 the page says that the lake has cooled right through, and it stays there" {
   browser_only()
