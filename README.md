@@ -43,6 +43,8 @@ A layer is *touched* if your heat or rain landed after the layer before it was l
 For half a second after any button goes, a press that starts where it was does nothing, however long it's held or dragged. A press elsewhere lands at once, and so does one on a button that has come back. This must always hold:
 - A press that was meant for a button never marks the floor.
 
+Whenever New lake would ask first, the browser asks before a reload, Back or closing the tab, and if you stay the lake is still there. Some browsers won't ask, above all on a phone, and then the lake is lost.
+
 ## The rock
 
 All of it is kept, from the surface at layer 0 to the bottom at layer 18,000, which is an hour at the steady pace. There the lake stops, and takes no more marks.
@@ -122,7 +124,7 @@ The gauge (marks.stet, world.stet):
 - A rerun keeps the lake's pace, waits for the question, and stops on W or at a move to another depth. A tap during one lands now.
 - Heat's scar is a bright orange, which no column's color comes near.
 - For half a second, a press does nothing where a button has gone. That's tried on every button that goes, in seven ways, with a mouse and a finger.
-- No slip on the page's controls discards a touched lake, and an untouched one is replaced at once. Reloading or leaving the page discards it without asking.
+- No slip on the page's controls discards a touched lake, and an untouched one is replaced at once. The browser asks before a reload or closing the tab, just when New lake would. Back, and choosing to stay, were only tried by hand in Chromium, since a test's browser can do neither.
 - From 320 pixels wide and 320 tall, every control lies inside the window, and none lies on another or on the knob. "To the surface" and "Back to now" keep off the cliff. At 320 by 568 the header keeps to the cliff's top third. That's only been tried in Chromium.
 
 The scripts in slow/ take too long for the gate. bottom.sh takes the page to layer 18,000, once through its showers and once on a phone. lakes.sh follows the mistakes of lakes 1 to 32 to the bottom, and hour.sh measures the table above.
@@ -133,14 +135,14 @@ The scripts in slow/ take too long for the gate. bottom.sh takes the page to lay
 - Touching the floor wakes a lake that's waiting. A hand that was already down when it stopped leaves no mark until it goes on.
 - A melted crack may vanish in one tick, even if an end sticks out of the lava.
 - The cliff shows only what crossed the cut, and the cut doesn't follow the hand. Only the knob, E and L move it.
-- Heat and rain need a pointer, and B climbs 25 layers.
+- Heat and rain need a pointer, and B climbs 25 layers. A mouse's Back and Forward buttons make no mark.
 - A stroke joins a mark when its layer is laid, so the gauge never shows one below the newest layer.
 - On the gauge, Up and Left climb a layer, and Down and Right come down one. Beyond 1,024 layers its chart is drawn from evenly spaced ones, and a mark is always at least four pixels tall.
 - Coming down to the newest layer by the gauge, D or L leaves a pause on, as the wheel does. Escape lifts it.
 - A rerun goes on to the very tick at which the lake is waiting, which may be a sixth of a second past the newest layer. It doesn't move until the cliff above it is ready.
 - The Showers switch is always the live lake's, even while you look back. The past keeps the showers that it had, so watching again shows one that fell though the switch is now off, and none where one was missed.
 - The words Heat, Rain and Showers go under their icons and the switch, so that the toolbar stays one row on a phone, and hides little of the floor.
-- The question about a new lake starts on "Keep this one". It lets go of any hand that's down, and no other key works until it's answered, not even T. A drag that left no mark, as at the bottom, isn't a touch.
+- The question about a new lake starts on "Keep this one". It lets go of any hand that's down, and no other key works until it's answered, not even T. A drag that left no mark, as at the bottom, isn't a touch. The browser's question lets go of a hand too.
 - If the worker's script can't be fetched, the page goes on saying that it's bringing the layer back, or getting ready to watch again, and tries again every two seconds.
 - The cut stays on its line of the lake when the window changes. While a window is too wide to show that line, the cut runs along the nearest edge of the floor.
 - The page uses Stet's look, icons, tooltips, shortcuts and dialog. It leaves out extra/gestures and extra/zoomable, which merge fingers into one pan or pinch, because here each finger paints by itself and nothing zooms. The gauge isn't widgets/range_slider, which has two thumbs, or an `<input>`, whose track takes no finger on some phones.

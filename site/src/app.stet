@@ -2,6 +2,7 @@
 import browser
 import gpu
 import graphics
+import router
 import site
 import widgets/dialog { ConfirmDialog }
 import widgets/shortcuts
@@ -42,6 +43,14 @@ task find_gpu {
 
     await sleep(2s)
   }
+}
+
+task ask_before_leaving {
+  run while meddling.has_touched_lake
+
+  // The canvas may never hear of a hand that's lifted behind the browser's question.
+  window.on_beforeunload(_ => meddling.lift_all())
+  await router.ask_before_leaving("Leave this lake? It will be gone for good.")
 }
 
 task catch_slips { await slips.drop_late_presses() }
@@ -111,6 +120,8 @@ fn viewpoint(layout: Layout) -> Viewpoint {
 fn is_on_cliff(event: PointerEvent) -> Bool { event.y < event.height * F64(cliff_share) }
 
 fn press(event: PointerEvent) {
+  // These are a mouse's Back and Forward, which mustn't mark a lake on their way out.
+  if event.button is 3 | 4 { return }
   if is_on_cliff(event) {
     watching.grab_cliff(event)
   } else {
@@ -150,7 +161,7 @@ view Page(edit seed: u32 = 1) at "/" {
   action offer_new_lake() {
     skip if running
 
-    if meddling.has_touched_lake() {
+    if meddling.has_touched_lake {
       // The canvas may never hear of a hand that's lifted behind the question.
       meddling.lift_all()
       watching.set_asking(true)

@@ -1991,7 +1991,7 @@ type Departure = reload | close
 
 test "however the page is left, the browser asks just when New lake would" {
   set_time_limit(10m)
-  (tab, history) = (open_lake(), each(History.all))
+  (tab, history) = (open_lake_13(), each(History.all))
 
   // Tabs share their browser's messages, and a closed one can't be asked for them.
   twin = open_blank_tab()
@@ -2007,7 +2007,7 @@ test "however the page is left, the browser asks just when New lake would" {
       == List.filled(if history.is_touched { 1 } else { 0 }, "Leave site?")
   }
 
-  twin.resize(800, 500)
+  twin.resize(400, 250)
   twin.set_frame_rate(10)
   live_through(twin, history)
   twin.press("n")

@@ -53,7 +53,7 @@ fn point_of(event: PointerEvent) -> Vec2 {
 pub fn forget_strokes() { @strokes.clear() }
 
 // The lake's own showers don't come through here, so they don't count.
-pub fn has_touched_lake() -> Bool { @has_marked or not @strokes.is_empty() }
+pub live has_touched_lake = @has_marked or not @strokes.is_empty()
 
 pub fn start_on_new_lake() {
   forget_strokes()
