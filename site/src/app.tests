@@ -2014,6 +2014,46 @@ test "however the page is left, the browser asks just when New lake would" {
   expect twin.is_visible("Keep this one") == history.is_touched
 }
 
+// Puts two fingers on a phone and spreads them to its sides. A zoom shows in every box until
+// they're lifted.
+fn zooms(tab: BrowserTab, one: Pixel, other: Pixel) -> Bool {
+  before = tab.bounding_box(css("h1"))
+  for k, at in [one, other] {
+    (target, x, y) = target_at(tab, at)
+    tab.finger_down(target, x, y, finger: k + 1)
+  }
+
+  for k, at in [(2.0, one.1), (373.0, other.1)] {
+    (target, x, y) = target_at(tab, at)
+    tab.finger_move(target, x, y, finger: k + 1)
+  }
+
+  after = tab.bounding_box(css("h1"))
+  for finger in 1..=2 { tab.finger_up(finger) }
+  after != before
+}
+
+fn zooms_at(tab: BrowserTab, at: Pixel) -> Bool {
+  zooms(tab, (at.0 - 6.0, at.1), (at.0 + 6.0, at.1))
+}
+
+test "spreading two fingers on a control never zooms the page" {
+  set_time_limit(10m)
+  tab = open_lake_for(:finger)
+  tab.tap(css("canvas"))
+  wait(1s)
+  tab.press("b")
+  for label in ["Look back", "Back to now", "Watch again"] {
+    expect not zooms_at(tab, middle_of_button(tab, label))
+  }
+
+  expect not zooms_at(tab, (355.0, 667.0 * (0.34 + 0.66 * F64(knob_place(tab)) / 1000.0)))
+  tab.press("n")
+  expect not zooms_at(tab, middle_of_button(tab, "Keep this one"))
+  tab.tap("Keep this one")
+  expect not tab.is_visible("Keep this one")
+}
+
 // This takes too long for the gate, so slow/bottom.sh runs it. Seed 13 gets showers on the way.
 test "at layer 18,000 the page says that the lake has cooled right through, and it stays there" {
   browser_only()
