@@ -2054,6 +2054,24 @@ test "spreading two fingers on a control never zooms the page" {
   expect not tab.is_visible("Keep this one")
 }
 
+// The rows are close enough to fall on every control, on the question and on what's round it.
+test "no pinch zooms the page, wherever it starts" {
+  set_time_limit(20m)
+  tab = open_lake_for(:finger)
+  tab.tap(css("canvas"))
+  wait(1s)
+  for key in ["b", "n"] {
+    for y in 15..667 by 38 {
+      // A pinch on the floor comes back to now, so each starts afresh.
+      if not tab.is_visible(css("dialog")) { tab.press(key) }
+      expect not zooms_at(tab, (200.0, F64(y)))
+      wait(600ms)
+    }
+  }
+
+  expect tab.is_visible("Keep this one")
+}
+
 // This takes too long for the gate, so slow/bottom.sh runs it. Seed 13 gets showers on the way.
 test "at layer 18,000 the page says that the lake has cooled right through, and it stays there" {
   browser_only()
