@@ -45,6 +45,8 @@ For half a second after any button goes, a press that starts where it was does n
 
 Whenever New lake would ask first, the browser asks before a reload, Back or closing the tab, and if you stay the lake is still there. Some browsers won't ask, above all on a phone, and then the lake is lost.
 
+No pinch of fingers on the screen zooms the page, wherever it starts, and two on the floor paint. The browser's own keys and menu still zoom it.
+
 ## The rock
 
 All of it is kept, from the surface at layer 0 to the bottom at layer 18,000, which is an hour at the steady pace. There the lake stops, and takes no more marks.
@@ -125,6 +127,7 @@ The gauge (marks.stet, world.stet):
 - Heat's scar is a bright orange, which no column's color comes near.
 - For half a second, a press does nothing where a button has gone. That's tried on every button that goes, in seven ways, with a mouse and a finger.
 - No slip on the page's controls discards a touched lake, and an untouched one is replaced at once. The browser asks before a reload or closing the tab, just when New lake would. Back, and choosing to stay, were only tried by hand in Chromium, since a test's browser can do neither.
+- A pinch doesn't zoom the page, on the controls, on the question or round it. That's on a phone that Chromium emulates, and no real one.
 - From 320 pixels wide and 320 tall, every control lies inside the window, and none lies on another or on the knob. "To the surface" and "Back to now" keep off the cliff. At 320 by 568 the header keeps to the cliff's top third. That's only been tried in Chromium.
 
 The scripts in slow/ take too long for the gate. bottom.sh takes the page to layer 18,000, once through its showers and once on a phone. lakes.sh follows the mistakes of lakes 1 to 32 to the bottom, and hour.sh measures the table above.

@@ -15,6 +15,10 @@
   --dim: #b4bfd8;
 }
 
+/* No pinch zooms the page, since one on the picture couldn't zoom it back. A finger may still scroll
+   the question in a short window. */
+*, ::backdrop { touch-action: pan-x pan-y; }
+
 html, body { height: 100%; overflow: hidden; background: #0b0e18; }
 main { color: var(--ink); user-select: none; }
 canvas { position: fixed; inset: 0; width: 100%; height: 100%; touch-action: none; cursor: crosshair; }
