@@ -1972,7 +1972,6 @@ table History   | is_touched: Bool {
 }
 
 fn live_through(tab: BrowserTab, history: History) {
-  tab.visit("/?seed=13")
   tab.set_gpu_drawing(false)
   if history != :only_watched { tap_floor(tab, "Heat", vec2(12, 6)) }
   if history == :just_tapped { return }
@@ -1987,31 +1986,21 @@ fn live_through(tab: BrowserTab, history: History) {
 }
 
 // A test's Back never asks, whatever the page does, so it's left out.
-type Departure = reload | close
-
-test "however the page is left, the browser asks just when New lake would" {
+test "at a reload or a close, the browser asks just when New lake would" {
   set_time_limit(10m)
   (tab, history) = (open_lake_13(), each(History.all))
+  questions: List<Text> = List.filled(if history.is_touched { 1 } else { 0 }, "Leave site?")
+  live_through(tab, history)
+  tab.reload()
+  expect tab.browser_messages() == questions
+
+  live_through(tab, history)
+  tab.press("n")
+  expect tab.is_visible("Keep this one") == history.is_touched
+  tab.close()
 
   // Tabs share their browser's messages, and a closed one can't be asked for them.
-  twin = open_blank_tab()
-  for departure in Departure.all {
-    live_through(tab, history)
-    asked = twin.browser_messages().size
-    match departure {
-      :reload => tab.reload()
-      :close => tab.close()
-    }
-
-    expect twin.browser_messages()[asked..]
-      == List.filled(if history.is_touched { 1 } else { 0 }, "Leave site?")
-  }
-
-  twin.resize(400, 250)
-  twin.set_frame_rate(10)
-  live_through(twin, history)
-  twin.press("n")
-  expect twin.is_visible("Keep this one") == history.is_touched
+  expect open_blank_tab().browser_messages() == questions + questions
 }
 
 // Puts two fingers on a phone and spreads them to its sides. A zoom shows in every box until
