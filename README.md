@@ -17,7 +17,7 @@ A lake of lava skins over and cracks. You follow the cooling downward, and each 
 
 ## The last mistakes
 
-With the showers off, most lakes get down to four mistakes, which may never all cancel. They can settle into a knot, so if the mistakes all stand still for 20 seconds, or if 12 or fewer all stay within four paces for a minute, a *draft* gets up. It tugs at the cracks round them, slowly turning and rising, until one has left. It makes no steam and no mark, though it may tear off a few new mistakes, which cancel in their turn. These must always hold:
+With the showers off, most lakes get down to about four mistakes, and the very last aren't allowed to cancel. They can settle into a knot, so if the mistakes all stand still for 20 seconds, or if 12 or fewer all stay within four paces for a minute, a *draft* gets up. It tugs at the cracks round them, slowly turning and rising, until one has left. It makes no steam and no mark, though it may tear off a few new mistakes, which cancel in their turn. These must always hold:
 - Heat melts a stripe into pools, however tidy the lake is.
 - On a lake that's left alone, the same cells are never the mistakes for a whole minute at the steady pace.
 
@@ -101,6 +101,7 @@ The gauge (marks.stet, world.stet):
 **Where the proofs stop.** Each of these is only tested:
 - That heat, rain and showers do anything to the cracks, that moves are made at all, and that nothing panics. The proofs only say what a move does if it's made.
 - That a split or a healing leaves the other cracks joined to the right junctions. The proofs only follow where each junction is.
+- That the mistakes keep moving. The draft goes on rising until one leaves, but nothing proves how soon that is.
 - That cracks open gradually and at the right times, and that a healing uses the lake's true time to tell which are still growing.
 - That a layer is a true copy of the floor, and everything that the page draws or reads from it.
 - That an older layer comes back exactly as it was laid. The tests compare replayed layers with the originals: under random meddling, round a shower, and all through a whole hour. Others restore snapshots, and read back generated journals. On the page, the readings and the picture at six depths along two cuts are the same at layer 2,000 as when they were new.
@@ -131,6 +132,11 @@ The gauge (marks.stet, world.stet):
 - From 320 pixels wide and 320 tall, every control lies inside the window, and none lies on another or on the knob. "To the surface" and "Back to now" keep off the cliff. At 320 by 568 the header keeps to the cliff's top third. That's only been tried in Chromium.
 
 The scripts in slow/ take too long for the gate. bottom.sh takes the page to layer 18,000, once through its showers and once on a phone. lakes.sh follows the mistakes of lakes 1 to 32 to the bottom, and hour.sh measures the table above.
+
+## Limits
+- The controls only keep apart in a window that's at least 320 pixels each way. In a shorter one, "Pour a new lake" can open right over New lake, so two slow taps discard the lake.
+- While a tooltip shows, the first Escape may only close it.
+- E and L may name a mark that the window's shape leaves out of view.
 
 ## Choices where the brief was silent
 - The lake wraps round both ways, out of sight, which is why the two colors balance exactly.

@@ -1,5 +1,7 @@
 # Reviews
 
+The bugs in both reviews below have been fixed, and their questions settled. README.md says what holds today.
+
 ## 2027-01-08, at commit 1bbeaea
 
 ### Bug: on a lake that's down to four mistakes, heat often merges no cells and makes no embers
