@@ -66,7 +66,7 @@ pub fn merge(edit network: Network, arm: Int) {
 // Slides the far end of a crack round until it only cuts off one corner, and closes that triangle.
 // It stops partway if a move is refused.
 fn slide_and_close(edit network: Network, arm: Int) -> Bool {
-  while network.sides(network.cell(arm)) > 3 {
+  for _ in 3..network.sides(network.cell(arm)) {
     if not network.swap(network.next(arm)) { return false }
   }
 
