@@ -64,7 +64,7 @@ To watch again, a worker replays a bed as far as the layer on show. The page the
 | The same while looking back | | 149 MB |
 | The same while watching again, of the 160 MB that are allowed | | 152 MB |
 
-That rain holds the lake at its most cells, and its hand is reported 240 times a second. Each report takes 10 bytes, or 20 if several fingers take turns, so the journals come to 11 MB of the total, where a screen of 60 frames a second would give 3. In Chromium the whole page starts at 11 MB. After 1,215 layers of such rain it has 102, and 127 while looking back.
+That rain holds the lake at its most cells, and its hand is reported 240 times a second. Each report takes 10 bytes, or 20 if several fingers take turns, so the journals come to 11 MB of the total, where a screen of 60 frames a second would give 3. In Chromium the whole page starts at 11 MB. After 1,215 layers of such rain it has 102, and 127 while looking back. These figures leave out what the snapshots now keep for the draft, which adds about 2 MB to such an hour, going by its first 12,000 layers in Chromium.
 
 ## Its rules
 

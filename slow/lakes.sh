@@ -1,6 +1,6 @@
 #!/bin/sh
 # Leaves lakes 1 to 32 alone for their whole hour, with the showers off, and follows their mistakes.
-# Run it from the project's top. It takes about 8 minutes.
+# Run it from the project's top. It takes about 7 minutes of one core.
 set -e
 work=$(mktemp -d)
 trap 'rm -rf "$work"' EXIT
