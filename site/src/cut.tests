@@ -1,5 +1,6 @@
 import vectors { vec2 }
 import ./front { Front }
+import ./helpers { aged, seconds }
 import ./lake { Place }
 
 // Counts the cell's sides that are straight above the place, which is odd if it's inside.
@@ -13,8 +14,7 @@ fn is_inside(front: Front, cell: Int, place: Place) -> Bool {
 }
 
 test "the columns are the cells under the line, side by side, and their facets cover them" {
-  var front = Front(1)
-  for _ in 0..450 { front.tick() }
+  front = aged(Front(1), seconds(15))
   layer = Layer.of(front)
   for line in 8..88 {
     y = F32(line) / 4
@@ -35,9 +35,7 @@ test "the columns are the cells under the line, side by side, and their facets c
 // It goes right up to the lake's edges, so that it rests on no guess at how long a cell can be.
 test "along any line, each point of the lake is in exactly one column" {
   set_time_limit(2m)
-  var front = Front(each(1, 96))
-  for _ in 0..each(0, 300) { front.tick() }
-  layer = Layer.of(front)
+  layer = Layer.of(aged(Front(each(1, 96)), seconds(each(0, 10))))
   for line in 0..48 {
     row = columns(layer, F32(line) / 2 + 0.0137)
     for step in 0..176 {
@@ -54,7 +52,6 @@ test "at the surface, most joints haven't opened" {
 
 // This cell's heart is at y = 23.8, and it reaches round the lake to y = 2.9.
 test "a long cell that reaches into view from across the lake's edge has a column" {
-  var front = Front(4349)
-  for _ in 0..240 { front.tick() }
+  front = aged(Front(4349), seconds(8))
   expect columns(Layer.of(front), 2.2).any(column => column.left.x < 8.35 < column.right.x)
 }

@@ -1,17 +1,9 @@
 import vectors { vec2 }
 import ./growth
-import ./helpers { tiles_the_lake }
+import ./helpers { aged, run, seconds, tiles_the_lake }
 import ./lake { Place, Span }
 
-fn Front.run(edit self, seconds: Int) {
-  for _ in 0..seconds * ticks_a_second { @tick() }
-}
-
-fn settled() -> Front {
-  var front = Front(3)
-  front.run(45)
-  front
-}
+fn settled() -> Front { aged(Front(3), seconds(45)) }
 
 // The cells whose hearts are in a rectangle.
 fn Front.cells_in(self, low: Span, high: Span) -> List<Int> {
@@ -32,13 +24,13 @@ test "heat melts a stripe into pools, which crack again as a mess, and are then 
   before = front.cells_in(low, high).size
   front.weather.heat(vec2(8.0, 12.0), vec2(36.0, 12.0))
 
-  front.run(4)
+  run(edit front, seconds(4))
   expect front.cells_in(low, high).size * 3 < before * 2
   expect front.cells_in(vec2(0.0, 0.0), vec2(44.0, 9.0)).all(cell => front.floor.area(cell) < 1.6)
-  front.run(8)
+  run(edit front, seconds(8))
   expect front.cells_in(low, high).all(cell => front.floor.area(cell) < 1.7)
   expect front.percent_misfits(front.cells_in(low, high)) > 45
-  front.run(60)
+  run(edit front, seconds(60))
   expect front.percent_misfits(front.cells_in(low, high)) < 30
 }
 
@@ -48,10 +40,10 @@ test "rain shatters a patch into tiny tiles, most of which are then squeezed out
   (low, high) = (vec2(20.0, 10.0), vec2(24.0, 14.0))
   for k in 0..81 { front.weather.drip(low + vec2(F64(k % 9), F64(k / 9)) / 2.0) }
 
-  front.run(3)
+  run(edit front, seconds(3))
   expect front.cells_in(low, high).size > 80
   expect front.cells_in(vec2(5.0, 10.0), vec2(9.0, 14.0)).size < 22
-  front.run(60)
+  run(edit front, seconds(60))
   expect front.cells_in(low, high).size < 26
 }
 
@@ -102,8 +94,8 @@ test "under any meddling the floor stays whole, no junction jumps, and new ones 
   set_time_limit(3m)
   seed = each(1..=4)
   var front = Front(seed), rng = random.new(seed)
-  for tick in 0..40 * ticks_a_second {
-    if tick < 25 * ticks_a_second { front.meddle(edit rng) }
+  for tick in 0..seconds(40) {
+    if tick < seconds(25) { front.meddle(edit rng) }
     front.tick_gradually()
     if tick % 10 == 0 { expect tiles_the_lake(front.floor) }
   }
@@ -136,19 +128,18 @@ test "no junction jumps where floods have left several tiny cracks side by side"
 
 test "a flood stops at the most cells, and a lake that's all melted cracks again" {
   set_time_limit(2m)
-  var front = Front(5)
-  front.run(8)
+  var front = aged(Front(5), seconds(8))
   front.flood()
-  front.run(2)
+  run(edit front, seconds(2))
   expect front.floor.network.census.cells() == 2400
 
   for _ in 0..20 {
     for y in 0..=24 { front.weather.heat(vec2(0.0, F64(y)), vec2(44.0, F64(y))) }
-    front.run(1)
+    run(edit front, seconds(1))
   }
 
   expect front.floor.network.census.cells() < 600
-  front.run(20)
+  run(edit front, seconds(20))
   expect front.floor.network.census.cells() > 900
   expect tiles_the_lake(front.floor)
 }

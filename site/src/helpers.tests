@@ -1,8 +1,44 @@
+// What the tests of the rules share.
 import vectors { vec2 }
 import ./bricks
 import ./floor { Floor, Mark }
+import ./front { Front }
 import ./lake { Place }
 import ./network { Network }
+import ./present { Present }
+import ./world { World }
+
+// ## Letting time pass
+
+// These give a number of ticks. They have their own figures, so a slip in the lake's would show.
+pub fn seconds(count: Int) -> Int { 30 * count }
+pub fn layers(count: Int) -> Int { 6 * count }
+
+pub trait Cooling { pass_tick(edit self, has_showers: Bool) }
+
+World is Cooling {
+  fn pass_tick(edit self, has_showers: Bool) { @tick(has_showers) }
+}
+
+Present is Cooling {
+  fn pass_tick(edit self, has_showers: Bool) { @tick(has_showers) }
+}
+
+// Showers come from the present, so a front by itself never has any.
+Front is Cooling {
+  fn pass_tick(edit self, _has_showers: Bool) { @tick() }
+}
+
+pub fn run<T: Cooling>(edit cooling: T, ticks: Int, has_showers: Bool = true) {
+  for _ in 0..ticks { cooling.pass_tick(has_showers) }
+}
+
+pub fn aged<T: Cooling>(take cooling: T, ticks: Int, has_showers: Bool = true) -> T {
+  run(edit cooling, ticks, has_showers)
+  cooling
+}
+
+// ## Floors
 
 fn small_wall() -> bricks.Wall {
   bricks.wall([[0, 30, 60, 90], [5, 29, 53, 77, 101], [11, 31, 51, 71, 91, 111]])

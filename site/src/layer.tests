@@ -1,12 +1,7 @@
 import vectors
 import ./growth
+import ./helpers { aged, seconds }
 import ./weather
-
-fn front_after(ticks: Int) -> Front {
-  var front = Front(1)
-  for _ in 0..ticks { front.tick() }
-  front
-}
 
 // Leaves out the second sight of a tile that hangs over the lake's edge.
 fn each_tile(layer: Layer) -> List<Tile> {
@@ -20,11 +15,10 @@ fn open_length(layer: Layer) -> F32 {
 
 // Pools and splinters, some of which lie across the lake's edges.
 fn scribbled_front() -> Front {
-  var front = front_after(360)
+  var front = aged(Front(1), seconds(12))
   front.weather.heat(vectors.vec2(0.0, 0.0), vectors.vec2(44.0, 9.0))
   for k in 0..=48 { front.weather.drip(vectors.vec2(43.8, F64(k) / 2.0)) }
-  for _ in 0..105 { front.tick() }
-  front
+  aged(front, 105)
 }
 
 fn is_still_cracking(front: Front, cell: Int) -> Bool {
@@ -33,7 +27,7 @@ fn is_still_cracking(front: Front, cell: Int) -> Bool {
 
 test "a layer has every cell, with each corner exactly where it was" {
   is_scribbled = each(false, true)
-  front = if is_scribbled { scribbled_front() } else { front_after(360) }
+  front = if is_scribbled { scribbled_front() } else { aged(Front(1), seconds(12)) }
   tiles = each_tile(Layer.of(front))
   expect tiles.map(tile => tile.cell) == front.floor.network.cells()
   for tile in tiles {
@@ -81,7 +75,7 @@ test "the first cracks grow a little in each tick" {
 }
 
 test "a growing crack is open from the end that it left, as far as its tip" {
-  front = front_after(90)
+  front = aged(Front(1), seconds(3))
   var growing = 0
   for tile in each_tile(Layer.of(front)) {
     for k, arm in front.floor.network.ring(tile.cell) {

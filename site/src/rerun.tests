@@ -1,5 +1,6 @@
 import random
 import vectors { vec2 }
+import ./helpers { layers, run }
 import ./present { Stroke }
 
 fn rerun_from(world: World, number: Int) -> Rerun {
@@ -23,8 +24,8 @@ test "under meddling, a rerun is the lake as it was at every tick, until it catc
   set_time_limit(5m)
   first = each(0, 249, 250, 437)
   var world = World(1), twin = World(1)
-  for _ in 0..510 * 6 + 4 { live_a_tick(edit world) }
-  for _ in 0..first * 6 { live_a_tick(edit twin) }
+  for _ in 0..layers(510) + 4 { live_a_tick(edit world) }
+  for _ in 0..layers(first) { live_a_tick(edit twin) }
 
   var rerun = rerun_from(world, first)
   expect rerun.present.snapshot() == twin.present.snapshot()
@@ -43,7 +44,7 @@ test "a shower leaves no mark, and falls again on the same spot" {
   var world = World(13)
   while world.present.drops.is_empty() { world.tick() }
   (fell_at, drops) = (world.rock.deepest(), copy world.present.drops)
-  for _ in 0..120 { world.tick() }
+  run(edit world, layers(20))
   expect world.marks.all.is_empty()
 
   var rerun = rerun_from(world, fell_at - 2)
@@ -63,13 +64,13 @@ test "a shower leaves no mark, and falls again on the same spot" {
 test "a rerun has the showers that fell and no others, however often they were switched" {
   set_time_limit(10m)
   var world = World(13), rng = random.new(13), steaming = List<Int>()
-  while world.ticks() < 2110 * 6 {
+  while world.ticks() < layers(2110) {
     next = world.ticks() + 1
-    world.tick(has_showers: if next % 900 == 0 { next == 1950 * 6 } else { rng.chance(0.5) })
+    world.tick(has_showers: if next % 900 == 0 { next == layers(1950) } else { rng.chance(0.5) })
     steaming.push(world.present.drops.size)
   }
 
-  expect [1800, 1950, 2100].map(number => steaming[number * 6 - 1]) == [0, 6, 0]
+  expect [1800, 1950, 2100].map(number => steaming[layers(number) - 1]) == [0, 6, 0]
   var rerun = rerun_from(world, 1790)
   while not rerun.has_caught_up(world) {
     laid = rerun.tick(world)

@@ -4,7 +4,7 @@ import random
 import vectors { Vec2, vec2 }
 import ./floor { Floor, Mark }
 import ./front
-import ./helpers { tidy_wall }
+import ./helpers { aged, layers, run, seconds, tidy_wall }
 import ./lake { Place }
 import ./present { Present, Snapshot, Stroke }
 import ./world { World }
@@ -20,13 +20,8 @@ fn tidy_lake(odd_rows: Int, extra: Int) -> Present {
   floor = Floor.of(wall.network, places, marks) else panic("not a floor")
   start = Present(1).snapshot()
   glows = floor.hearts.map(_ => 0.0)
-  var present = Snapshot {
-    ..start,
-    front: front.Packed { ..start.front, floor: floor.pack(), glows },
-  }.restore()
-
-  for _ in 0..60 { present.tick(has_showers: false) }
-  present
+  built = Snapshot { ..start, front: front.Packed { ..start.front, floor: floor.pack(), glows } }
+  aged(built.restore(), seconds(2), has_showers: false)
 }
 
 // Where a hand is that takes 30 ticks to go through these corners.
@@ -41,7 +36,7 @@ fn hand_at(corners: [Vec2<F32>], tick: Int) -> Vec2<F32> {
 // mistakes.
 fn melts(tidy: Present, corners: [Vec2<F32>], cells: Int, mistakes: Int) -> Bool {
   var present = copy tidy, fewest_cells = tidy.cells(), most_mistakes = 0
-  for tick in 0..20 * 30 {
+  for tick in 0..seconds(20) {
     if tick < 30 {
       present.touch(Stroke {
         tool: :heat,
@@ -61,8 +56,7 @@ fn melts(tidy: Present, corners: [Vec2<F32>], cells: Int, mistakes: Int) -> Bool
 
 test "at layer 9,000 with the showers off, every stripe and every L melts" {
   set_time_limit(10m)
-  var tidy = Present(each(1, 5, 13))
-  for _ in 0..9000 * 6 { tidy.tick(has_showers: false) }
+  tidy = aged(Present(each(1, 5, 13)), layers(9000), has_showers: false)
 
   stripes = List.filled_by(19, k => [vec2(7, F32(3 + k)), vec2(37, F32(3 + k))])
   expect stripes.count(stripe => melts(tidy, stripe, 25, 30)) == 19
@@ -127,7 +121,7 @@ fn Tracker.expect_wandering(edit self, present: Present) {
 pub fn expect_an_hour_of_wandering(seed: Int) {
   var world = World(seed), tracker = Tracker {}
   while not world.has_cooled() {
-    for _ in 0..6 { world.tick(has_showers: false) }
+    run(edit world, layers(1), has_showers: false)
     tracker.expect_wandering(world.present)
   }
 
@@ -147,7 +141,7 @@ test "however the last mistakes lie, they go on wandering and stay few" {
   set_time_limit(10m)
   var present = tidy_lake(each(1, 2, 3, 13), each(-1, 1)), tracker = Tracker {}
   for _ in 0..3000 {
-    for _ in 0..6 { present.tick(has_showers: false) }
+    run(edit present, layers(1), has_showers: false)
     tracker.expect_wandering(present)
   }
 
@@ -159,12 +153,8 @@ test "a knot comes undone in just the same way from a snapshot that's taken at a
   set_time_limit(5m)
   var present = tidy_lake(1, each(-1, 1)), twin = copy present, had_draft = false
   for _ in 0..90 {
-    twin = twin.snapshot().restore()
-    for _ in 0..30 {
-      present.tick(has_showers: false)
-      twin.tick(has_showers: false)
-    }
-
+    twin = aged(twin.snapshot().restore(), seconds(1), has_showers: false)
+    run(edit present, seconds(1), has_showers: false)
     expect twin.front.floor == present.front.floor
     had_draft = had_draft or present.front.now() > present.front.haunt.draft_at
   }

@@ -1,7 +1,7 @@
 import random { Rng }
 import vectors { vec2 }
 import ./floor { Floor }
-import ./helpers { square_share, tiles_the_lake }
+import ./helpers { aged, layers, run, seconds, square_share, tiles_the_lake }
 import ./lake { Span }
 import ./recalled { Run }
 import ./wandering
@@ -47,11 +47,11 @@ test "a shower's layers are made again as they were laid, 1,000 layers later" {
   var world = World(13)
   while world.present.drops.is_empty() { world.tick() }
   fell_at = world.rock.deepest()
-  world.run(30 * 6)
+  run(edit world, layers(30))
   laid = List.filled_by(31, k => copy world.rock.layer(fell_at + k))
   expect laid[30].tally.gold > laid[0].tally.gold + 5
 
-  world.run(1000 * 6)
+  run(edit world, layers(1000))
   expect world.marks.all.is_empty()
   expect world.rock.highest > fell_at + 30
   for k in [0, 1, 30] {
@@ -60,17 +60,15 @@ test "a shower's layers are made again as they were laid, 1,000 layers later" {
 }
 
 test "a stroke marks the next layer to be laid, at whichever tick it lands" {
-  var world = World(1)
-  world.run(each(12..18))
+  var world = aged(World(1), each(12..18))
   world.touch(Stroke { tool: :heat, from: vec2(10, 12), to: vec2(20, 15) })
   expect world.marks.all.is_empty()
-  world.run(12)
+  run(edit world, layers(2))
   expect world.marks.all.map(mark => (mark.first, mark.last, mark.touch.line)) == [(3, 3, 12)]
 }
 
 test "lake 7's chart is at 0 for layer 0, at 52% for layer 91 and at 61% for layer 101" {
-  var world = World(7)
-  world.run(101 * 6)
+  world = aged(World(7), layers(101))
   expect [0, 91, 101].map(number => world.chart.percents[number]) == [0, 52, 61]
 }
 
@@ -79,12 +77,8 @@ test "rain falls round the stroke, and its steam clears" {
   world.touch(Stroke { tool: :rain, from: vec2(10, 12), to: vec2(20, 12), drops: 2 })
   expect world.present.drops.size == 42
   expect world.present.drops.all(drop => 8.7 < drop.at.x < 21.3 and 10.7 < drop.at.y < 13.3)
-  for _ in 0..91 { world.tick() }
+  run(edit world, seconds(3) + 1)
   expect world.present.drops.is_empty()
-}
-
-fn World.run(edit self, ticks: Int) {
-  for _ in 0..ticks { @tick() }
 }
 
 fn percent_hexagons(floor: Floor) -> Int {
@@ -102,14 +96,14 @@ test "left alone, Ts become Ys, slivers go, hexagons spread, and the rest wander
   var world = World(each(1, 2))
   expect slivers(world.present.front.floor) > 20
 
-  world.run(40 * 30)
+  run(edit world, seconds(40))
   expect square_share(world.present.front.floor) < 0.01
   expect slivers(world.present.front.floor) <= 2
   expect percent_hexagons(world.present.front.floor) > 75
 
-  world.run(110 * 30)
+  run(edit world, seconds(110))
   earlier = misfits(world.present.front.floor)
-  world.run(30 * 30)
+  run(edit world, seconds(30))
   floor = world.present.front.floor
   later = misfits(floor)
   expect 87 < percent_hexagons(floor) < 100
@@ -137,7 +131,7 @@ test "a shower passes only once a lake is short of mistakes, and leaves new ones
     expect world.present.drops.size == if misfits(before).size < 30 { 6 } else { 0 }
     drop = world.present.drops.first() else continue
 
-    world.run(3 * 30)
+    run(edit world, seconds(3))
     expect misfits_near(world.present.front.floor, drop.at) >= misfits_near(before, drop.at) + 10
     expect 30 < misfits(world.present.front.floor).size < 80
     showers += 1
@@ -149,7 +143,7 @@ test "a shower passes only once a lake is short of mistakes, and leaves new ones
 }
 
 // Goes on to this layer, and gives the layers in which a shower fell.
-fn World.cool_to(edit self, number: Int, has_showers: Bool = true) -> List<Int> {
+fn World.showers_until(edit self, number: Int, has_showers: Bool = true) -> List<Int> {
   var showers = List<Int>()
   while @rock.deepest() < number {
     steaming = @present.drops.size
@@ -170,9 +164,9 @@ fn World.reading(self) -> (Int, Int, Int) {
 test "left alone, lake 13 has the showers and the cells that it always had" {
   set_time_limit(10m)
   var world = World(13)
-  expect world.cool_to(1799) == [] and world.reading() == (14, 1023, 14)
-  expect world.cool_to(1800) == [1800] and world.reading() == (14, 1017, 18)
-  expect world.cool_to(3000) == [2100, 2250, 2400, 2700, 2850, 3000]
+  expect world.showers_until(1799) == [] and world.reading() == (14, 1023, 14)
+  expect world.showers_until(1800) == [1800] and world.reading() == (14, 1017, 18)
+  expect world.showers_until(3000) == [2100, 2250, 2400, 2700, 2850, 3000]
   expect world.reading() == (13, 998, 15)
   expect world.present.front.floor.hearts.sum(heart => heart.x * 3 + heart.y) == 92_028_825
 }
@@ -181,24 +175,22 @@ test "with the showers off none falls, and lake 13 goes on getting tidier" {
   set_time_limit(10m)
   var world = World(13)
   for (number, reading) in [(1800, (14, 1023, 14)), (2200, (12, 1027, 12)), (3000, (7, 1037, 7))] {
-    expect world.cool_to(number, has_showers: false) == [] and world.reading() == reading
+    expect world.showers_until(number, has_showers: false) == [] and world.reading() == reading
   }
 
-  expect world.cool_to(9000, has_showers: false) == [] and world.reading() == (2, 1047, 2)
+  expect world.showers_until(9000, has_showers: false) == [] and world.reading() == (2, 1047, 2)
 }
 
 test "a shower falls only if the showers are on at its very tick, and its drops outlast them" {
   set_time_limit(10m)
-  var world = World(13)
-  _ = world.cool_to(1799)
-  world.run(5)
+  var world = aged(World(13), layers(1800) - 1)
 
   var missed = copy world
   missed.tick(has_showers: false)
   expect missed.present.drops.is_empty() and missed.reading() == (14, 1023, 14)
-  expect missed.cool_to(1949) == []
+  expect missed.showers_until(1949) == []
 
-  _ = world.cool_to(1802)
+  run(edit world, 1 + layers(2))
   var left_on = copy world
   while world.rock.deepest() < 1900 {
     world.tick(has_showers: false)
@@ -208,17 +200,17 @@ test "a shower falls only if the showers are on at its very tick, and its drops 
 
   expect world.present.snapshot() == left_on.present.snapshot()
   expect world.reading() == (15, 1018, 15)
-  expect world.cool_to(2099, has_showers: false) == [] and world.reading() == (11, 1026, 11)
-  expect world.cool_to(2101, has_showers: false) == []
+  expect world.showers_until(2099, has_showers: false) == [] and world.reading() == (11, 1026, 11)
+  expect world.showers_until(2101, has_showers: false) == []
 }
 
 test "missed showers aren't made up, and the rock is made again with just those that fell" {
   set_time_limit(10m)
   var world = World(13)
-  expect world.cool_to(2000, has_showers: false) == []
-  expect world.cool_to(2099) == [] and world.reading() == (13, 1025, 13)
-  expect world.cool_to(2110) == [2100]
-  expect world.cool_to(2420, has_showers: false) == [] and world.marks.all.is_empty()
+  expect world.showers_until(2000, has_showers: false) == []
+  expect world.showers_until(2099) == [] and world.reading() == (13, 1025, 13)
+  expect world.showers_until(2110) == [2100]
+  expect world.showers_until(2420, has_showers: false) == [] and world.marks.all.is_empty()
   for number in [1800, 1999, 2100, 2249, 2250, 2420] {
     expect replayed(world, number, number) == [copy world.rock.layer(number)]
   }
@@ -231,8 +223,8 @@ test "the viewer's own rain is the same with the showers off" {
   twin.tick()
   world.touch(rain)
   twin.touch(rain)
-  _ = world.cool_to(10, has_showers: false)
-  _ = twin.cool_to(10)
+  run(edit world, layers(10) - 1, has_showers: false)
+  run(edit twin, layers(10) - 1)
   expect world.present.drops.size == 42 and world.present.snapshot() == twin.present.snapshot()
 }
 
@@ -246,13 +238,13 @@ test "the lake stops at layer 18,000 and takes no more marks, and the whole hour
     }
 
     expect not world.has_cooled()
-    world.run(6)
+    run(edit world, layers(1))
   }
 
   (last, marks) = (Layer.of(world.present.front), copy world.marks.all)
   world.touch(Stroke { tool: :heat, from: vec2(5, 5), to: vec2(40, 20) })
   world.touch(Stroke { tool: :rain, from: vec2(5, 20), to: vec2(40, 5) })
-  world.run(60 * 30)
+  run(edit world, seconds(60))
   expect world.has_cooled() and world.present.depth() == 18_000.0 and world.marks.all == marks
   expect Layer.of(world.present.front) == last and world.rock.layer(18_000) == last
   for number, layer in seen { expect replayed(world, number, number) == [layer] }
