@@ -1,3 +1,6 @@
+import ./helpers { aged, layers }
+import ./world { World }
+
 test "a chart has each layer's share of hexagons, to the nearest percent" {
   var chart = Chart(Tally {})
   expect chart.outline() == "0,0 0,0 0,0"
@@ -22,4 +25,9 @@ test "a deep chart has few corners, which are true and reach the newest layer" {
   expect 512 < corners.size <= 1027
   expect corners[..corners.size - 1].all(((percent, number)) => percent == number % 101)
   expect corners[corners.size - 2..] == [(deepest % 101, deepest), (0, deepest)]
+}
+
+test "lake 7's chart is at 0 for layer 0, at 52% for layer 91 and at 61% for layer 101" {
+  world = aged(World(7), layers(101))
+  expect [0, 91, 101].map(number => world.chart.percents[number]) == [0, 52, 61]
 }

@@ -4,8 +4,10 @@ import ./bricks
 import ./floor { Floor, Mark }
 import ./front { Front }
 import ./lake { Place }
+import ./layer { Layer }
 import ./network { Network }
 import ./present { Present }
+import ./recalled { Run }
 import ./world { World }
 
 // ## Letting time pass
@@ -36,6 +38,19 @@ pub fn run<T: Cooling>(edit cooling: T, ticks: Int, has_showers: Bool = true) {
 pub fn aged<T: Cooling>(take cooling: T, ticks: Int, has_showers: Bool = true) -> T {
   run(edit cooling, ticks, has_showers)
   cooling
+}
+
+// ## The rock
+
+// The newest layer's cells that have fewer sides, six sides and more sides.
+pub fn reading_of(world: World) -> (Int, Int, Int) {
+  tally = world.rock.layer(world.rock.deepest()).tally
+  (tally.gold, tally.hexagons, tally.crimson)
+}
+
+// Makes some of one bed's layers again.
+pub fn replayed(world: World, highest: Int, deepest: Int) -> List<Layer> {
+  Run { highest, deepest }.replay(world.beds[highest / 250])
 }
 
 // ## Floors
@@ -98,4 +113,13 @@ pub fn square_share(floor: Floor) -> F64 {
   }
 
   F64(straight) / F64(2 * floor.network.census.cells())
+}
+
+pub fn percent_hexagons(floor: Floor) -> Int {
+  100 * floor.network.census.hexagons() / floor.network.census.cells()
+}
+
+// The tests find these for themselves, and not by the code that moves them.
+pub fn mistakes_of(floor: Floor) -> List<Int> {
+  floor.network.cells().filter(cell => floor.network.sides(cell) != 6)
 }

@@ -1,5 +1,7 @@
 import vectors { vec2 }
+import ./helpers { aged, layers, run }
 import ./present { Tool }
+import ./world { World }
 
 fn tap(tool: Tool, y: F32) -> Stroke { Stroke { tool, from: vec2(9, y), to: vec2(12, y + 3) } }
 
@@ -23,6 +25,14 @@ test "14 untouched layers lie within a mark, and 15 lie between two" {
     Mark { first: 101, last: 116, touch: Touch { has_heat: true, has_rain: true, line: 5 } },
     Mark { first: 132, last: 132, touch: Touch { has_heat: true, has_rain: false, line: 7 } },
   ]
+}
+
+test "a stroke marks the next layer to be laid, at whichever tick it lands" {
+  var world = aged(World(1), each(12..18))
+  world.touch(Stroke { tool: :heat, from: vec2(10, 12), to: vec2(20, 15) })
+  expect world.marks.all.is_empty()
+  run(edit world, layers(2))
+  expect world.marks.all.map(mark => (mark.first, mark.last, mark.touch.line)) == [(3, 3, 12)]
 }
 
 test "a mark is named from its first layer to its last" {

@@ -1,13 +1,44 @@
-// What a lake does once it's down to its last few mistakes.
+// How a lake tidies itself, and what it does once it's down to its last few mistakes.
 import math
 import random
 import vectors { Vec2, vec2 }
 import ./floor { Floor, Mark }
 import ./front
-import ./helpers { aged, layers, run, seconds, tidy_wall }
+import ./helpers {
+  aged, layers, mistakes_of, percent_hexagons, reading_of, run, seconds, square_share, tidy_wall,
+  tiles_the_lake,
+}
 import ./lake { Place }
 import ./present { Present, Snapshot, Stroke }
+import ./wandering
 import ./world { World }
+
+// ## The first minutes
+
+fn slivers(floor: Floor) -> Int { floor.network.cells().count(cell => floor.area(cell) < 0.4) }
+
+test "left alone, Ts become Ys, slivers go, hexagons spread, and the rest wander in pairs" {
+  set_time_limit(5m)
+  var world = World(each(1, 2))
+  expect slivers(world.present.front.floor) > 20
+
+  run(edit world, seconds(40))
+  expect square_share(world.present.front.floor) < 0.01
+  expect slivers(world.present.front.floor) <= 2
+  expect percent_hexagons(world.present.front.floor) > 75
+
+  run(edit world, seconds(110))
+  earlier = mistakes_of(world.present.front.floor)
+  run(edit world, seconds(30))
+  floor = world.present.front.floor
+  later = mistakes_of(floor)
+  expect 87 < percent_hexagons(floor) < 100
+  expect later.count(cell => wandering.is_stray(floor.network, cell)) * 5 < later.size
+  expect later.count(cell => earlier.has(cell)) * 2 < later.size
+  expect tiles_the_lake(floor)
+}
+
+// ## Heat on a tidy lake
 
 fn Present.cells(self) -> Int { @front.floor.network.census.cells() }
 fn Present.mistakes(self) -> Int { @front.floor.network.census.misfits() }
@@ -84,9 +115,7 @@ test "a stripe melts at any slant, wherever the last mistakes are" {
   }
 }
 
-fn mistakes_of(floor: Floor) -> List<Int> {
-  floor.network.cells().filter(cell => floor.network.sides(cell) != 6)
-}
+// ## The last mistakes
 
 // Follows the mistakes from layer to layer. It shares nothing with the code that moves them.
 type Tracker {
@@ -134,6 +163,25 @@ pub fn expect_an_hour_of_wandering(seed: Int) {
 test "with the showers off, the last mistakes wander all the way to the bottom" {
   set_time_limit(30m)
   expect_an_hour_of_wandering(each(5, 1, 2, 10))
+}
+
+// The lakes in these two tests have drafts, so any change to those would change their figures.
+test "lake 5's four mistakes stand still from layer 7,422 to 7,556, and then move on" {
+  set_time_limit(10m)
+  var world = aged(World(5), layers(7422), has_showers: false)
+  knot = mistakes_of(world.present.front.floor)
+  expect knot.size == 4
+  for number in 7423..=7557 {
+    run(edit world, layers(1), has_showers: false)
+    expect (mistakes_of(world.present.front.floor) == knot) == (number <= 7556)
+  }
+
+  expect reading_of(aged(world, layers(9000 - 7557), has_showers: false)) == (3, 1028, 3)
+}
+
+test "with the showers off, lake 1 ends with five mistakes" {
+  set_time_limit(10m)
+  expect reading_of(aged(World(1), layers(18_000), has_showers: false)) == (2, 1037, 3)
 }
 
 // One odd row closes up into a knot of mistakes that may not cancel. More rows keep them apart.
