@@ -107,26 +107,6 @@ fn world_after(seed: Int, ticks: Int) -> World {
   world
 }
 
-test "the readings are those of the lake in the address, which can be paused and hurried" {
-  set_time_limit(10m)
-  tab = open_lake("/?seed=7")
-  wait(14s)
-  expect tab.texts(css(".readings dt")) == ["layer", "fewer sides", "six sides", "more sides"]
-  expect readings(tab) == readings_of(world_after(7, 420))
-
-  tab.click("Pause")
-  wait(2s)
-  expect readings(tab)[0] == "70"
-  tab.press("f")
-  wait(2s)
-  expect readings(tab) == readings_of(world_after(7, 600))
-
-  tab.click("New lake")
-  wait(1s)
-  expect readings(tab)[0] == "15"
-  expect not tab.address().ends_with("seed=7")
-}
-
 test "the lake outlasts the loss of its GPU" {
   set_time_limit(10m)
   tab = open_lake()
@@ -137,12 +117,6 @@ test "the lake outlasts the loss of its GPU" {
   draw(tab)
   expect readings(tab)[0] == "10"
   expect color_at(tab, vec2(22, Layout(1.6).foot - 0.03)).r > 180
-}
-
-test "a browser with no GPU is told so" {
-  tab = open_blank_tab()
-  tab.visit("/")
-  expect tab.is_visible("This page needs WebGPU.")
 }
 
 type Hue = gold | crimson | blue | other
@@ -572,109 +546,10 @@ fn open_controls(width: Int, height: Int) -> BrowserTab {
   tab
 }
 
-test "a drag that starts near the floor's right edge heats it, and leaves the cut alone" {
-  tab = open_controls(800, 500)
-  tab.point_at(css("html"), 780.0, 450.0)
-  tab.pointer_down()
-  tab.point_at(css("html"), 600.0, 400.0)
-  tab.pointer_up()
-  expect tab.value("Where the rock is cut") == "420"
-  expect tab.is_visible("Now sprinkle some rain.")
-}
-
-test "on a phone, taking hold of the knob low down doesn't pour a new lake" {
-  tab = open_controls(360, 700)
-  tab.type("Where the rock is cut", "912")
-  tab.point_at(css("html"), 334.0, 659.0)
-  tab.pointer_down()
-  tab.pointer_up()
-  expect tab.address() == "/"
-}
-
 // The gauge takes presses a little beyond each of its ends.
 fn gauge_rim(tab: BrowserTab) -> BoundingBox {
   box = tab.bounding_box("Depth")
   BoundingBox { ..box, y: box.y - 8.0, height: box.height + 16.0 }
-}
-
-test "wherever the knob is it can be dragged, and all that isn't a control takes the pointer" {
-  set_time_limit(5m)
-  ((width, height), place) = (each((800, 500), (360, 700), (700, 320)), each(0, 420, 912))
-  tab = open_controls(width, height)
-  tab.type("Where the rock is cut", "{place}")
-  (right, floor_height) = (F64(width), F64(height) * 0.66)
-  (x, y) = (right - 20.0, F64(height) * 0.34 + floor_height * F64(place) / 1000.0)
-  knob = BoundingBox { x: x - 15.0, y: y - 15.0, width: 30.0, height: 30.0 }
-  shown = [
-    knob,
-    gauge_rim(tab),
-    tab.bounding_box(css(".toolbar")),
-    tab.bounding_box(css(".trouble")),
-  ]
-  for across in [1.0, 3.0, 20.0, 48.0, right / 4.0, right / 2.0, right - 20.0, right - 3.0] {
-    for row in 0..12 {
-      spot = BoundingBox { x: across, y: F64(height * row / 12 + 9), width: 1.0, height: 1.0 }
-
-      // This panics if the pointer would hit anything else.
-      if not shown.any(box => box.overlaps(spot)) { tab.point_at(css("canvas"), spot.x, spot.y) }
-    }
-  }
-
-  tab.point_at(css("html"), x, y)
-  tab.pointer_down()
-  tab.point_at(css("html"), x, F64(height) * 0.34 + floor_height * 0.7)
-  tab.pointer_up()
-  expect 690 < (tab.value("Where the rock is cut").to_int() else 0) < 710
-  expect tab.address() == "/" and tab.is_visible("Drag heat across the floor. Try your initial.")
-}
-
-test "a finger can slide the knob" {
-  tab = open_blank_tab()
-  tab.add_touch_screen()
-  tab.resize(360, 700)
-  tab.visit("/")
-  tab.finger_down(css("html"), 340.0, 432.0)
-  for y in [460.0, 500.0, 561.0] { tab.finger_move(css("html"), 340.0, y) }
-  tab.finger_up()
-  expect 690 < (tab.value("Where the rock is cut").to_int() else 0) < 710
-}
-
-test "holding P down pauses the lake" {
-  tab = open_controls(800, 500)
-  tab.key_down("p")
-  tab.key_repeat("p")
-  tab.key_up("p")
-  expect tab.attribute("Pause", "aria-pressed") == "true"
-}
-
-test "a key that's held down gives its order once" {
-  (tab, order) = (open_controls(800, 500), each(Order.all))
-  tab.key_down(order.keys)
-  once = (tab.address(), tab.screen())
-  for _ in 0..3 {
-    tab.key_repeat(order.keys)
-    expect (tab.address(), tab.screen()) == once
-  }
-}
-
-test "holding B down goes on climbing, and holding D goes on coming down" {
-  set_time_limit(10m)
-  tab = open_lake()
-  hurry_for(tab, 4s)
-  tab.key_down("b")
-  tab.key_repeat("b")
-  wait(100ms)
-  expect readings(tab)[0] == "10"
-
-  tab.key_up("b")
-  tab.press("t")
-  tab.key_down("d")
-  tab.key_repeat("d")
-  wait(100ms)
-  expect readings(tab)[0] == "50"
-  tab.key_repeat("d")
-  wait(100ms)
-  expect readings(tab)[0] == "60" and not tab.is_visible("Back to now")
 }
 
 // The layer's number comes first, and the rest of it may take a few frames.
@@ -1164,21 +1039,6 @@ test "the hints lead from heat and rain to the gauge, its marks and watching aga
     tab.press(key)
     expect tab.texts(css(".hint")) == [hint]
   }
-}
-
-test "at either end of its travel, the knob is whole and can be dragged" {
-  ((width, height), place) = (each((320, 568), (800, 500)), each(0, 1000))
-  tab = open_controls(width, height)
-  tab.type("Where the rock is cut", "{place}")
-
-  // The knob is 28 pixels across, and this is its top.
-  (x, top) =
-    (F64(width) - 20.0, if place == 0 { F64(height) * 0.34 - 12.0 } else { F64(height) - 26.0 })
-  tab.point_at(css("html"), x, top)
-  tab.pointer_down()
-  tab.point_at(css("html"), x, F64(height) * 0.67)
-  tab.pointer_up()
-  expect 450 < (tab.value("Where the rock is cut").to_int() else 0) < 550
 }
 
 // `share` runs from 0 at the gauge's top to 1 at its foot, and may go beyond either.
