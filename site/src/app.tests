@@ -47,21 +47,6 @@ fn color_at(tab: BrowserTab, at: Vec2) -> TestColor {
   tab.color_at(css("canvas"), pixel.x, pixel.y)
 }
 
-test "the lake begins red hot under the sky, and a dark skin forms on it" {
-  set_time_limit(10m)
-  tab = open_lake()
-  draw(tab)
-  at_first = List.filled_by(20, k => color_at(tab, vec2(3 + F32(k) * 2, 14)).r)
-  sky = color_at(tab, vec2(22, -4))
-  wait(3s)
-  draw(tab)
-  later = List.filled_by(20, k => color_at(tab, vec2(3 + F32(k) * 2, 14)).r)
-
-  // About half of the later points are on a bright crack or beside one.
-  expect at_first.sorted()[5] > 100 and later.sorted()[5] < 70
-  expect sky.b > sky.r and sky.b > 25
-}
-
 fn point_at(tab: BrowserTab, at: Vec2) {
   pixel = pixel_at(tab, at).to_f64()
   tab.point_at(css("canvas"), pixel.x, pixel.y)
@@ -105,18 +90,6 @@ fn world_after(seed: Int, ticks: Int) -> World {
   var world = World(seed)
   for _ in 0..ticks { world.tick() }
   world
-}
-
-test "the lake outlasts the loss of its GPU" {
-  set_time_limit(10m)
-  tab = open_lake()
-  wait(2s)
-  tab.click("Pause")
-  tab.lose_gpu(missing_for: 1s)
-  wait(3s)
-  draw(tab)
-  expect readings(tab)[0] == "10"
-  expect color_at(tab, vec2(22, Layout(1.6).foot - 0.03)).r > 180
 }
 
 type Hue = gold | crimson | blue | other
@@ -197,23 +170,6 @@ fn brightness(tab: BrowserTab, at: Vec2) -> Int {
   color.r + color.g + color.b
 }
 
-test "the floor shows the front, and the cliff shows its past along the dashes, wherever they are" {
-  set_time_limit(20m)
-  (tab, twin) = (open_lake(), world_after(1, 1200))
-  wait(40s)
-  tab.click("Pause")
-  draw(tab)
-  expect_floor(tab, Layer.of(twin.present.front))
-  expect_cliff(tab, twin.rock.layer(130), 70, first_line)
-
-  dashes = [8.25, 20.25, 32.25].map(x => vec2(F32(x), Layout(1.6).line_at(0.18)))
-  undashed = dashes.map(at => color_at(tab, at).b).sum()
-  tab.type("Where the rock is cut", "180")
-  draw(tab)
-  expect dashes.map(at => color_at(tab, at).b).sum() > undashed + 60
-  expect_cliff(tab, twin.rock.layer(130), 70, Layout(1.6).line_at(0.18))
-}
-
 test "climbing the cliff shows the floor as it was, whatever has been done since" {
   set_time_limit(20m)
   (tab, twin) = (open_lake(), world_after(1, 1080))
@@ -251,65 +207,11 @@ fn hurry_for(tab: BrowserTab, time: Duration) {
   tab.press("p")
 }
 
-test "a paused lake is drawn afresh when its window turns from wide to tall, and heat lands true" {
-  set_time_limit(20m)
-  (tab, twin) = (open_lake(), world_after(1, 1620))
-  tab.resize(400, 160)
-  hurry_for(tab, 18s)
-  tab.resize(400, 600)
-  draw(tab)
-  expect readings(tab) == readings_of(twin)
-  expect_floor(tab, Layer.of(twin.present.front))
-  expect_cliff_near(tab, twin.rock, 220, 270)
-
-  // Only a tall window's cliff goes back this far.
-  expect_cliff_near(tab, twin.rock, 115, 270)
-
-  spots = [vec2(14, 17), vec2(29, 4)]
-  expect spots.all(at => color_at(tab, at).r < 220)
-  for at in spots {
-    point_at(tab, at)
-    tab.pointer_down()
-    tab.pointer_up()
-  }
-
-  draw(tab)
-  expect spots.all(at => color_at(tab, at).r > 220)
-}
-
-test "a wider window leaves the columns as they were" {
-  set_time_limit(10m)
-  (tab, twin) = (open_lake(), world_after(1, 1170))
-  tab.type("Where the rock is cut", "180")
-  hurry_for(tab, 13s)
-  tab.resize(800, 400)
-  draw(tab)
-  expect_cliff(tab, twin.rock.layer(130), 65, Layout(1.6).line_at(0.18))
-}
-
 fn knob_place(tab: BrowserTab) -> Int {
   tab.value("Where the rock is cut").to_int() else panic("the knob has no place")
 }
 
 fn knob_line(tab: BrowserTab) -> F32 { layout_of(tab).line_at(F32(knob_place(tab)) / 1000) }
-
-test "in any window the cliff is cut where the viewer left it, or as near as the window shows" {
-  set_time_limit(20m)
-  (tab, twin) = (open_lake(), world_after(1, 630))
-  tab.type("Where the rock is cut", each("100", "760"))
-  chosen = knob_line(tab)
-  hurry_for(tab, 7s)
-  for (width, height) in [(300, 500), (800, 250), (700, 380)] {
-    tab.resize(width, height)
-    draw(tab)
-    layout = layout_of(tab)
-    line = chosen.clamp(layout.foot, layout.bottom())
-    wide = wide_columns(layout, twin.rock.layer(55), line)
-    expect wide.size > 5
-    expect wide.count(column => not shows_joint(tab, column, up_the_cliff(tab, 50))) <= 1
-    expect (knob_line(tab) - line).abs() < 0.05
-  }
-}
 
 // A press draws frames but lets no time pass, so no worker has answered yet.
 fn press_and_draw(tab: BrowserTab, key: Str) {
@@ -357,52 +259,6 @@ test "beyond 900 layers both views are still true, and the cliff goes on up thro
   tab.press("escape")
   wait(1s)
   expect readings(tab)[0] == "1,055"
-}
-
-test "a new lake is drawn from the seed in its address, with nothing left of the old one" {
-  set_time_limit(20m)
-  tab = open_lake()
-  hurry_for(tab, 3s)
-  point_at(tab, vec2(4.5, 16))
-  tab.pointer_down()
-  point_at(tab, vec2(40, 10))
-  tab.pointer_up()
-  wait(1s)
-  tab.click("Look back")
-  wait(100ms)
-
-  tab.click("New lake")
-  tab.click(role(:button, "Pour a new lake"))
-  seed = tab.address().cut('=').1?.to_int() else panic("no seed")
-  expect seed != 1 and not tab.is_visible("This is the floor as it was.")
-  wait(3200ms)
-  draw(tab)
-  expect_first_cracks(tab, Layer.of(world_after(seed, 102).present.front))
-
-  hurry_for(tab, 12s)
-  draw(tab)
-  twin = world_after(seed, 1182)
-  expect readings(tab) == readings_of(twin)
-  expect_floor(tab, Layer.of(twin.present.front))
-  expect_cliff_near(tab, twin.rock, 125, 197)
-}
-
-// The floor has the cracks that have opened in this layer, and not those that are only planned.
-fn expect_first_cracks(tab: BrowserTab, layer: Layer) {
-  sides = layer.tiles_between(14, 18).flat_map(tile => tile.sides)
-  long = sides.filter(side => 4 < side.from.x < 40 and (side.to - side.from).length() > 1)
-  opened = long.filter(side => side.open_to - side.open_from == 1)
-  unopened = long.filter(side => side.open_to == 0)
-  for side in opened[..4] { expect color_at(tab, side.from.mix(side.to, 0.5)).g > 100 }
-  for side in unopened[..4] { expect color_at(tab, side.from.mix(side.to, 0.5)).g < 60 }
-}
-
-test "a crack is drawn once it has opened, and not before" {
-  set_time_limit(10m)
-  (tab, twin) = (open_lake(), world_after(1, 102))
-  wait(3200ms)
-  draw(tab)
-  expect_first_cracks(tab, Layer.of(twin.present.front))
 }
 
 test "two fingers melt a stripe each, which throws sparks and scars the columns" {

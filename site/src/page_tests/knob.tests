@@ -1,9 +1,17 @@
 // The knob, and the cut that it moves.
 import test_tabs { BoundingBox, css }
-import ./helpers/page { first_place, knob_place, open_page, set_knob, small_phone }
+import /site/src/helpers { aged, layers }
+import /site/src/layout { Layout }
+import /site/src/world { World }
+import ./helpers/page {
+  first_place, hurry_for, knob_line, knob_place, layout_of, open_page, set_knob, small_phone,
+}
+import ./helpers/picture { draw, expect_cliff, shows_joint, up_the_cliff, wide_columns }
 import ./helpers/pointer { finger, gauge_rim, mouse, pixel_of }
 
 with test_tabs
+
+// ## Taking hold of it
 
 test "a drag that starts near the floor's right edge heats it, and leaves the cut alone" {
   tab = open_page(has_gpu: false)
@@ -66,4 +74,34 @@ test "at either end of its travel, the knob is whole and can be dragged" {
   (x, y) = pixel_of(tab, :knob(place))
   mouse.drag(tab, :pixel(x, y - if place == 0 { 12.0 } else { 26.0 }), :knob(500))
   expect 450 < knob_place(tab) < 550
+}
+
+// ## The cut
+
+test "a wider window leaves the columns as they were" {
+  set_time_limit(10m)
+  (tab, twin) = (open_page(), aged(World(1), layers(195)))
+  set_knob(tab, 180)
+  hurry_for(tab, 13s)
+  tab.resize(800, 400)
+  draw(tab)
+  expect_cliff(tab, twin.rock.layer(130), 65, Layout(1.6).line_at(0.18))
+}
+
+test "in any window the cliff is cut where the viewer left it, or as near as the window shows" {
+  set_time_limit(20m)
+  (tab, twin) = (open_page(), aged(World(1), layers(105)))
+  set_knob(tab, each(100, 760))
+  chosen = knob_line(tab)
+  hurry_for(tab, 7s)
+  for (width, height) in [(300, 500), (800, 250), (700, 380)] {
+    tab.resize(width, height)
+    draw(tab)
+    layout = layout_of(tab)
+    line = chosen.clamp(layout.foot, layout.bottom())
+    wide = wide_columns(layout, twin.rock.layer(55), line)
+    expect wide.size > 5
+    expect wide.count(column => not shows_joint(tab, column, up_the_cliff(tab, 50))) <= 1
+    expect (knob_line(tab) - line).abs() < 0.05
+  }
 }

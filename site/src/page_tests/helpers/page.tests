@@ -1,6 +1,6 @@
 // Opens the page, reads its words, and works its keys and buttons.
 import shading { Vec2, vec2 }
-import test_tabs { BrowserTab, css, open_blank_tab, wait }
+import test_tabs { BrowserTab, css, open_blank_tab, role, wait }
 import /site/src/layout { Layout }
 import /site/src/world { World }
 
@@ -73,6 +73,14 @@ pub fn cool_to(tab: BrowserTab, number: Int) {
   tab.press("p")
   while layer_on_show(tab) < number { wait(100ms) }
   tab.press("p")
+}
+
+// ## New lake
+
+// Asks for one, and says yes to the question.
+pub fn pour_new_lake(tab: BrowserTab) {
+  tab.click("New lake")
+  tab.click(role(:button, "Pour a new lake"))
 }
 
 // ## The knob
