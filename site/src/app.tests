@@ -2,7 +2,6 @@ import shading { Vec2, vec2 }
 import test_tabs {
   BoundingBox, BrowserTab, TestColor, becomes_true, browser_only, css, open_blank_tab, role, wait,
 }
-import ./air_art
 import ./cliff_art
 import ./cut { Column }
 import ./layer { Layer }
@@ -50,30 +49,6 @@ fn color_at(tab: BrowserTab, at: Vec2) -> TestColor {
 fn point_at(tab: BrowserTab, at: Vec2) {
   pixel = pixel_at(tab, at).to_f64()
   tab.point_at(css("canvas"), pixel.x, pixel.y)
-}
-
-test "dragging melts a stripe, and a shower steams" {
-  set_time_limit(10m)
-  tab = open_lake()
-  wait(10s)
-  point_at(tab, vec2(6, 8))
-  tab.pointer_down()
-  point_at(tab, vec2(16, 16))
-  tab.pointer_up()
-  point_at(tab, vec2(6, 16))
-
-  tab.click("Rain")
-  point_at(tab, vec2(34, 5))
-  tab.pointer_down()
-  wait(1.5s)
-  draw(tab)
-  is_lava = [8, 11, 14].map(x => color_at(tab, vec2(F32(x), 3.2 + F32(x) * 0.8)).r > 220)
-  expect is_lava == [true, true, true]
-  expect [7, 9, 11].any(x => color_at(tab, vec2(F32(x), 16)).r < 150)
-
-  // This point is over the cliff, where nothing but steam is pale.
-  steam = color_at(tab, vec2(34.2, 3.4))
-  expect min(steam.g, steam.b) > 100
 }
 
 fn readings(tab: BrowserTab) -> List<Text> { tab.texts(css(".readings dd")) }
@@ -261,77 +236,6 @@ test "beyond 900 layers both views are still true, and the cliff goes on up thro
   expect readings(tab)[0] == "1,055"
 }
 
-test "two fingers melt a stripe each, which throws sparks and scars the columns" {
-  set_time_limit(10m)
-  tab = open_lake()
-  wait(6s)
-  canvas = css("canvas")
-  tab.finger_down(canvas, 70.0, 180.0, finger: 1)
-  tab.finger_down(canvas, 100.0, 250.0, finger: 2)
-  tab.finger_move(canvas, 740.0, 180.0, finger: 1)
-  tab.finger_move(canvas, 100.0, 400.0, finger: 2)
-  wait(3800ms)
-  draw(tab)
-  expect color_at(tab, vec2(30, 4.25)).r > 220 and color_at(tab, vec2(7, 13)).r > 220
-  expect color_at(tab, vec2(7, 2.8)).r > color_at(tab, vec2(11, 2.8)).r + 30
-
-  flights = List.filled_by(2400, k => air_art.flight_of(u32(k), 10))
-  risen = flights.filter(
-    one => 12 < one.start.x < 38 and 3.9 < one.start.y < 4.5 and 0.55 < one.life < 0.7
-  )
-  sparks = risen[..4].map(flight => flight.quad().center)
-  beside = sparks.map(at => color_at(tab, at + vec2(0.2, 0)).g).sum()
-  expect sparks.map(at => color_at(tab, at).g).sum() > beside + 100
-}
-
-test "heat's scar is a bright orange, which no crimson or gold column comes near" {
-  set_time_limit(10m)
-  (tab, twin) = (open_lake(), world_after(1, 1200))
-  hurry_for(tab, 13s)
-  tab.press("p")
-  wait(1s)
-  tap_floor(tab, "Heat", vec2(22, first_line))
-  wait(8s)
-  draw(tab)
-
-  // The tap's layer is 40 up. The scar is palest there, and still orange 15 layers later.
-  for height in [38, 32, 25] {
-    scar = color_at(tab, vec2(22, up_the_cliff(tab, F32(height))))
-    expect scar.r > 200 and scar.r > scar.g > 100 and scar.g > scar.b
-  }
-
-  for number in 170..195 by 4 {
-    for column in wide_columns(layout_of(tab), twin.rock.layer(number), first_line) {
-      expect color_at(tab, middle_of(column, up_the_cliff(tab, F32(241 - number)))).r < 180
-    }
-  }
-}
-
-test "the right button rains, with a splash, and leaves a blue stain that the wheel can climb past" {
-  set_time_limit(10m)
-  tab = open_lake()
-  wait(10s)
-  spot = vec2(22, 10.75)
-  point_at(tab, spot)
-  tab.right_click(css("canvas"))
-  draw(tab)
-
-  var twin = World(1)
-  twin.touch(Stroke { tool: :rain, from: spot, to: spot, drops: 9 })
-  rings = twin.present.drops.map(drop => color_at(tab, drop.at.to_f32() + vec2(0.46, 0)).b)
-  expect rings.sorted()[4] > 120
-
-  wait(4800ms)
-  draw(tab)
-  stain = color_at(tab, vec2(22, Layout(1.6).foot - cliff_art.seam - 23 / layers_per_pace))
-  expect stain.b > 90 and stain.b > stain.r
-
-  point_at(tab, vec2(22, 0))
-  tab.scroll_by(css("canvas"), 0.0, -152.0)
-  wait(100ms)
-  expect readings(tab)[0] == "46"
-}
-
 test "the controls fit a phone" {
   (width, height) = each((360, 700), (320, 568))
   tab = open_controls(width, height)
@@ -339,59 +243,6 @@ test "the controls fit a phone" {
     box = tab.bounding_box(part)
     expect box.x >= 0.0 and box.x + box.width <= F64(width)
   }
-}
-
-test "a drag that goes on after Pause leaves no hidden stripe" {
-  set_time_limit(10m)
-  tab = open_lake()
-  wait(3s)
-  point_at(tab, vec2(6, 14))
-  tab.pointer_down()
-  wait(100ms)
-  tab.press("p")
-  point_at(tab, vec2(36, 14))
-  tab.pointer_up()
-  wait(100ms)
-  tab.press("p")
-  draw(tab)
-  expect color_at(tab, vec2(6, 14)).r > 220
-  expect List.filled_by(20, k => color_at(tab, vec2(12 + F32(k), 14)).r).sorted()[5] < 70
-}
-
-type Wait = pause | look_back | wheel | lost_gpu
-
-// Holds a hand on the floor, makes the lake wait, and reads the lake some seconds after that.
-fn readings_after(way: Wait, tool: Str, moves_meanwhile: Bool) -> List<Text> {
-  tab = open_lake()
-  tab.click(tool)
-  hurry_for(tab, 3s)
-  point_at(tab, vec2(6, 14))
-  tab.pointer_down()
-  wait(100ms)
-  match way {
-    :pause => tab.press("p")
-    :look_back => tab.press("b")
-    :wheel => tab.scroll_by(css("canvas"), 0.0, -100.0)
-    :lost_gpu => tab.lose_gpu(missing_for: 1s)
-  }
-
-  wait(200ms)
-  if moves_meanwhile { point_at(tab, vec2(36, 8)) }
-  tab.pointer_up()
-  wait(200ms)
-  tab.press("escape")
-  wait(4s)
-  found = readings(tab)
-  tab.close()
-  found
-}
-
-test "however the lake is made to wait, a hand that moves meanwhile changes nothing" {
-  set_time_limit(20m)
-  (way, tool) = (each(Wait.all), each("Heat", "Rain"))
-  still = readings_after(way, tool, false)
-  expect readings_after(way, tool, true) == still
-  expect (still[0].to_int() else 0) > 50
 }
 
 // The controls need no GPU, and a tab that has none opens much sooner.
@@ -609,133 +460,6 @@ test "a layer of the most cells takes under 95 KB of the browser's memory" {
   counts = readings(tab)[1..].map(count => count.replace(",", "").to_int() else 0)
   expect layer_on_show(tab) == 240 and counts.sum() > 2300
   expect tab.memory() - before < 90 * 95_000
-}
-
-test "N asks before it discards a lake that's been heated, and doesn't for one that hasn't" {
-  set_time_limit(10m)
-  tab = open_lake("/?seed=7")
-  wait(1s)
-  drag_on_floor(tab, vec2(12, 6), vec2(14, 15))
-  tab.click("Hurry")
-  tab.key_down("n")
-  for _ in 0..3 { tab.key_repeat("n") }
-  tab.key_up("n")
-  wait(1s)
-  expect tab.address() == "/?seed=7" and layer_on_show(tab) == 6
-  expect tab.is_visible("Pour a new lake") and tab.is_visible("Keep this one")
-
-  tab.press("escape")
-  wait(1s)
-  expect tab.address() == "/?seed=7" and layer_on_show(tab) == 21
-
-  tab.press("n")
-  tab.press("tab")
-  expect tab.is_focused(role(:button, "Pour a new lake"))
-  tab.press("enter")
-  second = tab.address()
-  expect second != "/?seed=7" and layer_on_show(tab) == 0
-
-  wait(1s)
-  tab.press("n")
-  expect tab.address() != second and not tab.is_visible("Keep this one")
-}
-
-type Touch = tap | right_click | finger | held_hand
-type Slip = key | key_twice | click | double_click | held_enter
-
-fn touch_floor(tab: BrowserTab, touch: Touch) {
-  point_at(tab, vec2(9, 14))
-  match touch {
-    :tap => tab.click(css("canvas"))
-    :right_click => tab.right_click(css("canvas"))
-    :finger => tab.tap(css("canvas"))
-    :held_hand => tab.pointer_down()
-  }
-}
-
-fn slip_on_new_lake(tab: BrowserTab, slip: Slip) {
-  match slip {
-    :key => tab.press("n")
-    :key_twice => for key in ["n", "n", "enter", "n"] { tab.press(key) }
-    :click => tab.click("New lake")
-    :double_click => tab.double_click("New lake")
-    :held_enter => {
-      tab.focus("New lake")
-      tab.key_down("enter")
-      for _ in 0..4 { tab.key_repeat("enter") }
-      tab.key_up("enter")
-    }
-  }
-}
-
-test "no slip discards a touched lake, however lately it was touched" {
-  set_time_limit(10m)
-  (touch, slip) = each(
-    (Touch.held_hand, Slip.key),
-    (:right_click, :key_twice),
-    (:finger, :click),
-    (:tap, :double_click),
-    (:tap, :held_enter),
-  )
-
-  tab = open_lake("/?seed=7")
-  touch_floor(tab, touch)
-
-  // The first slip comes before the touch has had a tick in which to land.
-  for _ in 0..2 {
-    slip_on_new_lake(tab, slip)
-    expect tab.address() == "/?seed=7"
-    if touch == :held_hand and layer_on_show(tab) == 0 { tab.pointer_up() }
-    tab.click("Keep this one")
-    wait(10s)
-  }
-
-  tab.click("New lake")
-  tab.click(role(:button, "Pour a new lake"))
-  expect tab.address() != "/?seed=7"
-}
-
-type Watching = steady | hurried | paused | looking_back
-
-// Rains, and perhaps is asked about a new lake while the hand goes on moving. It gives what shows
-// just after that, and some seconds later.
-fn sights_after_rain(way: Watching, is_asked: Bool) -> (Text, Sight) {
-  tab = open_lake()
-  tab.resize(400, 250)
-  hurry_for(tab, 3s)
-  tab.press("r")
-  point_at(tab, vec2(6, 10))
-  tab.pointer_down()
-  wait(200ms)
-  point_at(tab, vec2(16, 10))
-  match way {
-    :steady => {}
-    :hurried => tab.press("f")
-    :paused => tab.press("p")
-    :looking_back => tab.press("b")
-  }
-
-  if is_asked {
-    tab.press("n")
-    tab.point_at(css("dialog"), 300.0, 60.0)
-    for key in ["t", "b", "p", "f", "h", "s"] { tab.press(key) }
-    wait(2s)
-  }
-
-  tab.pointer_up()
-  if is_asked { tab.press("escape") }
-  at_once = tab.screen()
-  tab.press("escape")
-  wait(4s)
-  found = (at_once, sight(tab))
-  tab.close()
-  found
-}
-
-test "keeping a lake leaves it, its pace and the layer on show as if nothing had been asked" {
-  set_time_limit(20m)
-  way = each(Watching.all)
-  expect sights_after_rain(way, true) == sights_after_rain(way, false)
 }
 
 fn expect_inside(tab: BrowserTab, selector: Str, count: Int) {
@@ -1061,22 +785,6 @@ test "E and L go to the first layer of the nearest mark, and cut the rock where 
   tab.click("Earlier mark")
   expect place_after(tab, "e") == (101, first)
   expect place_after(tab, "l") == (132, second)
-}
-
-test "a drag that the lake didn't take is no part of a mark" {
-  set_time_limit(10m)
-  tab = open_lake()
-  wait(2s)
-  point_at(tab, vec2(12, 6))
-  tab.pointer_down()
-  wait(200ms)
-  tab.press("p")
-  point_at(tab, vec2(30, 16))
-  wait(1s)
-  tab.pointer_up()
-  tab.press("p")
-  wait(4s)
-  expect place_after(tab, "e") == (11, "Mark 1 of 1: heat, layers 11 to 11")
 }
 
 fn is_watching_again(tab: BrowserTab) -> Bool {
@@ -1653,70 +1361,6 @@ test "a button that comes straight back can be pressed at once" {
   }
 
   expect_now_and_untouched(tab)
-}
-
-test "the browser asks before a reload of a touched lake, and adds no question to New lake's" {
-  set_time_limit(10m)
-  tab = open_lake_13()
-  wait(1s)
-  tab.reload()
-  expect tab.browser_messages() == []
-
-  tab.set_gpu_drawing(false)
-  tap_floor(tab, "Rain", vec2(12, 6))
-  wait(1s)
-  tab.reload()
-  expect tab.browser_messages() == ["Leave site?"]
-
-  tab.set_gpu_drawing(false)
-  tap_floor(tab, "Rain", vec2(12, 6))
-  wait(1s)
-  tab.press("n")
-  tab.click(role(:button, "Pour a new lake"))
-  wait(1s)
-  expect tab.address() != "/?seed=13"
-  tab.reload()
-  expect tab.browser_messages() == ["Leave site?"]
-}
-
-table History   | is_touched: Bool {
-  only_watched  | false
-  just_tapped   | true
-  watched_again | true
-  kept          | true
-  replaced      | false
-}
-
-fn live_through(tab: BrowserTab, history: History) {
-  tab.set_gpu_drawing(false)
-  if history != :only_watched { tap_floor(tab, "Heat", vec2(12, 6)) }
-  if history == :just_tapped { return }
-  wait(1s)
-  match history {
-    :kept => for key in ["n", "escape"] { tab.press(key) }
-    :replaced => for key in ["n", "tab", "enter"] { tab.press(key) }
-    else => for key in ["s", "t", "w"] { tab.press(key) }
-  }
-
-  wait(500ms)
-}
-
-// A test's Back never asks, whatever the page does, so it's left out.
-test "at a reload or a close, the browser asks just when New lake would" {
-  set_time_limit(10m)
-  (tab, history) = (open_lake_13(), each(History.all))
-  questions: List<Text> = List.filled(if history.is_touched { 1 } else { 0 }, "Leave site?")
-  live_through(tab, history)
-  tab.reload()
-  expect tab.browser_messages() == questions
-
-  live_through(tab, history)
-  tab.press("n")
-  expect tab.is_visible("Keep this one") == history.is_touched
-  tab.close()
-
-  // Tabs share their browser's messages, and a closed one can't be asked for them.
-  expect open_blank_tab().browser_messages() == questions + questions
 }
 
 // Puts two fingers on a phone and spreads them to its sides. A zoom shows in every box until

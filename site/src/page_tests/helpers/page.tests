@@ -58,6 +58,13 @@ fn number_in(reading: Str) -> Int { reading.replace(",", "").to_int() else panic
 
 pub fn layer_on_show(tab: BrowserTab) -> Int { number_in(readings(tab)[0]) }
 
+// Presses a key, and gives the layer on show and the name of its mark.
+pub fn place_after(tab: BrowserTab, key: Str) -> (Int, Text) {
+  tab.press(key)
+  wait(100ms)
+  (layer_on_show(tab), tab.texts(css(".mark-name")).join(""))
+}
+
 // ## Letting time pass
 
 // Lets the lake cool for three times this long, which is 15 layers for each second, and pauses it.
@@ -73,6 +80,12 @@ pub fn cool_to(tab: BrowserTab, number: Int) {
   tab.press("p")
   while layer_on_show(tab) < number { wait(100ms) }
   tab.press("p")
+}
+
+// Lets a few seconds pass, and gives the layer that's then on show.
+pub fn layer_after(tab: BrowserTab, time: Duration) -> Int {
+  wait(time)
+  layer_on_show(tab)
 }
 
 // ## New lake

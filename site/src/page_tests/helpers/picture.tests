@@ -6,7 +6,7 @@ import /site/src/cut { Column }
 import /site/src/layer { Layer }
 import /site/src/layout { Layout, layers_per_pace }
 import /site/src/rock { Rock }
-import ./page { first_line, layout_of }
+import ./page { first_line, layout_of, readings }
 import ./pointer { pixel_of }
 
 // ## Colors
@@ -22,6 +22,17 @@ pub fn draw(tab: BrowserTab) {
 pub fn color_at(tab: BrowserTab, at: Vec2) -> TestColor {
   (x, y) = pixel_of(tab, :lake(at.x, at.y))
   tab.color_at(css("canvas"), x, y)
+}
+
+pub data Sight { readings: List<Text>, colors: List<TestColor> }
+
+// These are spread over the sky, the cliff and the floor.
+const all_over = List.filled_by(60, k => vec2(3 + F32(k * 23 % 38), F32(k) * 0.41 - 4))
+
+// The readings, and the colors at some places. Drawing takes the next two frames.
+pub fn sight(tab: BrowserTab, places: [Vec2] = all_over) -> Sight {
+  draw(tab)
+  Sight { readings: readings(tab), colors: places.map(at => color_at(tab, at)) }
 }
 
 fn brightness(tab: BrowserTab, at: Vec2) -> Int {
