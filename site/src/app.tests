@@ -236,23 +236,6 @@ test "beyond 900 layers both views are still true, and the cliff goes on up thro
   expect readings(tab)[0] == "1,055"
 }
 
-test "the controls fit a phone" {
-  (width, height) = each((360, 700), (320, 568))
-  tab = open_controls(width, height)
-  for part in [css(".toolbar"), css(".readings")] {
-    box = tab.bounding_box(part)
-    expect box.x >= 0.0 and box.x + box.width <= F64(width)
-  }
-}
-
-// The controls need no GPU, and a tab that has none opens much sooner.
-fn open_controls(width: Int, height: Int) -> BrowserTab {
-  tab = open_blank_tab()
-  tab.resize(width, height)
-  tab.visit("/")
-  tab
-}
-
 // The gauge takes presses a little beyond each of its ends.
 fn gauge_rim(tab: BrowserTab) -> BoundingBox {
   box = tab.bounding_box("Depth")
@@ -462,40 +445,6 @@ test "a layer of the most cells takes under 95 KB of the browser's memory" {
   expect tab.memory() - before < 90 * 95_000
 }
 
-fn expect_inside(tab: BrowserTab, selector: Str, count: Int) {
-  (window, boxes) = (window_of(tab).to_f64(), tab.bounding_boxes(css(selector)))
-  expect boxes.size == count
-  for box in boxes {
-    expect box.x >= 0.0 and box.x + box.width <= window.x
-    expect box.y >= 0.0 and box.y + box.height <= window.y
-  }
-}
-
-test "from 320 pixels wide, every control lies wholly inside the window and can be pressed" {
-  set_time_limit(10m)
-  tab = open_lake()
-  hurry_for(tab, 2s)
-  for (width, height) in [(320, 568), (335, 600), (375, 667), (568, 320), (1280, 720)] {
-    tab.resize(width, height)
-    tab.tap(css("canvas"))
-    for label in ["Rain", "Heat", "Showers", "Hurry", "Pause", "Look back", "To the surface"] {
-      tab.click(label)
-    }
-
-    expect_inside(tab, "button, input, .toolbar, .readings", 15)
-
-    tab.click("New lake")
-    expect_inside(tab, "dialog, dialog button", 3)
-    tab.click("Keep this one")
-    tab.click("Back to now")
-  }
-
-  tab.resize(320, 568)
-  tab.click("New lake")
-  tab.click(role(:button, "Pour a new lake"))
-  expect tab.address() != "/"
-}
-
 fn open_phone(address: Str) -> BrowserTab {
   tab = open_blank_tab()
   tab.add_touch_screen()
@@ -525,99 +474,6 @@ fn expect_apart(tab: BrowserTab) {
 fn expect_header_in_top_third(tab: BrowserTab) {
   for box in tab.bounding_boxes(css("header, h1, .hint, .readings")) {
     expect box.y + box.height <= 568.0 * 0.34 / 3.0
-  }
-}
-
-test "no control lies on another or on the knob, and a phone's header keeps to the cliff's top third" {
-  set_time_limit(10m)
-  tab = if each(true, false) { open_phone("/") } else { open_lake() }
-  tab.resize(320, 568)
-
-  // Each step brings another hint.
-  for key in ["h", "r", "b", "escape", "e", "escape", "e", "w"] {
-    expect_header_in_top_third(tab)
-    expect_apart(tab)
-    tab.press(key)
-    if key is "h" | "r" { drag_on_floor(tab, vec2(20, 8), vec2(24, 9)) }
-    if key != "w" { wait(1s) }
-  }
-
-  expect_header_in_top_third(tab)
-  expect tab.is_visible(css(".notice:not(:empty)"))
-    and tab.is_visible(css(".mark-name:not(:empty)"))
-  narrow = [(320, 568), (400, 700), (401, 700), (481, 700), (568, 320), (641, 360)]
-  for (width, height) in narrow[..] + [(761, 500), (1280, 720)] {
-    tab.resize(width, height)
-    expect_apart(tab)
-    expect_inside(tab, "button, input, .gauge, .bar, .readings", 17)
-  }
-}
-
-test "a finger can flip the switch, press each button and slide the knob, and the cliff stays clear" {
-  set_time_limit(10m)
-  (tab, (width, height)) = (open_phone("/"), each((320, 568), (568, 320), (1200, 760)))
-  tab.resize(width, height)
-  for is_on in [false, true] {
-    tab.tap("Showers")
-    expect tab.is_checked("Showers") == is_on
-  }
-
-  // These make two marks.
-  for tool in ["Rain", "Heat"] {
-    tab.tap(tool)
-    expect tab.attribute(tool, "aria-pressed") == "true"
-    tab.tap(css("canvas"))
-    wait(4s)
-  }
-
-  tab.press("b")
-  expect tab.count(css(".ways-out button")) == 2
-  expect_apart(tab)
-
-  // The window's last pixel starts a few thousandths above the floor's edge.
-  (x, floor_height) = (F64(width) - 20.0, F64(height) * 0.66)
-  tab.finger_down(css("html"), x, F64(height) - floor_height * F64(1000 - knob_place(tab)) / 1000.0)
-  tab.finger_move(css("html"), x, F64(height) * 0.3)
-  expect knob_place(tab) == 0
-  tab.finger_move(css("html"), x, F64(height) - 1.0)
-  expect F64(1000 - knob_place(tab)) <= 1000.0 / floor_height + 1.0
-  tab.finger_up()
-
-  for (label, number) in [
-    ("Later mark", 21),
-    ("Earlier mark", 1),
-    ("To the surface", 0),
-    ("Back to now", 40),
-    ("Look back", 15),
-  ] {
-    tab.tap(label)
-    expect layer_after(tab, 100ms) == number
-  }
-
-  for label in ["Watch again", "Hurry", "Pause"] {
-    tab.tap(label)
-    expect tab.attribute(label, "aria-pressed") == "true"
-  }
-
-  for label in ["Showers", "New lake", "Keep this one"] { tab.tap(label) }
-  expect not tab.is_checked("Showers")
-}
-
-test "the hints lead from heat and rain to the gauge, its marks and watching again" {
-  set_time_limit(10m)
-  tab = open_lake()
-  for tool in ["Heat", "Rain"] { tap_floor(tab, tool, vec2(12, 6)) }
-  wait(2s)
-  expect tab.is_visible("Press the gauge, or pull the cliff down, to look back.")
-  for (key, hint) in [
-    ("b", "This is the floor as it was. Watch again (W), or come down (D)."),
-    ("w", "This is what happened. Touch the floor to return to now."),
-    ("escape", "The gauge marks your meddling. Earlier mark (E) finds it."),
-    ("e", "This is the floor as it was. Watch again (W), or come down (D)."),
-    ("escape", "Slide the dashes by their knob to cut elsewhere."),
-  ] {
-    tab.press(key)
-    expect tab.texts(css(".hint")) == [hint]
   }
 }
 
@@ -1174,19 +1030,7 @@ test "flipping the switch leaves the pace, the layer on show and a rerun as they
 
 type Pointer = mouse | finger
 
-// A finger has a phone, and a mouse has a large window.
-fn open_lake_for(pointer: Pointer) -> BrowserTab {
-  tab = if pointer == :finger { open_phone("/?seed=13") } else { open_lake("/?seed=13") }
-  if pointer == :finger { tab.resize(375, 667) } else { tab.resize(1200, 760) }
-  tab
-}
-
 type Pixel = (F64, F64)
-
-fn middle_of_button(tab: BrowserTab, label: Str) -> Pixel {
-  box = tab.bounding_box(role(:button, label))
-  (box.x + box.width / 2.0, box.y + box.height / 2.0)
-}
 
 // What a step has to name to reach a pixel of the window, and where that pixel is within it.
 fn target_at(tab: BrowserTab, at: Pixel) -> (Text, F64, F64) {
@@ -1206,11 +1050,6 @@ fn Pointer.put_down(self, tab: BrowserTab, at: Pixel) {
   }
 }
 
-fn Pointer.move_to(self, tab: BrowserTab, at: Pixel) {
-  (target, x, y) = target_at(tab, at)
-  if self == :finger { tab.finger_move(target, x, y) } else { tab.point_at(target, x, y) }
-}
-
 fn Pointer.lift(self, tab: BrowserTab) {
   if self == :finger { tab.finger_up() } else { tab.pointer_up() }
 }
@@ -1218,207 +1057,6 @@ fn Pointer.lift(self, tab: BrowserTab) {
 fn Pointer.press(self, tab: BrowserTab, at: Pixel) {
   @put_down(tab, at)
   @lift(tab)
-}
-
-fn Pointer.press_twice(self, tab: BrowserTab, label: Str) {
-  at = middle_of_button(tab, label)
-  @press(tab, at)
-  wait(200ms)
-  @press(tab, at)
-}
-
-// A stroke shows on the gauge once its layer has been laid.
-fn marks_on_gauge(tab: BrowserTab) -> Int {
-  wait(400ms)
-  tab.count(css(".mark"))
-}
-
-fn expect_now_and_untouched(tab: BrowserTab) {
-  expect marks_on_gauge(tab) == 0 and not tab.is_visible("Back to now")
-  tab.press("n")
-  expect tab.address() != "/?seed=13" and not tab.is_visible("Keep this one")
-}
-
-test "a double click or tap on Back to now leaves the lake untouched" {
-  set_time_limit(10m)
-  pointer = each(Pointer.all)
-  tab = open_lake_for(pointer)
-  wait(10s)
-  tab.press("b")
-  pointer.press_twice(tab, "Back to now")
-  expect_now_and_untouched(tab)
-}
-
-test "a click on Watch again just after the rerun has caught up leaves the lake untouched" {
-  set_time_limit(10m)
-  tab = open_lake_for(:mouse)
-  wait(10s)
-  tab.press("b")
-  at = middle_of_button(tab, "Watch again")
-  watch_again(tab)
-  while tab.is_visible("Watch again") { wait(100ms) }
-  wait(200ms)
-  Pointer.mouse.press(tab, at)
-  expect_now_and_untouched(tab)
-}
-
-test "a double click on either answer about a new lake makes no mark" {
-  set_time_limit(10m)
-  tab = open_lake_for(:mouse)
-  tap_floor(tab, "Heat", vec2(12, 6))
-  wait(8s)
-  tab.press("n")
-  Pointer.mouse.press_twice(tab, "Keep this one")
-  expect marks_on_gauge(tab) == 1 and tab.address() == "/?seed=13"
-  tab.press("n")
-  Pointer.mouse.press_twice(tab, "Pour a new lake")
-  expect marks_on_gauge(tab) == 0 and tab.address() != "/?seed=13"
-}
-
-test "after Back to now, a click elsewhere lands at once, and one in its place a second later" {
-  set_time_limit(10m)
-  (tab, is_elsewhere) = (open_lake_for(:mouse), each(true, false))
-  wait(2s)
-  tab.press("b")
-  at = middle_of_button(tab, "Back to now")
-  Pointer.mouse.press(tab, at)
-  wait(if is_elsewhere { 200ms } else { 1s })
-  Pointer.mouse.press(tab, if is_elsewhere { (200.0, 600.0) } else { at })
-  expect marks_on_gauge(tab) == 1
-}
-
-type Exit = escape | come_down | catch_up | touch_floor | decline | decline_in_past | pour
-
-// Makes some buttons go, and gives the boxes that they had. It ends paused.
-fn make_buttons_go(tab: BrowserTab, pointer: Pointer, exit: Exit) -> List<BoundingBox> {
-  if exit != :decline { tab.press("b") }
-  if exit is :decline | :decline_in_past | :pour { tab.press("n") }
-  wait(1s)
-  before = tab.bounding_boxes(css("button"))
-  match exit {
-    :escape | :decline | :decline_in_past => tab.press("escape")
-    :come_down => tab.press("d")
-    :catch_up => {
-      watch_again(tab)
-      while tab.is_visible("Watch again") { wait(100ms) }
-    }
-    :touch_floor => pointer.press(tab, (60.0, F64(window_of(tab).y) / 2.0))
-    :pour => for key in ["tab", "enter"] { tab.press(key) }
-  }
-
-  if tab.attribute("Pause", "aria-pressed") != "true" { tab.press("p") }
-  after = tab.bounding_boxes(css("button"))
-  before.filter(box => not after.has(box))
-}
-
-fn layers_since_last_mark(tab: BrowserTab) -> F64 {
-  (marks, deepest) = (tab.bounding_boxes(css(".mark")), layer_on_show(tab))
-  F64(deepest) - depths_of(tab, marks[marks.size - 1], deepest).1
-}
-
-// On a phone that's on its side, the question's buttons lie over some of the past's.
-test "however a button goes, for half a second no press that starts where it was does anything" {
-  set_time_limit(20m)
-  (pointer, width, height) = each((Pointer.mouse, 800, 500), (:finger, 568, 320))
-  tab = open_lake_for(pointer)
-  tab.resize(width, height)
-  for exit in Exit.all {
-    pointer.press(tab, (60.0, F64(height) / 2.0))
-    wait(1s)
-    gone = make_buttons_go(tab, pointer, exit)
-    expect gone.size >= 2
-    wait(400ms)
-    before = tab.screen()
-    for box in gone {
-      for (across, down) in [(0.03, 0.1), (0.97, 0.1), (0.5, 0.5), (0.03, 0.9), (0.97, 0.9)] {
-        pointer.press(tab, (box.x + box.width * across, box.y + box.height * down))
-      }
-    }
-
-    // The last press outlasts the half second. The lake goes on meanwhile, and could take a stroke.
-    last = gone[gone.size - 1]
-    pointer.put_down(tab, (last.x + last.width / 2.0, last.y + last.height / 2.0))
-    wait(200ms)
-    expect tab.screen() == before
-    tab.press("escape")
-    wait(4s)
-    pointer.move_to(tab, (100.0, F64(height) / 2.0))
-    pointer.lift(tab)
-    expect marks_on_gauge(tab) == 0 or layers_since_last_mark(tab) > 15.0
-  }
-}
-
-test "a button that comes straight back can be pressed at once" {
-  set_time_limit(10m)
-  pointer = each(Pointer.all)
-  tab = open_lake_for(pointer)
-  wait(1s)
-  for _ in 0..2 {
-    tab.press("b")
-    pointer.press(tab, middle_of_button(tab, "Back to now"))
-    expect not tab.is_visible("Back to now")
-    wait(100ms)
-  }
-
-  expect_now_and_untouched(tab)
-}
-
-// Puts two fingers on a phone and spreads them to its sides. A zoom shows in every box until
-// they're lifted.
-fn zooms(tab: BrowserTab, one: Pixel, other: Pixel) -> Bool {
-  before = tab.bounding_box(css("h1"))
-  for k, at in [one, other] {
-    (target, x, y) = target_at(tab, at)
-    tab.finger_down(target, x, y, finger: k + 1)
-  }
-
-  for k, at in [(2.0, one.1), (373.0, other.1)] {
-    (target, x, y) = target_at(tab, at)
-    tab.finger_move(target, x, y, finger: k + 1)
-  }
-
-  after = tab.bounding_box(css("h1"))
-  for finger in 1..=2 { tab.finger_up(finger) }
-  after != before
-}
-
-fn zooms_at(tab: BrowserTab, at: Pixel) -> Bool {
-  zooms(tab, (at.0 - 6.0, at.1), (at.0 + 6.0, at.1))
-}
-
-test "spreading two fingers on a control never zooms the page" {
-  set_time_limit(10m)
-  tab = open_lake_for(:finger)
-  tab.tap(css("canvas"))
-  wait(1s)
-  tab.press("b")
-  for label in ["Look back", "Back to now", "Watch again"] {
-    expect not zooms_at(tab, middle_of_button(tab, label))
-  }
-
-  expect not zooms_at(tab, (355.0, 667.0 * (0.34 + 0.66 * F64(knob_place(tab)) / 1000.0)))
-  tab.press("n")
-  expect not zooms_at(tab, middle_of_button(tab, "Keep this one"))
-  tab.tap("Keep this one")
-  expect not tab.is_visible("Keep this one")
-}
-
-// The rows are close enough to fall on every control, on the question and on what's round it.
-test "no pinch zooms the page, wherever it starts" {
-  set_time_limit(20m)
-  tab = open_lake_for(:finger)
-  tab.tap(css("canvas"))
-  wait(1s)
-  for key in ["b", "n"] {
-    for y in 15..667 by 38 {
-      // A pinch on the floor comes back to now, so each starts afresh.
-      if not tab.is_visible(css("dialog")) { tab.press(key) }
-      expect not zooms_at(tab, (200.0, F64(y)))
-      wait(600ms)
-    }
-  }
-
-  expect tab.is_visible("Keep this one")
 }
 
 // This takes too long for the gate, so slow/bottom.sh runs it. Seed 13 gets showers on the way.

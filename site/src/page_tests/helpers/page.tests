@@ -58,6 +58,8 @@ fn number_in(reading: Str) -> Int { reading.replace(",", "").to_int() else panic
 
 pub fn layer_on_show(tab: BrowserTab) -> Int { number_in(readings(tab)[0]) }
 
+pub fn notice(tab: BrowserTab) -> Text { tab.texts(css(".notice")).join("") }
+
 // Presses a key, and gives the layer on show and the name of its mark.
 pub fn place_after(tab: BrowserTab, key: Str) -> (Int, Text) {
   tab.press(key)
@@ -86,6 +88,15 @@ pub fn cool_to(tab: BrowserTab, number: Int) {
 pub fn layer_after(tab: BrowserTab, time: Duration) -> Int {
   wait(time)
   layer_on_show(tab)
+}
+
+// ## Watching again
+
+// Its first frame has three ticks, so it's then half a layer down.
+pub fn watch_again(tab: BrowserTab) {
+  tab.press("w")
+  expect notice(tab) == "Getting ready to watch again…"
+  while notice(tab) != "" { wait(100ms) }
 }
 
 // ## New lake
