@@ -3,11 +3,8 @@ import test_tabs {
   BoundingBox, BrowserTab, TestColor, becomes_true, browser_only, css, open_blank_tab, role, wait,
 }
 import ./cliff_art
-import ./cut { Column }
-import ./layer { Layer }
 import ./layout { layers_per_pace }
 import ./present { Stroke }
-import ./rock { Rock }
 
 with test_tabs
 
@@ -67,112 +64,9 @@ fn world_after(seed: Int, ticks: Int) -> World {
   world
 }
 
-type Hue = gold | crimson | blue | other
-
-fn hue_at(tab: BrowserTab, at: Vec2) -> Hue {
-  color = color_at(tab, at)
-  (r, g, b) = (color.r, color.g, color.b)
-  if b > r and b < 130 { return :blue }
-  if r < 70 or r < 2 * b { return :other }
-  if 2 * g > r { :gold } else if 3 * g < r and g < b + 20 { :crimson } else { :other }
-}
-
-const hues: [(F32, Hue); 3] = [(-1, :gold), (0, :blue), (1, :crimson)]
-
-// The floor has each kind of cell where this layer does.
-fn expect_floor(tab: BrowserTab, layer: Layer) {
-  (low, high) = (layout_of(tab).to_lake(vec2(0, 0)), layout_of(tab).to_lake(vec2(1, 1)))
-  tiles =
-    layer.tiles_between(14, high.y - 2.25).filter(tile => low.x + 1 < tile.heart.x < high.x - 1)
-  for (glow, hue) in hues {
-    alike = tiles.filter(tile => (tile.glow - glow).abs() < 0.1)
-    expect alike[..4].map(tile => hue_at(tab, tile.heart)) == List.filled(4, hue)
-  }
-}
-
-// Where the rock is cut until the knob is moved.
-const first_line: F32 = 10.68
-
-// The columns that are in view, and wide enough to tell their middles from their joints.
-fn wide_columns(layout: Layout, layer: Layer, line: F32) -> List<Column> {
-  (left, right) = (layout.to_lake(vec2(0, 0)).x, layout.to_lake(vec2(1, 1)).x)
-  cut.columns(layer, line)
-    .filter(column => left + 1 < column.left.x < right - 2 and column.right.x - column.left.x > 0.7)
-}
-
-fn has_glow(column: Column, glow: F32) -> Bool { (column.tile.glow - glow).abs() < 0.1 }
-
-fn middle_of(column: Column, y: F32) -> Vec2 { vec2((column.left.x + column.right.x) / 2, y) }
-
 // The y of a line that's so many layers above the cliff's foot.
 fn up_the_cliff(tab: BrowserTab, height: F32) -> F32 {
   layout_of(tab).foot - cliff_art.seam - height / layers_per_pace
-}
-
-fn shows_joint(tab: BrowserTab, column: Column, y: F32) -> Bool {
-  brightness(tab, vec2(column.left.x, y)) * 4 < brightness(tab, middle_of(column, y)) * 3
-}
-
-// The cliff has this layer's columns and joints, so many layers above its foot.
-fn expect_cliff(tab: BrowserTab, layer: Layer, height: F32, line: F32) {
-  (y, wide) = (up_the_cliff(tab, height), wide_columns(layout_of(tab), layer, line))
-  for (glow, hue) in hues {
-    column = wide.first_where(one => has_glow(one, glow)) else panic("no such column")
-    expect hue_at(tab, middle_of(column, y)) == hue
-    expect shows_joint(tab, column, y)
-  }
-
-  // A spark may hide a joint.
-  expect wide.count(column => not shows_joint(tab, column, y)) <= 1
-}
-
-// The same for a layer at or just below this one, which has a column of each color in view.
-fn expect_cliff_near(tab: BrowserTab, rock: Rock, number: Int, at_foot: Int) {
-  layout = layout_of(tab)
-  for below in number..number + 20 {
-    wide = wide_columns(layout, rock.layer(below), first_line)
-    if hues.all(((glow, _)) => wide.any(column => has_glow(column, glow))) {
-      expect_cliff(tab, rock.layer(below), F32(at_foot - below), first_line)
-      return
-    }
-  }
-
-  panic("no such layer")
-}
-
-fn brightness(tab: BrowserTab, at: Vec2) -> Int {
-  color = color_at(tab, at)
-  color.r + color.g + color.b
-}
-
-test "climbing the cliff shows the floor as it was, whatever has been done since" {
-  set_time_limit(20m)
-  (tab, twin) = (open_lake(), world_after(1, 1080))
-  wait(38s)
-  expect tab.is_visible("Drag heat across the floor. Try your initial.")
-  point_at(tab, vec2(4.5, 16))
-  tab.pointer_down()
-  point_at(tab, vec2(40, 10))
-  tab.pointer_up()
-  expect tab.is_visible("Now sprinkle some rain.")
-  wait(2s)
-
-  point_at(tab, vec2(22, 0))
-  tab.pointer_down()
-  point_at(tab, vec2(22, 20.5 / layers_per_pace))
-  tab.pointer_up()
-  draw(tab)
-  expect tab.is_visible("This is the floor as it was.")
-  expect readings(tab) == readings_of(twin)
-  expect_floor(tab, twin.rock.layer(180))
-  expect_cliff(tab, twin.rock.layer(130), 50, first_line)
-
-  for _ in 0..9 { tab.click("Look back") }
-  wait(1s)
-  expect readings(tab)[0] == "0"
-  tab.click("Back to now")
-  wait(1s)
-  expect readings(tab)[0] == "205"
 }
 
 // Lets the lake cool for three times this long, which is 15 layers for each second, and pauses it.
@@ -188,53 +82,7 @@ fn knob_place(tab: BrowserTab) -> Int {
 
 fn knob_line(tab: BrowserTab) -> F32 { layout_of(tab).line_at(F32(knob_place(tab)) / 1000) }
 
-// A press draws frames but lets no time pass, so no worker has answered yet.
-fn press_and_draw(tab: BrowserTab, key: Str) {
-  tab.set_gpu_drawing(true)
-  tab.press(key)
-  tab.set_gpu_drawing(false)
-}
-
 fn notice(tab: BrowserTab) -> Text { tab.texts(css(".notice")).join("") }
-
-// Nothing else in the picture is a pure gray.
-fn is_mist(tab: BrowserTab, at: Vec2) -> Bool {
-  color = color_at(tab, at)
-  color.r > 50 and (color.r - color.g).abs() <= 2 and (color.r - color.b).abs() <= 2
-}
-
-test "beyond 900 layers both views are still true, and the cliff goes on up through the old ones" {
-  set_time_limit(30m)
-  (tab, twin) = (open_lake(), world_after(1, 6300))
-  tab.resize(400, 600)
-  hurry_for(tab, 70s)
-  draw(tab)
-  expect readings(tab) == readings_of(twin) and readings(tab)[0] == "1,050"
-  expect_floor(tab, Layer.of(twin.present.front))
-  expect_cliff_near(tab, twin.rock, 960, 1050)
-
-  // Layer 151 is the oldest that's at hand, so the top of this cliff has to be waited for.
-  for _ in 0..32 { tab.press("b") }
-  press_and_draw(tab, "b")
-  expect readings(tab) == readings_of(world_after(1, 225 * 6))
-  expect notice(tab) == "Bringing back the rock above…"
-  expect_cliff_near(tab, twin.rock, 155, 225)
-  expect is_mist(tab, vec2(22, up_the_cliff(tab, 140)))
-
-  early = world_after(1, 150 * 6)
-  draw(tab)
-  expect notice(tab) == "" and not is_mist(tab, vec2(22, up_the_cliff(tab, 140)))
-  expect_cliff_near(tab, early.rock, 85, 225)
-
-  for _ in 0..3 { tab.press("b") }
-  draw(tab)
-  expect readings(tab) == readings_of(early)
-  expect_floor(tab, early.rock.layer(150))
-
-  tab.press("escape")
-  wait(1s)
-  expect readings(tab)[0] == "1,055"
-}
 
 // The gauge takes presses a little beyond each of its ends.
 fn gauge_rim(tab: BrowserTab) -> BoundingBox {
@@ -246,48 +94,6 @@ fn gauge_rim(tab: BrowserTab) -> BoundingBox {
 fn climb(tab: BrowserTab, presses: Int) {
   for _ in 0..presses { tab.press("b") }
   wait(500ms)
-}
-
-test "the surface is still there after 66 seconds in a hurry" {
-  set_time_limit(20m)
-  tab = open_lake("/?seed=7")
-  hurry_for(tab, 66s)
-  climb(tab, 40)
-  expect readings(tab) == ["0", "0", "0", "0"]
-
-  tab.click("Back to now")
-  expect not tab.is_visible("To the surface")
-  press_and_draw(tab, "t")
-  expect readings(tab) == ["0", "–", "–", "–"] and notice(tab) == "Bringing back layer 0…"
-  expect [8, 14, 20].all(y => is_mist(tab, vec2(9, F32(y))))
-  draw(tab)
-  expect readings(tab) == ["0", "0", "0", "0"] and notice(tab) == ""
-  sky = color_at(tab, vec2(22, -4))
-  expect sky.b > sky.r and sky.b > 25 and color_at(tab, vec2(9, 14)).r > 100
-
-  // The wheel moves a layer for each 5 pixels.
-  point_at(tab, vec2(9, 0))
-  tab.scroll_by(css("canvas"), 0.0, 5.0 * 90.5)
-  wait(300ms)
-  draw(tab)
-  expect readings(tab) == ["91", "249", "585", "281"]
-  above = wide_columns(layout_of(tab), world_after(7, 91 * 6).rock.layer(45), first_line)
-  expect above.count(column => shows_joint(tab, column, up_the_cliff(tab, 46))) > 20
-  tab.scroll_by(css("canvas"), 0.0, 5.0 * 10.0)
-  wait(300ms)
-  expect readings(tab) == ["101", "203", "655", "213"]
-
-  tab.click("To the surface")
-  wait(300ms)
-  expect readings(tab)[0] == "0"
-}
-
-test "T holds the surface, even before a second layer has been laid" {
-  set_time_limit(10m)
-  tab = open_lake()
-  tab.press("t")
-  wait(1s)
-  expect readings(tab)[0] == "0" and tab.is_visible("This is the floor as it was.")
 }
 
 fn drag_on_floor(tab: BrowserTab, from: Vec2, to: Vec2) {
@@ -317,132 +123,6 @@ fn sight(tab: BrowserTab) -> Sight {
   draw(tab)
   colors = List.filled_by(60, k => color_at(tab, vec2(3 + F32(k * 23 % 38), F32(k) * 0.41 - 4)))
   Sight { readings: readings(tab), colors }
-}
-
-// Climbs from layer 225 to the surface, and looks along two cuts on the way.
-fn sights_from_225(tab: BrowserTab) -> List<Sight> {
-  [1, 1, 1, 1, 1, 4].flat_map(presses => {
-    climb(tab, presses)
-    ["420", "136"].map(place => {
-      tab.type("Where the rock is cut", place)
-      sight(tab)
-    })
-  })
-}
-
-test "a layer looks the same along any cut, however much has been laid and done since" {
-  set_time_limit(1h)
-  tab = open_lake("/?seed=7")
-  tab.resize(400, 250)
-  cool_to(tab, 100)
-  drag_on_floor(tab, vec2(12, 6), vec2(14, 15))
-  cool_to(tab, 150)
-  tab.click("Rain")
-  drag_on_floor(tab, vec2(29, 6), vec2(31, 6))
-  cool_to(tab, 225)
-  when_new = sights_from_225(tab)
-  expect when_new.map(one => one.readings[0]).has("200")
-
-  tab.click("Back to now")
-  for (tool, number) in [("Heat", 1100), ("Rain", 2000)] {
-    tab.click(tool)
-    drag_on_floor(tab, vec2(8, 8), vec2(35, 14))
-    cool_to(tab, number)
-  }
-
-  climb(tab, (2000 - 225) / 25)
-  when_old = sights_from_225(tab)
-  for k, one in when_old { expect one == when_new[k] }
-}
-
-// Meddles early and late. In between, it may wander through the old rock.
-fn lake_at_1500(does_wander: Bool) -> (Sight, Text, List<Text>) {
-  tab = open_lake("/?seed=5")
-  tab.resize(400, 250)
-  cool_to(tab, 30)
-  drag_on_floor(tab, vec2(12, 6), vec2(14, 15))
-  cool_to(tab, 1200)
-  if does_wander {
-    tab.press("t")
-    wait(500ms)
-    tab.type("Where the rock is cut", "136")
-    wait(500ms)
-    expect readings(tab) == ["0", "0", "0", "0"]
-    tab.type("Where the rock is cut", "420")
-
-    // Escape comes while the worker is still making layer 0, which mustn't turn up afterwards.
-    tab.press("escape")
-    tab.press("t")
-    expect notice(tab) == "Bringing back layer 0…"
-  }
-
-  tab.press("escape")
-  for tenth in 1..=10 {
-    wait(100ms)
-    expect (layer_on_show(tab), notice(tab)) == (1200 + tenth / 2, "")
-  }
-
-  if does_wander { find_and_watch_again(tab) }
-  while layer_on_show(tab) < 1210 { wait(100ms) }
-  expect not tab.is_visible("Back to now")
-
-  tab.click("Rain")
-  drag_on_floor(tab, vec2(29, 6), vec2(20, 12))
-  cool_to(tab, 1500)
-  found = (sight(tab), chart(tab), ["e", "e"].map(key => place_after(tab, key).1))
-  tab.close()
-  found
-}
-
-// Drags the gauge from end to end and back, visits the mark, and starts a rerun at layer 1,150.
-fn find_and_watch_again(tab: BrowserTab) {
-  tab.press("p")
-  point_at_gauge(tab, 1.0)
-  tab.pointer_down()
-  for share in [0.6, 0.0, 0.3, 1.0] {
-    point_at_gauge(tab, share)
-    wait(100ms)
-  }
-
-  tab.pointer_up()
-  expect place_after(tab, "e") == (31, "Mark 1 of 1: heat, layers 31 to 32")
-  tab.type("Where the rock is cut", "420")
-  press_gauge(tab, 1.0)
-  climb(tab, 2)
-  for _ in 0..5 { tab.press("up") }
-  watch_again(tab)
-  expect layer_on_show(tab) == 1150
-}
-
-test "no visit, finished or not, and no rerun changes anything that the lake does next" {
-  set_time_limit(1h)
-  expect lake_at_1500(true) == lake_at_1500(false)
-}
-
-// Holds rain on the floor in a hurry, and sweeps it about for 1.5 layers at a time.
-fn scribble_rain(tab: BrowserTab, moves: Int) {
-  for k in 0..moves {
-    point_at(tab, vec2(22 + 19 * (F32(k) * 0.45).sin(), 12 + 8 * (F32(k) * 0.123).sin()))
-    wait(100ms)
-  }
-}
-
-// At most 1,120 layers are held at once, which leaves 43 MB for the beds. slow/hour.sh adds it all
-// up.
-test "a layer of the most cells takes under 95 KB of the browser's memory" {
-  set_time_limit(20m)
-  tab = open_lake()
-  tab.resize(400, 250)
-  tab.press("r")
-  tab.press("f")
-  point_at(tab, vec2(22, 12))
-  tab.pointer_down()
-  scribble_rain(tab, 100)
-  before = tab.memory()
-  scribble_rain(tab, 60)
-  counts = readings(tab)[1..].map(count => count.replace(",", "").to_int() else 0)
-  expect layer_on_show(tab) == 240 and counts.sum() > 2300
-  expect tab.memory() - before < 90 * 95_000
 }
 
 fn open_phone(address: Str) -> BrowserTab {
@@ -504,67 +184,6 @@ fn handle_depth(tab: BrowserTab, deepest: Int) -> F64 {
 
 fn chart(tab: BrowserTab) -> Text { tab.attribute(css(".gauge polygon"), "points") else "" }
 
-test "the gauge charts all the rock, and a press or a key on it goes to any layer" {
-  set_time_limit(20m)
-  tab = open_lake("/?seed=7")
-  cool_to(tab, 1000)
-  expect tab.count(css(".mark")) == 0 and handle_depth(tab, 1000).round() == 1000.0
-  expect chart(tab).starts_with("0,0 0,0 ") and chart(tab).ends_with(",1000 0,1000")
-  expect chart(tab).contains(" 52,91 ") and chart(tab).contains(" 61,101 ")
-  expect tab.attribute(css(".gauge svg"), "viewBox") == "0 0 100 1000"
-  at_now = tab.screen()
-  tab.press("e")
-  wait(100ms)
-  expect tab.screen() == at_now
-
-  press_gauge(tab, 0.5)
-  expect F64((layer_on_show(tab) - 500).abs()) <= 1000.0 / tab.bounding_box("Depth").height
-  expect tab.is_focused("Depth")
-
-  for key in ["t", "d", "d", "d", "d"] { tab.press(key) }
-  wait(500ms)
-  expect layer_on_show(tab) == 100 and handle_depth(tab, 1000).round() == 100.0
-  tab.press("down")
-  wait(500ms)
-  expect readings(tab) == ["101", "203", "655", "213"]
-  expect tab.attribute("Depth", "aria-valuetext") == "Layer 101, 61% six-sided"
-  for (key, number) in [("right", 102), ("up", 101), ("left", 100)] {
-    tab.press(key)
-    wait(100ms)
-    expect layer_on_show(tab) == number
-  }
-}
-
-test "dragging the gauge never heats or rains, and its foot is now again" {
-  set_time_limit(10m)
-  (tab, is_finger) = (open_lake("/?seed=7"), each(false, true))
-  wait(8s)
-  box = tab.bounding_box("Depth")
-  if is_finger {
-    tab.finger_down("Depth", 9.0, box.height / 4.0)
-  } else {
-    point_at_gauge(tab, 0.25)
-    tab.pointer_down()
-  }
-
-  // The pointer strays over the floor, and beyond both ends.
-  for (share, number) in [(0.25, 10), (0.75, 30), (-0.1, 0), (1.1, 45)] {
-    if is_finger {
-      tab.finger_move("Depth", 300.0, box.height * share)
-    } else {
-      tab.point_at("Depth", 300.0, box.height * share)
-    }
-
-    wait(1s)
-    expect layer_on_show(tab) == number
-  }
-
-  if is_finger { tab.finger_up() } else { tab.pointer_up() }
-  point_at_gauge(tab, 0.5)
-  wait(7s)
-  expect readings(tab) == readings_of(world_after(7, 480)) and tab.count(css(".mark")) == 0
-}
-
 fn tap_floor(tab: BrowserTab, tool: Str, at: Vec2) {
   tab.click(tool)
   point_at(tab, at)
@@ -572,75 +191,11 @@ fn tap_floor(tab: BrowserTab, tool: Str, at: Vec2) {
   tab.pointer_up()
 }
 
-// Heats while the reading is 100, rains at 115 and heats at 131. It ends paused at layer 300.
-fn open_lake_with_two_marks() -> BrowserTab {
-  tab = open_lake()
-  for (reading, tool, y) in [(100, "Heat", 6), (115, "Rain", 12), (131, "Heat", 17)] {
-    cool_to(tab, reading)
-    tap_floor(tab, tool, vec2(12, F32(y)))
-  }
-
-  tab.press("p")
-  cool_to(tab, 300)
-  tab
-}
-
-test "the gauge shows each mark from its first layer to its last, and a new lake has none" {
-  set_time_limit(10m)
-  tab = open_lake_with_two_marks()
-  expect tab.count(css(".mark")) == 2 and tab.count(css(".mark.rain")) == 1
-
-  // A mark is drawn two pixels beyond each end.
-  margin = 2.0 * 300.0 / tab.bounding_box("Depth").height
-  ends = tab.bounding_boxes(css(".mark.heat")).map(box => depths_of(tab, box, 300))
-  expect ends.map(((top, foot)) => ((top + margin).round(), (foot - margin).round()))
-    == [(101.0, 116.0), (132.0, 132.0)]
-
-  // A stroke that has yet to land goes with the old lake.
-  tap_floor(tab, "Rain", vec2(12, 12))
-  tab.click("New lake")
-  tab.click(role(:button, "Pour a new lake"))
-  expect tab.count(css(".mark")) == 0 and chart(tab) == "0,0 0,0 0,0"
-  wait(2s)
-  expect tab.count(css(".mark")) == 0 and layer_on_show(tab) == 10
-}
-
 // Presses a key, and gives the layer on show and the name of its mark.
 fn place_after(tab: BrowserTab, key: Str) -> (Int, Text) {
   tab.press(key)
   wait(100ms)
   (layer_on_show(tab), tab.texts(css(".mark-name")).join(""))
-}
-
-test "E and L go to the first layer of the nearest mark, and cut the rock where it began" {
-  set_time_limit(10m)
-  tab = open_lake_with_two_marks()
-  first = "Mark 1 of 2: heat and rain, layers 101 to 116"
-  second = "Mark 2 of 2: heat, layers 132 to 132"
-  expect place_after(tab, "l") == (300, "") and not tab.is_visible("Earlier mark")
-  expect place_after(tab, "e") == (132, second) and (knob_line(tab) - 17).abs() < 0.05
-  expect tab.is_enabled("Earlier mark") and tab.is_disabled("Later mark")
-  expect place_after(tab, "l") == (132, second)
-  expect place_after(tab, "e") == (101, first) and (knob_line(tab) - 6).abs() < 0.05
-  expect tab.is_disabled("Earlier mark") and tab.is_enabled("Later mark")
-
-  tab.type("Where the rock is cut", "500")
-  expect place_after(tab, "e") == (101, first) and tab.value("Where the rock is cut") == "500"
-  for (key, goal) in [("e", (101, first)), ("l", (132, second))] {
-    press_gauge(tab, 109.0 / 300.0)
-    expect place_after(tab, "down") == (110, first)
-    expect place_after(tab, key) == goal
-  }
-
-  press_gauge(tab, 119.0 / 300.0)
-  expect place_after(tab, "down") == (120, "")
-
-  // The keys still work once the button that has the focus is disabled.
-  tab.click("Later mark")
-  expect place_after(tab, "l") == (132, second)
-  tab.click("Earlier mark")
-  expect place_after(tab, "e") == (101, first)
-  expect place_after(tab, "l") == (132, second)
 }
 
 fn is_watching_again(tab: BrowserTab) -> Bool {

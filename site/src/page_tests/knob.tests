@@ -3,11 +3,12 @@ import test_tabs { BoundingBox, css }
 import /site/src/helpers { aged, layers }
 import /site/src/layout { Layout }
 import /site/src/world { World }
+import ./helpers/gauge { gauge_rim }
 import ./helpers/page {
   first_place, hurry_for, knob_line, knob_place, layout_of, open_page, set_knob, small_phone,
 }
 import ./helpers/picture { draw, expect_cliff, shows_joint, up_the_cliff, wide_columns }
-import ./helpers/pointer { finger, gauge_rim, mouse, pixel_of }
+import ./helpers/pointer { finger, mouse, pixel_of }
 
 with test_tabs
 

@@ -1,7 +1,8 @@
 // Presses that were meant for a button which has just gone.
 import test_tabs { BoundingBox, BrowserTab, css, wait }
+import ./helpers/gauge { depths_of }
 import ./helpers/page { layer_on_show, open_page, phone, watch_again, window_of }
-import ./helpers/pointer { Pointer, depths_of, finger, middle_of_button, mouse }
+import ./helpers/pointer { Pointer, finger, middle_of_button, mouse }
 
 with test_tabs
 

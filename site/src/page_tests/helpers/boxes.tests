@@ -1,7 +1,7 @@
 // Checks where the controls lie in the window.
 import test_tabs { BrowserTab, css }
+import ./gauge { gauge_rim }
 import ./page { cliff_share, window_of }
-import ./pointer { gauge_rim }
 
 // Nothing lies on anything else, and no button on the cliff. The knob's box is the whole
 // of its travel.

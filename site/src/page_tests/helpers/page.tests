@@ -67,6 +67,8 @@ pub fn place_after(tab: BrowserTab, key: Str) -> (Int, Text) {
   (layer_on_show(tab), tab.texts(css(".mark-name")).join(""))
 }
 
+pub fn cells_on_show(tab: BrowserTab) -> Int { readings(tab)[1..].sum(count => number_in(count)) }
+
 // ## Letting time pass
 
 // Lets the lake cool for three times this long, which is 15 layers for each second, and pauses it.
@@ -90,7 +92,13 @@ pub fn layer_after(tab: BrowserTab, time: Duration) -> Int {
   layer_on_show(tab)
 }
 
-// ## Watching again
+// ## Looking back
+
+// Presses B this many times. The layer's number comes first, and the rest may take a few frames.
+pub fn climb(tab: BrowserTab, presses: Int) {
+  for _ in 0..presses { tab.press("b") }
+  wait(500ms)
+}
 
 // Its first frame has three ticks, so it's then half a layer down.
 pub fn watch_again(tab: BrowserTab) {

@@ -1,6 +1,6 @@
 // Presses and drags, with a mouse or a finger.
 import shading { vec2 }
-import test_tabs { BoundingBox, BrowserTab, css, role, wait }
+import test_tabs { BrowserTab, css, role, wait }
 import ./page { cliff_share, layout_of, window_of }
 
 // ## Where to
@@ -40,19 +40,6 @@ pub fn target_of(tab: BrowserTab, aim: Aim) -> (Text, F64, F64) {
 pub fn middle_of_button(tab: BrowserTab, label: Str) -> Aim {
   box = tab.bounding_box(role(:button, label))
   :pixel(box.x + box.width / 2.0, box.y + box.height / 2.0)
-}
-
-// The layers that the top and the foot of something on the gauge stand for.
-pub fn depths_of(tab: BrowserTab, part: BoundingBox, deepest: Int) -> (F64, F64) {
-  gauge = tab.bounding_box("Depth")
-  layers_per_pixel = F64(deepest) / gauge.height
-  ((part.y - gauge.y) * layers_per_pixel, (part.y + part.height - gauge.y) * layers_per_pixel)
-}
-
-// The gauge takes presses a little beyond each of its ends.
-pub fn gauge_rim(tab: BrowserTab) -> BoundingBox {
-  box = tab.bounding_box("Depth")
-  BoundingBox { ..box, y: box.y - 8.0, height: box.height + 16.0 }
 }
 
 // ## With what
