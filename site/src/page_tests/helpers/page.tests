@@ -57,6 +57,7 @@ pub fn readings_of(world: World) -> List<Text> {
 fn number_in(reading: Str) -> Int { reading.replace(",", "").to_int() else panic("not a number") }
 
 pub fn layer_on_show(tab: BrowserTab) -> Int { number_in(readings(tab)[0]) }
+pub fn cells_on_show(tab: BrowserTab) -> Int { readings(tab)[1..].sum(count => number_in(count)) }
 
 pub fn notice(tab: BrowserTab) -> Text { tab.texts(css(".notice")).join("") }
 
@@ -66,8 +67,6 @@ pub fn place_after(tab: BrowserTab, key: Str) -> (Int, Text) {
   wait(100ms)
   (layer_on_show(tab), tab.texts(css(".mark-name")).join(""))
 }
-
-pub fn cells_on_show(tab: BrowserTab) -> Int { readings(tab)[1..].sum(count => number_in(count)) }
 
 // ## Letting time pass
 
@@ -105,6 +104,10 @@ pub fn watch_again(tab: BrowserTab) {
   tab.press("w")
   expect notice(tab) == "Getting ready to watch again…"
   while notice(tab) != "" { wait(100ms) }
+}
+
+pub fn is_watching_again(tab: BrowserTab) -> Bool {
+  tab.is_visible("Watch again") and tab.attribute("Watch again", "aria-pressed") == "true"
 }
 
 // ## New lake
