@@ -23,7 +23,7 @@ export fn Hour.rain_until(edit self, layer: Int, reports: Int) -> Int {
       @world.touch(Stroke { tool: :rain, from: hand_at(now + 1), to: hand_at(now + 1), drops: 1 })
     }
 
-    @world.tick()
+    @world.tick(has_showers: true)
   }
 
   @world.present.front.floor.network.census.cells()

@@ -5,7 +5,7 @@ import ./weather { Weather }
 // Generators can't be compared, so this lets both of them act first.
 fn contents(take present: Present) -> (Floor, Weather, List<F64>, Haunt, Int, List<Drop>) {
   present.touch(Stroke { tool: :rain, from: vec2(9, 9), to: vec2(35, 9), drops: 200 })
-  present.tick(true)
+  present.tick(has_showers: true)
   front = present.front
   (front.floor, front.weather, front.glows, front.haunt, front.ticks, present.drops)
 }
@@ -25,7 +25,7 @@ test "a snapshot restores exactly, as cracks open, melt, shatter and swap" {
       present.touch(Stroke { tool: :rain, from: vec2(3, 20), to: vec2(40, 18), drops: 200 })
     }
 
-    present.tick(true)
+    present.tick(has_showers: true)
   }
 
   expect vacancies > 100

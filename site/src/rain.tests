@@ -23,7 +23,7 @@ test "the viewer's own rain is the same with the showers off" {
   var world = World(1), twin = World(1)
   rain = Stroke { tool: :rain, from: vec2(10, 12), to: vec2(20, 12), drops: 2 }
   world.tick(has_showers: false)
-  twin.tick()
+  twin.tick(has_showers: true)
   world.touch(rain)
   twin.touch(rain)
   run(edit world, layers(10) - 1, has_showers: false)
@@ -43,12 +43,12 @@ test "a shower passes only once a lake is short of mistakes, and leaves new ones
   var world = World(3), showers = 0
   while showers < 2 and world.present.front.now() < 900.0 {
     while world.ticks() % 900 != 899 {
-      world.tick()
+      world.tick(has_showers: true)
       expect world.present.drops.is_empty()
     }
 
     before = copy world.present.front.floor
-    world.tick()
+    world.tick(has_showers: true)
     expect world.present.drops.size == if mistakes_of(before).size < 30 { 6 } else { 0 }
     drop = world.present.drops.first() else continue
 
@@ -109,7 +109,7 @@ test "a shower falls only if the showers are on at its very tick, and its drops 
   var left_on = copy world
   while world.rock.deepest() < 1900 {
     world.tick(has_showers: false)
-    left_on.tick()
+    left_on.tick(has_showers: true)
     expect world.present.drops == left_on.present.drops
   }
 
@@ -134,7 +134,7 @@ test "missed showers aren't made up, and the rock is made again with just those 
 test "a shower's layers are made again as they were laid, 1,000 layers later" {
   set_time_limit(10m)
   var world = World(13)
-  while world.present.drops.is_empty() { world.tick() }
+  while world.present.drops.is_empty() { world.tick(has_showers: true) }
   fell_at = world.rock.deepest()
   run(edit world, layers(30))
   laid = List.filled_by(31, k => copy world.rock.layer(fell_at + k))

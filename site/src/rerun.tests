@@ -17,7 +17,7 @@ fn live_a_tick(edit world: World) {
     world.touch(Stroke { tool, from, to: from + 0.7, drops: 3 })
   }
 
-  world.tick()
+  world.tick(has_showers: true)
 }
 
 test "under meddling, a rerun is the lake as it was at every tick, until it catches up" {
@@ -42,7 +42,7 @@ test "under meddling, a rerun is the lake as it was at every tick, until it catc
 test "a shower leaves no mark, and falls again on the same spot" {
   set_time_limit(10m)
   var world = World(13)
-  while world.present.drops.is_empty() { world.tick() }
+  while world.present.drops.is_empty() { world.tick(has_showers: true) }
   (fell_at, drops) = (world.rock.deepest(), copy world.present.drops)
   run(edit world, layers(20))
   expect world.marks.all.is_empty()

@@ -53,7 +53,7 @@ pub fn World.ticks(self) -> Int { @present.front.ticks }
 
 pub fn World.has_cooled(self) -> Bool { @rock.deepest() == bottom }
 
-pub fn World.tick(edit self, has_showers: Bool = true) {
+pub fn World.tick(edit self, has_showers: Bool) {
   claim @ticks() == min(old @ticks() + 1, 108_000)
   claim if old @rock.deepest() == 18_000 { identical(self, old self) }
   claim @present.front.floor.is_within(64, old @present.front.floor)

@@ -19,7 +19,7 @@ test "under meddling, each layer stays the floor as it was at that depth, at han
     while seen.size <= deepest {
       for _ in 0..6 {
         world.meddle(edit rng)
-        world.tick()
+        world.tick(has_showers: true)
       }
 
       seen.push(Layer.of(world.present.front))
