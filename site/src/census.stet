@@ -1,4 +1,4 @@
-// How many sides each cell has. A cell that isn't six-sided is a "misfit".
+// How many sides each cell has. A cell that isn't six-sided is a "mistake".
 //
 // The cracks can only be rearranged in three ways, and each has a method here. A method that would
 // break one of the Census's rules changes nothing, and returns false.
@@ -9,13 +9,13 @@ pub type Census { pub readonly sides: List<Int> }
   // For each side that one cell lacks, another has a side too many.
   claim @sides.sum(excess) == 0
   // The floor is never a perfect honeycomb.
-  claim @sides.sum(misfits_in) > 0
+  claim @sides.sum(mistakes_in) > 0
 
 fn excess(sides: Int) -> Int {
   if sides <= 0 { 0 } else { sides - 6 }
 }
 
-fn misfits_in(sides: Int) -> Int {
+fn mistakes_in(sides: Int) -> Int {
   if sides == 0 or sides == 6 { 0 } else { 1 }
 }
 
@@ -23,7 +23,7 @@ pub fn Census.of(take sides: List<Int>) -> Census? {
   claim if result is some(census) { census.sides == old sides }
 
   if not sides.all(count => count == 0 or count >= 3) { return none }
-  if sides.sum(excess) != 0 or sides.sum(misfits_in) <= 0 { return none }
+  if sides.sum(excess) != 0 or sides.sum(mistakes_in) <= 0 { return none }
   Census { sides }
 }
 
@@ -31,7 +31,7 @@ pub fn Census.cells(self) -> Int { @sides.count(count => count > 0) }
 pub fn Census.gold(self) -> Int { @sides.count(count => 0 < count < 6) }
 pub fn Census.hexagons(self) -> Int { @sides.count(count => count == 6) }
 pub fn Census.crimson(self) -> Int { @sides.count(count => count > 6) }
-pub fn Census.misfits(self) -> Int { @sides.sum(misfits_in) }
+pub fn Census.mistakes(self) -> Int { @sides.sum(mistakes_in) }
 
 // A number that no cell has.
 pub fn Census.vacancy(edit self) -> Int {
@@ -43,8 +43,8 @@ pub fn Census.vacancy(edit self) -> Int {
   @sides.size - 1
 }
 
-// How many more misfits there would be if a cell gained this many sides.
-fn misfits_gained(sides: Int, gain: Int) -> Int { misfits_in(sides + gain) - misfits_in(sides) }
+// How many more mistakes there would be if a cell gained this many sides.
+fn mistakes_gained(sides: Int, gain: Int) -> Int { mistakes_in(sides + gain) - mistakes_in(sides) }
 
 // Cells a and b stop touching, and c and d begin to.
 pub fn Census.swap(edit self, a: Int, b: Int, c: Int, d: Int) -> Bool {
@@ -60,9 +60,9 @@ pub fn Census.swap(edit self, a: Int, b: Int, c: Int, d: Int) -> Bool {
 
   if not are_different(a, b, c, d) or @sides[a] <= 3 or @sides[b] <= 3 { return false }
   if @sides[c] == 0 or @sides[d] == 0 { return false }
-  parting = misfits_gained(@sides[a], -1) + misfits_gained(@sides[b], -1)
-  meeting = misfits_gained(@sides[c], 1) + misfits_gained(@sides[d], 1)
-  if @sides.sum(misfits_in) + parting + meeting <= 0 { return false }
+  parting = mistakes_gained(@sides[a], -1) + mistakes_gained(@sides[b], -1)
+  meeting = mistakes_gained(@sides[c], 1) + mistakes_gained(@sides[d], 1)
+  if @sides.sum(mistakes_in) + parting + meeting <= 0 { return false }
 
   @sides[a] -= 1
   @sides[b] -= 1
@@ -103,8 +103,8 @@ pub fn Census.close(edit self, triangle: Int, a: Int, b: Int, c: Int) -> Bool {
   if not are_different(triangle, a, b, c) or @sides[triangle] != 3 { return false }
   if @sides[a] <= 3 or @sides[b] <= 3 or @sides[c] <= 3 { return false }
   around =
-    misfits_gained(@sides[a], -1) + misfits_gained(@sides[b], -1) + misfits_gained(@sides[c], -1)
-  if @sides.sum(misfits_in) + around <= 1 { return false }
+    mistakes_gained(@sides[a], -1) + mistakes_gained(@sides[b], -1) + mistakes_gained(@sides[c], -1)
+  if @sides.sum(mistakes_in) + around <= 1 { return false }
 
   @sides[a] -= 1
   @sides[b] -= 1

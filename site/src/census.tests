@@ -9,7 +9,7 @@ test "cells are counted by color, and those that have gone aren't counted" {
   expect (census.gold(), census.hexagons(), census.crimson(), census.cells()) == (2, 3, 1, 6)
 }
 
-test "a swap hands a pair of misfits on to the next two cells" {
+test "a swap hands a pair of mistakes on to the next two cells" {
   var census = census_of([7, 6, 5, 6])
   expect census.swap(0, 1, 2, 3)
   expect census.sides == [6, 5, 6, 7]

@@ -13,7 +13,7 @@ fn Front.cells_in(self, low: Span, high: Span) -> List<Int> {
   })
 }
 
-fn Front.percent_misfits(self, cells: [Int]) -> Int {
+fn Front.percent_mistakes(self, cells: [Int]) -> Int {
   100 * cells.count(cell => @floor.network.sides(cell) != 6) / cells.size
 }
 
@@ -29,9 +29,9 @@ test "heat melts a stripe into pools, which crack again as a mess, and are then 
   expect front.cells_in(vec2(0.0, 0.0), vec2(44.0, 9.0)).all(cell => front.floor.area(cell) < 1.6)
   run(edit front, seconds(8))
   expect front.cells_in(low, high).all(cell => front.floor.area(cell) < 1.7)
-  expect front.percent_misfits(front.cells_in(low, high)) > 45
+  expect front.percent_mistakes(front.cells_in(low, high)) > 45
   run(edit front, seconds(60))
-  expect front.percent_misfits(front.cells_in(low, high)) < 30
+  expect front.percent_mistakes(front.cells_in(low, high)) < 30
 }
 
 test "rain shatters a patch into tiny tiles, most of which are then squeezed out" {

@@ -13,7 +13,7 @@ const drops_per_pace = 4.0
 const most_drops = 300
 
 // A lake that has almost run out of mistakes gets a few drops now and then, so it never goes dull.
-const fewest_misfits = 30
+const fewest_mistakes = 30
 const ticks_between_showers = 30 * ticks_a_second
 
 pub type Tool = heat | rain
@@ -65,7 +65,7 @@ pub fn Present.tick(edit self, has_showers: Bool) {
   // A shower is due every 900th tick if the showers are on and the lake is short of mistakes.
   spec is_due = has_showers
     and (old @front.ticks + 1) % 900 == 0
-    and old @front.floor.network.census.misfits() < 30
+    and old @front.floor.network.census.mistakes() < 30
   claim Present.sprinkle.calls.size == if is_due { 1 } else { 0 }
 
   // With them off nothing gets wet, and the only steam is what was already rising.
@@ -81,7 +81,7 @@ pub fn Present.tick(edit self, has_showers: Bool) {
 }
 
 fn Present.pass_shower(edit self) {
-  if @front.floor.network.census.misfits() >= fewest_misfits { return }
+  if @front.floor.network.census.mistakes() >= fewest_mistakes { return }
   at = vec2(F64(lake.width), F64(lake.height)) * (vec2(@rng.float(), @rng.float()) * 0.6 + 0.2)
   @sprinkle(at, at, 6)
 }

@@ -17,7 +17,7 @@ pub fn split(edit network: Network, from: Int, to: Int) -> Int? {
   }
 
   // Halving the last octagon could leave a perfect honeycomb partway through.
-  if network.sides(network.cell(from)) == 8 and network.census.misfits() <= 3 { return none }
+  if network.sides(network.cell(from)) == 8 and network.census.mistakes() <= 3 { return none }
 
   // Cut off one corner, and then slide the far end of the cut past each of the others.
   var passed = network.next(from)
@@ -45,13 +45,13 @@ pub fn can_merge(network: Network, arm: Int) -> Bool {
     and network.sides(ahead) > 3
     and network.sides(network.cell(arm)) + network.sides(keeper) > 6
     and network.ring_from(arm).count(side => network.cell_across(side) == keeper) == 1
-    and spares_a_misfit(network, arm)
+    and spares_a_mistake(network, arm)
 }
 
 // A merge mustn't leave a perfect honeycomb, even partway through. At any point it has changed four
-// cells at most, so it only has to be rehearsed once there are that few misfits.
-fn spares_a_misfit(network: Network, arm: Int) -> Bool {
-  if network.census.misfits() > 4 { return true }
+// cells at most, so it only has to be rehearsed once there are that few mistakes.
+fn spares_a_mistake(network: Network, arm: Int) -> Bool {
+  if network.census.mistakes() > 4 { return true }
   var rehearsal = copy network
   slide_and_close(edit rehearsal, arm)
 }

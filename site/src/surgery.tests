@@ -50,7 +50,7 @@ test "however few the mistakes, a crack among hexagons can heal, and no merge ge
   for choice in swaps {
     moves = network.cracks().filter(arm => {
       var swapped = copy network
-      swapped.swap(arm) and swapped.census.misfits() <= 4
+      swapped.swap(arm) and swapped.census.mistakes() <= 4
     })
 
     expect network.swap(moves[Int(choice) % moves.size])

@@ -41,7 +41,7 @@ test "left alone, Ts become Ys, slivers go, hexagons spread, and the rest wander
 // ## Heat on a tidy lake
 
 fn Present.cells(self) -> Int { @front.floor.network.census.cells() }
-fn Present.mistakes(self) -> Int { @front.floor.network.census.misfits() }
+fn Present.mistakes(self) -> Int { @front.floor.network.census.mistakes() }
 
 // A lake that's as tidy as one ever gets, without the wait. It has had two seconds to ease.
 fn tidy_lake(odd_rows: Int, extra: Int) -> Present {

@@ -37,15 +37,15 @@ pub data Haunt {
 }
 
 pub fn Haunt.follow(edit self, floor: Floor, now: F64) {
-  misfits = misfits_of(floor.network)
-  if misfits == @latest { return }
-  if max(misfits.size, @cells.size) > last_few or misfits.any(cell => @is_far_from(floor, cell)) {
-    self = Haunt { cells: misfits, since: now, draft_at: now + seconds_of_stillness }
+  mistakes = mistakes_of(floor.network)
+  if mistakes == @latest { return }
+  if max(mistakes.size, @cells.size) > last_few or mistakes.any(cell => @is_far_from(floor, cell)) {
+    self = Haunt { cells: mistakes, since: now, draft_at: now + seconds_of_stillness }
   } else if now < @draft_at {
     @draft_at = min(now + seconds_of_stillness, @since + seconds_of_lingering)
   }
 
-  @latest = misfits
+  @latest = mistakes
 }
 
 fn Haunt.is_far_from(self, floor: Floor, cell: Int) -> Bool {
@@ -60,17 +60,17 @@ fn Haunt.draft(self, now: F64) -> Span? {
   vec2(angle.cos(), angle.sin()) * (draft_after_a_second * (now - @draft_at).sqrt())
 }
 
-fn misfits_of(network: Network) -> List<Int> {
+fn mistakes_of(network: Network) -> List<Int> {
   network.cells().filter(cell => network.sides(cell) != 6)
 }
 
 // The extra pull of each crack.
 pub fn urges(floor: Floor, haunt: Haunt, now: F64) -> List<F64> {
   var pulls = List.filled(floor.network.arm_limit() / 2, 0.0)
-  misfits = misfits_of(floor.network)
-  for cell in misfits {
+  mistakes = mistakes_of(floor.network)
+  for cell in mistakes {
     if not is_stray(floor.network, cell) { continue }
-    if step_toward(floor, cell, attraction(floor, cell, misfits)) is some(arm) {
+    if step_toward(floor, cell, attraction(floor, cell, mistakes)) is some(arm) {
       pulls[arm / 2] = longing
     }
   }
@@ -86,7 +86,7 @@ pub fn urges(floor: Floor, haunt: Haunt, now: F64) -> List<F64> {
   }
 
   if haunt.draft(now) is some(draft) {
-    for cell in misfits {
+    for cell in mistakes {
       for arm in steps(floor.network, cell) {
         pulls[arm / 2] += bearing(floor, cell, arm).dot(draft)
       }
@@ -107,7 +107,7 @@ fn urge_to_share(network: Network, arm: Int, now: F64) -> F64 {
   restlessness * (2.0 * (now * 0.5 + F64(arm) * 1.7).sin() + 0.5).clamp(0.0, 1.0)
 }
 
-// Whether a swap would turn a hexagon into a misfit that has no partner.
+// Whether a swap would turn a hexagon into a mistake that has no partner.
 fn would_strand(network: Network, arm: Int) -> Bool {
   back = twin(arm)
   changed = [
@@ -128,7 +128,7 @@ fn would_strand(network: Network, arm: Int) -> Bool {
   false
 }
 
-// A stray is a misfit that touches none of the other color.
+// A stray is a mistake that touches none of the other color.
 pub fn is_stray(network: Network, cell: Int) -> Bool {
   own = excess(network, cell)
   own != 0 and network.ring(cell).all(side => own * excess(network, network.cell_across(side)) >= 0)
@@ -137,9 +137,9 @@ pub fn is_stray(network: Network, cell: Int) -> Bool {
 fn excess(network: Network, cell: Int) -> Int { network.sides(cell) - 6 }
 
 // Gold and crimson draw each other, and each shuns its own kind, as electric charges do.
-fn attraction(floor: Floor, cell: Int, misfits: [Int]) -> Span {
+fn attraction(floor: Floor, cell: Int, mistakes: [Int]) -> Span {
   var total = vec2(0.0, 0.0)
-  for other in misfits {
+  for other in mistakes {
     way = floor.hearts[cell].to(floor.hearts[other])
     likeness = F64(excess(floor.network, cell) * excess(floor.network, other))
     total -= way * (likeness / (way.length_squared() + 0.5))
