@@ -2,29 +2,29 @@
 import ./network { Network, Trio }
 
 // A junction is `x` along the line that runs above the row of the same number.
-pub data Joint { x: Int, line: Int }
-pub data Wall { network: Network, joints: List<Joint> }
+pub data Junction { x: Int, line: Int }
+pub data Wall { network: Network, junctions: List<Junction> }
 
 // Each row lists where its upright cracks are. Upright k runs from junction 2k down to 2k + 1, so
 // a junction and its upright arm have the same number.
 pub fn wall(rows: [List<Int>]) -> Wall? {
-  var joints = List<Joint>()
+  var junctions = List<Junction>()
   for line, row in rows {
     for x in row {
-      joints.push(Joint { x, line })
-      joints.push(Joint { x, line: (line + 1) % rows.size })
+      junctions.push(Junction { x, line })
+      junctions.push(Junction { x, line: (line + 1) % rows.size })
     }
   }
 
-  var met: List<Trio> = List.filled(joints.size, (0, 0, 0))
+  var met: List<Trio> = List.filled(junctions.size, (0, 0, 0))
   for line in 0..rows.size {
     along = List
-      .filled_by(joints.size, k => k)
-      .filter(k => joints[k].line == line)
-      .sorted_by(k => joints[k].x)
+      .filled_by(junctions.size, k => k)
+      .filter(k => junctions[k].line == line)
+      .sorted_by(k => junctions[k].x)
     for k, junction in along {
-      east = joints.size + 2 * junction
-      west = joints.size + 2 * along[(k + along.size - 1) % along.size] + 1
+      east = junctions.size + 2 * junction
+      west = junctions.size + 2 * along[(k + along.size - 1) % along.size] + 1
       met[junction] = if junction % 2 == 0 {
         (west, junction, east)
       } else {
@@ -33,5 +33,5 @@ pub fn wall(rows: [List<Int>]) -> Wall? {
     }
   }
 
-  Wall { network: try Network.of(met), joints }
+  Wall { network: try Network.of(met), junctions }
 }

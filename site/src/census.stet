@@ -1,7 +1,7 @@
 // How many sides each cell has. A cell that isn't six-sided is a "mistake".
 //
-// The cracks can only be rearranged in three ways, and each has a method here. A method that would
-// break one of the Census's rules changes nothing, and returns false.
+// Each of the network's three rewirings has a method here. A method that would break one of the
+// Census's rules changes nothing, and returns false.
 
 // A cell that has gone has no sides, until its number is used again.
 pub type Census { pub readonly sides: List<Int> }

@@ -48,7 +48,7 @@ fn rock_face(form: Rgba, fire: Rgba, on_rock: Vec2, height: F32, scene: Scene) -
   (distance, facing, shade) = (form.r, form.g, form.b)
   grain = clouds(on_rock * vec2(7, 3))
 
-  // Real columns are banded too, with a mark for each step that their cracks took.
+  // Real columns are banded too, with a band for each step that their cracks took.
   bands = noise(vec2(shade * 90 + on_rock.x * 0.7, on_rock.y * 7))
   texture = (0.6 + grain * 0.8) * (0.82 + bands * 0.36)
   skylight = 0.35 + 2.3 * saturate(0.5 - facing * 0.55).powi(2)

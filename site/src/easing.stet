@@ -48,7 +48,7 @@ pub fn ease(edit floor: Floor, areas: [F64], healing: [Int], haunt: Haunt, now: 
     if not floor.network.has_arm(arm) or floor.age(arm, now) < seconds_before_swapping { continue }
     (start, end) = (floor.network.start(arm), floor.network.end(arm))
     if has_swapped[start] or has_swapped[end] or floor.span(arm).length() > lengths[k] { continue }
-    if squeeze_out(edit floor, arm, now) or now - floor.marks[arm].swapped_at <= 0.5 { continue }
+    if squeeze_out(edit floor, arm, now) or now - floor.timings[arm].swapped_at <= 0.5 { continue }
     if floor.swap(arm, now) { (has_swapped[start], has_swapped[end]) = (true, true) }
   }
 }

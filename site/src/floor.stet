@@ -2,6 +2,8 @@
 //
 // Each cell has a heart, from which every one of its sides can be seen from the inside. While that
 // holds, no cracks cross and no cells overlap, so any change that would spoil it is refused.
+//
+// The cracks change by four moves: a drift, a swap, a split and a healing.
 import vectors { vec2 }
 import ./lake { Place, Span }
 import ./network { Network, twin }
@@ -18,23 +20,27 @@ pub const swap_length = 0.06
 const healing_slack = 0.06
 
 // The times at which a crack reached the start of an arm, and was last swapped, in seconds.
-pub data Mark { opened_at: F64, swapped_at: F64 = -1000.0 }
+pub data Timing { opened_at: F64, swapped_at: F64 = -1000.0 }
 
-// `places` is by junction, `hearts` is by cell, and `marks` is by arm.
+// `places` is by junction, `hearts` is by cell, and `timings` is by arm.
 pub type Floor {
   pub readonly network: Network,
   pub readonly places: List<Place>,
   pub readonly hearts: List<Place>,
-  pub readonly marks: List<Mark>,
+  pub readonly timings: List<Timing>,
 }
 
 // It's none if the places would fold a cell over.
-pub fn Floor.of(take network: Network, take places: List<Place>, take marks: List<Mark>) -> Floor? {
+pub fn Floor.of(
+  take network: Network,
+  take places: List<Place>,
+  take timings: List<Timing>,
+) -> Floor? {
   hearts = List.filled_by(network.cell_limit(), cell => {
     balance_point(network.ring(cell).map(side => places[network.start(side)]))
   })
 
-  floor = Floor { network, places, hearts, marks }
+  floor = Floor { network, places, hearts, timings }
   if not floor.is_flat() { return none }
   floor
 }
@@ -52,15 +58,15 @@ pub data Packed {
 }
 
 pub fn Floor.pack(self) -> Packed {
-  var swap_times = @marks.map(mark => mark.swapped_at).sorted()
+  var swap_times = @timings.map(timing => timing.swapped_at).sorted()
   swap_times.dedup()
   swap_times.shrink_to_fit()
-  swaps = @marks.map(mark => u16(swap_times.partition_point(time => time < mark.swapped_at)))
+  swaps = @timings.map(timing => u16(swap_times.partition_point(time => time < timing.swapped_at)))
   Packed {
     network: @network.pack(),
     places: @places.map(place => place.pack()),
     hearts: @hearts.map(heart => heart.pack()),
-    opened_at: @marks.map(mark => mark.opened_at),
+    opened_at: @timings.map(timing => timing.opened_at),
     swap_times,
     swaps,
   }
@@ -71,7 +77,7 @@ pub fn Packed.unpack(self) -> Floor {
     network: @network.unpack(),
     places: @places.map(Place.unpack),
     hearts: @hearts.map(Place.unpack),
-    marks: List.filled_by(@swaps.size, arm => Mark {
+    timings: List.filled_by(@swaps.size, arm => Timing {
       opened_at: @opened_at[arm],
       swapped_at: @swap_times[@swaps[arm]],
     }),
@@ -86,7 +92,7 @@ pub fn Floor.span(self, arm: Int) -> Span { @start(arm).to(@end(arm)) }
 
 // How long the whole of a crack has been open. It's negative while the crack is still on its way.
 pub fn Floor.age(self, arm: Int, now: F64) -> F64 {
-  now - max(@marks[arm].opened_at, @marks[twin(arm)].opened_at)
+  now - max(@timings[arm].opened_at, @timings[twin(arm)].opened_at)
 }
 
 pub fn Floor.area(self, cell: Int) -> F64 {
@@ -195,8 +201,8 @@ pub fn Floor.swap(edit self, arm: Int, now: F64) -> Bool {
 
   @places[near] = near_place
   @places[far] = far_place
-  @marks[arm].swapped_at = now
-  @marks[back].swapped_at = now
+  @timings[arm].swapped_at = now
+  @timings[back].swapped_at = now
   true
 }
 
@@ -213,12 +219,12 @@ fn Floor.fits_swapped(self, arm: Int, start: Place, end: Place) -> Bool {
 // Where a new crack meets a side, as a share of the way along it, and when it gets there.
 pub data Landing { side: Int, share: F64, time: F64 }
 
-// One corner of a cell, with the marks of the sides that arrive at it and leave it.
-type Corner { place: Place, arriving: Mark, leaving: Mark }
+// One corner of a cell, with the timings of the sides that arrive at it and leave it.
+type Corner { place: Place, arriving: Timing, leaving: Timing }
 
 // When the crack reached a point that's this share of the way along it.
 pub fn Floor.opened_at(self, arm: Int, share: F64) -> F64 {
-  @marks[arm].opened_at * (1.0 - share) + @marks[twin(arm)].opened_at * share
+  @timings[arm].opened_at * (1.0 - share) + @timings[twin(arm)].opened_at * share
 }
 
 spec fn Floor.place_of(self, landing: Landing) -> Place {
@@ -250,7 +256,7 @@ pub fn Floor.split(edit self, from: Landing, to: Landing) -> Int? {
   arm = try surgery.split(edit @network, from.side, to.side)
   @places.grow_by(@network.junction_limit() - @places.size, start.place)
   @hearts.grow_by(@network.cell_limit() - @hearts.size, added_heart)
-  @marks.grow_by(@network.arm_limit() - @marks.size, start.leaving)
+  @timings.grow_by(@network.arm_limit() - @timings.size, start.leaving)
   @places[@network.start(arm)] = start.place
   @places[@network.end(arm)] = end.place
   @lay_out(arm, kept, kept_heart)
@@ -260,8 +266,8 @@ pub fn Floor.split(edit self, from: Landing, to: Landing) -> Int? {
 
 // Makes a crack as good as new.
 pub fn Floor.soften(edit self, arm: Int, now: F64) {
-  @marks[arm].opened_at = now
-  @marks[twin(arm)].opened_at = now
+  @timings[arm].opened_at = now
+  @timings[twin(arm)].opened_at = now
 }
 
 // The way from an arm's start to where the other two cracks there would run straight.
@@ -316,8 +322,8 @@ fn Floor.can_lose_start(self, arm: Int, now: F64) -> Bool {
 fn Floor.corners_from(self, first: Int) -> List<Corner> {
   @network.ring_from(first).map(side => Corner {
     place: @start(side),
-    arriving: @marks[twin(@network.previous(side))],
-    leaving: @marks[side],
+    arriving: @timings[twin(@network.previous(side))],
+    leaving: @timings[side],
   })
 }
 
@@ -328,8 +334,8 @@ fn Floor.corner_at(self, landing: Landing) -> Corner? {
   if not @fits(side, @start(side), place) or not @fits(side, place, @end(side)) { return none }
   Corner {
     place,
-    arriving: Mark { opened_at: @opened_at(side, landing.share) },
-    leaving: Mark { opened_at: landing.time },
+    arriving: Timing { opened_at: @opened_at(side, landing.share) },
+    leaving: Timing { opened_at: landing.time },
   }
 }
 
@@ -346,11 +352,11 @@ fn heart_of(corners: [Corner]) -> Place? {
   heart
 }
 
-// Surgery renumbers the arms round a cell, so this puts their marks back.
+// Surgery renumbers the arms round a cell, so this puts their timings back.
 fn Floor.lay_out(edit self, first: Int, corners: [Corner], heart: Place) {
   @hearts[@network.cell(first)] = heart
   for k, side in @network.ring_from(first) {
-    @marks[side] = corners[k].leaving
-    @marks[twin(@network.previous(side))] = corners[k].arriving
+    @timings[side] = corners[k].leaving
+    @timings[twin(@network.previous(side))] = corners[k].arriving
   }
 }

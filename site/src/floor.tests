@@ -6,7 +6,7 @@ test "a floor whose cracks cross is refused" {
   var places = floor.places
   places.swap(0, 1)
   expect tiles_the_lake(floor)
-  expect Floor.of(floor.network, places, floor.marks) is none
+  expect Floor.of(floor.network, places, floor.timings) is none
 }
 
 test "a junction follows a small push, and takes one stride for a large one" {
@@ -73,7 +73,7 @@ test "a crack won't heal until the cracks at its ends have finished growing" {
     else panic("refused")
 
   left = floor.network.turn(each(arm, twin(arm)))
-  floor.marks[twin(each(left, floor.network.turn(left)))].opened_at = 5.0
+  floor.timings[twin(each(left, floor.network.turn(left)))].opened_at = 5.0
   expect not floor.heal(arm, 4.9)
   expect floor.heal(arm, 5.0)
 }

@@ -1,5 +1,5 @@
 // Checks that cracks grow from what was there before. It has its own idea of which parts are open,
-// taken straight from the marks, and shares none with the code that it checks.
+// taken straight from the timings, and shares none with the code that it checks.
 import ./floor { Floor }
 import ./lake { Place, Span }
 import ./network { twin }
@@ -27,7 +27,7 @@ pub fn expect_gradual(before: Floor, after: Floor, then: F64, now: F64, longest_
   }
 }
 
-fn has_reached(floor: Floor, arm: Int, now: F64) -> Bool { floor.marks[arm].opened_at <= now }
+fn has_reached(floor: Floor, arm: Int, now: F64) -> Bool { floor.timings[arm].opened_at <= now }
 
 fn is_whole(floor: Floor, arm: Int, now: F64) -> Bool {
   has_reached(floor, arm, now) and has_reached(floor, twin(arm), now)
@@ -54,7 +54,7 @@ pub data Gap { start: Place, span: Span }
 
 pub fn gap_of(floor: Floor, crack: Int, now: F64) -> Gap? {
   arm = try [crack, twin(crack)].first_where(end => has_reached(floor, end, now))
-  (left_at, arrives_at) = (floor.marks[arm].opened_at, floor.marks[twin(arm)].opened_at)
+  (left_at, arrives_at) = (floor.timings[arm].opened_at, floor.timings[twin(arm)].opened_at)
   share = if arrives_at <= now { 1.0 } else { (now - left_at) / (arrives_at - left_at) }
   Gap { start: floor.start(arm), span: floor.span(arm) * share }
 }
@@ -76,5 +76,5 @@ fn Gap.distance_to(self, place: Place) -> F64 {
 fn is_same_arm(one: Floor, other: Floor, arm: Int, now: F64) -> Bool {
   arm < other.network.arm_limit()
     and one.network.start(arm) == other.network.start(arm)
-    and max(one.marks[arm].opened_at, now) == max(other.marks[arm].opened_at, now)
+    and max(one.timings[arm].opened_at, now) == max(other.timings[arm].opened_at, now)
 }

@@ -1,7 +1,7 @@
 // What the tests of the rules share.
 import vectors { vec2 }
 import ./bricks
-import ./floor { Floor, Mark }
+import ./floor { Floor, Timing }
 import ./front { Front }
 import ./lake { Place }
 import ./layer { Layer }
@@ -81,9 +81,10 @@ pub fn has_whole_rings(network: Network) -> Bool {
 // The small network, laid out as bricks, with every crack open from the start.
 pub fn brick_floor() -> Floor {
   wall = small_wall()
-  places = wall.joints.map(joint => Place.at(vec2(F64(joint.x) * 0.36, F64(joint.line) * 8.0)))
-  marks = List.filled(wall.network.arm_limit(), Mark { opened_at: 0.0 })
-  Floor.of(wall.network, places, marks) else panic("not a floor")
+  places =
+    wall.junctions.map(junction => Place.at(vec2(F64(junction.x) * 0.36, F64(junction.line) * 8.0)))
+  timings = List.filled(wall.network.arm_limit(), Timing { opened_at: 0.0 })
+  Floor.of(wall.network, places, timings) else panic("not a floor")
 }
 
 // A wall of even bricks, which would be a perfect honeycomb but that its first `odd_rows` rows have

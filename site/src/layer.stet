@@ -125,7 +125,7 @@ fn open_part(floor: Floor, side: Int, now: F64) -> (F64, F64) {
 }
 
 fn warmth(floor: Floor, side: Int, now: F64) -> F64 {
-  flash = 1.0 - (now - floor.marks[side].swapped_at) / seconds_of_flash
+  flash = 1.0 - (now - floor.timings[side].swapped_at) / seconds_of_flash
   max(flash, 1.0 - floor.age(side, now) / seconds_of_warmth)
 }
 

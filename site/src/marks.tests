@@ -44,9 +44,9 @@ test "a mark is named from its first layer to its last" {
 
 type Gap = Int where 0 <= it <= 20
 
-test "the marks are those that a plain reading of the rule gives" (moves: List<(Gap, Tool)>) {
+test "the marks are those that a plain reading of the rule gives" (plan: List<(Gap, Tool)>) {
   var taps = List<(Int, Stroke)>(), reading = 0
-  for k, (gap, tool) in moves {
+  for k, (gap, tool) in plan {
     reading += gap
     taps.push((reading, tap(tool, F32(k))))
   }

@@ -211,7 +211,10 @@ pub fn Network.cracks(self) -> List<Int> {
   List.filled_by(@arms.size / 2, crack => 2 * crack).filter(arm => @has_arm(arm))
 }
 
-// ## The three moves
+// ## The three rewirings
+
+// Nothing else changes what touches what. Of the floor's four moves, a drift needs no rewiring and
+// a swap needs one. surgery.stet makes a split or a healing out of several.
 
 // Turns a crack a quarter turn, so that it parts the two cells that were at its ends.
 pub fn Network.swap(edit self, arm: Int) -> Bool {

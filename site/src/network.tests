@@ -33,14 +33,14 @@ test "closing a triangle undoes opening it, and its numbers are used again" {
   expect network.junction_limit() == 32
 }
 
-type Move = swap | open | close
+type Rewiring = swap | open | close
 
-test "any moves leave each cell one ring of sides" (moves: List<(Move, u8)>) {
+test "any rewirings leave each cell one ring of sides" (rewirings: List<(Rewiring, u8)>) {
   var network = small_network()
-  for (move, choice) in moves {
+  for (rewiring, choice) in rewirings {
     arm = Int(choice) % network.arm_limit()
     if not network.has_arm(arm) { continue }
-    match move {
+    match rewiring {
       :swap => _ = network.swap(arm)
       :open => network.open_triangle(arm)
       :close => _ = network.close_triangle(arm)

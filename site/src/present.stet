@@ -7,7 +7,9 @@ import ./lake { Span }
 import ./layer { ticks_per_layer }
 import ./weather { Weather }
 
-pub const shower_radius = 1.2
+// Drops fall this many paces from a stroke, or from the middle of a shower, at most.
+const rain_radius = 1.2
+
 pub const seconds_of_steam = 3.0
 const drops_per_pace = 4.0
 const most_drops = 300
@@ -101,7 +103,7 @@ fn Present.sprinkle(edit self, from: Span, to: Span, at_least: Int) {
 
   for_length = ((to - from).length() * drops_per_pace + @rng.float()).to_int_clamped(0, most_drops)
   for _ in 0..at_least + for_length {
-    (angle, reach) = (@rng.float() * tau, @rng.float().sqrt() * shower_radius)
+    (angle, reach) = (@rng.float() * tau, @rng.float().sqrt() * rain_radius)
     at = from.mix(to, @rng.float()) + vec2(angle.cos(), angle.sin()) * reach
     @front.weather.drip(at)
     if @drops.size < most_drops { @drops.push(Drop { at, fell_at: @front.now() }) }

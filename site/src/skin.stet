@@ -4,7 +4,7 @@ import random { Rng }
 import vectors { vec2 }
 import ./bricks
 import ./cracking { Manner }
-import ./floor { Floor, Mark }
+import ./floor { Floor, Timing }
 import ./lake { Place, Span }
 import ./network { Network }
 
@@ -39,8 +39,8 @@ fn great_plates(edit rng: Rng) -> Floor {
   rows = bricks_in_rows.map(count => uprights(count, edit rng))
   wall = bricks.wall(rows) else panic("the rows don't make a wall")
   row_height = F64(lake.height) / F64(rows.size)
-  places = wall.joints.map(
-    joint => Place.at(vec2(lake.to_paces(joint.x), (F64(joint.line) + 0.3) * row_height))
+  places = wall.junctions.map(
+    junction => Place.at(vec2(lake.to_paces(junction.x), (F64(junction.line) + 0.3) * row_height))
   )
 
   middle = Place.at(vec2(F64(lake.width), F64(lake.height)) / 2.0)
@@ -55,13 +55,13 @@ fn great_plates(edit rng: Rng) -> Floor {
     }
   }
 
-  marks = marks_of(wall.network, places, times)
-  Floor.of(wall.network, places, marks) else panic("the plates overlap")
+  timings = timings_of(wall.network, places, times)
+  Floor.of(wall.network, places, timings) else panic("the plates overlap")
 }
 
 // `times` says how soon each junction can be reached. A crack runs from its earlier end, and keeps
 // its own pace even if others get to the far end first, or it would have to open all at once.
-fn marks_of(network: Network, places: [Place], times: [F64]) -> List<Mark> {
+fn timings_of(network: Network, places: [Place], times: [F64]) -> List<Timing> {
   reached = List.filled_by(network.arm_limit(), arm => {
     (start, end) = (network.start(arm), network.end(arm))
     is_source = times[start] < times[end] or (times[start] == times[end] and start < end)
@@ -72,7 +72,7 @@ fn marks_of(network: Network, places: [Place], times: [F64]) -> List<Mark> {
   // Where three run together, the first slows down to meet the second.
   List.filled_by(reached.size, arm => {
     left = network.turn(arm)
-    Mark { opened_at: max(reached[arm], min(reached[left], reached[network.turn(left)])) }
+    Timing { opened_at: max(reached[arm], min(reached[left], reached[network.turn(left)])) }
   })
 }
 
@@ -91,7 +91,7 @@ fn bent(take floor: Floor, edit rng: Rng) -> Floor {
   phases = List.filled_by(4, _ => rng.float() * tau)
   for strength in [1.0, 0.8, 0.6, 0.4, 0.2] {
     places = floor.places.map(place => Place.at(meander(place.in_paces(), phases, strength)))
-    if Floor.of(copy floor.network, places, copy floor.marks) is some(curved) { return curved }
+    if Floor.of(copy floor.network, places, copy floor.timings) is some(curved) { return curved }
   }
 
   floor

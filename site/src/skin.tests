@@ -19,7 +19,7 @@ test "any seed gives a whole, untidy floor with square junctions" (seed: u32) {
   expect 950 < census.cells() < 1250
   expect census.hexagons() * 100 < census.cells() * 40
   expect square_share(floor) > 0.9
-  expect floor.marks.all(mark => mark.opened_at < 15.0)
+  expect floor.timings.all(timing => timing.opened_at < 15.0)
 }
 
 test "with any seed, each first crack grows from an open one, and none snaps open" (seed: u32) {

@@ -1,5 +1,5 @@
-// Splitting a cell and merging two. Both are made of the network's three moves, so they can't break
-// its rules.
+// Splitting a cell and merging two. Both are made of the network's three rewirings, so they can't
+// break its rules.
 import ./network { Network, twin }
 
 // Adds a crack from the middle of one side of a cell to the middle of another, and returns its arm
@@ -64,7 +64,7 @@ pub fn merge(edit network: Network, arm: Int) {
 }
 
 // Slides the far end of a crack round until it only cuts off one corner, and closes that triangle.
-// It stops partway if a move is refused.
+// It stops partway if a rewiring is refused.
 fn slide_and_close(edit network: Network, arm: Int) -> Bool {
   for _ in 3..network.sides(network.cell(arm)) {
     if not network.swap(network.next(arm)) { return false }

@@ -2,7 +2,7 @@
 import math
 import random
 import vectors { Vec2, vec2 }
-import ./floor { Floor, Mark }
+import ./floor { Floor, Timing }
 import ./front
 import ./helpers {
   aged, layers, mistakes_of, percent_hexagons, reading_of, run, seconds, square_share, tidy_wall,
@@ -46,9 +46,13 @@ fn Present.mistakes(self) -> Int { @front.floor.network.census.mistakes() }
 // A lake that's as tidy as one ever gets, without the wait. It has had two seconds to ease.
 fn tidy_lake(odd_rows: Int, extra: Int) -> Present {
   wall = tidy_wall(26, 41, odd_rows, extra)
-  places = wall.joints.map(joint => Place { x: joint.x, y: joint.line * lake.grains_down / 26 })
-  marks = List.filled(wall.network.arm_limit(), Mark { opened_at: -60.0 })
-  floor = Floor.of(wall.network, places, marks) else panic("not a floor")
+  places = wall.junctions.map(junction => Place {
+    x: junction.x,
+    y: junction.line * lake.grains_down / 26,
+  })
+
+  timings = List.filled(wall.network.arm_limit(), Timing { opened_at: -60.0 })
+  floor = Floor.of(wall.network, places, timings) else panic("not a floor")
   start = Present(1).snapshot()
   glows = floor.hearts.map(_ => 0.0)
   built = Snapshot { ..start, front: front.Packed { ..start.front, floor: floor.pack(), glows } }

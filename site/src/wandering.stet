@@ -77,7 +77,7 @@ pub fn urges(floor: Floor, haunt: Haunt, now: F64) -> List<F64> {
 
   for crack in 0..pulls.size {
     arm = 2 * crack
-    is_ready = floor.network.has_arm(arm) and now - floor.marks[arm].swapped_at > seconds_of_rest
+    is_ready = floor.network.has_arm(arm) and now - floor.timings[arm].swapped_at > seconds_of_rest
     pulls[crack] = if is_ready {
       max(pulls[crack], urge_to_share(floor.network, arm, now))
     } else {
