@@ -2,7 +2,7 @@
 import vectors { Vec2, vec2 }
 import /site/src/bed { layers_per_bed }
 import /site/src/present { Stroke }
-import /site/src/recalled { Recalled }
+import /site/src/recall { Recalled }
 import /site/src/rerun { Rerun }
 import /site/src/world { World }
 
@@ -33,13 +33,13 @@ fn hand_at(tick: F64) -> Vec2<F32> {
   vec2(22 + 20 * (tick * 0.05).sin(), 12 + 10 * (tick * 0.0137).sin()).to_f32()
 }
 
-// Makes the next run of layers that a viewer at `shown` wants, and returns how many it has.
+// Makes the next stretch of layers that a viewer at `shown` wants, and returns how many it has.
 export fn Hour.recall(edit self, shown: Int) -> Int {
   @recalled.keep_only_near(shown, @world.rock)
   wanted = @recalled.most_wanted(shown, @world.rock) else return 0
-  run = @recalled.gap_round(wanted, shown, @world.rock)
-  @recalled.keep(run.highest, run.replay(@world.beds[wanted / layers_per_bed]))
-  run.deepest - run.highest + 1
+  stretch = @recalled.gap_round(wanted, shown, @world.rock)
+  @recalled.keep(stretch.highest, stretch.replay(@world.beds[wanted / layers_per_bed]))
+  stretch.deepest - stretch.highest + 1
 }
 
 export fn Hour.start_rerun(edit self, shown: Int) {

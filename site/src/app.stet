@@ -13,9 +13,9 @@ import ./gauge { Gauge }
 import ./layout { Layout, cliff_share }
 import ./meddling
 import ./painter { Painter, Viewpoint }
-import ./recalling
+import ./recall_job
 import ./rerun { Rerun }
-import ./rewatching
+import ./rerun_job
 import ./showers
 import ./slips
 import ./watching
@@ -70,7 +70,7 @@ fn play(edit world: World, edit rerun: Rerun?, canvas: HTMLCanvasElement, start:
     graphics.resize_to_display(canvas)
     layout = Layout(F32(canvas.width) / F32(max(canvas.height, 1)))
     watching.fit_to(layout)
-    rewatching.follow(edit rerun, world, watching.chosen_layer)
+    rerun_job.follow(edit rerun, world, watching.chosen_layer)
     rate = if rerun is none { watching.rate } else { watching.rerun_rate }
     ticks_due += seconds * rate * F64(ticks_a_second)
     while ticks_due >= 1.0 {
@@ -80,7 +80,7 @@ fn play(edit world: World, edit rerun: Rerun?, canvas: HTMLCanvasElement, start:
 
     watching.take_readings(world)
     present = if rerun is some(past) { past.present } else { world.present }
-    painter.paint(canvas, world.rock, present, recalling.recalled, viewpoint(layout))
+    painter.paint(canvas, world.rock, present, recall_job.recalled, viewpoint(layout))
   }
 }
 
@@ -95,7 +95,7 @@ fn tick(edit world: World, edit rerun: Rerun?) {
   }
 
   if not past.has_caught_up(world) and past.tick(world) is some(layer) {
-    recalling.keep(past.present.deepest(), layer)
+    recall_job.keep(past.present.deepest(), layer)
     watching.come_down_with_rerun()
   }
 
@@ -109,7 +109,7 @@ fn viewpoint(layout: Layout) -> Viewpoint {
   Viewpoint {
     layout,
     line: watching.line,
-    still: if watching.is_looking_back and not rewatching.is_playing {
+    still: if watching.is_looking_back and not rerun_job.is_playing {
       watching.layer_number
     } else {
       none

@@ -1,5 +1,5 @@
-// A bed is a run of layers that can be made again: the present as it was when the first was laid,
-// and all that happened to it from then on.
+// A bed is a stretch of layers that can be made again: the present as it was when the first was
+// laid, and all that happened to it from then on.
 import ./journal { Journal }
 import ./layer { Layer, ticks_per_layer }
 import ./present { Present, Snapshot, Step }

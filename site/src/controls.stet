@@ -3,7 +3,7 @@ import icons { Icon }
 import widgets/shortcuts { Command, Keys }
 import ./marks
 import ./meddling
-import ./rewatching
+import ./rerun_job
 import ./showers
 import ./watching
 
@@ -95,11 +95,7 @@ view PastControls(on.order: Order) {
       >
         <Icon name={icons.arrow_up_to_line}/>"Earlier mark"
       </Button>
-      <Button
-        order={:watch_again}
-        aria-pressed={rewatching.is_on}
-        on.click={on.order(:watch_again)}
-      >
+      <Button order={:watch_again} aria-pressed={rerun_job.is_on} on.click={on.order(:watch_again)}>
         <Icon name={icons.play}/>"Watch again"
       </Button>
       <Button
@@ -137,7 +133,7 @@ fn figure(count: Int?) -> Text { count?.with_commas() else "–" }
 
 pub view Notice() {
   <p class="notice" role="status">
-    if rewatching.is_on and not rewatching.is_playing {
+    if rerun_job.is_on and not rerun_job.is_playing {
       "Getting ready to watch again…"
     } else if watching.tally is none {
       "Bringing back layer {watching.layer_number.with_commas()}…"
@@ -165,7 +161,7 @@ pub view CutHandle() {
 
 pub view Hint() {
   <p class="hint">
-    if rewatching.is_on {
+    if rerun_job.is_on {
       "This is what happened. Touch the floor to return to now."
     } else if watching.is_looking_back {
       <span>"This is the floor as it was."</span>" Watch again (W), or come down (D)."

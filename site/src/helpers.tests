@@ -7,7 +7,7 @@ import ./lake { Place }
 import ./layer { Layer }
 import ./network { Network }
 import ./present { Present }
-import ./recalled { Run }
+import ./recall { Stretch }
 import ./world { World }
 
 // ## Letting time pass
@@ -50,7 +50,7 @@ pub fn reading_of(world: World) -> (Int, Int, Int) {
 
 // Makes some of one bed's layers again.
 pub fn replayed(world: World, highest: Int, deepest: Int) -> List<Layer> {
-  Run { highest, deepest }.replay(world.beds[highest / 250])
+  Stretch { highest, deepest }.replay(world.beds[highest / 250])
 }
 
 // ## Floors

@@ -11,7 +11,7 @@ import ./layout { Layout }
 import ./look { Scene }
 import ./maps { Maps, Shapes }
 import ./present { Present }
-import ./recalled { Recalled, Run }
+import ./recall { Recalled, Stretch }
 import ./rock { Rock }
 import ./strata { Section, Strata }
 import ./world { World }
@@ -104,7 +104,8 @@ fn Painter.prepare_cliff(
 ) -> Depths {
   shown = viewpoint.still else present.deepest()
   foot = if viewpoint.still is none { present.depth() } else { F64(shown) }
-  Run { highest, deepest } = recalled.ready_part(Run.in_cliff(shown, viewpoint.layout), rock)
+  Stretch { highest, deepest } =
+    recalled.ready_part(Stretch.in_cliff(shown, viewpoint.layout), rock)
   @strata.show(rock, recalled, Section { y: viewpoint.line, highest, deepest })
   Depths { foot: F32(foot), highest: F32(highest), deepest: F32(deepest) }
 }

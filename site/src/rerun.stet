@@ -1,5 +1,5 @@
-// The past, happening again a tick at a time. It has a present of its own, and only reads the
-// world.
+// A rerun is the past, happening again a tick at a time. It has a present of its own, and only
+// reads the world. These are its rules, and rerun_job.stet sets it going.
 import ./bed { Bed, Bookmark, Replay, layers_per_bed }
 import ./layer { Layer, ticks_per_layer }
 import ./present { Present }

@@ -8,7 +8,7 @@ import ./lake { Place }
 import ./layer { Layer }
 import ./layout { Layout }
 import ./look
-import ./recalled { Recalled }
+import ./recall { Recalled }
 import ./rock { Rock }
 import ./weather
 
@@ -125,4 +125,4 @@ fn Strip.fire_at(self, share: F32) -> Rgba {
   rgba(@glow, @warmth, mix(@temperatures.x, @temperatures.y, share), 0)
 }
 
-expect Layout(each(0.05, 0.5, 1.6, 9.0)).layers_in_cliff() < min(rows, recalled.reach_up)
+expect Layout(each(0.05, 0.5, 1.6, 9.0)).layers_in_cliff() < min(rows, recall.reach_up)

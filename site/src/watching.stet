@@ -2,9 +2,9 @@
 import ./layer { Tally }
 import ./layout { Layout, layers_per_pace }
 import ./marks { Mark }
-import ./recalled { Run }
-import ./recalling
-import ./rewatching
+import ./recall { Stretch }
+import ./recall_job
+import ./rerun_job
 import ./world { World }
 
 pub table Pace | rate: F64 {
@@ -33,7 +33,7 @@ pub var all_marks: List<Mark> = []
 
 // How many layers above the deepest the viewer has climbed. The lake waits while they look.
 var climbed = 0.0
-pub live is_looking_back = @climbed >= 1.0 or rewatching.is_on
+pub live is_looking_back = @climbed >= 1.0 or rerun_job.is_on
 
 // The layer that they've climbed to, which the next frame will show.
 pub live chosen_layer = @deepest - @climbed.to_int_clamped(0, @deepest)
@@ -77,10 +77,10 @@ fn lift_pause() {
 }
 
 pub fn toggle_rerun() {
-  if rewatching.is_on {
-    rewatching.stop()
+  if rerun_job.is_on {
+    rerun_job.stop()
   } else if @is_looking_back {
-    rewatching.start()
+    rerun_job.start()
     lift_pause()
   }
 }
@@ -107,7 +107,7 @@ fn climb_to(height: F64) {
 
   // The surface can be visited even while it's the only layer.
   @climbed = height.clamp(0.0, F64(max(@deepest, 1)))
-  if @chosen_layer != before or @climbed < 1.0 { rewatching.stop() }
+  if @chosen_layer != before or @climbed < 1.0 { rerun_job.stop() }
   if @climbed >= 1.0 { @has_climbed = true }
 }
 
@@ -172,8 +172,8 @@ pub fn take_readings(world: World) {
   @layer_number = @chosen_layer
   @percent_hexagons = world.chart.percents[@layer_number]
 
-  recalling.follow(world, @layer_number, rewatching.is_on)
-  @tally = recalling.recalled.layer(@layer_number, world.rock)?.tally
-  cliff = Run.in_cliff(@layer_number, @layout)
-  @is_cliff_ready = recalling.recalled.ready_part(cliff, world.rock) == cliff
+  recall_job.follow(world, @layer_number, rerun_job.is_on)
+  @tally = recall_job.recalled.layer(@layer_number, world.rock)?.tally
+  cliff = Stretch.in_cliff(@layer_number, @layout)
+  @is_cliff_ready = recall_job.recalled.ready_part(cliff, world.rock) == cliff
 }

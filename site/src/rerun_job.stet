@@ -1,5 +1,6 @@
-// Starts and stops a rerun of the past. A worker finds its first moment, from a copy of the bed.
-// The Rerun itself is kept beside the world, because a var would be copied at each tick.
+// The page's side of rerun.stet. It starts and stops a rerun, and has a worker find its first
+// moment from a copy of the bed. The Rerun itself is kept beside the world, because a var would be
+// copied at each tick.
 import worker
 import ./bed { Bed, Bookmark, layers_per_bed }
 import ./rerun { Rerun }

@@ -1,4 +1,5 @@
-// The old layers that have been made again for a viewer. Only those near the one on show are kept.
+// Recall brings old layers back for a viewer, and keeps only those near the one on show. These are
+// its rules, and recall_job.stet sets it going.
 import ./bed { Bed, Replay, layers_per_bed }
 import ./layer { Layer }
 import ./layout { Layout }
@@ -9,24 +10,24 @@ pub const reach_up = 194
 const reach_down = 25
 
 // The layers from `highest` to `deepest`.
-pub data Run { highest: Int, deepest: Int }
+pub data Stretch { highest: Int, deepest: Int }
 
-pub fn Run.in_cliff(shown: Int, layout: Layout) -> Run {
-  Run { highest: max(shown - layout.layers_in_cliff(), 0), deepest: shown }
+pub fn Stretch.in_cliff(shown: Int, layout: Layout) -> Stretch {
+  Stretch { highest: max(shown - layout.layers_in_cliff(), 0), deepest: shown }
 }
 
-pub fn Run.has(self, number: Int) -> Bool { @highest <= number <= @deepest }
+pub fn Stretch.has(self, number: Int) -> Bool { @highest <= number <= @deepest }
 
-// Makes this run again, from the bed that it lies in.
-pub fn Run.replay(self, source: Bed) -> List<Layer> {
+// Makes this stretch again, from the bed that it lies in.
+pub fn Stretch.replay(self, source: Bed) -> List<Layer> {
   var replay = Replay(source), layers = List<Layer>()
   for number in @highest..=@deepest { layers.push(replay.go_to(number)) }
   layers
 }
 
 // The layers near the one on show that the rock no longer has at hand.
-fn old_layers_near(shown: Int, rock: Rock) -> Run {
-  Run { highest: max(shown - reach_up, 0), deepest: min(shown + reach_down, rock.highest - 1) }
+fn old_layers_near(shown: Int, rock: Rock) -> Stretch {
+  Stretch { highest: max(shown - reach_up, 0), deepest: min(shown + reach_down, rock.highest - 1) }
 }
 
 pub type Recalled { layers: Map<Int, Layer> = Map() }
@@ -80,10 +81,10 @@ pub fn Recalled.most_wanted(self, shown: Int, rock: Rock) -> Int? {
 
 // What to make along with a wanted layer: its neighbors that are wanted too, as far as its bed
 // goes.
-pub fn Recalled.gap_round(self, wanted: Int, shown: Int, rock: Rock) -> Run {
+pub fn Recalled.gap_round(self, wanted: Int, shown: Int, rock: Rock) -> Stretch {
   near = old_layers_near(shown, rock)
   top = wanted - wanted % layers_per_bed
-  var gap = Run { highest: wanted, deepest: wanted }
+  var gap = Stretch { highest: wanted, deepest: wanted }
   while gap.highest > max(near.highest, top) and @lacks(gap.highest - 1, rock) { gap.highest -= 1 }
   while gap.deepest < min(near.deepest, top + layers_per_bed - 1)
       and @lacks(gap.deepest + 1, rock) {
@@ -93,11 +94,11 @@ pub fn Recalled.gap_round(self, wanted: Int, shown: Int, rock: Rock) -> Run {
   gap
 }
 
-// The lowest unbroken part of a run that can be shown. It may have no layers.
-pub fn Recalled.ready_part(self, run: Run, rock: Rock) -> Run {
-  var deepest = run.deepest
-  while deepest >= run.highest and @lacks(deepest, rock) { deepest -= 1 }
+// The lowest unbroken part of a stretch that can be shown. It may have no layers.
+pub fn Recalled.ready_part(self, stretch: Stretch, rock: Rock) -> Stretch {
+  var deepest = stretch.deepest
+  while deepest >= stretch.highest and @lacks(deepest, rock) { deepest -= 1 }
   var highest = deepest + 1
-  while highest > run.highest and not @lacks(highest - 1, rock) { highest -= 1 }
-  Run { highest, deepest }
+  while highest > stretch.highest and not @lacks(highest - 1, rock) { highest -= 1 }
+  Stretch { highest, deepest }
 }

@@ -9,9 +9,9 @@ fn deep_rock(layer: Layer) -> Rock {
   rock
 }
 
-// Does what the page does until nothing more is wanted, and returns the runs that it made.
-fn visit(edit recalled: Recalled, shown: Int, rock: Rock) -> List<Run> {
-  var made = List<Run>()
+// Does what the page does until nothing more is wanted, and returns the stretches that it made.
+fn visit(edit recalled: Recalled, shown: Int, rock: Rock) -> List<Stretch> {
+  var made = List<Stretch>()
   recalled.keep_only_near(shown, rock)
   while recalled.most_wanted(shown, rock) is some(wanted) {
     gap = recalled.gap_round(wanted, shown, rock)
@@ -34,8 +34,8 @@ test "wherever the viewer goes, the tallest cliff is soon ready, and few layers 
   var recalled = Recalled()
   for shown in visits {
     made = visit(edit recalled, shown, rock)
-    expect made.size <= 3 and made.all(run => run.highest / 250 == run.deepest / 250)
-    cliff = Run { highest: max(shown - 170, 0), deepest: shown }
+    expect made.size <= 3 and made.all(stretch => stretch.highest / 250 == stretch.deepest / 250)
+    cliff = Stretch { highest: max(shown - 170, 0), deepest: shown }
     expect recalled.ready_part(cliff, rock) == cliff
     expect recalled.layers.size <= 220
   }
@@ -45,16 +45,16 @@ test "the layer on show is made first, and none that's already there is made aga
   rock = deep_rock(Layer.of(Front(1)))
   var recalled = Recalled()
   expect visit(edit recalled, 995, rock) == []
-  expect recalled.ready_part(Run { highest: 700, deepest: 850 }, rock)
-    == Run { highest: 801, deepest: 850 }
-  expect not recalled.ready_part(Run { highest: 150, deepest: 300 }, rock).has(150)
+  expect recalled.ready_part(Stretch { highest: 700, deepest: 850 }, rock)
+    == Stretch { highest: 801, deepest: 850 }
+  expect not recalled.ready_part(Stretch { highest: 150, deepest: 300 }, rock).has(150)
 
   expect visit(edit recalled, 300, rock)
-    == [Run { highest: 250, deepest: 325 }, Run { highest: 106, deepest: 249 }]
-  expect recalled.ready_part(Run { highest: 200, deepest: 350 }, rock)
-    == Run { highest: 200, deepest: 325 }
-  expect visit(edit recalled, 275, rock) == [Run { highest: 81, deepest: 105 }]
-  expect visit(edit recalled, 0, rock) == [Run { highest: 0, deepest: 25 }]
+    == [Stretch { highest: 250, deepest: 325 }, Stretch { highest: 106, deepest: 249 }]
+  expect recalled.ready_part(Stretch { highest: 200, deepest: 350 }, rock)
+    == Stretch { highest: 200, deepest: 325 }
+  expect visit(edit recalled, 275, rock) == [Stretch { highest: 81, deepest: 105 }]
+  expect visit(edit recalled, 0, rock) == [Stretch { highest: 0, deepest: 25 }]
 
   recalled.keep_only_near(0, Rock(Layer.of(Front(2))))
   expect recalled.layers.is_empty()
