@@ -7,10 +7,11 @@ import site
 import widgets/dialog { ConfirmDialog }
 import widgets/shortcuts
 import widgets/tooltips { Tooltips }
-import ./controls { CutHandle, Hint, Notice, Order, Readings, Toolbar }
+import ./cliff
+import ./controls { Hint, Notice, Order, Readings, Toolbar }
 import ./front { ticks_a_second }
 import ./gauge { Gauge }
-import ./layout { Layout, cliff_share }
+import ./knob { Knob }
 import ./meddling
 import ./painter { Painter, Viewpoint }
 import ./recall_job
@@ -18,6 +19,7 @@ import ./rerun { Rerun }
 import ./rerun_job
 import ./showers
 import ./slips
+import ./viewport
 import ./watching
 import ./world { World }
 
@@ -53,6 +55,14 @@ task ask_before_leaving {
   await router.ask_before_leaving("Leave this lake? It will be gone for good.")
 }
 
+// The cliff and the gauge may never hear of a pointer that's lifted behind the question.
+task drop_grips {
+  restart on watching.is_asking
+
+  cliff.let_go()
+  gauge.let_go()
+}
+
 task catch_slips { await slips.drop_late_presses() }
 
 // Runs the world until the GPU is lost. Only the painter goes with it.
@@ -68,8 +78,7 @@ fn play(edit world: World, edit rerun: Rerun?, canvas: HTMLCanvasElement, start:
     last_frame = now
 
     graphics.resize_to_display(canvas)
-    layout = Layout(F32(canvas.width) / F32(max(canvas.height, 1)))
-    watching.fit_to(layout)
+    viewport.fit(canvas)
     rerun_job.follow(edit rerun, world, watching.chosen_layer)
     rate = if rerun is none { watching.rate } else { watching.rerun_rate }
     ticks_due += seconds * rate * F64(ticks_a_second)
@@ -80,7 +89,7 @@ fn play(edit world: World, edit rerun: Rerun?, canvas: HTMLCanvasElement, start:
 
     watching.take_readings(world)
     present = if rerun is some(past) { past.present } else { world.present }
-    painter.paint(canvas, world.rock, present, recall_job.recalled, viewpoint(layout))
+    painter.paint(canvas, world.rock, present, recall_job.recalled, viewpoint())
   }
 }
 
@@ -105,10 +114,10 @@ fn tick(edit world: World, edit rerun: Rerun?) {
   }
 }
 
-fn viewpoint(layout: Layout) -> Viewpoint {
+fn viewpoint() -> Viewpoint {
   Viewpoint {
-    layout,
-    line: watching.line,
+    layout: viewport.layout,
+    line: knob.line,
     still: if watching.is_looking_back and not rerun_job.is_playing {
       watching.layer_number
     } else {
@@ -117,13 +126,11 @@ fn viewpoint(layout: Layout) -> Viewpoint {
   }
 }
 
-fn is_on_cliff(event: PointerEvent) -> Bool { event.y < event.height * F64(cliff_share) }
-
 fn press(event: PointerEvent) {
   // These are a mouse's Back and Forward, which mustn't mark a lake on their way out.
   if event.button is 3 | 4 { return }
-  if is_on_cliff(event) {
-    watching.grab_cliff(event)
+  if cliff.is_under(event) {
+    cliff.grab(event)
   } else {
     watching.resume()
     meddling.press(event)
@@ -131,13 +138,13 @@ fn press(event: PointerEvent) {
 }
 
 fn move(event: PointerEvent) {
-  @is_over_cliff = is_on_cliff(event)
-  watching.pull_cliff(event)
+  @is_over_cliff = cliff.is_under(event)
+  cliff.pull(event)
   meddling.drag(event)
 }
 
 fn lift(event: PointerEvent) {
-  watching.release_cliff(event)
+  cliff.release(event)
   meddling.lift(event)
 }
 
@@ -216,7 +223,7 @@ view Page(edit seed: u32 = 1) at "/" {
       on.pointermove={move(event)}
       on.pointerup={lift(event)}
       on.pointercancel={lift(event)}
-      on.wheel={if not event.ctrl { watching.turn_wheel(event) }}
+      on.wheel={if not event.ctrl { cliff.turn_wheel(event) }}
       on.contextmenu={event.prevent_default()}
     ></canvas>
     <header>
@@ -225,7 +232,7 @@ view Page(edit seed: u32 = 1) at "/" {
     </header>
     <Notice/>
     <Gauge/>
-    <CutHandle/>
+    <Knob/>
     <Toolbar on.order={obey(value)}/>
     if @has_gpu == false {
       <p class="trouble" role="alert">"This page needs WebGPU."</p>

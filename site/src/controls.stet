@@ -145,20 +145,6 @@ pub view Notice() {
   </p>
 }
 
-pub view CutHandle() {
-  <input
-    class="cut"
-    type="range"
-    aria-label="Where the rock is cut"
-    min="0"
-    max="1000"
-    step="2"
-    value={watching.cut_place}
-    style.--place={watching.cut_place}
-    on.input={watching.move_cut(value)}
-  />
-}
-
 pub view Hint() {
   <p class="hint">
     if rerun_job.is_on {

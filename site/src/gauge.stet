@@ -1,6 +1,37 @@
 // The depth gauge, which stands for all the rock from layer 0 to the newest.
 import ./watching
 
+// The pointer that has hold of the gauge.
+var grip: Int? = none
+
+fn grab(event: PointerEvent) {
+  @grip = event.id
+  slide(event)
+}
+
+fn slide(event: PointerEvent) {
+  if @grip != event.id { return }
+  share = event.y / max(event.height, 1.0)
+  watching.go_to((share * F64(watching.deepest)).round().to_int_clamped(0, watching.deepest))
+}
+
+fn release(event: PointerEvent) {
+  if @grip == event.id { let_go() }
+}
+
+pub fn let_go() { @grip = none }
+
+fn press_key(event: KeyEvent) {
+  if event.alt or event.ctrl or event.meta { return }
+  match event.key {
+    "ArrowUp" | "ArrowLeft" => watching.climb(1.0)
+    "ArrowDown" | "ArrowRight" => watching.climb(-1.0)
+    else => return
+  }
+
+  event.prevent_default()
+}
+
 // It isn't an <input>, because on some phones only the thumb of one takes a finger.
 pub view Gauge() {
   // A lake of one layer is drawn as if it had two.
@@ -18,20 +49,12 @@ pub view Gauge() {
     aria-valuetext="Layer {watching.layer_number.with_commas()}, {watching.percent_hexagons}% six-sided"
     data-tip="Your marks, and the share of six-sided cells at each depth"
     style.--deepest={@span}
-    on.pointerdown={watching.grab_gauge(event)}
-    on.pointermove={watching.slide_gauge(event)}
-    on.pointerup={watching.release_gauge(event)}
-    on.pointercancel={watching.release_gauge(event)}
+    on.pointerdown={grab(event)}
+    on.pointermove={slide(event)}
+    on.pointerup={release(event)}
+    on.pointercancel={release(event)}
     on.contextmenu={event.prevent_default()}
-    on.keydown={
-      if event.alt or event.ctrl or event.meta { return }
-      match event.key {
-        "ArrowUp" | "ArrowLeft" => watching.climb(1.0)
-        "ArrowDown" | "ArrowRight" => watching.climb(-1.0)
-        else => return
-      }
-      event.prevent_default()
-    }
+    on.keydown={press_key(event)}
   >
     <svg viewBox="0 0 100 {@span}" preserveAspectRatio="none" aria-hidden="true">
       <polygon points={watching.chart_outline}/>

@@ -2,6 +2,7 @@
 import shading { Vec2, vec2 }
 import ./layout { cliff_share }
 import ./present { Stroke, Tool }
+import ./viewport
 import ./watching
 import ./world { World }
 
@@ -74,7 +75,7 @@ pub fn apply(edit world: World) {
 // A hand leaves no mark on a lake that's waiting, since the viewer wouldn't see it land.
 fn add_stroke(hand: Hand, to: Vec2, drops: u8) {
   if watching.rate == 0.0 { return }
-  layout = watching.layout
+  layout = viewport.layout
   @strokes.push(Stroke {
     tool: hand.tool,
     from: layout.to_lake(hand.at),

@@ -1,10 +1,11 @@
 // How the viewer is watching the lake, and what the page has to say about it.
+import ./knob
 import ./layer { Tally }
-import ./layout { Layout, layers_per_pace }
 import ./marks { Mark }
 import ./recall { Stretch }
 import ./recall_job
 import ./rerun_job
+import ./viewport
 import ./world { World }
 
 pub table Pace | rate: F64 {
@@ -13,18 +14,7 @@ pub table Pace | rate: F64 {
   hurried      | 3.0
 }
 
-// How far down the floor the cut runs, in thousandths.
-pub type CutPlace = Int where 0 <= it <= 1000
-
 pub var pace = Pace.steady
-pub var layout = Layout(1.6)
-
-// The y at which the viewer has cut the rock. It's in paces, so that a resize can't move it.
-var chosen_line: F32 = 10.68
-
-// While the window doesn't reach that far, the cut is along the nearest edge of the floor.
-pub live line = @chosen_line.clamp(@layout.foot, @layout.bottom())
-pub live cut_place: CutPlace = (@layout.share_at(@line) * 1000).round().to_int_clamped(0, 1000)
 
 // All the rock, as the gauge shows it.
 pub var deepest = 0
@@ -47,13 +37,8 @@ pub live rate = if @is_looking_back or @is_asking or @has_cooled { 0.0 } else { 
 // A rerun goes at the same pace, once the rock above it is ready.
 pub live rerun_rate = if @is_asking or not @is_cliff_ready { 0.0 } else { @pace.rate }
 
-// The pointer that has hold of the cliff, and its last y.
-var grip: (Int, F64)? = none
 pub var has_climbed = false
 pub var has_visited_mark = false
-
-// The pointer that has hold of the gauge.
-var gauge_grip: Int? = none
 
 // The number of the layer that's shown, and how many cells of each color it has, once that's known.
 pub var layer_number = 0
@@ -88,19 +73,11 @@ pub fn toggle_rerun() {
 // This is the one move that doesn't stop a rerun.
 pub fn come_down_with_rerun() { @climbed -= 1.0 }
 
-pub fn set_asking(is_open: Bool) {
-  @is_asking = is_open
-  @grip = none
-  @gauge_grip = none
-}
-
-pub fn fit_to(window: Layout) { @layout = window }
-
-pub fn move_cut(to: CutPlace) { @chosen_line = @layout.line_at(F32(to) / 1000) }
+pub fn set_asking(is_open: Bool) { @is_asking = is_open }
 
 pub fn climb(layers: F64) { climb_to(@climbed + layers) }
 
-fn go_to(number: Int) { climb_to(F64(@deepest - number)) }
+pub fn go_to(number: Int) { climb_to(F64(@deepest - number)) }
 
 fn climb_to(height: F64) {
   before = @chosen_layer
@@ -113,44 +90,9 @@ fn climb_to(height: F64) {
 
 pub fn visit(wanted: Mark?) {
   mark = wanted else return
-  @chosen_line = mark.touch.line
+  knob.cut_along(mark.touch.line)
   go_to(mark.first)
   @has_visited_mark = true
-}
-
-pub fn grab_gauge(event: PointerEvent) {
-  @gauge_grip = event.id
-  slide_gauge(event)
-}
-
-pub fn slide_gauge(event: PointerEvent) {
-  if @gauge_grip != event.id { return }
-  go_to((event.y / max(event.height, 1.0) * F64(@deepest)).round().to_int_clamped(0, @deepest))
-}
-
-pub fn release_gauge(event: PointerEvent) {
-  if @gauge_grip == event.id { @gauge_grip = none }
-}
-
-pub fn grab_cliff(event: PointerEvent) { @grip = (event.id, event.y) }
-
-pub fn pull_cliff(event: PointerEvent) {
-  (id, last_y) = @grip else return
-  if id != event.id { return }
-  @grip = (id, event.y)
-  climb(layers_in(event.y - last_y, event))
-}
-
-pub fn release_cliff(event: PointerEvent) {
-  if @grip is some((id, _)) and id == event.id { @grip = none }
-}
-
-pub fn turn_wheel(event: PointerEvent) { climb(layers_in(-event.dy / 4.0, event)) }
-
-// How many layers are drawn in this many pixels.
-fn layers_in(pixels: F64, event: PointerEvent) -> F64 {
-  height = max(event.height, 1.0)
-  pixels / height * F64(Layout(F32(event.width / height)).camera.size.y * layers_per_pace)
 }
 
 pub fn start_on_new_lake(world: World) {
@@ -174,6 +116,6 @@ pub fn take_readings(world: World) {
 
   recall_job.follow(world, @layer_number, rerun_job.is_on)
   @tally = recall_job.recalled.layer(@layer_number, world.rock)?.tally
-  cliff = Stretch.in_cliff(@layer_number, @layout)
+  cliff = Stretch.in_cliff(@layer_number, viewport.layout)
   @is_cliff_ready = recall_job.recalled.ready_part(cliff, world.rock) == cliff
 }

@@ -1,8 +1,10 @@
 // The questions that come before a touched lake is discarded.
 import test_tabs { BrowserTab, css, open_blank_tab, role, wait }
-import ./helpers/page { hurry_for, layer_on_show, open_page, pour_new_lake, small_window }
+import ./helpers/page {
+  hurry_for, layer_after, layer_on_show, open_page, pour_new_lake, small_window,
+}
 import ./helpers/picture { Sight, sight }
-import ./helpers/pointer { finger, mouse }
+import ./helpers/pointer { Aim, finger, mouse }
 
 with test_tabs
 
@@ -125,6 +127,19 @@ test "keeping a lake leaves it, its speed and the layer on show as if nothing ha
   set_time_limit(20m)
   way = each(Watching.all)
   expect sights_after_rain(way, true) == sights_after_rain(way, false)
+}
+
+test "the question lets go of the cliff and of the gauge" {
+  set_time_limit(10m)
+  (tab, held) = (open_page(), each(Aim.lake(22, 0), :gauge(1.0)))
+  mouse.press(tab, :lake(12, 6))
+  wait(2s)
+  mouse.put_down(tab, held)
+  for key in ["n", "escape"] { tab.press(key) }
+
+  // This is further down than the first, and further up than the second.
+  mouse.move_to(tab, :gauge(0.5))
+  expect layer_after(tab, 1s) == 15
 }
 
 // ## Leaving the page
