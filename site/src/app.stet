@@ -9,18 +9,22 @@ import widgets/shortcuts
 import widgets/tooltips { Tooltips }
 import ./cliff
 import ./controls { Hint, Notice, Order, Readings, Toolbar }
+import ./depth
 import ./front { ticks_a_second }
 import ./gauge { Gauge }
 import ./knob { Knob }
 import ./meddling
 import ./painter { Painter, Viewpoint }
+import ./question
+import ./readings
 import ./recall_job
 import ./rerun { Rerun }
 import ./rerun_job
 import ./showers
 import ./slips
+import ./speed
+import ./survey
 import ./viewport
-import ./watching
 import ./world { World }
 
 const config = site.Config { wasm: ["site/src/bed"] }
@@ -57,7 +61,7 @@ task ask_before_leaving {
 
 // The cliff and the gauge may never hear of a pointer that's lifted behind the question.
 task drop_grips {
-  restart on watching.is_asking
+  restart on question.is_open
 
   cliff.let_go()
   gauge.let_go()
@@ -79,15 +83,15 @@ fn play(edit world: World, edit rerun: Rerun?, canvas: HTMLCanvasElement, start:
 
     graphics.resize_to_display(canvas)
     viewport.fit(canvas)
-    rerun_job.follow(edit rerun, world, watching.chosen_layer)
-    rate = if rerun is none { watching.rate } else { watching.rerun_rate }
+    rerun_job.follow(edit rerun, world)
+    rate = if rerun is none { speed.lake_rate } else { speed.rerun_rate }
     ticks_due += seconds * rate * F64(ticks_a_second)
     while ticks_due >= 1.0 {
       tick(edit world, edit rerun)
       ticks_due -= 1.0
     }
 
-    watching.take_readings(world)
+    follow_world(world)
     present = if rerun is some(past) { past.present } else { world.present }
     painter.paint(canvas, world.rock, present, recall_job.recalled, viewpoint())
   }
@@ -105,24 +109,36 @@ fn tick(edit world: World, edit rerun: Rerun?) {
 
   if not past.has_caught_up(world) and past.tick(world) is some(layer) {
     recall_job.keep(past.present.deepest(), layer)
-    watching.come_down_with_rerun()
+    depth.come_down_with_rerun()
   }
 
   if past.has_caught_up(world) {
     rerun = none
-    watching.resume()
+    speed.resume()
   }
+}
+
+fn start_on_new_lake(world: World) {
+  speed.resume()
+  meddling.start_on_new_lake()
+  survey.renew(world)
+  follow_world(world)
+}
+
+// Brings the page's vars up to date, before the world is painted. The layer on show depends on the
+// survey, and the readings on that layer and on what's been recalled.
+fn follow_world(world: World) {
+  survey.follow(world)
+  depth.show_next()
+  recall_job.follow(world, depth.shown, rerun_job.is_on)
+  readings.follow(world)
 }
 
 fn viewpoint() -> Viewpoint {
   Viewpoint {
     layout: viewport.layout,
     line: knob.line,
-    still: if watching.is_looking_back and not rerun_job.is_playing {
-      watching.layer_number
-    } else {
-      none
-    },
+    still: if depth.is_looking_back and not rerun_job.is_playing { depth.shown } else { none },
   }
 }
 
@@ -132,7 +148,7 @@ fn press(event: PointerEvent) {
   if cliff.is_under(event) {
     cliff.grab(event)
   } else {
-    watching.resume()
+    speed.resume()
     meddling.press(event)
   }
 }
@@ -156,8 +172,7 @@ view Page(edit seed: u32 = 1) at "/" {
     restart on @seed
 
     var world = World(@seed), rerun: Rerun? = none
-    watching.start_on_new_lake(world)
-    meddling.start_on_new_lake()
+    start_on_new_lake(world)
     loop {
       now = await Window.next_frame()
       if @has_gpu == true { await play(edit world, edit rerun, canvas, now) }
@@ -171,16 +186,7 @@ view Page(edit seed: u32 = 1) at "/" {
     if meddling.has_touched_lake {
       // The canvas may never hear of a hand that's lifted behind the question.
       meddling.lift_all()
-      watching.set_asking(true)
-      is_sure = await dialog.confirm(
-        "Pour a new lake?",
-        detail: "This one, and all that you've done to it, will be gone for good.",
-        accept: "Pour a new lake",
-        decline: "Keep this one",
-        is_destructive: true,
-      )
-      watching.set_asking(false)
-      if not is_sure { return }
+      if not await question.ask() { return }
     }
 
     @seed = u32((Int(@seed) + 1 + Random.below(9999)) % 10_000)
@@ -191,15 +197,15 @@ view Page(edit seed: u32 = 1) at "/" {
       :heat => meddling.choose(:heat)
       :rain => meddling.choose(:rain)
       :showers => showers.flip()
-      :look_back => watching.climb(25.0)
-      :come_down => watching.climb(-25.0)
-      :surface => watching.climb(F64(world.bottom))
-      :earlier_mark => watching.visit(watching.earlier_mark)
-      :later_mark => watching.visit(watching.later_mark)
-      :watch_again => watching.toggle_rerun()
-      :come_back => watching.resume()
-      :pause => watching.toggle(:paused)
-      :hurry => watching.toggle(:hurried)
+      :look_back => depth.climb(25.0)
+      :come_down => depth.climb(-25.0)
+      :surface => depth.go_to_surface()
+      :earlier_mark => depth.visit(depth.earlier_mark)
+      :later_mark => depth.visit(depth.later_mark)
+      :watch_again => speed.toggle_rerun()
+      :come_back => speed.resume()
+      :pause => speed.toggle(:paused)
+      :hurry => speed.toggle(:hurried)
       :new_lake => offer_new_lake()
     }
   }
@@ -207,7 +213,7 @@ view Page(edit seed: u32 = 1) at "/" {
   // Holding a key down only goes on climbing or coming down. Any other order would flicker, or be
   // given too often.
   fn press_key(event: KeyEvent) {
-    if watching.is_asking { return }
+    if question.is_open { return }
     order = @keys.press(event, controls.commands()) else return
     if not event.repeat or order is :look_back | :come_down { obey(order) }
   }

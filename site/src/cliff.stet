@@ -1,6 +1,6 @@
 // Climbing the rock by pulling the cliff down, or by turning the wheel.
+import ./depth
 import ./layout { Layout, cliff_share, layers_per_pace }
-import ./watching
 
 // The pointer that has hold of the cliff, and its last y.
 var grip: (Int, F64)? = none
@@ -13,7 +13,7 @@ pub fn pull(event: PointerEvent) {
   (id, last_y) = @grip else return
   if id != event.id { return }
   @grip = (id, event.y)
-  watching.climb(layers_in(event.y - last_y, event))
+  depth.climb(layers_in(event.y - last_y, event))
 }
 
 pub fn release(event: PointerEvent) {
@@ -22,7 +22,7 @@ pub fn release(event: PointerEvent) {
 
 pub fn let_go() { @grip = none }
 
-pub fn turn_wheel(event: PointerEvent) { watching.climb(layers_in(-event.dy / 4.0, event)) }
+pub fn turn_wheel(event: PointerEvent) { depth.climb(layers_in(-event.dy / 4.0, event)) }
 
 // How many layers are drawn in this many pixels.
 fn layers_in(pixels: F64, event: PointerEvent) -> F64 {

@@ -1,11 +1,15 @@
 // The words and buttons that lie over the picture.
 import icons { Icon }
 import widgets/shortcuts { Command, Keys }
+import ./depth
 import ./marks
 import ./meddling
+import ./readings
 import ./rerun_job
 import ./showers
-import ./watching
+import ./speed
+import ./survey
+import ./tried
 
 pub table Order | label: Str       | keys: Str | tip: Str {
   heat          | "Heat"           | "h"       | "Drag to melt a stripe"
@@ -28,7 +32,7 @@ pub fn commands() -> List<Command<Order>> {
 }
 
 pub view Toolbar(on.order: Order) {
-  if watching.is_looking_back {
+  if depth.is_looking_back {
     <div class="ways-out">
       <Button order={:surface} on.click={on.order(:surface)}>"To the surface"</Button>
       <Button order={:come_back} class="primary" on.click={on.order(:come_back)}>
@@ -56,10 +60,10 @@ pub view Toolbar(on.order: Order) {
     </Button>
     <ShowerSwitch on.flip={on.order(:showers)}/>
     <Button order={:look_back} on.click={on.order(:look_back)}><Icon name={icons.rewind}/></Button>
-    <Button order={:pause} aria-pressed={watching.pace == :paused} on.click={on.order(:pause)}>
+    <Button order={:pause} aria-pressed={speed.chosen == :paused} on.click={on.order(:pause)}>
       <Icon name={icons.pause}/>
     </Button>
-    <Button order={:hurry} aria-pressed={watching.pace == :hurried} on.click={on.order(:hurry)}>
+    <Button order={:hurry} aria-pressed={speed.chosen == :hurried} on.click={on.order(:hurry)}>
       <Icon name={icons.fast_forward}/>
     </Button>
     <Button order={:new_lake} on.click={on.order(:new_lake)}><Icon name={icons.dices}/></Button>
@@ -84,13 +88,11 @@ view ShowerSwitch(on.flip) {
 
 view PastControls(on.order: Order) {
   <div class="past">
-    <p class="mark-name" role="status">
-      {marks.name_at(watching.all_marks, watching.layer_number) else ""}
-    </p>
+    <p class="mark-name" role="status">{marks.name_at(survey.all_marks, depth.shown) else ""}</p>
     <div class="bar" role="group" aria-label="The past">
       <Button
         order={:earlier_mark}
-        disabled={watching.earlier_mark is none}
+        disabled={depth.earlier_mark is none}
         on.click={on.order(:earlier_mark)}
       >
         <Icon name={icons.arrow_up_to_line}/>"Earlier mark"
@@ -100,7 +102,7 @@ view PastControls(on.order: Order) {
       </Button>
       <Button
         order={:later_mark}
-        disabled={watching.later_mark is none}
+        disabled={depth.later_mark is none}
         on.click={on.order(:later_mark)}
       >
         <Icon name={icons.arrow_down_to_line}/>"Later mark"
@@ -122,10 +124,10 @@ view Button(order: Order, children: view(), ...button) {
 
 pub view Readings() {
   <dl class="readings">
-    <div><dt>"layer"</dt><dd>{watching.layer_number.with_commas()}</dd></div>
-    <div class="gold"><dt>"fewer sides"</dt><dd>{figure(watching.tally?.gold)}</dd></div>
-    <div class="quiet"><dt>"six sides"</dt><dd>{figure(watching.tally?.hexagons)}</dd></div>
-    <div class="crimson"><dt>"more sides"</dt><dd>{figure(watching.tally?.crimson)}</dd></div>
+    <div><dt>"layer"</dt><dd>{depth.shown.with_commas()}</dd></div>
+    <div class="gold"><dt>"fewer sides"</dt><dd>{figure(readings.tally?.gold)}</dd></div>
+    <div class="quiet"><dt>"six sides"</dt><dd>{figure(readings.tally?.hexagons)}</dd></div>
+    <div class="crimson"><dt>"more sides"</dt><dd>{figure(readings.tally?.crimson)}</dd></div>
   </dl>
 }
 
@@ -135,11 +137,11 @@ pub view Notice() {
   <p class="notice" role="status">
     if rerun_job.is_on and not rerun_job.is_playing {
       "Getting ready to watch again…"
-    } else if watching.tally is none {
-      "Bringing back layer {watching.layer_number.with_commas()}…"
-    } else if not watching.is_cliff_ready {
+    } else if readings.tally is none {
+      "Bringing back layer {depth.shown.with_commas()}…"
+    } else if not readings.is_cliff_ready {
       "Bringing back the rock above…"
-    } else if watching.has_cooled and not watching.is_looking_back {
+    } else if survey.has_cooled and not depth.is_looking_back {
       "The lake has cooled right through."
     }
   </p>
@@ -149,17 +151,17 @@ pub view Hint() {
   <p class="hint">
     if rerun_job.is_on {
       "This is what happened. Touch the floor to return to now."
-    } else if watching.is_looking_back {
+    } else if depth.is_looking_back {
       <span>"This is the floor as it was."</span>" Watch again (W), or come down (D)."
-    } else if watching.has_cooled {
+    } else if survey.has_cooled {
       "Press the gauge to look back, or pour a new lake."
-    } else if not meddling.tried.has(:heat) {
+    } else if not tried.tools.has(:heat) {
       "Drag heat across the floor. Try your initial."
-    } else if not meddling.tried.has(:rain) {
+    } else if not tried.tools.has(:rain) {
       "Now sprinkle some rain."
-    } else if not watching.has_climbed {
+    } else if not tried.has_climbed {
       "Press the gauge, or pull the cliff down, to look back."
-    } else if not watching.has_visited_mark and watching.earlier_mark is not none {
+    } else if not tried.has_visited_mark and depth.earlier_mark is not none {
       "The gauge marks your meddling. Earlier mark (E) finds it."
     } else {
       "Slide the dashes by their knob to cut elsewhere."

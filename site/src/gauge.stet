@@ -1,5 +1,7 @@
 // The depth gauge, which stands for all the rock from layer 0 to the newest.
-import ./watching
+import ./depth
+import ./readings
+import ./survey
 
 // The pointer that has hold of the gauge.
 var grip: Int? = none
@@ -12,7 +14,7 @@ fn grab(event: PointerEvent) {
 fn slide(event: PointerEvent) {
   if @grip != event.id { return }
   share = event.y / max(event.height, 1.0)
-  watching.go_to((share * F64(watching.deepest)).round().to_int_clamped(0, watching.deepest))
+  depth.go_to((share * F64(survey.deepest)).round().to_int_clamped(0, survey.deepest))
 }
 
 fn release(event: PointerEvent) {
@@ -24,8 +26,8 @@ pub fn let_go() { @grip = none }
 fn press_key(event: KeyEvent) {
   if event.alt or event.ctrl or event.meta { return }
   match event.key {
-    "ArrowUp" | "ArrowLeft" => watching.climb(1.0)
-    "ArrowDown" | "ArrowRight" => watching.climb(-1.0)
+    "ArrowUp" | "ArrowLeft" => depth.climb(1.0)
+    "ArrowDown" | "ArrowRight" => depth.climb(-1.0)
     else => return
   }
 
@@ -35,7 +37,7 @@ fn press_key(event: KeyEvent) {
 // It isn't an <input>, because on some phones only the thumb of one takes a finger.
 pub view Gauge() {
   // A lake of one layer is drawn as if it had two.
-  live span = max(watching.deepest, 1)
+  live span = max(survey.deepest, 1)
 
   <div
     class="gauge"
@@ -44,9 +46,9 @@ pub view Gauge() {
     aria-label="Depth"
     aria-orientation="vertical"
     aria-valuemin="0"
-    aria-valuemax={watching.deepest}
-    aria-valuenow={watching.layer_number}
-    aria-valuetext="Layer {watching.layer_number.with_commas()}, {watching.percent_hexagons}% six-sided"
+    aria-valuemax={survey.deepest}
+    aria-valuenow={depth.shown}
+    aria-valuetext="Layer {depth.shown.with_commas()}, {readings.percent_hexagons}% six-sided"
     data-tip="Your marks, and the share of six-sided cells at each depth"
     style.--deepest={@span}
     on.pointerdown={grab(event)}
@@ -57,10 +59,10 @@ pub view Gauge() {
     on.keydown={press_key(event)}
   >
     <svg viewBox="0 0 100 {@span}" preserveAspectRatio="none" aria-hidden="true">
-      <polygon points={watching.chart_outline}/>
+      <polygon points={survey.chart_outline}/>
     </svg>
-    <div class="handle" style.--shown={watching.layer_number}></div>
-    for mark in watching.all_marks key mark.first {
+    <div class="handle" style.--shown={depth.shown}></div>
+    for mark in survey.all_marks key mark.first {
       <div
         class="mark"
         class.heat={mark.touch.has_heat}

@@ -2,8 +2,9 @@
 import shading { Vec2, vec2 }
 import ./layout { cliff_share }
 import ./present { Stroke, Tool }
+import ./speed
+import ./tried
 import ./viewport
-import ./watching
 import ./world { World }
 
 // `at` runs from (0, 0) to (1, 1) across the window.
@@ -12,7 +13,6 @@ type Hand { tool: Tool, at: Vec2 }
 const drops_in_a_tap = 9
 
 pub var tool = Tool.heat
-pub var tried = Set<Tool>()
 
 // Each pointer that's down on the floor, by its id.
 var hands = Map<Int, Hand>()
@@ -32,7 +32,7 @@ pub fn press(event: PointerEvent) {
   }
 
   @hands[event.id] = hand
-  @tried.add(hand.tool)
+  tried.note_tool(hand.tool)
   add_stroke(hand, hand.at, drops_in_a_tap)
 }
 
@@ -74,7 +74,7 @@ pub fn apply(edit world: World) {
 
 // A hand leaves no mark on a lake that's waiting, since the viewer wouldn't see it land.
 fn add_stroke(hand: Hand, to: Vec2, drops: u8) {
-  if watching.rate == 0.0 { return }
+  if speed.lake_rate == 0.0 { return }
   layout = viewport.layout
   @strokes.push(Stroke {
     tool: hand.tool,

@@ -6,13 +6,14 @@ import ./bed { Bed, Bookmark, layers_per_bed }
 import ./rerun { Rerun }
 import ./world { World }
 
-type Stage = stopped | seeking | found(Bookmark) | playing
+type Stage = stopped | seeking(number: Int) | found(Bookmark) | playing
 
 var stage = Stage.stopped
 pub live is_on = @stage is not :stopped
 pub live is_playing = @stage is :playing
 
-pub fn start() { @stage = :seeking }
+// It starts from the moment at which this layer was laid.
+pub fn start(number: Int) { @stage = :seeking(number) }
 
 pub fn stop() {
   @stage = :stopped
@@ -20,14 +21,14 @@ pub fn stop() {
 }
 
 // This is called on each frame, before any tick. It leaves a rerun only while one is playing.
-pub fn follow(edit current: Rerun?, world: World, shown: Int) {
+pub fn follow(edit current: Rerun?, world: World) {
   if @is_playing { return }
   current = none
   if @stage is :found(start) {
     current = Rerun(start)
     @stage = :playing
-  } else if @stage is :seeking and not seek.running {
-    seek(world.beds[shown / layers_per_bed], shown)
+  } else if @stage is :seeking(number) and not seek.running {
+    seek(world.beds[number / layers_per_bed], number)
   }
 }
 

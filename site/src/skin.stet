@@ -60,7 +60,7 @@ fn great_plates(edit rng: Rng) -> Floor {
 }
 
 // `times` says how soon each junction can be reached. A crack runs from its earlier end, and keeps
-// its own pace even if others get to the far end first, or it would have to open all at once.
+// its own speed even if others get to the far end first, or it would have to open all at once.
 fn timings_of(network: Network, places: [Place], times: [F64]) -> List<Timing> {
   reached = List.filled_by(network.arm_limit(), arm => {
     (start, end) = (network.start(arm), network.end(arm))

@@ -7,7 +7,7 @@ import ./present { Present, Stroke }
 import ./rock { Rock }
 import ./weather { Weather }
 
-// The number of the last layer, which is laid after an hour at the steady pace.
+// The number of the last layer, which is laid after an hour at the steady speed.
 pub const bottom = 18_000
 
 // `rock` has the latest layers at hand, and `beds` can make any layer again.
