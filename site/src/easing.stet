@@ -3,10 +3,11 @@
 // Every crack pulls on its two junctions, which eases a T into a Y. Every cell pushes on its sides
 // until it has a fair share of the floor, except for slivers, which give way.
 import vectors { vec2 }
+import ./draft { Draft }
 import ./floor { Floor, swap_length }
 import ./lake { Span }
 import ./network { twin }
-import ./wandering { Haunt }
+import ./wandering
 
 // How far a junction goes in a tick, in paces, under the full pull of one crack.
 const mobility = 0.04
@@ -20,10 +21,10 @@ const sliver_area = 0.62
 const speck_area = 0.02
 
 // The ends of the `healing` cracks ignore all that, and make straight for where they can go unseen.
-pub fn ease(edit floor: Floor, areas: [F64], healing: [Int], haunt: Haunt, now: F64) {
+pub fn ease(edit floor: Floor, areas: [F64], healing: [Int], draft: Draft, now: F64) {
   claim floor.is_within(64, old floor)
 
-  var pushes = pushes_on(floor, areas.map(pressure), haunt, now)
+  var pushes = pushes_on(floor, areas.map(pressure), draft, now)
   for crack in healing {
     for arm in [crack, twin(crack)] {
       pushes[floor.network.start(arm)] = floor.way_to_straight(arm)
@@ -53,10 +54,10 @@ pub fn ease(edit floor: Floor, areas: [F64], healing: [Int], haunt: Haunt, now: 
   }
 }
 
-fn pushes_on(floor: Floor, pressures: [F64], haunt: Haunt, now: F64) -> List<Span> {
+fn pushes_on(floor: Floor, pressures: [F64], draft: Draft, now: F64) -> List<Span> {
   var pushes = List.filled(floor.places.size, vec2(0.0, 0.0))
   var speeds = List.filled(floor.places.size, mobility)
-  for crack, urge in wandering.urges(floor, haunt, now) {
+  for crack, urge in wandering.urges(floor, draft, now) {
     arm = 2 * crack
     if not floor.network.has_arm(arm) { continue }
     (start, end, span) = (floor.network.start(arm), floor.network.end(arm), floor.span(arm))

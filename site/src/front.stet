@@ -1,10 +1,10 @@
 // The cooling front: the one level of the lake at which cracks are still moving.
 import random { Rng }
 import ./cracking { Manner }
+import ./draft { Draft }
 import ./easing
 import ./floor { Floor }
 import ./skin
-import ./wandering { Haunt }
 import ./weather { Weather, melting_point }
 
 pub const ticks_a_second = 30
@@ -25,7 +25,7 @@ pub type Front {
   pub readonly floor: Floor,
   pub weather: Weather = Weather(),
   pub readonly glows: List<F64>,
-  pub readonly haunt: Haunt = Haunt {},
+  pub readonly draft: Draft = Draft {},
   pub readonly ticks: Int = 0,
   rng: Rng,
 }
@@ -46,7 +46,7 @@ pub data Packed {
   floor: floor.Packed,
   spots: List<F64>,
   glows: List<F64>,
-  haunt: Haunt,
+  draft: Draft,
   ticks: Int,
   rng: PackedRng,
 }
@@ -56,7 +56,7 @@ pub fn Front.pack(self) -> Packed {
     floor: @floor.pack(),
     spots: @weather.spots,
     glows: @glows,
-    haunt: @haunt,
+    draft: @draft,
     ticks: @ticks,
     rng: @rng.stand_in(),
   }
@@ -67,7 +67,7 @@ pub fn Packed.unpack(self) -> Front {
     floor: @floor.unpack(),
     weather: Weather.of(@spots),
     glows: @glows,
-    haunt: @haunt,
+    draft: @draft,
     ticks: @ticks,
     rng: unpack_rng(@rng),
   }
@@ -96,13 +96,13 @@ pub fn Front.tick(edit self) {
   for arm in molten { @floor.soften(arm, @now()) }
 
   healing = pair_off(@floor, molten, areas)
-  easing.ease(edit @floor, areas, healing, @haunt, @now())
+  easing.ease(edit @floor, areas, healing, @draft, @now())
   for arm in healing {
     // A healing renumbers the cracks around it, so each has to be looked at again.
     if @floor.network.has_arm(arm) and @is_molten(arm) { _ = @floor.heal(arm, @now()) }
   }
 
-  @haunt.follow(@floor, @now())
+  @draft.follow(@floor, @now())
   @follow_glows()
 }
 

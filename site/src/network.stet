@@ -206,6 +206,8 @@ pub fn Network.cells(self) -> List<Int> {
   List.filled_by(@cell_limit(), cell => cell).filter(cell => @has_cell(cell))
 }
 
+pub fn Network.mistakes(self) -> List<Int> { @cells().filter(cell => @sides(cell) != 6) }
+
 // One arm of each crack.
 pub fn Network.cracks(self) -> List<Int> {
   List.filled_by(@arms.size / 2, crack => 2 * crack).filter(arm => @has_arm(arm))

@@ -1,13 +1,13 @@
+import ./draft { Draft }
 import ./floor { Floor }
-import ./wandering { Haunt }
 import ./weather { Weather }
 
 // Generators can't be compared, so this lets both of them act first.
-fn contents(take present: Present) -> (Floor, Weather, List<F64>, Haunt, Int, List<Drop>) {
+fn contents(take present: Present) -> (Floor, Weather, List<F64>, Draft, Int, List<Drop>) {
   present.touch(Stroke { tool: :rain, from: vec2(9, 9), to: vec2(35, 9), drops: 200 })
   present.tick(has_showers: true)
   front = present.front
-  (front.floor, front.weather, front.glows, front.haunt, front.ticks, present.drops)
+  (front.floor, front.weather, front.glows, front.draft, front.ticks, present.drops)
 }
 
 test "a snapshot restores exactly, as cracks open, melt, shatter and swap" {

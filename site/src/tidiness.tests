@@ -208,7 +208,7 @@ test "a knot comes undone in just the same way from a snapshot that's taken at a
     twin = aged(twin.snapshot().restore(), seconds(1), has_showers: false)
     run(edit present, seconds(1), has_showers: false)
     expect twin.front.floor == present.front.floor
-    had_draft = had_draft or present.front.now() > present.front.haunt.draft_at
+    had_draft = had_draft or present.front.now() > present.front.draft.gets_up_at()
   }
 
   expect had_draft

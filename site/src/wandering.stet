@@ -1,6 +1,7 @@
 // What keeps the mistakes moving. A crack whose swap would mend one, or pass one along, pulls
 // harder than the rest, and so shrinks until it swaps.
 import vectors { vec2 }
+import ./draft { Draft }
 import ./floor { Floor }
 import ./lake { Span }
 import ./network { Network, twin }
@@ -15,85 +16,40 @@ const longing = 0.65      // to move a stray toward a partner
 // After a swap, a crack won't try to swap back for this long. That keeps a pair travelling one way.
 const seconds_of_rest = 9.0
 
-// The last mistakes can settle into knots that those pulls can't undo, or only rock to and fro. So
-// once they have all stood still or lingered this long, a draft gets up, until one of them leaves.
-const seconds_of_stillness = 20.0
-const seconds_of_lingering = 60.0
-const draft_after_a_second = 0.08
-const draft_radians_a_second = 0.15
-
-// While there are this few, they linger until one is this many paces from where all of them were.
-// A lake that has its showers is never so tidy for long.
-const last_few = 12
-const paces_to_leave = 4.0
-
-// The cells that the mistakes have lingered round, and since when. `latest` has the cells that are
-// the mistakes now.
-pub data Haunt {
-  cells: List<Int> = [],
-  since: F64 = 0.0,
-  latest: List<Int> = [],
-  draft_at: F64 = seconds_of_stillness,
-}
-
-pub fn Haunt.follow(edit self, floor: Floor, now: F64) {
-  mistakes = mistakes_of(floor.network)
-  if mistakes == @latest { return }
-  if max(mistakes.size, @cells.size) > last_few or mistakes.any(cell => @is_far_from(floor, cell)) {
-    self = Haunt { cells: mistakes, since: now, draft_at: now + seconds_of_stillness }
-  } else if now < @draft_at {
-    @draft_at = min(now + seconds_of_stillness, @since + seconds_of_lingering)
-  }
-
-  @latest = mistakes
-}
-
-fn Haunt.is_far_from(self, floor: Floor, cell: Int) -> Bool {
-  @cells.all(other => floor.hearts[cell].to(floor.hearts[other]).length() >= paces_to_leave)
-}
-
-// It turns, since a knot may only slide one way. It rises ever more slowly, since a strong one
-// tears new mistakes from the old.
-fn Haunt.draft(self, now: F64) -> Span? {
-  if now <= @draft_at { return none }
-  angle = now * draft_radians_a_second
-  vec2(angle.cos(), angle.sin()) * (draft_after_a_second * (now - @draft_at).sqrt())
-}
-
-fn mistakes_of(network: Network) -> List<Int> {
-  network.cells().filter(cell => network.sides(cell) != 6)
-}
-
 // The extra pull of each crack.
-pub fn urges(floor: Floor, haunt: Haunt, now: F64) -> List<F64> {
-  var pulls = List.filled(floor.network.arm_limit() / 2, 0.0)
-  mistakes = mistakes_of(floor.network)
+pub fn urges(floor: Floor, draft: Draft, now: F64) -> List<F64> {
+  mistakes = floor.network.mistakes()
+  var pulls = urges_to_share(floor, now)
+  lead_strays(edit pulls, floor, mistakes, now)
+  if draft.pull(now) is some(way) { tug(edit pulls, floor, mistakes, way) }
+  pulls
+}
+
+fn is_rested(floor: Floor, crack: Int, now: F64) -> Bool {
+  floor.network.has_arm(2 * crack) and now - floor.timings[2 * crack].swapped_at > seconds_of_rest
+}
+
+fn urges_to_share(floor: Floor, now: F64) -> List<F64> {
+  List.filled_by(floor.network.arm_limit() / 2, crack => {
+    if is_rested(floor, crack, now) { urge_to_share(floor.network, 2 * crack, now) } else { 0.0 }
+  })
+}
+
+// Each stray longs to swap the one crack that would take it toward a partner.
+fn lead_strays(edit pulls: List<F64>, floor: Floor, mistakes: [Int], now: F64) {
   for cell in mistakes {
     if not is_stray(floor.network, cell) { continue }
-    if step_toward(floor, cell, attraction(floor, cell, mistakes)) is some(arm) {
-      pulls[arm / 2] = longing
-    }
+    arm = exit_toward(floor, cell, attraction(floor, cell, mistakes)) else continue
+    if is_rested(floor, arm / 2, now) { pulls[arm / 2] = max(pulls[arm / 2], longing) }
   }
+}
 
-  for crack in 0..pulls.size {
-    arm = 2 * crack
-    is_ready = floor.network.has_arm(arm) and now - floor.timings[arm].swapped_at > seconds_of_rest
-    pulls[crack] = if is_ready {
-      max(pulls[crack], urge_to_share(floor.network, arm, now))
-    } else {
-      0.0
-    }
+// A draft tightens the exits that lie its way, and slackens those behind. It doesn't wait for them
+// to rest, because in a knot that rocks to and fro, some have always just been swapped.
+fn tug(edit pulls: List<F64>, floor: Floor, mistakes: [Int], way: Span) {
+  for cell in mistakes {
+    for arm in exits(floor.network, cell) { pulls[arm / 2] += bearing(floor, cell, arm).dot(way) }
   }
-
-  if haunt.draft(now) is some(draft) {
-    for cell in mistakes {
-      for arm in steps(floor.network, cell) {
-        pulls[arm / 2] += bearing(floor, cell, arm).dot(draft)
-      }
-    }
-  }
-
-  pulls
 }
 
 // A swap takes a side from each cell beside the crack, and gives one to each at its ends. If those
@@ -148,14 +104,14 @@ fn attraction(floor: Floor, cell: Int, mistakes: [Int]) -> Span {
   total
 }
 
-// The crack whose swap takes a stray this way, and sheds a new pair.
-fn step_toward(floor: Floor, cell: Int, way: Span) -> Int? {
-  steps(floor.network, cell).max_by(arm => bearing(floor, cell, arm).dot(way))
+// The exit that takes a stray this way, and sheds a new pair.
+fn exit_toward(floor: Floor, cell: Int, way: Span) -> Int? {
+  exits(floor.network, cell).max_by(arm => bearing(floor, cell, arm).dot(way))
 }
 
-// The cracks whose swaps would move a mistake on. For a crimson cell they're its sides, and for a
-// gold one they lead away from its corners.
-fn steps(network: Network, cell: Int) -> List<Int> {
+// A mistake's exits are the cracks whose swaps would move it on. For a crimson cell they're its
+// sides, and for a gold one they lead away from its corners.
+fn exits(network: Network, cell: Int) -> List<Int> {
   ring = network.ring(cell)
   if ring.size > 6 { ring } else { ring.map(side => network.turn(side)) }
 }
