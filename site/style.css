@@ -4,7 +4,10 @@
 
 :root {
   /* layout.stet has the same share, as cliff_share. */
-  --cliff: 34%;
+  --cliff-share: 0.34;
+  --cliff: calc(var(--cliff-share) * 100%);
+  /* This is a length, for where a percentage wouldn't be of the window. */
+  --floor-height: calc((1 - var(--cliff-share)) * 100dvh);
   --foot: max(0.9rem, env(safe-area-inset-bottom));
   /* The width that's left between the gauge and the knob. */
   --between: calc(100vw - 4.6rem);
@@ -115,7 +118,7 @@ h1 { margin: 0; font: italic 500 1.5rem/1.15 Georgia, serif; color: #ffe3b8; }
    Only the knob takes the pointer. */
 input.cut {
   --knob: 1.75rem;
-  --lift: max(0px, var(--knob) / 2 - (1 - var(--place) / 1000) * 66dvh);
+  --lift: max(0px, var(--knob) / 2 - (1 - var(--place) / 1000) * var(--floor-height));
   position: fixed;
   z-index: 1;
   top: calc(var(--cliff) - var(--knob) / 2);

@@ -34,10 +34,8 @@ pub fn commands() -> List<Command<Order>> {
 pub view Toolbar(on.order: Order) {
   if depth.is_looking_back {
     <div class="ways-out">
-      <Button order={:surface} on.click={on.order(:surface)}>"To the surface"</Button>
-      <Button order={:come_back} class="primary" on.click={on.order(:come_back)}>
-        "Back to now"
-      </Button>
+      <Button order={:surface} on.order={on.order(value)}>"To the surface"</Button>
+      <Button order={:come_back} class="primary" on.order={on.order(value)}>"Back to now"</Button>
     </div>
     <PastControls on.order={on.order(value)}/>
   }
@@ -46,7 +44,7 @@ pub view Toolbar(on.order: Order) {
       order={:heat}
       class="heat"
       aria-pressed={meddling.tool == :heat}
-      on.click={on.order(:heat)}
+      on.order={on.order(value)}
     >
       <Icon name={icons.flame}/>"Heat"
     </Button>
@@ -54,19 +52,19 @@ pub view Toolbar(on.order: Order) {
       order={:rain}
       class="rain"
       aria-pressed={meddling.tool == :rain}
-      on.click={on.order(:rain)}
+      on.order={on.order(value)}
     >
       <Icon name={icons.cloud_rain}/>"Rain"
     </Button>
     <ShowerSwitch on.flip={on.order(:showers)}/>
-    <Button order={:look_back} on.click={on.order(:look_back)}><Icon name={icons.rewind}/></Button>
-    <Button order={:pause} aria-pressed={speed.chosen == :paused} on.click={on.order(:pause)}>
+    <Button order={:look_back} on.order={on.order(value)}><Icon name={icons.rewind}/></Button>
+    <Button order={:pause} aria-pressed={speed.chosen == :paused} on.order={on.order(value)}>
       <Icon name={icons.pause}/>
     </Button>
-    <Button order={:hurry} aria-pressed={speed.chosen == :hurried} on.click={on.order(:hurry)}>
+    <Button order={:hurry} aria-pressed={speed.chosen == :hurried} on.order={on.order(value)}>
       <Icon name={icons.fast_forward}/>
     </Button>
-    <Button order={:new_lake} on.click={on.order(:new_lake)}><Icon name={icons.dices}/></Button>
+    <Button order={:new_lake} on.order={on.order(value)}><Icon name={icons.dices}/></Button>
   </div>
 }
 
@@ -93,29 +91,26 @@ view PastControls(on.order: Order) {
       <Button
         order={:earlier_mark}
         disabled={depth.earlier_mark is none}
-        on.click={on.order(:earlier_mark)}
+        on.order={on.order(value)}
       >
         <Icon name={icons.arrow_up_to_line}/>"Earlier mark"
       </Button>
-      <Button order={:watch_again} aria-pressed={rerun_job.is_on} on.click={on.order(:watch_again)}>
+      <Button order={:watch_again} aria-pressed={rerun_job.is_on} on.order={on.order(value)}>
         <Icon name={icons.play}/>"Watch again"
       </Button>
-      <Button
-        order={:later_mark}
-        disabled={depth.later_mark is none}
-        on.click={on.order(:later_mark)}
-      >
+      <Button order={:later_mark} disabled={depth.later_mark is none} on.order={on.order(value)}>
         <Icon name={icons.arrow_down_to_line}/>"Later mark"
       </Button>
     </div>
   </div>
 }
 
-view Button(order: Order, children: view(), ...button) {
+view Button(order: Order, on.order: Order, children: view(), ...button) {
   <button
     aria-label={order.label}
     data-tip={order.tip}
     data-tip-keys={order.keys.upper_ascii()}
+    on.click={on.order(order)}
     ...
   >
     children()

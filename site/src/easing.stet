@@ -16,6 +16,10 @@ const mobility = 0.04
 const seconds_to_loosen = 24.0
 const seconds_before_swapping = 6.0
 
+// A swap leaves a crack barely long enough not to swap again, so it's given this long to grow. This
+// forbids a swap, where wandering.stet's `seconds_of_rest` only takes away the urge for one.
+const seconds_between_swaps = 0.5
+
 const stiffness = 2.0
 const sliver_area = 0.62
 const speck_area = 0.02
@@ -49,7 +53,8 @@ pub fn ease(edit floor: Floor, areas: [F64], healing: [Int], draft: Draft, now: 
     if not floor.network.has_arm(arm) or floor.age(arm, now) < seconds_before_swapping { continue }
     (start, end) = (floor.network.start(arm), floor.network.end(arm))
     if has_swapped[start] or has_swapped[end] or floor.span(arm).length() > lengths[k] { continue }
-    if squeeze_out(edit floor, arm, now) or now - floor.timings[arm].swapped_at <= 0.5 { continue }
+    if squeeze_out(edit floor, arm, now) { continue }
+    if now - floor.timings[arm].swapped_at <= seconds_between_swaps { continue }
     if floor.swap(arm, now) { (has_swapped[start], has_swapped[end]) = (true, true) }
   }
 }

@@ -309,6 +309,7 @@ pub spec fn Floor.has_open_neighbors(self, arm: Int, now: F64) -> Bool {
 // Whether the two other cracks at an arm's start could be made into one. If either were still
 // growing, that would open or shut a stretch of it at a stroke.
 fn Floor.can_lose_start(self, arm: Int, now: F64) -> Bool {
+  // Floor.heal claims this of both ends. Proving it here, one end at a time, spares a long search.
   claim if result and @network.has_arm(arm) { @has_open_neighbors(arm, now) }
 
   left = @network.turn(arm)

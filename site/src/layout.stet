@@ -3,7 +3,7 @@
 import shading { Camera2d, Vec2, vec2 }
 import ./lake
 
-// style.css has the same share, as --cliff.
+// style.css has the same share, as --cliff-share.
 pub const cliff_share: F32 = 0.34
 
 // How tall the layers are drawn.

@@ -76,13 +76,18 @@ fn timings_of(network: Network, places: [Place], times: [F64]) -> List<Timing> {
   })
 }
 
-// Where a row's upright cracks are, in grains. Each row has a remainder of its own, so that two
-// rows never put one in the same place.
+// Where a row's upright cracks are, in grains. No two rows have the same count.
 fn uprights(count: Int, edit rng: Rng) -> List<Int> {
   slots = lake.width / count
+
+  // Each row starts a pace further along than the one before, as courses of bricks do.
+  stagger = count - bricks_in_rows[0]
+
+  // Each has a part of a pace of its own, so that two rows never put a crack in the same place.
+  remainder = count * 150
   List.filled_by(
     count,
-    k => (k * slots + rng.below(slots / 2) + count - 4) * lake.grains_per_pace + count * 150,
+    k => (k * slots + rng.below(slots / 2) + stagger) * lake.grains_per_pace + remainder,
   )
 }
 

@@ -13,8 +13,14 @@ const reluctance = 0.3    // to cancel some, but leave a stray
 const restlessness = 0.5  // to move a pair
 const longing = 0.65      // to move a stray toward a partner
 
-// After a swap, a crack won't try to swap back for this long. That keeps a pair travelling one way.
+// After a swap, a crack has no urge to swap back for this long, which keeps a pair travelling one
+// way. Its neighbors may still force it to.
 const seconds_of_rest = 9.0
+
+// The urge to move a pair comes and goes, about every 13 seconds. Each crack is further through
+// that cycle than the last, by no neat share of a turn, so that the pairs don't all move in step.
+const cycle_radians_a_second = 0.5
+const cycle_radians_an_arm = 1.7
 
 // The extra pull of each crack.
 pub fn urges(floor: Floor, draft: Draft, now: F64) -> List<F64> {
@@ -60,7 +66,8 @@ fn urge_to_share(network: Network, arm: Int, now: F64) -> F64 {
   if beside - at_ends < 2 { return 0.0 }
   if beside - at_ends == 3 and would_strand(network, arm) { return reluctance }
   if beside - at_ends > 2 { return eagerness }
-  restlessness * (2.0 * (now * 0.5 + F64(arm) * 1.7).sin() + 0.5).clamp(0.0, 1.0)
+  phase = now * cycle_radians_a_second + F64(arm) * cycle_radians_an_arm
+  restlessness * (2.0 * phase.sin() + 0.5).clamp(0.0, 1.0)
 }
 
 // Whether a swap would turn a hexagon into a mistake that has no partner.

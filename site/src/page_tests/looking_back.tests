@@ -257,8 +257,8 @@ fn scribble_rain(tab: BrowserTab, moves: Int) {
   }
 }
 
-// At most 1,120 layers are held at once, which leaves 43 MB for the beds. slow/hour.sh adds it all
-// up.
+// At most 1,120 layers are held at once, which is under 107 MB. That leaves 53 of the 160 that are
+// allowed for the beds and a rerun. slow/hour.sh adds it all up.
 test "a layer of the most cells takes under 95 KB of the browser's memory" {
   set_time_limit(20m)
   tab = open_page(window: small_window)
