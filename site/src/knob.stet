@@ -1,8 +1,8 @@
 // The knob on the dashes, which chooses where the rock is cut.
 import ./viewport
 
-// How far down the floor the knob is, in thousandths.
-type KnobPlace = Int where 0 <= it <= 1000
+// How far down the floor the cut runs, in thousandths.
+type CutPlace = Int where 0 <= it <= 1000
 
 // That's 420 thousandths of the way down the floor in a window that's 8 wide for 5 tall. It's near
 // the lake's middle, which every window shows.
@@ -13,11 +13,11 @@ var chosen_line = first_line
 
 // While the window doesn't reach that far, the cut is along the nearest edge of the floor.
 pub live line = @chosen_line.clamp(viewport.layout.foot, viewport.layout.bottom())
-live place: KnobPlace = (viewport.layout.share_at(@line) * 1000).round().to_int_clamped(0, 1000)
+live place: CutPlace = (viewport.layout.share_at(@line) * 1000).round().to_int_clamped(0, 1000)
 
 pub fn cut_along(y: F32) { @chosen_line = y }
 
-fn slide(to: KnobPlace) { cut_along(viewport.layout.line_at(F32(to) / 1000)) }
+fn slide(to: CutPlace) { cut_along(viewport.layout.line_at(F32(to) / 1000)) }
 
 pub view Knob() {
   <input
